@@ -1,0 +1,34 @@
+# Notes
+
+## Open questions
+The brief leaves these open. Each says what the app does for now.
+- **When does a day begin?** Allowances start afresh at midnight UTC, for everyone at once. Mortar doesn't follow the calendar: it cures 24 hours after its stone was laid.
+- **Is a load that's centered exactly on the edge of its supports outside them?** No, so it's allowed.
+- **Does a builder get back a stone that the mason removes?** No. The mason can raise their allowance instead.
+- **Who is a townsperson?** Anyone who confirms an email address, so someone with two addresses gets two allowances. A mason who minds can set the usual allowance to 0, and give stones by name.
+
+## Rules that must always hold
+### Who may see and do what
+- A visitor who hasn't signed in sees no tower, and changes none.
+- A **builder** is anyone who has signed in. They see every tower, with its loads, its crew and its diary. They lay stones and write in the diary, only ever in their own name.
+- A **mason** can also found a tower, and invite or disable builders.
+- Only **a tower's own mason** changes its plan, sets its allowances, removes a stone from it or raises its bell, and only while they're still a mason.
+- An **admin** is a mason who also gives out roles, and can take over a tower, as when its mason has left.
+- Only masons and admins see anyone's email address.
+
+### The tower
+- No stone is ever overloaded. A stone may bear less until its mortar is a day old.
+- Every stone rests on something, and its load is never centered outside its supports.
+- No two stones are in the same place, and none is above the height to reach.
+- A change is judged against the tower as it is now, with whatever others have just built. One that's refused changes nothing, and costs no stone.
+- The whole-number loads that reach the ground add up exactly to the weight above.
+- Nobody lays more stones on a tower in a day than their allowance.
+- A stone is never moved, backdated or put in someone else's name.
+- The bell is only raised on a tower that has reached its height and can carry it. After that, the tower never changes.
+- Nothing in the diary is ever rewritten.
+
+## Other rules that a user would notice
+- Stones that aren't laid by the end of the day are lost, and each tower has its own allowances.
+- A stone can go in any gap where it would rest on something, even under an overhang.
+- A mason can change the plan halfway, even the ground, as long as what's built still fits and stands.
+- Nothing checks that a plan can be finished. If it proves too hard, the mason can ease it.
