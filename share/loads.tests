@@ -1,0 +1,37 @@
+fn weights_of(load: Load, supports: [Span]) -> List<Int> {
+  share_out(load, supports).map(share => share.weight)
+}
+
+test "a centered load is spread evenly, in whole numbers" {
+  expect weights_of(Load.centered(30, 4, 3), [4, 5, 6]) == [10, 10, 10]
+  expect weights_of(Load.centered(50, 0, 4), [0, 1, 2, 3]) == [12, 13, 12, 13]
+  expect weights_of(Load.centered(30, 4, 3), [5]) == [30]
+}
+
+test "of two piers, the nearer takes more, as on a lever" {
+  expect weights_of(Load.centered(100, 1, 1), [0, 4]) == [75, 25]
+  expect weights_of(Load.centered(100, 3, 1), [0, 4]) == [25, 75]
+}
+
+test "a load at the very edge rests on the last support alone" {
+  expect weights_of(Load.centered(40, 0, 4), [0, 1]) == [0, 40]
+  expect weights_of(Load.centered(40, 0, 4), [2, 3]) == [40, 0]
+}
+
+type Extra = Int where 0 <= it <= 600
+
+test "each share of a balanced load presses within its own span" (extra: Extra, lean: u16) {
+  pattern = each(1..32)
+  var supports = List<Span>()
+  for span in 0..5 {
+    if (pattern >> span) % 2 == 1 { supports.push(span) }
+  }
+
+  // A stone is at least as wide as its supports, and its load is centered somewhere over them.
+  width = supports[supports.size - 1] + 1 - supports[0]
+  weight = 10 * width + extra
+  moment = weight * 2 * supports[0] + Int(lean) % (weight * 2 * width + 1)
+  for i, share in share_out(Load { weight, moment }, supports) {
+    expect not share.is_left_of(supports[i]) and not share.is_right_of(supports[i])
+  }
+}

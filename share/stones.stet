@@ -1,0 +1,48 @@
+// The stones, and the grid that they're laid on. Across it's measured in spans, and upward in
+// courses. Weights are in hundredweight.
+
+pub const site_width = 20
+pub const max_height = 20
+pub const max_width = 5
+
+pub const weight_per_span = 10
+pub const fresh_limit_per_span = 40
+pub const cured_limit_per_span = 120
+
+// Spans count from 0 at the left, and courses from 1 on the ground.
+pub type Span = Int where 0 <= it < site_width
+pub type Course = Int where 1 <= it <= max_height
+pub type Width = Int where 1 <= it <= max_width
+
+// Says for each span whether it's firm. The rest is water, which holds nothing up.
+pub type Ground = List<Bool> where it.size == site_width
+
+pub data Place { course: Course, left: Span, width: Width }
+  where left + width <= site_width, "That's beyond the edge of the site."
+
+// The first span to the right of this place.
+pub fn Place.right(self) -> Int { @left + @width }
+
+pub fn Place.covers(self, course: Int, span: Int) -> Bool {
+  @course == course and @left <= span < @right()
+}
+
+pub fn Place.overlaps(self, other: Place) -> Bool {
+  claim result == (any span in @left..@right() { other.covers(@course, span) })
+
+  @course == other.course and @left < other.right() and other.left < @right()
+}
+
+// A stone as it is at one moment. Stones are numbered in the order that they were laid.
+pub data Stone { key number: Int, place: Place, is_fresh: Bool }
+
+pub fn Stone.weight(self) -> Int { @place.width * weight_per_span }
+
+// The most that its mortar may bear, which includes the stone's own weight.
+pub fn Stone.limit(self) -> Int {
+  @place.width * (if @is_fresh { fresh_limit_per_span } else { cured_limit_per_span })
+}
+
+pub proof fn fresh_mortar_bears_less(stone: Stone) {
+  claim Stone { ..stone, is_fresh: true }.limit() < Stone { ..stone, is_fresh: false }.limit()
+}
