@@ -17,11 +17,22 @@ pub type Width = Int where 1 <= it <= max_width
 // Says for each span whether it's firm. The rest is water, which holds nothing up.
 pub type Ground = List<Bool> where it.size == site_width
 
+// Reads a picture of the ground, in which `#` is firm and `~` is water. Any spans left are firm.
+pub fn ground_like(picture: Str) -> Ground {
+  List.filled_by(site_width, span => span >= picture.size or picture[span] != '~')
+}
+
 pub data Place { course: Course, left: Span, width: Width }
   where left + width <= site_width, "That's beyond the edge of the site."
 
 // The first span to the right of this place.
 pub fn Place.right(self) -> Int { @left + @width }
+
+pub fn Place.spans(self) -> List<Span> {
+  var spans = List<Span>()
+  for span in @left..@right() { spans.push(span) }
+  spans
+}
 
 pub fn Place.covers(self, course: Int, span: Int) -> Bool {
   @course == course and @left <= span < @right()

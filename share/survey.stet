@@ -1,0 +1,124 @@
+// Passes a tower's weight down to the ground, and finds any stone that's in trouble.
+import ./loads { Load }
+import ./stones { Ground, Place, Span, Stone, site_width }
+
+// `load` is the stone's own weight and all that reaches it from above. `supports` are its spans
+// that rest on something, from left to right.
+pub data Reading { stone: Stone, load: Load, supports: List<Span> }
+
+pub type Trouble = unsupported | tips_left | tips_right | overloaded
+
+pub fn Reading.trouble(self) -> Trouble? {
+  // A stone that passes has support both to the left and to the right of its load's center.
+  claim if result is none {
+    @load.weight <= @stone.limit()
+      and (any span in @supports { 2 * span * @load.weight <= @load.moment })
+      and (any span in @supports { 2 * (span + 1) * @load.weight >= @load.moment })
+  }
+
+  if @supports.is_empty() { return :unsupported }
+  if @load.is_left_of(@supports[0]) { return :tips_left }
+  if @load.is_right_of(@supports[@supports.size - 1]) { return :tips_right }
+  if @load.weight > @stone.limit() { return :overloaded }
+  none
+}
+
+// The load as a percentage of the limit. It's rounded up, so it's over 100 for any overload.
+pub fn Reading.percent(self) -> Int { (100 * @load.weight).ceil_div(@stone.limit()) }
+
+// There's a reading for each stone, from the top down, and a load for each span of the ground.
+pub data Survey { readings: List<Reading>, on_ground: List<Load> }
+
+// The highest stone that's in trouble. Any below it may only be in trouble because of that one.
+pub fn Survey.fault(self) -> Reading? {
+  claim (result is none) == (every reading in @readings { reading.trouble() is none })
+
+  @readings.first_where(reading => reading.trouble() is not none)
+}
+
+pub fn Survey.most_burdened(self, count: Size) -> List<Reading> {
+  var ranked = @readings.sorted_by(reading => (-reading.percent(), reading.stone.number))
+  ranked.truncate(count)
+  ranked
+}
+
+// Something that stands on top of the stones, such as the bell.
+pub data Burden { load: Load, spans: List<Span> } where load.weight > 0 and not spans.is_empty()
+
+pub fn Survey.new(ground: Ground, stones: [Stone], on_top: Burden? = none) -> Survey {
+  claim result.on_ground.sum(load => load.weight)
+    == stones.sum(stone => stone.weight()) + (on_top?.load.weight else 0)
+  claim every load in result.on_ground { load.weight >= 0 }
+
+  // The ground is pressed exactly under the center of all that's above it.
+  claim result.on_ground.sum(load => load.moment)
+    == stones.sum(stone => own_load(stone).moment) + (on_top?.load.moment else 0)
+
+  claim is_permutation(result.readings.map(reading => reading.stone), stones)
+
+  // This is what's on its way down each span.
+  var falling = List.filled(site_width, Load {})
+  if on_top is some(burden) { press(edit falling, burden) }
+
+  top_down = stones.sorted_by(stone => (-stone.place.course, stone.place.left))
+  var readings = List<Reading>()
+  for stone in top_down {
+    readings.push(pass_through(edit falling, stone, ground, stones))
+  }
+
+  Survey { readings, on_ground: falling }
+}
+
+fn own_load(stone: Stone) -> Load {
+  Load.centered(stone.weight(), stone.place.left, stone.place.width)
+}
+
+// A stone takes up what falls on it, adds its own weight, and hands it all on to its supports.
+fn pass_through(
+  edit falling: List<Load>,
+  stone: Stone,
+  ground: Ground,
+  stones: [Stone],
+) -> Reading {
+  proved require falling.size == site_width and every load in falling { load.weight >= 0 }
+  claim falling.size == site_width and every load in falling { load.weight >= 0 }
+  claim falling.sum(load => load.weight) == (old falling).sum(load => load.weight) + stone.weight()
+  claim falling.sum(load => load.moment)
+    == (old falling).sum(load => load.moment) + own_load(stone).moment
+  claim result.stone == stone
+
+  var carried = own_load(stone)
+  for span in stone.place.left..stone.place.right() {
+    carried = carried.plus(falling[span])
+    falling[span] = Load {}
+  }
+
+  spans = stone.place.spans()
+  supports = spans.filter(span => is_held_up(stone.place, span, ground, stones))
+
+  // With nothing to hold it up, the load drops straight down. Such a tower is refused, but it's
+  // still drawn as a preview.
+  press(edit falling, Burden {
+    load: carried,
+    spans: if supports.is_empty() { spans } else { supports },
+  })
+
+  Reading { stone, load: carried, supports }
+}
+
+fn is_held_up(place: Place, span: Span, ground: Ground, stones: [Stone]) -> Bool {
+  if place.course == 1 { return ground[span] }
+  stones.any(below => below.place.covers(place.course - 1, span))
+}
+
+fn press(edit falling: List<Load>, burden: Burden) {
+  proved require falling.size == site_width and every load in falling { load.weight >= 0 }
+  claim falling.size == site_width and every load in falling { load.weight >= 0 }
+  claim falling.sum(load => load.weight)
+    == (old falling).sum(load => load.weight) + burden.load.weight
+  claim falling.sum(load => load.moment)
+    == (old falling).sum(load => load.moment) + burden.load.moment
+
+  shares = loads.share_out(burden.load, burden.spans)
+  for i, span in burden.spans { falling[span] = falling[span].plus(shares[i]) }
+}
