@@ -1,0 +1,37 @@
+import ./survey { drawn }
+
+// A plan on firm ground, with a bell of 80 cwt over the first four spans.
+pub fn plain_plan(height: Int = 6, allowance: Int = 20) -> Plan {
+  ground = stones.ground_like("")
+  Plan { name: "St. Anne's", ground, height, bell_left: 0, bell_weight: 80, allowance }
+}
+
+fn verdict(rows: [Str], course: Int, left: Int, width: Int) -> Text {
+  new_stone = Stone { number: 99, place: Place { course, left, width }, is_fresh: true }
+  objection_to(plain_plan(height: 5), drawn(rows) + [new_stone])?.explained(new_number: 99)
+    else "Fine."
+}
+
+test "a stone may touch its neighbors, but not overlap them" {
+  expect verdict(["AA  BB"], 1, 2, 2) == "Fine."
+  expect verdict(["AA  BB"], 1, 1, 2) == "Stone 1 is in the way."
+  expect verdict(["AA  BB"], 1, 2, 3) == "Stone 2 is in the way."
+  expect verdict(["  A"], 1, 0, 5) == "Stone 1 is in the way."
+}
+
+test "a stone may reach the height, but not pass it" {
+  expect verdict(["D", "C", "B", "A"], 5, 0, 1) == "Fine."
+  expect verdict(["E", "D", "C", "B", "A"], 6, 0, 1)
+    == "Your stone would be above the height to reach."
+}
+
+test "an objection names the stone that would give way, and says why" {
+  expect verdict([], 2, 0, 1) == "Your stone would have nothing firm under it."
+  expect verdict(["BBBB", "AA"], 3, 3, 1)
+    == "Stone 2 would tip to the right, with its load centered outside its supports."
+  expect verdict(["  AA"], 2, 0, 3)
+    == "Your stone would tip to the left, with its load centered outside its supports."
+  expect verdict(["  a"], 2, 0, 5)
+    == "Stone 1 would bear 60 cwt, and its fresh mortar takes only 40."
+  expect verdict(["  A"], 2, 0, 5) == "Fine."
+}
