@@ -1,0 +1,31 @@
+// The town's towers, and their plans.
+import server/backend { Now, Tx, User }
+import ../share/plan { Plan }
+import ../share/stones { Stone }
+import ./access
+import ./account
+import ./state { State }
+import ./tower { Tower }
+
+pub data ListedTower { key id: Text, plan: Plan, mason: Text, stones: List<Stone>, is_raised: Bool }
+pub data Town { towers: List<ListedTower>, may_found: Bool }
+
+export query list(user: User, db: State, now: Now) -> Town {
+  listed = access.all_towers(db, user).map(((id, saved)) => ListedTower {
+    id,
+    plan: saved.plan,
+    mason: account.name_of(db, saved.mason_id),
+    stones: saved.stones_at(now),
+    is_raised: saved.raised_at is not none,
+  })
+
+  Town { towers: listed.sorted_by(it => it.is_raised), may_found: access.may_found(user) }
+}
+
+// Returns the new tower's id.
+export mutation found(user: User, edit db: State, edit tx: Tx, plan: Plan) -> Text {
+  access.check_may_found(user)
+  id = tx.new_id()
+  db.towers.insert(id, Tower { plan, mason_id: user.id })
+  id
+}

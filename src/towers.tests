@@ -1,0 +1,43 @@
+import test_tabs { css }
+import server/scenarios { anonymous }
+import ../share/moves { plain_plan }
+import ./account { joined }
+import ./main { play }
+import ./people { invited }
+
+with scenarios
+
+test "a mason founds a tower by the form, and a builder sees it" with test_tabs {
+  play(() => {
+    (mason, ann) = (invited("mabel", :mason).0, joined("ann").open_tab("/"))
+    expect ann.has_text(css("main"), "There's no tower yet.")
+      and not ann.is_visible("Found a tower")
+
+    tab = mason.open_tab("/")
+    tab.click("Found a tower")
+    tab.type("Name", "St. Anne's")
+    tab.click("Island")
+    tab.click("Span 1 is firm")
+    tab.type("Where the bell hangs", "7")
+    tab.type("Height to reach, in courses", "21")
+    tab.click("Break ground")
+    expect tab.is_visible("Choose a height from 2 to 20 courses.")
+
+    tab.type("Height to reach, in courses", "8")
+    tab.click("Break ground")
+    ground = stones.ground_like("#~~~~~########~~~~~~")
+    expect mason.send(Server.towers.list()).towers.map(it => it.plan) == [
+      Plan { name: "St. Anne's", ground, height: 8, bell_left: 7, bell_weight: 120, allowance: 3 },
+    ]
+    expect scenarios.becomes_true(3s, () => ann.is_visible("0 of 8 courses · 0 stones"))
+    expect ann.is_visible("Master mason: mabel")
+  })
+}
+
+test "a builder can't found a tower, and a visitor can't see any" {
+  play(() => {
+    expect joined("ann").send(Server.towers.found(plain_plan())) fails e
+      and e.message == "Only a mason can found a tower."
+    expect anonymous().send(Server.towers.list()) fails e and e.kind is :signed_out
+  })
+}
