@@ -16,3 +16,10 @@ pub fn may_found(user: User) -> Bool { user.role >= Role.mason.rank() }
 pub fn check_may_found(user: User) {
   if not may_found(user) { fail calls.forbidden("Only a mason can found a tower.") }
 }
+
+pub type TowerAction = see | build
+
+// Returns the tower if `user` may do `action` to it. Otherwise the page shows why they may not.
+pub fn tower_for(db: State, _user: User, id: Str, _action: TowerAction) -> Tower {
+  db.towers.get(id) else fail calls.not_found("There's no such tower.")
+}

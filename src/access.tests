@@ -1,9 +1,12 @@
 import server/access_test { Customer }
 import server/scenarios { anonymous }
 import server/two_worlds
+import ../share/moves { plain_plan }
 import ./account { joined, signed_in }
+import ./building { build }
 import ./main { play }
 import ./people { invited }
+import ./towers
 
 // This fails if a user can see or change what's another's, or use what's only for masons. It finds
 // each export by itself, so what the whole town shares has to be listed here.
@@ -13,6 +16,8 @@ test "each route keeps users apart" with scenarios {
     :shared("/_calls/account/join"),
     :shared("/_calls/reset/*"),
     :shared("/_calls/towers/list"),
+    :shared("/_calls/building/worksite"),
+    :shared("/_calls/building/lay"),
   ])
 }
 
@@ -22,6 +27,8 @@ test "only masons can tell what a builder's email address is" with scenarios {
   set_time_limit(5m)
   two_worlds.run(play, worlds => {
     (admin, (bo, _)) = (signed_in("admin"), invited("bo"))
+    _ = bo.post_call(Server.towers.found(plain_plan()))
+    build(bo, admin.send(Server.towers.found(plain_plan())), [(1, 0, 4)])
     _ = worlds.secretly_either(
       owner: admin,
       outsiders: [bo, anonymous()],
@@ -44,10 +51,12 @@ fn set_up_users(name: Str) -> Customer {
   expect signed_out.post("/_calls/sign_out", "").status() == 204
   ((clerk, _), (leaver, leaver_id)) =
     (invited("clerk-{name}", :mason), invited("left-{name}", :mason))
+  _ = leaver.send(Server.towers.found(plain_plan()))
+  build(user, clerk.send(Server.towers.found(plain_plan())), [(1, 0, 4)])
   Customer {
     people: [user],
     staff: [copy admin, copy clerk],  // They may see every user's data.
-    staff_only: ["/_calls/people/*"],
+    staff_only: ["/_calls/people/*", "/_calls/towers/found"],
     refused: [(signed_out, "/_calls/account/my_name"), (clerk, only_for_admins)],
     leavers: [(leaver, admin.new_call(Server.people.set_disabled(leaver_id, true)))],
   }

@@ -4,6 +4,7 @@ import server/members
 import server/saved_state
 import server/store
 import ./roles { Role }
+import ./rules { all_edits }
 import ./tower { Tower }
 
 // A form shows the message that follows each `where`.
@@ -15,9 +16,16 @@ pub type State {
   // By user id. Show these to others, and not email addresses.
   pub names: store.Table<Text, UserName> = store.Table(),
   pub towers: store.Table<Text, Tower> = store.Table(),  // by id
+
+  // How many stones have been laid, by the tower, the builder and the day.
+  pub tallies: store.Table<(Text, Text, Int), Size> = store.Table(),
 }
 
 pub State is store.Tables
+
+pub fn State.laid_on(self, day: Int, tower_id: Str, builder_id: Str) -> Size {
+  @tallies.get((tower_id, builder_id, day)) else 0
+}
 
 pub const database = saved_state.Database<State>.new()
 
@@ -41,7 +49,7 @@ pub State is saved_state.Stored {
   // nothing is saved. state.tests breaks each one on purpose.
   fn rules(before: State, after: State, edit tx: saved_state.Tx) {
     // A new table won't compile until it's listed here. Give it a rule, or write `name: _`.
-    State { names, towers } = after
+    State { names, towers, tallies: _ } = after
 
     only_own_name = names.all_changes(before.names, (member_id, _, _) => member_id == tx.user_id)
     tx.guard_rule(
@@ -50,13 +58,27 @@ pub State is saved_state.Stored {
     )
 
     kept_founding = tx.keeps_rule(
-      "only a mason founds a tower, and it starts empty",
-      towers.all_changes(before.towers, (_, was, now) => {
-        (none, some(founded)) = (was, now) else return true
-        tx.role >= Role.mason.rank()
-          and founded == Tower { plan: founded.plan, mason_id: tx.user_id }
-      }),
+      "only a mason founds a tower, which starts empty and is never deleted",
+      towers.all_changes(before.towers, (_, was, now) => rules.is_founded_and_kept(was, now, tx)),
     )
     proved require kept_founding
+
+    kept_standing = tx.keeps_rule(
+      "no stone is overloaded, off balance, too high or in another's place",
+      all_edits(before, after, (_, was, now) => rules.still_stands(was, now, tx)),
+    )
+    proved require kept_standing
+
+    kept_marks = tx.keeps_rule(
+      "a stone is never backdated or put in someone else's name",
+      all_edits(before, after, (_, was, now) => rules.is_marked_truly(was, now, tx)),
+    )
+    proved require kept_marks
+
+    kept_allowances = tx.keeps_rule(
+      "nobody lays more stones in a day than their allowance",
+      rules.is_within_allowances(before, after, tx),
+    )
+    proved require kept_allowances
   }
 }

@@ -1,15 +1,31 @@
 // These tests break each rule in `State.rules` on purpose. The mutations never do, so nothing else
 // would notice if a rule were weakened or removed.
 import ../share/moves { plain_plan }
+import ../share/stones { Place }
 
 const today = Moment.epoch() + 240h
 
-// Mabel's tower has the id "t".
+// Mabel's tower has the id "t". Each builder has a stone a day, and Ann has laid hers.
 fn sample_state() -> State {
   var sample = State {}
-  sample.towers.insert("t", Tower { plan: plain_plan(), mason_id: "mabel" })
+  sample.towers.insert("t", Tower { plan: plain_plan(height: 2, allowance: 1), mason_id: "mabel" })
+  force_stone(edit sample, "ann", Place { course: 1, left: 2, width: 1 })
   sample
 }
+
+fn edit_tower(edit db: State, change: fn(edit Tower)) { _ = db.towers.update("t", change) }
+
+// Lays a stone and tallies it, without any of the mutation's checks.
+fn force_stone(edit db: State, builder_id: Str, place: Place, laid_at: Moment = today) {
+  edit_tower(edit db, it => {
+    it.last_number += 1
+    it.stones.push(tower.LaidStone { number: it.last_number, place, builder_id, laid_at })
+  })
+
+  db.tallies.put(("t", builder_id, 10), db.laid_on(10, "t", builder_id) + 1)
+}
+
+const free_place = Place { course: 1, left: 9, width: 2 }
 
 // Returns the name of the first rule that this edit breaks, or "". Mabel and Max are masons.
 fn broken_by(user_id: Str, make_edit: fn(edit State)) -> Text {
@@ -38,4 +54,32 @@ test "only a mason founds a tower, and it starts empty" {
   expect broken_by(each("ann", "max"), db => db.towers.put("new", anns)).contains("founds")
   expect broken_by("max", db => db.towers.put("new", Tower { ..maxs, raised_at: today }))
     .contains("founds")
+}
+
+test "a tower is never deleted" {
+  expect broken_by("mabel", db => db.towers.remove("t")).contains("never deleted")
+}
+
+test "no stone is overloaded, off balance, too high or in another's place" {
+  expect broken_by("bo", db => force_stone(edit db, "bo", free_place)) == ""
+  (course, left, width) = each((2, 0, 5), (2, 2, 3), (2, 9, 1), (3, 2, 1), (1, 1, 2))
+  expect broken_by("bo", db => force_stone(edit db, "bo", Place { course, left, width }))
+    .contains("overloaded")
+}
+
+test "a stone is never backdated or put in someone else's name" {
+  expect broken_by("bo", db => force_stone(edit db, "cy", free_place)).contains("backdated")
+  expect broken_by("bo", db => force_stone(edit db, "bo", free_place, laid_at: today - 24h))
+    .contains("backdated")
+}
+
+test "nobody lays more stones in a day than their allowance" {
+  expect broken_by("ann", db => force_stone(edit db, "ann", free_place)).contains("allowance")
+  expect broken_by("ann", db => db.tallies.remove(("t", "ann", 10))).contains("allowance")
+  untallied = broken_by("bo", db => {
+    force_stone(edit db, "bo", free_place)
+    db.tallies.remove(("t", "bo", 10))
+  })
+
+  expect untallied.contains("allowance")
 }

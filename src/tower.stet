@@ -5,6 +5,12 @@ import ../share/stones { Place, Stone }
 
 pub const curing_time = 24h
 
+// Allowances go by days that begin at midnight UTC, and are counted from 1970.
+const ms_per_day = 24 * 60 * 60 * 1000
+
+pub fn day_of(moment: Moment) -> Int { moment.ms().floor_div(ms_per_day) }
+pub fn start_of(day: Int) -> Moment { Moment.epoch() + Duration.from_ms(day * ms_per_day) }
+
 pub data LaidStone { number: Int, place: Place, builder_id: Text, laid_at: Moment }
 
 pub fn LaidStone.cures_at(self) -> Moment { @laid_at + curing_time }
@@ -25,6 +31,8 @@ pub data Tower {
   last_number: Int = 0,  // A removed stone's number is never given to another.
   raised_at: Moment? = none,
 }
+
+pub fn Tower.allowance_of(self, _builder_id: Str) -> Int { @plan.allowance }
 
 pub fn Tower.stones_at(self, now: Moment) -> List<Stone> { @stones.map(stone => stone.as_of(now)) }
 

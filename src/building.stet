@@ -1,0 +1,85 @@
+// One tower's worksite, and the work that's done there.
+import calls
+import server/backend { Now, Tx, User }
+import ../share/plan { Plan }
+import ../share/stones { Place, Stone }
+import ./access
+import ./account
+import ./state { State }
+import ./tower { LaidStone, Tower, day_of, start_of }
+
+// Who laid a stone, and when.
+pub data Mark { key number: Int, builder: Text, is_mine: Bool, laid_at: Moment, cures_at: Moment }
+
+// The user's own stones for today.
+pub data Barrow { left: Int, allowance: Int, refilled_at: Moment }
+
+pub data Worksite {
+  id: Text,
+  plan: Plan,
+  mason: Text,
+  stones: List<Stone>,
+  marks: List<Mark>,
+  barrow: Barrow,
+  raised_at: Moment?,
+}
+
+export query worksite(user: User, db: State, now: Now, id: Text) -> Worksite {
+  saved = access.tower_for(db, user, id, :see)
+  Worksite {
+    id,
+    plan: saved.plan,
+    mason: account.name_of(db, saved.mason_id),
+    stones: saved.stones_at(now),
+    marks: saved.stones.map(stone => mark_of(db, stone, user.id)),
+    barrow: barrow_of(db, id, saved, user.id, now),
+    raised_at: saved.raised_at,
+  }
+}
+
+fn mark_of(db: State, stone: LaidStone, user_id: Str) -> Mark {
+  Mark {
+    number: stone.number,
+    builder: account.name_of(db, stone.builder_id),
+    is_mine: stone.builder_id == user_id,
+    laid_at: stone.laid_at,
+    cures_at: stone.cures_at(),
+  }
+}
+
+fn barrow_of(db: State, id: Str, saved: Tower, user_id: Str, now: Moment) -> Barrow {
+  allowance = saved.allowance_of(user_id)
+  Barrow {
+    left: max(0, allowance - db.laid_on(day_of(now), id, user_id)),
+    allowance,
+    refilled_at: start_of(day_of(now) + 1),
+  }
+}
+
+// The page sends only the place. It's judged against the tower as it's saved, whatever the
+// builder's screen showed, and a refusal undoes the whole change. Returns the new stone's number.
+export mutation lay(user: User, edit db: State, edit tx: Tx, id: Text, place: Place) -> Int {
+  var changed = access.tower_for(db, user, id, :build)
+  spend_a_stone(edit db, tx, id, changed.allowance_of(user.id))
+
+  number = changed.last_number + 1
+  changed.last_number = number
+  changed.stones.push(LaidStone { number, place, builder_id: user.id, laid_at: tx.now })
+  if changed.objection_at(tx.now) is some(objection) {
+    fail calls.invalid(objection.explained(new_number: number))
+  }
+
+  db.towers.put(id, changed)
+  number
+}
+
+fn spend_a_stone(edit db: State, tx: Tx, id: Str, allowance: Int) {
+  if allowance == 0 {
+    fail calls.forbidden("The mason hasn't given you any stones for this tower.")
+  }
+
+  today = day_of(tx.now)
+  laid = db.laid_on(today, id, tx.user_id)
+  if laid >= allowance { fail calls.invalid("You've laid all your stones for today.") }
+  db.tallies.put((id, tx.user_id, today), laid + 1)
+}

@@ -1,0 +1,127 @@
+// These scenes call the server directly, as anyone could.
+import tasks
+import time
+import server/scenarios { TestClient, anonymous, kill, start, wait }
+import ../share/moves { plain_plan }
+import ./account { joined }
+import ./main { play }
+import ./people { invited }
+import ./towers
+
+with scenarios
+
+// Returns Mabel the mason, and the id of a tower that she has founded.
+pub fn founded(plan: Plan) -> (TestClient, Text) {
+  mabel = invited("mabel", :mason).0
+  id = mabel.send(Server.towers.found(plan))
+  (mabel, id)
+}
+
+pub fn laying(id: Str, course: Int, left: Int, width: Int) -> calls.ExportCall<Int> {
+  Server.building.lay(id, Place { course, left, width })
+}
+
+// Lays stones that are given by their course, left span and width.
+pub fn build(builder: TestClient, id: Str, places: [(Int, Int, Int)]) {
+  for (course, left, width) in places { _ = builder.send(laying(id, course, left, width)) }
+}
+
+pub fn seen_by(person: TestClient, id: Str) -> Worksite {
+  person.send(Server.building.worksite(id))
+}
+
+test "a refused stone is explained, changes nothing and isn't spent" {
+  play(() => {
+    ((_, id), ann) = (founded(plain_plan(allowance: 3)), joined("ann"))
+    build(ann, id, [(1, 0, 2)])
+    before = seen_by(ann, id)
+    expect before.barrow.left == 2
+
+    expect ann.send(laying(id, 1, 1, 2)) fails e and e.message == "Stone 1 is in the way."
+    expect ann.send(laying(id, 2, 1, 3)) fails e and e.message.starts_with("Your stone would tip")
+    expect ann.send(laying("nowhere", 1, 5, 1)) fails e and e.kind is :not_found
+    expect anonymous().send(laying(id, 1, 5, 1)) fails e and e.kind is :signed_out
+    expect anonymous().send(Server.building.worksite(id)) fails e and e.kind is :signed_out
+    expect seen_by(ann, id) == before
+  })
+}
+
+test "a stone that the page could never offer is refused" {
+  play(() => {
+    (mabel, id) = founded(plain_plan())
+    for (course, left, width, status) in [
+      (1, 18, 3, 400), (0, 0, 1, 400), (1, 0, 6, 400), (1, -1, 2, 400), (1, 17, 3, 200),
+    ] {
+      body = "\{\"id\":\"{id}\",\"place\":\{\"course\":{course},\"left\":{left},\"width\":{width}}}"
+      expect mabel.post("/_calls/building/lay", body).status() == status
+    }
+  })
+}
+
+test "mortar cures 24 hours after it's laid, and not at midnight" {
+  play(() => {
+    (mabel, id) = founded(plain_plan())
+    build(mabel, id, [(1, 2, 1)])
+    wait(23h + 59m)
+    expect mabel.send(laying(id, 2, 0, 5)) fails e
+      and e.message == "Stone 1 would bear 60 cwt, and its fresh mortar takes only 40."
+    wait(1m)
+    expect mabel.send(laying(id, 2, 0, 5)) == 2
+    expect seen_by(mabel, id).stones.map(it => it.is_fresh) == [false, true]
+  })
+}
+
+test "each builder's stones for each tower last through a restart, until midnight UTC" {
+  play(() => {
+    ((mabel, id), ann) = (founded(plain_plan(allowance: 2)), joined("ann"))
+    build(ann, id, [(1, 0, 1), (1, 1, 1)])
+    build(mabel, id, [(1, 2, 1)])
+    build(ann, mabel.send(Server.towers.found(plain_plan(allowance: 1))), [(1, 0, 1)])
+    kill()
+    start([])
+
+    midnight = seen_by(ann, id).barrow.refilled_at
+    expect midnight == time.parse("2027-03-02T00:00:00Z")
+    wait(14h + 55m)
+    expect ann.send(laying(id, 1, 3, 1)) fails e
+      and e.message == "You've laid all your stones for today."
+    wait(5m)
+    build(ann, id, [(1, 3, 1)])
+    expect seen_by(ann, id).barrow.left == 1 and seen_by(mabel, id).barrow.left == 2
+  })
+}
+
+test "of two stones that are each safe alone, only the first to arrive is laid" {
+  play(() => {
+    ((mabel, id), crew) = (founded(plain_plan()), [joined("ann"), joined("bo")])
+
+    // The pier bears 70 cwt, and takes 80 while it's fresh.
+    build(mabel, id, [(1, 1, 2), (2, 0, 5)])
+    simulate(only: [], () => {
+      replies = tasks.map_index(2, i => crew[i].post_call(laying(id, 3, 3 * i, 1)))
+      expect replies.count(reply => reply.status() == 200) == 1
+      expect replies.count(reply => reply.contains("Stone 1 would bear 90 cwt")) == 1
+    })
+  })
+}
+
+test "five calls at once can't spend more than an allowance of two" {
+  play(() => {
+    (mabel, id) = founded(plain_plan(allowance: 2))
+    simulate(only: [], () => {
+      _ = tasks.map_index(5, i => mabel.post_call(laying(id, 1, i, 1)))
+      expect seen_by(mabel, id).stones.map(it => it.number) == [1, 2]
+    })
+  })
+}
+
+test "a stone is laid and spent once, even if the server crashes or its disk fails" {
+  play(() => {
+    (mabel, id) = founded(plain_plan(allowance: 3))
+    same_call = mabel.with_header("idempotency-key", "first-stone")
+    _ = simulate(() => same_call.post_call(laying(id, 1, 0, 2)))
+    expect same_call.send(laying(id, 1, 0, 2)) == 1
+    site = seen_by(mabel, id)
+    expect site.stones.size == 1 and site.barrow.left == 2
+  })
+}

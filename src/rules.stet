@@ -1,0 +1,41 @@
+// The tests behind `State.rules`. Most compare a tower as it `was` with how it is `now`.
+import server/saved_state { Tx }
+import ./roles { Role }
+import ./state { State }
+import ./tower { LaidStone, Tower, day_of }
+
+// Tests each tower that has been edited. Founding one has a rule of its own.
+pub fn all_edits(before: State, after: State, rule: fn(Str, Tower, Tower) -> Bool) -> Bool {
+  after.towers.all_changes(before.towers, (id, old_tower, new_tower) => {
+    (some(was), some(now)) = (old_tower, new_tower) else return true
+    rule(id, was, now)
+  })
+}
+
+pub fn is_founded_and_kept(was: Tower?, now: Tower?, tx: Tx) -> Bool {
+  kept = now else return false
+  was is not none
+    or (tx.role >= Role.mason.rank() and kept == Tower { plan: kept.plan, mason_id: tx.user_id })
+}
+
+pub fn still_stands(was: Tower, now: Tower, tx: Tx) -> Bool {
+  (was.plan == now.plan and was.stones == now.stones) or now.objection_at(tx.now) is none
+}
+
+// A stone that's moved or altered in any way counts as a new one.
+fn added(was: Tower, now: Tower) -> List<LaidStone> {
+  now.stones.filter(stone => not was.stones.has(stone))
+}
+
+pub fn is_marked_truly(was: Tower, now: Tower, tx: Tx) -> Bool {
+  added(was, now).all(stone => stone.builder_id == tx.user_id and stone.laid_at == tx.now)
+}
+
+pub fn is_within_allowances(before: State, after: State, tx: Tx) -> Bool {
+  today = day_of(tx.now)
+  all_edits(before, after, (id, was, now) => {
+    (count, tally) = (added(was, now).size, after.laid_on(today, id, tx.user_id))
+    count == 0
+      or before.laid_on(today, id, tx.user_id) + count <= tally <= was.allowance_of(tx.user_id)
+  }) and after.tallies.all_changes(before.tallies, (_, was, now) => (now else 0) >= (was else 0))
+}
