@@ -4,15 +4,29 @@
 
 :root {
   --font-heading: "Iowan Old Style", "Palatino Linotype", Palatino, Georgia, serif;
-  --water: light-dark(#6fb1d2, #2b5b7c);
+  --water: #5a9fc4;
+  --stone: #dccfb4;
+  --fresh-mortar: #3d76a3;
 }
+
+.strain-light { --strain: var(--stone) }
+.strain-heavy { --strain: #f0bd55 }
+.strain-critical { --strain: #ee8a5a }
 
 .brand { font-family: var(--font-heading) }
 .me { display: flex; align-items: center; gap: .5rem; color: inherit; text-decoration: none }
 
 /* A picture of the site, with its controls beside it, or under it on a narrow screen. */
 .worksite { display: grid; grid-template-columns: minmax(0, 1fr); gap: 1.25rem; align-items: start }
-@media (width >= 56rem) { .worksite { grid-template-columns: minmax(0, 1fr) 21rem } }
+@media (width >= 56rem) {
+  .worksite { grid-template: auto 1fr / minmax(0, 1fr) 21rem }
+  .beside { grid-row: span 2 }
+}
+
+.beside .card { --gap: .6rem; padding: 1rem }
+.beside h2 { display: flex; align-items: center; gap: .5rem }
+.beside h2 small { font: .875rem var(--font-sans) }
+.framed { margin: 0; border: 1px solid var(--border); border-radius: var(--radius); background: var(--card); overflow: hidden }
 
 .sign-in { width: 100%; max-width: 24rem; margin-inline: auto }
 .signed-out { visibility: hidden }

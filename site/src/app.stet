@@ -8,6 +8,7 @@ import ./people_screen
 import ./plan_screens
 import ./reset_screens
 import ./sign_in { SignInForm }
+import ./tower_screen
 import ./town_screen
 
 // The page's settings, which an ordinary app leaves as they are.

@@ -3,7 +3,9 @@ import editing { Draft }
 import router
 import ../../share/plan { Plan, bell_width }
 import ../../share/stones { ground_like, site_width }
+import ./landscape { Landscape }
 import ./layout { Field, Shell }
+import ./masonry { Belfry }
 import ../../src/towers
 
 table Terrain | label: Str   | picture: Str {
@@ -13,12 +15,22 @@ table Terrain | label: Str   | picture: Str {
   marsh       | "Marsh"      | "~##~~##~~##~~##~~##~"
 }
 
+pub const suggested = Plan {
+  name: "Millstream Tower",
+  ground: ground_like(Terrain.millstream.picture),
+  height: 10,
+  bell_left: 8,
+  bell_weight: 120,
+  allowance: 3,
+}
+
+// Fills in all but the name.
 fn suggest(edit draft: Draft<Plan>) {
-  draft.ground.set(ground_like(Terrain.millstream.picture))
-  draft.height.set(10)
-  draft.bell_left.set(8)
-  draft.bell_weight.set(120)
-  draft.allowance.set(3)
+  draft.ground.set(suggested.ground)
+  draft.height.set(suggested.height)
+  draft.bell_left.set(suggested.bell_left)
+  draft.bell_weight.set(suggested.bell_weight)
+  draft.allowance.set(suggested.allowance)
 }
 
 view FoundScreen() at "/found" in Shell {
@@ -31,8 +43,8 @@ view FoundScreen() at "/found" in Shell {
       edits={edit @draft}
       key={1}
       on.submit={
-        _ = await Server.towers.found(form)
-        router.push("/")
+        id = await Server.towers.found(form)
+        router.push("/towers/{id}")
       }
     >
       <PlanFields draft={edit @draft}>
@@ -43,10 +55,27 @@ view FoundScreen() at "/found" in Shell {
   </main>
 }
 
+// Enough of a plan to draw, even while some of its fields are blank or wrong.
+fn sketch_of(draft: Draft<Plan>) -> Plan {
+  Plan {
+    ..suggested,
+    ground: draft.ground.value() else suggested.ground,
+    height: draft.height.value() else suggested.height,
+    bell_left: draft.bell_left.value() else suggested.bell_left,
+  }
+}
+
 // The children are the form's buttons.
 view PlanFields(edit draft: Draft<Plan>, children: view()) {
+  live sketch = sketch_of(@draft)
+
   <div class="worksite">
     <div class="stack">
+      <div class="framed">
+        <Landscape plan={@sketch} role="img" aria-label="The site as planned">
+          <Belfry plan={@sketch}/>
+        </Landscape>
+      </div>
       <GroundFields draft={edit @draft}/>
     </div>
     <div class="card stack">

@@ -3,3 +3,4 @@
 .card:hover { border-color: var(--primary) }
 .stack { --gap: .4rem; padding: 1rem; overflow-wrap: anywhere }
 progress { width: 100% }
+.thumbnail { aspect-ratio: 11 / 6 }

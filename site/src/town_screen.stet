@@ -2,7 +2,9 @@
 import icons { Icon }
 import ../../share/bell
 import ../../src/towers { ListedTower }
+import ./landscape { Landscape }
 import ./layout { Shell }
+import ./masonry { Belfry, Block }
 
 view TownScreen() at "/" in Shell {
   live town = await Server.towers.list()
@@ -31,6 +33,10 @@ view TowerCard(tower: ListedTower) {
 
   <li>
     <a class="card" href="/towers/{tower.id}" aria-label={tower.plan.name}>
+      <Landscape plan={tower.plan} class="thumbnail" aria-hidden="true">
+        <Belfry plan={tower.plan} is_raised={tower.is_raised}/>
+        for stone in tower.stones { <Block place={stone.place}/> }
+      </Landscape>
       <div class="stack">
         <h2>{tower.plan.name}</h2>
         <progress aria-label="Height" max={tower.plan.height} value={@top}></progress>

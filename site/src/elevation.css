@@ -1,0 +1,6 @@
+.elevation { max-height: max(26rem, 100dvh - 14rem) }
+
+figcaption { gap: .25rem 1rem; margin: 0; padding: .5rem .75rem; font-size: .8rem }
+figcaption span { display: flex; align-items: center; gap: .35rem }
+i { width: 1.3rem; height: .8rem; border: 1px solid #6d5f4b; border-radius: 2px; background: var(--strain) }
+i.fresh { border-bottom: 4px solid var(--fresh-mortar) }

@@ -1,0 +1,26 @@
+text { font-size: 12.5px; text-anchor: middle; font-variant-numeric: tabular-nums }
+
+.block { fill: var(--strain, var(--stone)); stroke: #6d5f4b; stroke-width: 1.2; transition: fill .2s }
+.shade-1 { fill: color-mix(in srgb, var(--strain, var(--stone)) 94%, black) }
+.shade-2 { fill: color-mix(in srgb, var(--strain, var(--stone)) 85%, white) }
+.stone text { fill: #2b2216 }
+.stone-number { font-weight: 700 }
+.mortar { fill: var(--fresh-mortar); shape-rendering: crispEdges }
+
+.ground-load { fill: #f6e9cf }
+.ground-load text { font-size: 14px; font-weight: 600 }
+
+.goal { stroke: var(--foreground); stroke-width: 1.5; stroke-dasharray: 6 6; opacity: .45 }
+.goal-label { fill: var(--foreground); font-size: 14px; opacity: .8 }
+
+.belfry { opacity: .35 }
+.belfry.raised { opacity: 1 }
+.timber { fill: light-dark(#74492a, #a9764c); fill-rule: evenodd }
+.roof { fill: #a8442f }
+.bell { fill: #dca62f; stroke: #7c5510; stroke-width: 2; transform-origin: 72px -92px }
+
+@media (prefers-reduced-motion: no-preference) {
+  .raised .bell { animation: ring 1.6s ease-in-out 6 }
+}
+
+@keyframes ring { 25% { rotate: 14deg } 75% { rotate: -14deg } }

@@ -1,0 +1,92 @@
+// Each figure here was worked out by hand.
+import test_tabs { css }
+import server/scenarios { becomes_true, wait }
+import ../../share/moves { plain_plan }
+import ../../share/plan { Plan }
+import ../../share/stones { ground_like }
+import ../building { build, founded }
+import ../main { play }
+
+with scenarios, test_tabs
+
+test "a new site shows its ground, its height and where the bell will hang" {
+  play(() => {
+    (mabel, id) = founded(Plan { ..plain_plan(), ground: ground_like("##~~"), bell_left: 5 })
+    tab = mabel.open_tab("/")
+    tab.click("St. Anne's")
+    expect tab.address() == "/towers/{id}"
+    expect tab.texts(css(".stats dd")) == ["0 of 6", "0 of 0", "0 cwt", "0 cwt"]
+    expect tab.is_visible("No stone has been laid yet.")
+    expect tab.count(css(".water")) == 2 and tab.count(css(".water[x='72'], .water[x='108']")) == 2
+    expect tab.attribute(css(".belfry"), "transform") == "translate(180 -168)"
+  })
+}
+
+test "a bridge's stones, strains and ground loads are shown, and follow the mortar as it cures" {
+  play(() => {
+    (mabel, id) = founded(Plan { ..plain_plan(), ground: ground_like("#~~~#") })
+    build(mabel, id, [(1, 0, 1)])
+    wait(1h)
+    build(mabel, id, [(1, 4, 1)])
+    wait(23h + 59m)
+    build(mabel, id, [(2, 0, 5), (3, 1, 1)])
+    tab = mabel.open_tab("/towers/{id}")
+
+    // Each pier weighs 10 and takes 25 of the lintel. The nearer takes 3/4 of the top stone's 10.
+    expect tab.texts(css(".ground-load")) == ["42", "38"]
+    expect tab.texts(css(".ground-load[transform='translate(162 0)']")) == ["38"]
+    expect tab.texts(css(".stats dd")) == ["3 of 6", "3 of 4", "80 cwt", "80 cwt"]
+    expect tab.texts(css(".stone")) == ["4", "3 · 30%", "1", "2"]
+    expect tab.count(css(".block[x='0'][y='-56'][width='180']")) == 1
+    expect tab.texts(css(".burden small"))
+      == ["38 of 40 cwt, fresh", "42 of 120 cwt", "60 of 200 cwt, fresh", "10 of 40 cwt, fresh"]
+    expect tab.texts(css(".stone.strain-critical")) == ["2"] and tab.count(css(".mortar")) == 4
+
+    wait(65s)
+    expect tab.texts(css(".burden .number")) == ["35%", "32%", "30%", "25%"]
+    expect tab.count(css(".stone.strain-critical")) == 0 and tab.count(css(".mortar")) == 3
+  })
+}
+
+test "only the five most burdened stones are listed" {
+  play(() => {
+    (mabel, id) = founded(plain_plan())
+    build(mabel, id, [(1, 9, 5), (1, 0, 1), (2, 0, 1), (3, 0, 1), (1, 4, 2), (2, 4, 1)])
+    tab = mabel.open_tab("/towers/{id}")
+    expect tab.texts(css(".burden b")) == ["Stone 2", "Stone 3", "Stone 5", "Stone 1", "Stone 4"]
+    expect tab.texts(css(".burden .number")) == ["75%", "50%", "38%", "25%", "25%"]
+    expect tab.texts(css(".stone.strain-heavy")) == ["3", "2"]
+
+    tab.click("Towers")
+    expect tab.is_visible("3 of 6 courses · 6 stones") and tab.count(css(".block")) == 6
+  })
+}
+
+test "the bell's report says what it's waiting for, and until when" {
+  play(() => {
+    (mabel, id) = founded(plain_plan())
+    build(mabel, id, [(1, 0, 4), (2, 0, 4)])
+    wait(2h)
+    build(mabel, id, [(3, 0, 3)])
+    tab = mabel.open_tab("/towers/{id}")
+    expect tab.has_text(css(".bell-report"), "the top course leaves 1 bare.")
+    expect tab.is_visible("3 courses still to build.")
+
+    // Only the first stone would be overloaded, so the later ones needn't cure.
+    build(mabel, id, [(3, 3, 1)])
+    expect becomes_true(3s, () => tab.is_visible("The top could carry it once it cures."))
+    expect tab.has_text(css(".bell-report"), "strong enough on Mar 2, 2027, 9:00")
+    tab.close()
+    wait(22h)
+    expect mabel.open_tab("/towers/{id}").is_visible("The top could carry it now.")
+  })
+}
+
+test "the bell's report names a stone that it would crush" {
+  play(() => {
+    (mabel, id) = founded(Plan { ..plain_plan(), bell_weight: 200 })
+    build(mabel, id, [(1, 1, 2), (2, 0, 4)])
+    tab = mabel.open_tab("/towers/{id}")
+    expect tab.is_visible("Stone 1 would bear 260 cwt, and its mortar takes only 240.")
+  })
+}
