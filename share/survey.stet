@@ -36,6 +36,10 @@ pub fn Survey.fault(self) -> Reading? {
   @readings.first_where(reading => reading.trouble() is not none)
 }
 
+pub fn Survey.reading_of(self, number: Int) -> Reading? {
+  @readings.first_where(reading => reading.stone.number == number)
+}
+
 pub fn Survey.most_burdened(self, count: Size) -> List<Reading> {
   var ranked = @readings.sorted_by(reading => (-reading.percent(), reading.stone.number))
   ranked.truncate(count)

@@ -1,5 +1,9 @@
 .elevation { max-height: max(26rem, 100dvh - 14rem) }
 
+.cell { fill: transparent; stroke: var(--foreground); stroke-opacity: .06; cursor: crosshair }
+.in-hand { --outline: #1f8a4c; --tint: #c9f0d2d9; pointer-events: none }
+.in-hand.refused { --outline: #c92f24; --tint: #ffd0c9b3 }
+
 figcaption { gap: .25rem 1rem; margin: 0; padding: .5rem .75rem; font-size: .8rem }
 figcaption span { display: flex; align-items: center; gap: .35rem }
 i { width: 1.3rem; height: .8rem; border: 1px solid #6d5f4b; border-radius: 2px; background: var(--strain) }

@@ -1,26 +1,66 @@
 // The side view of a tower that's being built.
+import ../../share/plan { Height }
+import ../../share/stones { site_width }
 import ../../share/survey { Survey }
 import ../../src/building { Worksite }
+import ./geometry { course_size, span_size, top_of, x_of }
+import ./hand { Cell, Hand, Preview, unlaid }
 import ./landscape { Landscape }
-import ./masonry { Belfry, GroundLoads, LoadedStone }
+import ./masonry { Balance, Belfry, GroundLoads, LoadedStone, Outline }
 
-pub view Elevation(site: Worksite, surveyed: Survey) {
+// While a stone is in hand, this shows the loads as they would be with it.
+pub view Elevation(site: Worksite, surveyed: Survey, preview: Preview?, edit hand: Hand) {
+  live shown = preview?.surveyed else surveyed
+
   <figure class="framed">
-    <Landscape plan={site.plan} class="elevation" role="img" aria-label="Side view of the tower">
+    <Landscape plan={site.plan} class="elevation" role="group" aria-label="Side view of the tower">
       <Belfry plan={site.plan} is_raised={site.raised_at is not none}/>
-      for reading in surveyed.readings key reading.stone.number { <LoadedStone reading={reading}/> }
-      <GroundLoads loads={surveyed.on_ground}/>
+      if site.raised_at is none { <Grid height={site.plan.height} hand={edit @hand}/> }
+      for reading in @shown.readings if reading.stone.number != unlaid key reading.stone.number {
+        <LoadedStone reading={reading}/>
+      }
+      <GroundLoads loads={@shown.on_ground}/>
+      if preview is some(held) { <StoneInHand preview={held}/> }
     </Landscape>
     <Legend/>
   </figure>
 }
 
+view Grid(height: Height, edit hand: Hand) {
+  <g on.pointerleave={@hand.hovered = none}>
+    for course in 1..=height {
+      for span in 0..site_width {
+        <rect
+          class="cell"
+          x={x_of(span)}
+          y={top_of(course)}
+          width={span_size}
+          height={course_size}
+          on.pointerenter={if not event.touch { @hand.hovered = Cell { course, span } }}
+          on.click={@hand.chosen = Cell { course, span }}
+        />
+      }
+    }
+  </g>
+}
+
+// The plumb line hangs from the stone that would give way, or else from the one in hand.
+view StoneInHand(preview: Preview) {
+  <g class="in-hand" class.refused={preview.objection is not none}>
+    <Outline place={preview.place}/>
+    surveyed = preview.surveyed else return
+    watched = surveyed.fault()?.stone.number else unlaid
+    if surveyed.reading_of(watched) is some(reading) { <Balance reading={reading}/> }
+  </g>
+}
+
 view Legend() {
   <figcaption class="row muted">
-    <span><i class="strain-light"></i>"Under half its limit"</span>
+    <span><i class="strain-light"></i>"Lightly loaded"</span>
     <span><i class="strain-heavy"></i>"From 50%"</span>
     <span><i class="strain-critical"></i>"From 80%"</span>
     <span><i class="strain-light fresh"></i>"Fresh mortar"</span>
-    <span>"▾ Load on the ground, in cwt"</span>
+    <span>"◆ Center of a load"</span>
+    <span>"▾ Ground load, in cwt"</span>
   </figcaption>
 }

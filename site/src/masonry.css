@@ -7,6 +7,11 @@ text { font-size: 12.5px; text-anchor: middle; font-variant-numeric: tabular-num
 .stone-number { font-weight: 700 }
 .mortar { fill: var(--fresh-mortar); shape-rendering: crispEdges }
 
+.failing { --strain: #f2564a }
+.outline { fill: var(--tint, none); stroke: var(--outline); stroke-width: 3 }
+.bracket { fill: none; stroke: var(--foreground); stroke-width: 3; stroke-linejoin: round }
+.plumb { fill: #2b2216; stroke: white; stroke-width: 2; paint-order: stroke }
+
 .ground-load { fill: #f6e9cf }
 .ground-load text { font-size: 14px; font-weight: 600 }
 

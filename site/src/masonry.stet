@@ -28,7 +28,11 @@ pub view Block(place: Place) {
 pub view LoadedStone(reading: Reading, ...g) {
   live place = reading.stone.place
 
-  <g class="stone strain-{strain_at(reading.percent()).name}" ...>
+  <g
+    class="stone strain-{strain_at(reading.percent()).name}"
+    class.failing={reading.trouble() is not none}
+    ...
+  >
     <Block place={@place}/>
     for span in reading.supports if reading.stone.is_fresh {
       <rect
@@ -44,6 +48,28 @@ pub view LoadedStone(reading: Reading, ...g) {
       if @place.width > 1 { " · {reading.percent()}%" }
     </text>
   </g>
+}
+
+pub view Outline(place: Place) {
+  <rect
+    class="outline"
+    x={x_of(place.left)}
+    y={top_of(place.course)}
+    width={x_of(place.width)}
+    height={course_size}
+    rx="3"
+  />
+}
+
+// A plumb line through the center of a stone's load, and a bracket that it has to stay within.
+pub view Balance(reading: Reading) {
+  live bed = top_of(reading.stone.place.course - 1)
+  live center = reading.load.moment * span_size / (2 * reading.load.weight)
+
+  if (reading.supports.first(), reading.supports.last()) is (some(first), some(last)) {
+    <path class="bracket" d="M{x_of(first)} {@bed + 7}v-7H{x_of(last + 1)}v7"/>
+  }
+  <path class="plumb" transform="translate({@center} {@bed})" d="M-1-26h2V-8l5 7l-6 8l-6-8l5-7Z"/>
 }
 
 pub view GroundLoads(loads: [Load]) {

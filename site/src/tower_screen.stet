@@ -1,23 +1,40 @@
 // One tower, where the building is done.
+import widgets/shortcuts
 import ../../share/bell
 import ../../share/survey { Survey }
 import ../../src/building { Worksite }
 import ./elevation { Elevation }
+import ./hand { Hand }
+import ./keys
+import ./laying { LayingCard }
 import ./layout { Shell }
 import ./reports { BellReport, Figures, MostBurdened }
 
 view TowerScreen(id: Text) at "/towers/{id}" in Shell {
   live site = await Server.building.worksite(id)
   live surveyed = survey_of(@site)
+  live is_open = @site.raised_at is none
+  var hand = Hand {}
+  live preview = if @is_open { @hand.preview(@site.plan, @site.stones) } else { none }
+  var listener = shortcuts.Listener()
 
   <title>{@site.plan.name}</title>
-  <main class="flow">
+  <main
+    class="flow"
+    on.keydown={
+      gesture = @listener.press(event, keys.commands(@hand)) else return
+      keys.perform(gesture, edit @hand, @site.plan)
+    }
+  >
     <header>
       <hgroup><h1>{@site.plan.name}</h1><p>"Master mason: {@site.mason}"</p></hgroup>
     </header>
     <div class="worksite">
-      <Elevation site={@site} surveyed={@surveyed}/>
+      <Elevation site={@site} surveyed={@surveyed} preview={@preview} hand={edit @hand}/>
       <div class="stack beside">
+        if @is_open {
+          <LayingCard site={@site} preview={@preview} hand={edit @hand}/>
+        }
         <BellReport site={@site}/>
         <MostBurdened surveyed={@surveyed}/>
       </div>

@@ -1,0 +1,48 @@
+// The stone that a builder is holding, and what would happen if they laid it.
+import ../../share/moves { Objection }
+import ../../share/plan { Plan }
+import ../../share/stones { Course, Place, Span, Stone, Width, site_width }
+import ../../share/survey { Survey }
+
+pub data Cell { course: Course, span: Span }
+
+// The stone follows the pointer until a cell is `chosen`.
+pub data Hand { width: Width = 3, hovered: Cell? = none, chosen: Cell? = none }
+
+// The stone is centered on its cell, as far as the edges of the site allow.
+pub fn Hand.place(self) -> Place? {
+  cell = try (if @chosen is none { @hovered } else { @chosen })
+  left = (cell.span - @spans_left_of_grip()).clamp(0, site_width - @width)
+  Place { course: cell.course, left, width: @width }
+}
+
+fn Hand.spans_left_of_grip(self) -> Int { (@width - 1) / 2 }
+
+// The first nudge only sets the stone down where it's shown, or else on the ground under the bell.
+pub fn Hand.nudge(edit self, plan: Plan, right: Int = 0, up: Int = 0) {
+  (some(_), some(place)) = (@chosen, @place()) else {
+    @chosen = @hovered else Cell { course: 1, span: plan.bell_left + 1 }
+    return
+  }
+
+  @chosen = Cell {
+    course: (place.course + up).clamp(1, plan.height),
+    span: (place.left + @spans_left_of_grip() + right).clamp(0, site_width - 1),
+  }
+}
+
+pub fn Hand.put_away(edit self) { self = Hand { width: @width } }
+
+// The stone in hand has no number of its own until the server lays it.
+pub const unlaid = 0
+
+// `surveyed` is none if the stone doesn't fit, since there are then no loads to show.
+pub data Preview { place: Place, objection: Objection?, surveyed: Survey? }
+
+pub fn Hand.preview(self, plan: Plan, stones: [Stone]) -> Preview? {
+  place = try @place()
+  with_it = stones + [Stone { number: unlaid, place, is_fresh: true }]
+  objection = moves.objection_to(plan, with_it)
+  fits = objection is none | some(:unsound(_))
+  Preview { place, objection, surveyed: if fits { Survey(plan.ground, with_it) } else { none } }
+}

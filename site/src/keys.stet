@@ -1,0 +1,33 @@
+// The keyboard's shortcuts on a tower's screen.
+import widgets/shortcuts { Command }
+import ../../share/plan { Plan }
+import ../../share/stones { Width, max_width }
+import ./hand { Hand }
+
+pub type Gesture = pick_width(Width) | across(Int) | upward(Int) | put_away
+
+// The arrow keys scroll the page as usual until a place has been chosen.
+pub fn commands(hand: Hand) -> List<Command<Gesture>> {
+  var offered = List<Command<Gesture>>()
+  for width in 1..=max_width {
+    offered.push(Command { id: :pick_width(width), label: "{width} wide", keys: "{width}" })
+  }
+
+  offered.push(Command { id: :put_away, label: "Put the stone away", keys: "escape" })
+  if hand.chosen is none { return offered }
+
+  offered.push(Command { id: :across(-1), label: "Move left", keys: "left" })
+  offered.push(Command { id: :across(1), label: "Move right", keys: "right" })
+  offered.push(Command { id: :upward(1), label: "Move up", keys: "up" })
+  offered.push(Command { id: :upward(-1), label: "Move down", keys: "down" })
+  offered
+}
+
+pub fn perform(gesture: Gesture, edit hand: Hand, plan: Plan) {
+  match gesture {
+    :pick_width(width) => hand.width = width
+    :across(spans) => hand.nudge(plan, right: spans)
+    :upward(courses) => hand.nudge(plan, up: courses)
+    :put_away => hand.put_away()
+  }
+}

@@ -1,0 +1,97 @@
+// The controls for choosing a stone and laying it.
+import icons { Icon }
+import locale
+import widgets/toasts
+import ../../share/stones { Place, max_width, weight_per_span }
+import ../../src/building { Barrow, Worksite }
+import ./hand { Hand, Preview, unlaid }
+
+pub view LayingCard(site: Worksite, preview: Preview?, edit hand: Hand) {
+  action lay(place: Place) {
+    skip if running
+
+    number = await Server.building.lay(site.id, place)
+    @hand.put_away()
+    toasts.show("You laid stone {number}.", kind: :success)
+  }
+
+  <section class="card stack laying">
+    <h2><Icon name={icons.brick_wall}/>"Your stones"</h2>
+    <StonesLeft barrow={site.barrow}/>
+    <WidthPicker hand={edit @hand}/>
+    <div class="verdict" role="status">
+      if lay.running {
+        <p class="muted">"Spreading the mortar…"</p>
+      } else if preview is some(shown) {
+        <Verdict preview={shown}/>
+      } else {
+        <p class="muted">
+          "Pick a width, and then a place in the picture. You'll see if it would hold before you lay it."
+        </p>
+      }
+    </div>
+    <div class="row arrows">
+      <button class="icon" aria-label="Move left" on.click={@hand.nudge(site.plan, right: -1)}>
+        <Icon name={icons.arrow_left}/>
+      </button>
+      <button class="icon" aria-label="Move down" on.click={@hand.nudge(site.plan, up: -1)}>
+        <Icon name={icons.arrow_down}/>
+      </button>
+      <button class="icon" aria-label="Move up" on.click={@hand.nudge(site.plan, up: 1)}>
+        <Icon name={icons.arrow_up}/>
+      </button>
+      <button class="icon" aria-label="Move right" on.click={@hand.nudge(site.plan, right: 1)}>
+        <Icon name={icons.arrow_right}/>
+      </button>
+      <button
+        class="primary end"
+        disabled={@hand.chosen is none or preview?.objection is not none or site.barrow.left == 0}
+        on.click={if @hand.place() is some(place) { lay(place) }}
+      >
+        "Lay stone"
+      </button>
+    </div>
+  </section>
+}
+
+view StonesLeft(barrow: Barrow) {
+  if barrow.allowance == 0 {
+    <p>"The mason hasn't given you any stones for this tower."</p>
+  } else {
+    <div class="row pips">
+      for i in 0..barrow.allowance { <i class.spent={i >= barrow.left}></i> }
+      <b>"{barrow.left} of {barrow.allowance} left today"</b>
+      <small class="muted end">"More at {locale.moment_time(barrow.refilled_at)}"</small>
+    </div>
+  }
+}
+
+view WidthPicker(edit hand: Hand) {
+  <div class="widths" role="group" aria-label="Width">
+    for width in 1..=max_width {
+      <button
+        class="plain"
+        style.flex-grow={width}
+        aria-label="{width} wide"
+        aria-pressed={@hand.width == width}
+        on.click={@hand.width = width}
+      >
+        "{width}"
+      </button>
+    }
+  </div>
+}
+
+view Verdict(preview: Preview) {
+  live place = preview.place
+
+  if preview.objection is some(objection) {
+    <p class="danger">{objection.explained(new_number: unlaid)}</p>
+  } else if preview.surveyed is some(surveyed) {
+    worst = surveyed.readings.map(it => it.percent()).max() else return
+    <p class="success">"It would hold, with no stone over {worst}% of its limit."</p>
+  }
+  <small class="muted">
+    "Course {@place.course}, from span {@place.left + 1} · weighs {@place.width * weight_per_span} cwt"
+  </small>
+}

@@ -1,0 +1,105 @@
+import test_tabs { BrowserTab, css }
+import server/scenarios { becomes_true, wait }
+import ../../share/moves { plain_plan }
+import ../../share/stones { Place }
+import ../account { joined }
+import ../building { build, founded, seen_by }
+import ../main { play }
+
+with scenarios, test_tabs
+
+pub fn choose(tab: BrowserTab, course: Int, span: Int) {
+  tab.click(css(".cell[x='{36 * span}'][y='{-28 * course}']"))
+}
+
+test "a builder lays their stones, and a neighbor sees each one arrive" {
+  play(() => {
+    (mabel, id) = founded(plain_plan(allowance: 2))
+    (tab, neighbor) = (joined("ann").open_tab("/towers/{id}"), mabel.open_tab("/towers/{id}"))
+    expect tab.is_visible("2 of 2 left today") and tab.is_disabled("Lay stone")
+
+    choose(tab, 1, 5)
+    tab.click("Lay stone")
+    expect tab.is_visible("You laid stone 1.") and tab.is_visible("1 of 2 left today")
+    expect tab.count(css(".pips .spent")) == 1 and tab.count(css(".in-hand")) == 0
+
+    tab.click("5 wide")
+    choose(tab, 1, 19)
+    tab.click("Lay stone")
+    expect seen_by(mabel, id).stones.map(it => it.place)
+      == [Place { course: 1, left: 4, width: 3 }, Place { course: 1, left: 15, width: 5 }]
+    expect becomes_true(3s, () => neighbor.count(css(".stone")) == 2)
+    expect neighbor.is_visible("2 of 2 left today")
+
+    choose(tab, 1, 10)
+    expect tab.is_visible("0 of 2 left today") and tab.is_disabled("Lay stone")
+  })
+}
+
+test "the picture shows the loads as they would be, and marks the stone that would give way" {
+  play(() => {
+    (mabel, id) = founded(plain_plan())
+    build(mabel, id, [(1, 2, 1)])
+    tab = mabel.open_tab("/towers/{id}")
+    tab.hover(css(".cell[x='72'][y='-56']"))
+    expect tab.is_visible("It would hold, with no stone over 100% of its limit.")
+    expect tab.is_visible("Course 2, from span 2 · weighs 30 cwt")
+    expect tab.texts(css(".ground-load")) == ["40"] and tab.is_disabled("Lay stone")
+
+    choose(tab, 2, 2)
+    expect not tab.is_disabled("Lay stone")
+    tab.click("5 wide")
+    expect tab.is_visible("Stone 1 would bear 60 cwt, and its fresh mortar takes only 40.")
+    expect tab.texts(css(".stone.failing")) == ["1"] and tab.is_disabled("Lay stone")
+    expect tab.attribute(css(".plumb"), "transform") == "translate(90 0)"
+    expect tab.texts(css(".stats dd")) == ["1 of 6", "1 of 1", "10 cwt", "10 cwt"]
+  })
+}
+
+test "the buttons and the keys move a stone, and keep it on the site" {
+  play(() => {
+    (mabel, id) = founded(plain_plan(height: 2))
+    tab = mabel.open_tab("/towers/{id}")
+    for _ in 0..3 { tab.click("Move left") }
+    tab.click("Move right")
+    for _ in 0..3 { tab.click("Move up") }
+    expect tab.is_visible("Course 2, from span 2 · weighs 30 cwt")
+
+    for key in ["down", "down", "right", "right", "left", "2"] { tab.press(key) }
+    expect tab.is_visible("Course 1, from span 4 · weighs 20 cwt")
+    tab.press("escape")
+    expect tab.count(css(".in-hand")) == 0
+  })
+}
+
+test "a stone that looked safe is refused if a neighbor's got there first" {
+  play(() => {
+    (mabel, id) = founded(plain_plan(allowance: 3))
+    build(mabel, id, [(1, 1, 2), (2, 0, 5)])
+    tab = joined("ann").open_tab("/towers/{id}")
+    tab.click("1 wide")
+    choose(tab, 3, 0)
+    tab.set_network(:late_request(2s))
+    tab.click("Lay stone")
+    build(mabel, id, [(3, 3, 1)])
+    wait(10s)
+    expect tab.has_text(
+      test_tabs.role(:alert),
+      "Stone 1 would bear 90 cwt, and its fresh mortar takes only 80.",
+    )
+    expect tab.is_visible("3 of 3 left today") and seen_by(mabel, id).stones.size == 3
+  })
+}
+
+test "a stone is laid once, whatever the network does" {
+  play(() => {
+    (mabel, id) = founded(plain_plan(allowance: 3))
+    tab = mabel.open_tab("/towers/{id}")
+    choose(tab, 1, 5)
+    tab.set_network(each(:lost_request(1), :lost_reply(1), :repeat(5s)))
+    tab.click("Lay stone")
+    expect becomes_true(45s, () => tab.is_visible("You laid stone 1."))
+    wait(10s)
+    expect tab.is_visible("2 of 3 left today") and tab.count(css(".stone")) == 1
+  })
+}
