@@ -17,9 +17,26 @@ pub fn check_may_found(user: User) {
   if not may_found(user) { fail calls.forbidden("Only a mason can found a tower.") }
 }
 
-pub type TowerAction = see | build
+// To oversee a tower is to remove a stone, change the plan, set an allowance or raise the bell.
+pub type TowerAction = see | build | oversee
+
+// Returns why `user` may not do `action` to this tower, or none if they may. The queries ask this
+// too, so the page offers only what the server would allow.
+pub fn refusal(user: User, saved: Tower, action: TowerAction) -> Str? {
+  role = roles.with_rank(user.role)
+  tower_rules(action, role, is_theirs: saved.mason_id == user.id)
+}
+
+// The first row that matches wins.
+table tower_rules(action: TowerAction, role: Role, is_theirs: Bool) -> Str? {
+  :see or :build | _                | _    => none
+  :oversee       | :mason or :admin | true => none
+  :oversee       | _                | _    => "Only this tower's mason can do that."
+}
 
 // Returns the tower if `user` may do `action` to it. Otherwise the page shows why they may not.
-pub fn tower_for(db: State, _user: User, id: Str, _action: TowerAction) -> Tower {
-  db.towers.get(id) else fail calls.not_found("There's no such tower.")
+pub fn tower_for(db: State, user: User, id: Str, action: TowerAction) -> Tower {
+  saved = db.towers.get(id) else fail calls.not_found("There's no such tower.")
+  if refusal(user, saved, action) is some(reason) { fail calls.forbidden(reason) }
+  saved
 }

@@ -5,6 +5,7 @@ import ../share/moves { plain_plan }
 import ./account { joined, signed_in }
 import ./building { build }
 import ./main { play }
+import ./oversight
 import ./people { invited }
 import ./towers
 
@@ -49,15 +50,17 @@ const only_for_admins = """
 fn set_up_users(name: Str) -> Customer {
   (user, signed_out, admin) = (joined(name), joined("old-{name}"), signed_in("admin"))
   expect signed_out.post("/_calls/sign_out", "").status() == 204
-  ((clerk, _), (leaver, leaver_id)) =
-    (invited("clerk-{name}", :mason), invited("left-{name}", :mason))
+  ((mason, _), (leaver, leaver_id)) =
+    (invited("mason-{name}", :mason), invited("left-{name}", :mason))
   _ = leaver.send(Server.towers.found(plain_plan()))
-  build(user, clerk.send(Server.towers.found(plain_plan())), [(1, 0, 4)])
+  id = mason.send(Server.towers.found(plain_plan()))
+  build(user, id, [(1, 0, 4), (1, 9, 1)])
+  mason.send(Server.oversight.remove_stone(id, 2))
   Customer {
     people: [user],
-    staff: [copy admin, copy clerk],  // They may see every user's data.
-    staff_only: ["/_calls/people/*", "/_calls/towers/found"],
-    refused: [(signed_out, "/_calls/account/my_name"), (clerk, only_for_admins)],
+    staff: [copy admin, copy mason],  // They may see every user's data.
+    staff_only: ["/_calls/people/*", "/_calls/towers/found", "/_calls/oversight/*"],
+    refused: [(signed_out, "/_calls/account/my_name"), (mason, only_for_admins)],
     leavers: [(leaver, admin.new_call(Server.people.set_disabled(leaver_id, true)))],
   }
 }

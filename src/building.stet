@@ -22,6 +22,7 @@ pub data Worksite {
   marks: List<Mark>,
   barrow: Barrow,
   raised_at: Moment?,
+  may_oversee: Bool,
 }
 
 export query worksite(user: User, db: State, now: Now, id: Text) -> Worksite {
@@ -34,6 +35,7 @@ export query worksite(user: User, db: State, now: Now, id: Text) -> Worksite {
     marks: saved.stones.map(stone => mark_of(db, stone, user.id)),
     barrow: barrow_of(db, id, saved, user.id, now),
     raised_at: saved.raised_at,
+    may_oversee: access.refusal(user, saved, :oversee) is none,
   }
 }
 

@@ -39,3 +39,10 @@ pub fn is_within_allowances(before: State, after: State, tx: Tx) -> Bool {
       or before.laid_on(today, id, tx.user_id) + count <= tally <= was.allowance_of(tx.user_id)
   }) and after.tallies.all_changes(before.tallies, (_, was, now) => (now else 0) >= (was else 0))
 }
+
+pub fn is_overseen_by_its_mason(was: Tower, now: Tower, tx: Tx) -> Bool {
+  if tx.user_id == was.mason_id and tx.role >= Role.mason.rank() { return true }
+  was.stones.all(stone => now.stones.has(stone))
+    and now.plan == was.plan
+    and now.raised_at == was.raised_at
+}

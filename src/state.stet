@@ -80,5 +80,11 @@ pub State is saved_state.Stored {
       rules.is_within_allowances(before, after, tx),
     )
     proved require kept_allowances
+
+    kept_oversight = tx.keeps_rule(
+      "only a tower's mason removes a stone, changes its plan or allowances, or raises its bell",
+      all_edits(before, after, (_, was, now) => rules.is_overseen_by_its_mason(was, now, tx)),
+    )
+    proved require kept_oversight
   }
 }

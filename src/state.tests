@@ -83,3 +83,12 @@ test "nobody lays more stones in a day than their allowance" {
 
   expect untallied.contains("allowance")
 }
+
+test "only a tower's mason removes a stone or changes its plan" {
+  expect broken_by("mabel", db => edit_tower(edit db, it => it.stones.clear())) == ""
+  other = each("ann", "max", "admin")
+  expect broken_by(other, db => edit_tower(edit db, it => it.stones.clear()))
+    .contains("tower's mason")
+  expect broken_by(other, db => edit_tower(edit db, it => { it.plan.allowance = 9 }))
+    .contains("tower's mason")
+}

@@ -1,7 +1,7 @@
 // The side view of a tower that's being built.
 import ../../share/plan { Height }
 import ../../share/stones { site_width }
-import ../../share/survey { Survey }
+import ../../share/survey { Reading, Survey }
 import ../../src/building { Worksite }
 import ./geometry { course_size, span_size, top_of, x_of }
 import ./hand { Cell, Hand, Preview, unlaid }
@@ -9,7 +9,13 @@ import ./landscape { Landscape }
 import ./masonry { Balance, Belfry, GroundLoads, LoadedStone, Outline }
 
 // While a stone is in hand, this shows the loads as they would be with it.
-pub view Elevation(site: Worksite, surveyed: Survey, preview: Preview?, edit hand: Hand) {
+pub view Elevation(
+  site: Worksite,
+  surveyed: Survey,
+  preview: Preview?,
+  inspected: Reading?,
+  edit hand: Hand,
+) {
   live shown = preview?.surveyed else surveyed
 
   <figure class="framed">
@@ -17,27 +23,40 @@ pub view Elevation(site: Worksite, surveyed: Survey, preview: Preview?, edit han
       <Belfry plan={site.plan} is_raised={site.raised_at is not none}/>
       if site.raised_at is none { <Grid height={site.plan.height} hand={edit @hand}/> }
       for reading in @shown.readings if reading.stone.number != unlaid key reading.stone.number {
-        <LoadedStone reading={reading}/>
+        stone = reading.stone
+        <LoadedStone
+          reading={reading}
+          role="button"
+          tabindex="0"
+          aria-label="Stone {stone.number}, in course {stone.place.course}"
+          on.click={@hand.inspect(stone.number)}
+          on.keydown.enter={@hand.inspect(stone.number)}
+        />
       }
       <GroundLoads loads={@shown.on_ground}/>
       if preview is some(held) { <StoneInHand preview={held}/> }
+      if inspected is some(reading) {
+        <g class="picked"><Outline place={reading.stone.place}/><Balance reading={reading}/></g>
+      }
     </Landscape>
     <Legend/>
   </figure>
 }
 
+// This is for the pointer. The keyboard reaches the same places by the buttons beside the picture.
 view Grid(height: Height, edit hand: Hand) {
   <g on.pointerleave={@hand.hovered = none}>
     for course in 1..=height {
       for span in 0..site_width {
         <rect
           class="cell"
+          role="presentation"
           x={x_of(span)}
           y={top_of(course)}
           width={span_size}
           height={course_size}
           on.pointerenter={if not event.touch { @hand.hovered = Cell { course, span } }}
-          on.click={@hand.chosen = Cell { course, span }}
+          on.click={@hand.choose(Cell { course, span })}
         />
       }
     }

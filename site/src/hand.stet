@@ -6,8 +6,13 @@ import ../../share/survey { Survey }
 
 pub data Cell { course: Course, span: Span }
 
-// The stone follows the pointer until a cell is `chosen`.
-pub data Hand { width: Width = 3, hovered: Cell? = none, chosen: Cell? = none }
+// The stone follows the pointer until a cell is `chosen`. It's put away to inspect one that's laid.
+pub data Hand {
+  width: Width = 3,
+  hovered: Cell? = none,
+  chosen: Cell? = none,
+  inspected: Int? = none,
+}
 
 // The stone is centered on its cell, as far as the edges of the site allow.
 pub fn Hand.place(self) -> Place? {
@@ -31,6 +36,8 @@ pub fn Hand.nudge(edit self, plan: Plan, right: Int = 0, up: Int = 0) {
   }
 }
 
+pub fn Hand.choose(edit self, cell: Cell) { self = Hand { width: @width, chosen: cell } }
+pub fn Hand.inspect(edit self, number: Int) { self = Hand { width: @width, inspected: number } }
 pub fn Hand.put_away(edit self) { self = Hand { width: @width } }
 
 // The stone in hand has no number of its own until the server lays it.

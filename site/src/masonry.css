@@ -3,6 +3,8 @@ text { font-size: 12.5px; text-anchor: middle; font-variant-numeric: tabular-num
 .block { fill: var(--strain, var(--stone)); stroke: #6d5f4b; stroke-width: 1.2; transition: fill .2s }
 .shade-1 { fill: color-mix(in srgb, var(--strain, var(--stone)) 94%, black) }
 .shade-2 { fill: color-mix(in srgb, var(--strain, var(--stone)) 85%, white) }
+.stone { cursor: pointer }
+.stone:focus:not(:focus-visible) { outline: none }
 .stone text { fill: #2b2216 }
 .stone-number { font-weight: 700 }
 .mortar { fill: var(--fresh-mortar); shape-rendering: crispEdges }

@@ -27,14 +27,18 @@ fn weight_above(site: Worksite) -> Int {
     + (if site.raised_at is none { 0 } else { site.plan.bell_weight })
 }
 
-pub view MostBurdened(surveyed: Survey) {
+pub view MostBurdened(surveyed: Survey, on.inspect: Int) {
   <section class="card stack burdened">
     <h2><Icon name={icons.weight}/>"Most burdened"</h2>
     if surveyed.readings.is_empty() { <p class="muted">"No stone has been laid yet."</p> }
     <ol>
       for reading in surveyed.most_burdened(5) key reading.stone.number {
         <li class="strain-{strain_at(reading.percent()).name}">
-          <div class="burden">
+          <button
+            class="plain burden"
+            aria-label="Inspect stone {reading.stone.number}"
+            on.click={on.inspect(reading.stone.number)}
+          >
             <b>"Stone {reading.stone.number}"</b>
             <small class="muted">
               "{reading.load.weight} of {reading.stone.limit()} cwt"
@@ -42,7 +46,7 @@ pub view MostBurdened(surveyed: Survey) {
             </small>
             <span class="number">"{reading.percent()}%"</span>
             <span class="gauge"><span style.width="{reading.percent()}%"></span></span>
-          </div>
+          </button>
         </li>
       }
     </ol>

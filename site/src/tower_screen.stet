@@ -9,13 +9,20 @@ import ./keys
 import ./laying { LayingCard }
 import ./layout { Shell }
 import ./reports { BellReport, Figures, MostBurdened }
+import ./stone_card { StoneCard }
 
 view TowerScreen(id: Text) at "/towers/{id}" in Shell {
   live site = await Server.building.worksite(id)
   live surveyed = survey_of(@site)
   live is_open = @site.raised_at is none
   var hand = Hand {}
-  live preview = if @is_open { @hand.preview(@site.plan, @site.stones) } else { none }
+  live inspected = if @hand.inspected is some(number) { @surveyed.reading_of(number) } else { none }
+  live preview = if @is_open and @inspected is none {
+    @hand.preview(@site.plan, @site.stones)
+  } else {
+    none
+  }
+
   var listener = shortcuts.Listener()
 
   <title>{@site.plan.name}</title>
@@ -30,13 +37,21 @@ view TowerScreen(id: Text) at "/towers/{id}" in Shell {
       <hgroup><h1>{@site.plan.name}</h1><p>"Master mason: {@site.mason}"</p></hgroup>
     </header>
     <div class="worksite">
-      <Elevation site={@site} surveyed={@surveyed} preview={@preview} hand={edit @hand}/>
+      <Elevation
+        site={@site}
+        surveyed={@surveyed}
+        preview={@preview}
+        inspected={@inspected}
+        hand={edit @hand}
+      />
       <div class="stack beside">
-        if @is_open {
+        if @inspected is some(reading) {
+          <StoneCard site={@site} reading={reading} on.close={@hand.put_away()}/>
+        } else if @is_open {
           <LayingCard site={@site} preview={@preview} hand={edit @hand}/>
         }
         <BellReport site={@site}/>
-        <MostBurdened surveyed={@surveyed}/>
+        <MostBurdened surveyed={@surveyed} on.inspect={@hand.inspect(value)}/>
       </div>
       <div class="stack below">
         <Figures site={@site} surveyed={@surveyed}/>

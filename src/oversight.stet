@@ -1,0 +1,19 @@
+// What a tower's mason does to it.
+import calls
+import server/backend { Tx, User }
+import ./access
+import ./state { State }
+
+// A stone never changes and its number is never used again, so the number says all that was seen.
+export mutation remove_stone(user: User, edit db: State, edit tx: Tx, id: Text, number: Int) {
+  var changed = access.tower_for(db, user, id, :oversee)
+  at = changed.stones.find_where(stone => stone.number == number)
+    else fail calls.invalid("Stone {number} isn't in the tower any more.")
+
+  _ = changed.stones.remove(at)
+  if changed.objection_at(tx.now) is some(objection) {
+    fail calls.invalid("Stone {number} has to stay. {objection.explained()}")
+  }
+
+  db.towers.put(id, changed)
+}

@@ -1,0 +1,90 @@
+import tasks
+import test_tabs { css }
+import server/scenarios { becomes_true, wait }
+import ../share/moves { plain_plan }
+import ./account { joined, signed_in }
+import ./building { build, founded, laying, seen_by }
+import ./main { play }
+import ./people { invited }
+
+with scenarios
+
+test "only a tower's own mason removes a stone, and its builder doesn't get it back" {
+  play(() => {
+    ((mabel, id), ann) = (founded(plain_plan(allowance: 2)), joined("ann"))
+    build(ann, id, [(1, 0, 2)])
+    removal = Server.oversight.remove_stone(id, 1)
+    for other in [copy ann, invited("max", :mason).0, signed_in("admin")] {
+      expect not seen_by(other, id).may_oversee
+      expect other.send(removal) fails e and e.message == "Only this tower's mason can do that."
+    }
+
+    mabel.send(removal)
+    expect seen_by(ann, id).barrow.left == 1
+
+    // A screen that's behind can't remove the stone that has taken its place.
+    build(ann, id, [(1, 0, 2)])
+    expect mabel.send(removal) fails e and e.message == "Stone 1 isn't in the tower any more."
+  })
+}
+
+test "a support, a counterweight and a stone that shares a load all have to stay" {
+  play(() => {
+    (mabel, id) = founded(plain_plan())
+    build(mabel, id, [(1, 0, 2), (2, 0, 4), (3, 0, 1), (3, 3, 1)])
+    build(mabel, id, [(1, 11, 1), (1, 12, 1), (2, 10, 4)])
+    for (number, reason) in [
+      (1, "Stone 2 would have nothing"),
+      (3, "Stone 2 would tip to the right"),
+      (5, "Stone 6 would bear 50 cwt"),
+    ] {
+      expect mabel.send(Server.oversight.remove_stone(id, number)) fails e
+        and e.message.starts_with("Stone {number} has to stay. {reason}")
+    }
+
+    expect seen_by(mabel, id).stones.size == 7
+  })
+}
+
+test "a stone can't both be removed and be built on at the same time" {
+  play(() => {
+    ((mabel, id), ann) = (founded(plain_plan()), joined("ann"))
+    build(mabel, id, [(1, 0, 2)])
+    simulate(only: [], () => {
+      replies = tasks.map_index(2, i => {
+        if i == 0 { return ann.post_call(laying(id, 2, 0, 2)) }
+        mabel.post_call(Server.oversight.remove_stone(id, 1))
+      })
+
+      expect replies.count(reply => reply.status() == 200) == 1
+      expect seen_by(ann, id).stones.size == (if replies[0].status() == 200 { 2 } else { 0 })
+    })
+  })
+}
+
+test "anyone can inspect a stone, and the mason can then remove it" with test_tabs {
+  play(() => {
+    ((mabel, id), ann) = (founded(plain_plan()), joined("ann"))
+    build(ann, id, [(1, 0, 3), (2, 0, 2)])
+    wait(3h)
+    (tab, anns) = (mabel.open_tab("/towers/{id}"), ann.open_tab("/towers/{id}"))
+    anns.click("Inspect stone 1")
+    expect anns.texts(css(".inspected dd"))
+      == ["30 cwt", "20 cwt", "70 cwt more", "Cures Mar 2, 2027, 9:00 AM"]
+    expect anns.is_visible("Laid by you, 3 hours ago") and not anns.is_visible("Remove stone")
+
+    tab.click("Stone 1, in course 1")
+    expect tab.is_visible("Laid by ann, 3 hours ago") and tab.is_disabled("Remove stone")
+    expect tab.is_visible("It has to stay. Stone 2 would have nothing firm under it.")
+    tab.click("Stone 2, in course 2")
+    anns.click("Stone 2, in course 2")
+    tab.click("Remove stone")
+    tab.click("Remove")
+    expect tab.is_visible("You removed stone 2.")
+    expect becomes_true(3s, () => anns.texts(css(".stone")) == ["1 · 25%"])
+
+    // Ann was looking at the stone that has gone, and can carry on building.
+    anns.hover(css(".cell[x='36'][y='-56']"))
+    expect anns.is_visible("It would hold, with no stone over 50% of its limit.")
+  })
+}
