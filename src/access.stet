@@ -23,6 +23,10 @@ pub type TowerAction = see | build | oversee
 // Returns why `user` may not do `action` to this tower, or none if they may. The queries ask this
 // too, so the page offers only what the server would allow.
 pub fn refusal(user: User, saved: Tower, action: TowerAction) -> Str? {
+  if saved.raised_at is not none and action is not :see {
+    return "The bell has been raised, so this tower is finished."
+  }
+
   role = roles.with_rank(user.role)
   tower_rules(action, role, is_theirs: saved.mason_id == user.id)
 }

@@ -1,3 +1,4 @@
+import calls { Seen }
 import server/access_test { Customer }
 import server/scenarios { anonymous }
 import server/two_worlds
@@ -56,6 +57,9 @@ fn set_up_users(name: Str) -> Customer {
   id = mason.send(Server.towers.found(plain_plan()))
   build(user, id, [(1, 0, 4), (1, 9, 1)])
   mason.send(Server.oversight.remove_stone(id, 2))
+  low = mason.send(Server.towers.found(plain_plan(height: 2)))
+  build(user, low, [(1, 0, 4), (2, 0, 4)])
+  mason.send(Server.oversight.raise_bell(low, Seen.of(plain_plan(height: 2))))
   Customer {
     people: [user],
     staff: [copy admin, copy mason],  // They may see every user's data.

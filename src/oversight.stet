@@ -1,6 +1,7 @@
 // What a tower's mason does to it.
-import calls
+import calls { Seen }
 import server/backend { Tx, User }
+import ../share/plan { Plan }
 import ./access
 import ./state { State }
 
@@ -15,5 +16,17 @@ export mutation remove_stone(user: User, edit db: State, edit tx: Tx, id: Text, 
     fail calls.invalid("Stone {number} has to stay. {objection.explained()}")
   }
 
+  db.towers.put(id, changed)
+}
+
+// This can't be undone, so it's refused if the plan isn't the one that the mason was looking at.
+export mutation raise_bell(user: User, edit db: State, edit tx: Tx, id: Text, seen: Seen<Plan>) {
+  var changed = access.tower_for(db, user, id, :oversee)
+  seen.check_unchanged(changed.plan)
+  if not changed.can_raise_bell_at(tx.now) {
+    fail calls.invalid("The bell has to wait until the tower has its full height and can carry it.")
+  }
+
+  changed.raised_at = tx.now
   db.towers.put(id, changed)
 }

@@ -46,3 +46,7 @@ pub fn is_overseen_by_its_mason(was: Tower, now: Tower, tx: Tx) -> Bool {
     and now.plan == was.plan
     and now.raised_at == was.raised_at
 }
+
+pub fn is_finished_properly(was: Tower, now: Tower, tx: Tx) -> Bool {
+  was.raised_at is none and (now.raised_at is none or now.can_raise_bell_at(tx.now))
+}

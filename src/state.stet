@@ -86,5 +86,11 @@ pub State is saved_state.Stored {
       all_edits(before, after, (_, was, now) => rules.is_overseen_by_its_mason(was, now, tx)),
     )
     proved require kept_oversight
+
+    kept_finish = tx.keeps_rule(
+      "the bell is only raised on a tower that's ready, which then never changes",
+      all_edits(before, after, (_, was, now) => rules.is_finished_properly(was, now, tx)),
+    )
+    proved require kept_finish
   }
 }

@@ -28,14 +28,13 @@ fn force_stone(edit db: State, builder_id: Str, place: Place, laid_at: Moment = 
 const free_place = Place { course: 1, left: 9, width: 2 }
 
 // Returns the name of the first rule that this edit breaks, or "". Mabel and Max are masons.
-fn broken_by(user_id: Str, make_edit: fn(edit State)) -> Text {
+fn broken_by(user_id: Str, before: State = sample_state(), make_edit: fn(edit State)) -> Text {
   role: Role = match user_id {
     "admin" => :admin
     "mabel" | "max" => :mason
     else => :builder
   }
 
-  before = sample_state()
   var after = copy before, tx = saved_state.fake_tx(user_id, today, role.rank())
   make_edit(edit after)
   saved_state.run_rules(before, after, edit tx)
@@ -91,4 +90,14 @@ test "only a tower's mason removes a stone or changes its plan" {
     .contains("tower's mason")
   expect broken_by(other, db => edit_tower(edit db, it => { it.plan.allowance = 9 }))
     .contains("tower's mason")
+}
+
+test "the bell is only raised on a tower that's ready, which then never changes" {
+  expect broken_by("mabel", db => edit_tower(edit db, it => { it.raised_at = today }))
+    .contains("ready")
+
+  var finished = sample_state()
+  edit_tower(edit finished, it => { it.raised_at = today })
+  expect broken_by("bo", before: finished, db => force_stone(edit db, "bo", free_place))
+    .contains("never changes")
 }

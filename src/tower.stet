@@ -1,4 +1,5 @@
 // A tower as it's saved, and how its mortar cures.
+import ../share/bell
 import ../share/moves { Objection }
 import ../share/plan { Plan }
 import ../share/stones { Place, Stone }
@@ -38,4 +39,8 @@ pub fn Tower.stones_at(self, now: Moment) -> List<Stone> { @stones.map(stone => 
 
 pub fn Tower.objection_at(self, now: Moment) -> Objection? {
   moves.objection_to(@plan, @stones_at(now))
+}
+
+pub fn Tower.can_raise_bell_at(self, now: Moment) -> Bool {
+  bell.can_be_raised(@plan, @stones_at(now))
 }

@@ -1,10 +1,13 @@
 // What everyone can read about a tower, beside its picture.
+import calls
 import icons { Icon }
 import locale
+import widgets/dialog
 import ../../share/bell
 import ../../share/moves { Objection }
 import ../../share/survey { Survey }
 import ../../src/building { Worksite }
+import ../../src/oversight
 import ./masonry { strain_at }
 
 pub view Figures(site: Worksite, surveyed: Survey) {
@@ -66,6 +69,7 @@ pub view BellReport(site: Worksite) {
       </p>
     } else {
       <BellTrial site={site}/>
+      if bell.can_be_raised(site.plan, site.stones) { <Raising site={site}/> }
     }
   </section>
 }
@@ -93,5 +97,25 @@ view BellTrial(site: Worksite) {
   }
   if @to_go > 0 {
     <p class="muted">"{@to_go.with_noun("course", "courses")} still to build."</p>
+  }
+}
+
+view Raising(site: Worksite) {
+  live decision = calls.deciding_on(site.plan)
+
+  if site.may_oversee {
+    <button
+      class="primary"
+      on.click={
+        detail = "That finishes the tower. No stone can be laid or removed afterward."
+        if await dialog.confirm("Raise the bell?", detail: detail, accept: "Raise it") {
+          await Server.oversight.raise_bell(site.id, @decision.seen)
+        }
+      }
+    >
+      "Raise the bell"
+    </button>
+  } else {
+    <p>"The tower is ready for {site.mason} to raise it."</p>
   }
 }

@@ -4,3 +4,4 @@
 .stack { --gap: .4rem; padding: 1rem; overflow-wrap: anywhere }
 progress { width: 100% }
 .thumbnail { aspect-ratio: 11 / 6 }
+.badge { position: absolute; inset: .75rem auto auto .75rem; background: var(--card) }

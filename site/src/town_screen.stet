@@ -37,6 +37,7 @@ view TowerCard(tower: ListedTower) {
         <Belfry plan={tower.plan} is_raised={tower.is_raised}/>
         for stone in tower.stones { <Block place={stone.place}/> }
       </Landscape>
+      if tower.is_raised { <span class="badge success">"The bell is raised"</span> }
       <div class="stack">
         <h2>{tower.plan.name}</h2>
         <progress aria-label="Height" max={tower.plan.height} value={@top}></progress>

@@ -1,0 +1,76 @@
+import calls { Seen }
+import test_tabs { css }
+import server/scenarios { becomes_true, kill, start, wait }
+import ../../share/moves { plain_plan }
+import ../../share/plan { Plan }
+import ../../share/stones { ground_like }
+import ../account { joined }
+import ../building { build, founded, laying }
+import ../main { play }
+import ../oversight
+
+with scenarios
+
+test "two people bridge the millstream in three days, and raise the bell" with test_tabs {
+  play(() => {
+    millstream = Plan {
+      ..plain_plan(height: 10, allowance: 3),
+      ground: ground_like("########~~~~"),
+      bell_left: 8,
+      bell_weight: 120,
+    }
+
+    ((mabel, id), ann) = (founded(millstream), joined("ann"))
+    raising = Server.oversight.raise_bell(id, Seen.of(millstream))
+
+    // Two corbels with counterweights reach out from the banks, and a lintel joins them.
+    build(ann, id, [(1, 4, 5), (1, 11, 5), (2, 4, 4)])
+    build(mabel, id, [(2, 12, 4), (2, 8, 4), (3, 8, 4)])
+    wait(24h)
+    expect mabel.send(raising) fails e and e.message.starts_with("The bell has to wait")
+    build(ann, id, [(4, 8, 4), (5, 8, 4), (6, 8, 4)])
+    build(mabel, id, [(7, 8, 4)])
+    expect mabel.send(laying(id, 8, 8, 4)) fails e and e.message.contains("fresh mortar")
+    wait(24h)
+    build(ann, id, [(8, 8, 4), (9, 8, 4), (10, 8, 4)])
+    expect mabel.send(raising) fails e and e.message.starts_with("The bell has to wait")
+    early = mabel.open_tab("/towers/{id}")
+    expect not early.is_visible("Raise the bell")
+    early.close()
+
+    wait(24h)
+    kill()
+    start([])
+    (tab, anns) = (mabel.open_tab("/towers/{id}"), ann.open_tab("/towers/{id}"))
+    expect anns.is_visible("The tower is ready for mabel to raise it.")
+    expect ann.send(raising) fails e and e.kind is :forbidden
+    stale = Seen.of(Plan { ..millstream, bell_weight: 100 })
+    expect mabel.send(Server.oversight.raise_bell(id, stale)) fails e
+      and e.code == "changed_elsewhere"
+    tab.click("Raise the bell")
+    tab.click("Raise it")
+
+    // The stones weigh 540, and the bell 120.
+    expect becomes_true(3s, () => anns.count(css(".belfry.raised")) == 1)
+    expect anns.texts(css(".stats dd")) == ["10 of 10", "0 of 13", "660 cwt", "660 cwt"]
+    expect anns.texts(css(".burden small"))[0] == "480 of 480 cwt"
+    expect anns.has_text(css(".bell-report"), "It was raised on Mar 4, 2027")
+    expect not anns.is_visible("Lay stone")
+    anns.click("Towers")
+    expect anns.is_visible("The bell is raised")
+  })
+}
+
+test "a finished tower can't be changed" {
+  play(() => {
+    (mabel, id) = founded(plain_plan(height: 2))
+    build(mabel, id, [(1, 0, 4), (2, 0, 4)])
+    raising = Server.oversight.raise_bell(id, Seen.of(plain_plan(height: 2)))
+    mabel.send(raising)
+
+    finished = "The bell has been raised, so this tower is finished."
+    expect mabel.send(laying(id, 1, 9, 1)) fails e and e.message == finished
+    expect mabel.send(Server.oversight.remove_stone(id, 2)) fails e and e.message == finished
+    expect mabel.send(raising) fails e and e.message == finished
+  })
+}
