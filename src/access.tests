@@ -1,4 +1,4 @@
-import calls { Seen }
+import calls { Edit, Seen }
 import server/access_test { Customer }
 import server/scenarios { anonymous }
 import server/two_worlds
@@ -57,13 +57,17 @@ fn set_up_users(name: Str) -> Customer {
   id = mason.send(Server.towers.found(plain_plan()))
   build(user, id, [(1, 0, 4), (1, 9, 1)])
   mason.send(Server.oversight.remove_stone(id, 2))
+  _ = mason.send(Server.oversight.change_plan(id, Edit.of(plain_plan(), plain_plan(height: 7))))
   low = mason.send(Server.towers.found(plain_plan(height: 2)))
   build(user, low, [(1, 0, 4), (2, 0, 4)])
   mason.send(Server.oversight.raise_bell(low, Seen.of(plain_plan(height: 2))))
   Customer {
     people: [user],
     staff: [copy admin, copy mason],  // They may see every user's data.
-    staff_only: ["/_calls/people/*", "/_calls/towers/found", "/_calls/oversight/*"],
+    staff_only: [
+      "/_calls/people/*", "/_calls/towers/found", "/_calls/towers/check_may_found",
+      "/_calls/towers/plan_to_change", "/_calls/oversight/*",
+    ],
     refused: [(signed_out, "/_calls/account/my_name"), (mason, only_for_admins)],
     leavers: [(leaver, admin.new_call(Server.people.set_disabled(leaver_id, true)))],
   }

@@ -23,6 +23,7 @@ pub data Worksite {
   barrow: Barrow,
   raised_at: Moment?,
   may_oversee: Bool,
+  may_take_over: Bool,
 }
 
 export query worksite(user: User, db: State, now: Now, id: Text) -> Worksite {
@@ -36,6 +37,7 @@ export query worksite(user: User, db: State, now: Now, id: Text) -> Worksite {
     barrow: barrow_of(db, id, saved, user.id, now),
     raised_at: saved.raised_at,
     may_oversee: access.refusal(user, saved, :oversee) is none,
+    may_take_over: access.refusal(user, saved, :take_over) is none,
   }
 }
 

@@ -1,9 +1,10 @@
 // What a tower's mason does to it.
-import calls { Seen }
+import calls { Edit, Seen }
 import server/backend { Tx, User }
 import ../share/plan { Plan }
 import ./access
 import ./state { State }
+import ./tower { Tower }
 
 // A stone never changes and its number is never used again, so the number says all that was seen.
 export mutation remove_stone(user: User, edit db: State, edit tx: Tx, id: Text, number: Int) {
@@ -29,4 +30,27 @@ export mutation raise_bell(user: User, edit db: State, edit tx: Tx, id: Text, se
 
   changed.raised_at = tx.now
   db.towers.put(id, changed)
+}
+
+export mutation change_plan(
+  user: User,
+  edit db: State,
+  edit tx: Tx,
+  id: Text,
+  change: Edit<Plan>,
+) -> Plan {
+  saved = access.tower_for(db, user, id, :oversee)
+  changed = Tower { ..saved, plan: change.over(saved.plan) }
+  if changed.objection_at(tx.now) is some(objection) {
+    fail calls.invalid("That plan doesn't suit what's been built. {objection.explained()}")
+  }
+
+  db.towers.put(id, changed)
+  changed.plan
+}
+
+// Without this, a tower whose mason has left could never be finished.
+export mutation take_over(user: User, edit db: State, id: Text) {
+  saved = access.tower_for(db, user, id, :take_over)
+  db.towers.put(id, Tower { ..saved, mason_id: user.id })
 }

@@ -6,6 +6,7 @@ import ./account { joined, signed_in }
 import ./building { build, founded, laying, seen_by }
 import ./main { play }
 import ./people { invited }
+import ./towers
 
 with scenarios
 
@@ -86,5 +87,61 @@ test "anyone can inspect a stone, and the mason can then remove it" with test_ta
     // Ann was looking at the stone that has gone, and can carry on building.
     anns.hover(css(".cell[x='36'][y='-56']"))
     expect anns.is_visible("It would hold, with no stone over 50% of its limit.")
+  })
+}
+
+test "the mason changes the plan, but not so that what's built would fall" with test_tabs {
+  play(() => {
+    (mabel, id) = founded(plain_plan())
+    build(mabel, id, [(1, 0, 1), (2, 0, 1), (3, 0, 1)])
+    tab = mabel.open_tab("/towers/{id}")
+    tab.click("Change the plan")
+    tab.click("Span 1 is firm")
+    expect tab.count(css(".water")) == 1 and tab.count(css(".block")) == 3
+    tab.click("Save the plan")
+    expect tab.has_text(css("form"), "Stone 1 would have nothing firm under it.")
+
+    tab.click("Meadow")
+    tab.type("Height to reach, in courses", "2")
+    tab.click("Save the plan")
+    expect tab.has_text(css("form"), "Stone 3 would be above the height to reach.")
+
+    // The new allowance is less than she has laid today.
+    tab.type("Height to reach, in courses", "4")
+    tab.type("Stones a day for each builder", "2")
+    tab.click("Save the plan")
+    expect tab.is_visible("3 of 4") and tab.is_visible("0 of 2 left today")
+  })
+}
+
+test "a plan isn't changed by a builder, or from a form that's out of date" with test_tabs {
+  play(() => {
+    ((mabel, id), ann) = (founded(plain_plan()), joined("ann"))
+    raising = Server.oversight.change_plan(id, Edit.of(plain_plan(), plain_plan(height: 9)))
+    expect ann.send(raising) fails e and e.kind is :forbidden
+    expect ann.open_tab("/towers/{id}/plan").is_visible("Only this tower's mason can do that.")
+    expect ann.open_tab("/found").is_visible("Only a mason can found a tower.")
+
+    _ = mabel.send(raising)
+    lowering = Server.oversight.change_plan(id, Edit.of(plain_plan(), plain_plan(height: 3)))
+    expect mabel.send(lowering) fails e and e.code == "changed_elsewhere"
+  })
+}
+
+test "a mason who's demoted loses their say, and an admin takes over" with test_tabs {
+  play(() => {
+    ((max, max_id), admin) = (invited("max", :mason), signed_in("admin"))
+    id = max.send(Server.towers.found(plain_plan()))
+    build(max, id, [(1, 0, 1)])
+    admin.send(Server.people.set_role(max_id, :builder))
+    expect max.send(Server.oversight.remove_stone(id, 1)) fails e and e.kind is :forbidden
+    expect invited("mabel", :mason).0.send(Server.oversight.take_over(id)) fails e
+      and e.message == "Only an admin can take over a tower."
+
+    tab = admin.open_tab("/towers/{id}")
+    tab.click("Take over")
+    tab.click("Take it over")
+    expect tab.is_visible("Master mason: Admin") and not tab.is_visible("Take over")
+    admin.send(Server.oversight.remove_stone(id, 1))
   })
 }

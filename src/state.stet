@@ -87,6 +87,12 @@ pub State is saved_state.Stored {
     )
     proved require kept_oversight
 
+    kept_masons = tx.keeps_rule(
+      "only an admin takes over a tower",
+      all_edits(before, after, (_, was, now) => rules.keeps_its_mason(was, now, tx)),
+    )
+    proved require kept_masons
+
     kept_finish = tx.keeps_rule(
       "the bell is only raised on a tower that's ready, which then never changes",
       all_edits(before, after, (_, was, now) => rules.is_finished_properly(was, now, tx)),

@@ -101,3 +101,14 @@ test "the bell is only raised on a tower that's ready, which then never changes"
   expect broken_by("bo", before: finished, db => force_stone(edit db, "bo", free_place))
     .contains("never changes")
 }
+
+test "only an admin takes over a tower" {
+  expect broken_by("admin", db => edit_tower(edit db, it => { it.mason_id = "admin" })) == ""
+  expect broken_by("max", db => edit_tower(edit db, it => { it.mason_id = "max" }))
+    .contains("takes over")
+}
+
+test "the ground can't be taken from under a stone" {
+  expect broken_by("mabel", db => edit_tower(edit db, it => { it.plan.ground[2] = false }))
+    .contains("off balance")
+}

@@ -29,3 +29,10 @@ export mutation found(user: User, edit db: State, edit tx: Tx, plan: Plan) -> Te
   db.towers.insert(id, Tower { plan, mason_id: user.id })
   id
 }
+
+// The forms ask these first, so that nobody fills one in only to be refused.
+export query check_may_found(user: User) { access.check_may_found(user) }
+
+export query plan_to_change(user: User, db: State, id: Text) -> Plan {
+  access.tower_for(db, user, id, :oversee).plan
+}

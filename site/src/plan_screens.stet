@@ -2,11 +2,13 @@
 import editing { Draft }
 import router
 import ../../share/plan { Plan, bell_width }
-import ../../share/stones { ground_like, site_width }
+import ../../share/stones { Stone, ground_like, site_width }
+import ../../src/building
+import ../../src/oversight
+import ../../src/towers
 import ./landscape { Landscape }
 import ./layout { Field, Shell }
-import ./masonry { Belfry }
-import ../../src/towers
+import ./masonry { Belfry, Block }
 
 table Terrain | label: Str   | picture: Str {
   meadow      | "Meadow"     | "####################"
@@ -34,6 +36,7 @@ fn suggest(edit draft: Draft<Plan>) {
 }
 
 view FoundScreen() at "/found" in Shell {
+  live _allowed = await Server.towers.check_may_found()
   var draft = Draft<Plan>.blank().preset(suggest)
 
   <title>"Found a tower"</title>
@@ -47,9 +50,33 @@ view FoundScreen() at "/found" in Shell {
         router.push("/towers/{id}")
       }
     >
-      <PlanFields draft={edit @draft}>
+      <PlanFields draft={edit @draft} built={[]}>
         <button class="primary">"Break ground"</button>
         <button type="button" on.click={router.push("/")}>"Cancel"</button>
+      </PlanFields>
+    </form>
+  </main>
+}
+
+view PlanScreen(id: Text) at "/towers/{id}/plan" in Shell {
+  live saved = await Server.towers.plan_to_change(id)
+  live site = await Server.building.worksite(id)
+  var draft = Draft.of(@saved)
+
+  <title>"Change the plan"</title>
+  <main class="flow">
+    <h1>"Change the plan"</h1>
+    <form
+      edits={edit @draft}
+      key={id}
+      on.submit={
+        await Server.oversight.change_plan(id, form)
+        router.push("/towers/{id}")
+      }
+    >
+      <PlanFields draft={edit @draft} built={@site.stones}>
+        <button class="primary">"Save the plan"</button>
+        <button type="button" on.click={router.push("/towers/{id}")}>"Cancel"</button>
       </PlanFields>
     </form>
   </main>
@@ -66,7 +93,7 @@ fn sketch_of(draft: Draft<Plan>) -> Plan {
 }
 
 // The children are the form's buttons.
-view PlanFields(edit draft: Draft<Plan>, children: view()) {
+view PlanFields(edit draft: Draft<Plan>, built: [Stone], children: view()) {
   live sketch = sketch_of(@draft)
 
   <div class="worksite">
@@ -74,6 +101,7 @@ view PlanFields(edit draft: Draft<Plan>, children: view()) {
       <div class="framed">
         <Landscape plan={@sketch} role="img" aria-label="The site as planned">
           <Belfry plan={@sketch}/>
+          for stone in built { <Block place={stone.place}/> }
         </Landscape>
       </div>
       <GroundFields draft={edit @draft}/>
@@ -101,7 +129,7 @@ view PlanFields(edit draft: Draft<Plan>, children: view()) {
         value={edit @draft.bell_left}
       />
       <p class="muted">
-        "Ten courses take about 20 well-placed stones. Above that, the foot has to be much wider than the top."
+        "A plain stack carries a bell of 120 cwt up to nine courses. Any higher, or over water, and the crew will have to plan ahead."
       </p>
       <div class="row">children()</div>
     </div>

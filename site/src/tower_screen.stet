@@ -1,8 +1,11 @@
 // One tower, where the building is done.
+import icons { Icon }
+import widgets/dialog
 import widgets/shortcuts
 import ../../share/bell
 import ../../share/survey { Survey }
 import ../../src/building { Worksite }
+import ../../src/oversight
 import ./elevation { Elevation }
 import ./hand { Hand }
 import ./keys
@@ -35,6 +38,14 @@ view TowerScreen(id: Text) at "/towers/{id}" in Shell {
   >
     <header>
       <hgroup><h1>{@site.plan.name}</h1><p>"Master mason: {@site.mason}"</p></hgroup>
+      if @site.may_oversee {
+        <a class="button" href="/towers/{id}/plan">
+          <Icon name={icons.drafting_compass}/>"Change the plan"
+        </a>
+      }
+      if @site.may_take_over {
+        <button on.click={await take_over(id)}>"Take over"</button>
+      }
     </header>
     <div class="worksite">
       <Elevation
@@ -63,4 +74,11 @@ view TowerScreen(id: Text) at "/towers/{id}" in Shell {
 fn survey_of(site: Worksite) -> Survey {
   if site.raised_at is none { return Survey(site.plan.ground, site.stones) }
   bell.survey_with_bell(site.plan, site.stones)
+}
+
+fn take_over(id: Text) {
+  detail = "Its mason will only be able to build on it, like anyone else."
+  if await dialog.confirm("Become this tower's mason?", detail: detail, accept: "Take it over") {
+    await Server.oversight.take_over(id)
+  }
 }
