@@ -14,7 +14,7 @@
 .strain-critical { --strain: #ee8a5a }
 
 .brand { font-family: var(--font-heading) }
-.me { display: flex; align-items: center; gap: .5rem; color: inherit; text-decoration: none }
+.person { display: flex; align-items: center; gap: .5rem; color: inherit; text-decoration: none }
 
 /* A picture of the site, with its controls beside it, or under it on a narrow screen. */
 .worksite { display: grid; grid-template-columns: minmax(0, 1fr); gap: 1.25rem; align-items: start }

@@ -20,6 +20,7 @@ test "each route keeps users apart" with scenarios {
     :shared("/_calls/towers/list"),
     :shared("/_calls/building/worksite"),
     :shared("/_calls/building/lay"),
+    :shared("/_calls/crew/list"),
   ])
 }
 
@@ -30,7 +31,9 @@ test "only masons can tell what a builder's email address is" with scenarios {
   two_worlds.run(play, worlds => {
     (admin, (bo, _)) = (signed_in("admin"), invited("bo"))
     _ = bo.post_call(Server.towers.found(plain_plan()))
-    build(bo, admin.send(Server.towers.found(plain_plan())), [(1, 0, 4)])
+    id = admin.send(Server.towers.found(plain_plan()))
+    build(bo, id, [(1, 0, 4)])
+    _ = bo.post_call(Server.oversight.change_plan(id, Edit.of(plain_plan(), plain_plan(height: 7))))
     _ = worlds.secretly_either(
       owner: admin,
       outsiders: [bo, anonymous()],
@@ -66,7 +69,7 @@ fn set_up_users(name: Str) -> Customer {
     staff: [copy admin, copy mason],  // They may see every user's data.
     staff_only: [
       "/_calls/people/*", "/_calls/towers/found", "/_calls/towers/check_may_found",
-      "/_calls/towers/plan_to_change", "/_calls/oversight/*",
+      "/_calls/towers/plan_to_change", "/_calls/oversight/*", "/_calls/crew/set_allowance",
     ],
     refused: [(signed_out, "/_calls/account/my_name"), (mason, only_for_admins)],
     leavers: [(leaver, admin.new_call(Server.people.set_disabled(leaver_id, true)))],

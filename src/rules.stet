@@ -44,6 +44,7 @@ pub fn is_overseen_by_its_mason(was: Tower, now: Tower, tx: Tx) -> Bool {
   if tx.user_id == was.mason_id and tx.role >= Role.mason.rank() { return true }
   was.stones.all(stone => now.stones.has(stone))
     and now.plan == was.plan
+    and now.allowances == was.allowances
     and now.raised_at == was.raised_at
 }
 

@@ -83,9 +83,11 @@ test "nobody lays more stones in a day than their allowance" {
   expect untallied.contains("allowance")
 }
 
-test "only a tower's mason removes a stone or changes its plan" {
+test "only a tower's mason removes a stone, or changes its plan or allowances" {
   expect broken_by("mabel", db => edit_tower(edit db, it => it.stones.clear())) == ""
   other = each("ann", "max", "admin")
+  expect broken_by(other, db => edit_tower(edit db, it => { it.allowances["ann"] = 9 }))
+    .contains("tower's mason")
   expect broken_by(other, db => edit_tower(edit db, it => it.stones.clear()))
     .contains("tower's mason")
   expect broken_by(other, db => edit_tower(edit db, it => { it.plan.allowance = 9 }))

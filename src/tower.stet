@@ -1,7 +1,7 @@
 // A tower as it's saved, and how its mortar cures.
 import ../share/bell
 import ../share/moves { Objection }
-import ../share/plan { Plan }
+import ../share/plan { Allowance, Plan }
 import ../share/stones { Place, Stone }
 
 pub const curing_time = 24h
@@ -28,12 +28,15 @@ pub proof fn time_never_weakens_a_stone(stone: LaidStone, earlier: Moment, later
 pub data Tower {
   plan: Plan,
   mason_id: Text,
+  allowances: Map<Text, Allowance> = Map(),  // For the builders who don't have the plan's, by id.
   stones: List<LaidStone> = [],
   last_number: Int = 0,  // A removed stone's number is never given to another.
   raised_at: Moment? = none,
 }
 
-pub fn Tower.allowance_of(self, _builder_id: Str) -> Int { @plan.allowance }
+pub fn Tower.allowance_of(self, builder_id: Str) -> Allowance {
+  @allowances.get(builder_id) else @plan.allowance
+}
 
 pub fn Tower.stones_at(self, now: Moment) -> List<Stone> { @stones.map(stone => stone.as_of(now)) }
 

@@ -1,0 +1,63 @@
+import test_tabs { css }
+import server/scenarios { becomes_true, wait }
+import ../share/moves { plain_plan }
+import ./account { joined }
+import ./building { build, founded, laying }
+import ./main { play }
+import ./oversight
+import ./people { invited }
+
+with scenarios
+
+test "the crew's table counts standing stones and today's apart" with test_tabs {
+  play(() => {
+    ((mabel, id), ann, bo) = (founded(plain_plan(allowance: 4)), joined("ann"), joined("bo"))
+    build(bo, id, [(1, 0, 1), (1, 1, 1)])
+    wait(24h)
+    build(bo, id, [(1, 2, 1)])
+    build(ann, id, [(1, 3, 1), (1, 4, 1)])
+    mabel.send(Server.oversight.remove_stone(id, 5))
+
+    tab = ann.open_tab("/towers/{id}")
+    expect tab.texts(css("td .person > :last-child")) == ["bo", "ann"]
+    expect tab.texts(css("td:not(:first-child)")) == ["3", "1", "4", "1", "2", "4"]
+  })
+}
+
+test "the mason gives one builder their own allowance, and takes it back" with test_tabs {
+  play(() => {
+    ((mabel, id), ann) = (founded(plain_plan(allowance: 0)), joined("ann"))
+    (tab, anns) = (mabel.open_tab("/towers/{id}"), ann.open_tab("/towers/{id}"))
+    no_stones = "The mason hasn't given you any stones for this tower."
+    expect ann.send(laying(id, 1, 0, 1)) fails e and e.message == no_stones
+
+    tab.click("Change ann's allowance")
+    tab.type("Their stones a day", "21")
+    tab.click("Save")
+    expect tab.is_visible("Choose from 0 to 20 stones.")
+    tab.type("Their stones a day", "1")
+    tab.click("Save")
+    expect becomes_true(3s, () => anns.is_visible("1 of 1 left today"))
+      and tab.is_visible(no_stones)
+    build(ann, id, [(1, 0, 1)])
+    expect ann.send(laying(id, 1, 1, 1)) fails e and e.message.contains("all your stones")
+
+    wait(3s)
+    tab.click("Change ann's allowance")
+    tab.type("Their stones a day", "")
+    tab.click("Save")
+    expect becomes_true(3s, () => anns.is_visible(no_stones))
+  })
+}
+
+test "only the mason sets an allowance, which can stop a builder altogether" {
+  play(() => {
+    ((mabel, id), (ann, ann_id)) = (founded(plain_plan()), invited("ann"))
+    change = Edit.of(Grant { stones: none }, Grant { stones: 0 })
+    expect ann.send(Server.crew.set_allowance(id, ann_id, change)) fails e and e.kind is :forbidden
+    expect mabel.send(Server.crew.set_allowance(id, "nobody", change)) fails e
+      and e.kind is :not_found
+    _ = mabel.send(Server.crew.set_allowance(id, ann_id, change))
+    expect ann.send(laying(id, 1, 0, 1)) fails e and e.kind is :forbidden
+  })
+}
