@@ -18,12 +18,12 @@ pub fn check_may_found(user: User) {
 }
 
 // To oversee a tower is to remove a stone, change the plan, set an allowance or raise the bell.
-pub type TowerAction = see | build | oversee | take_over
+pub type TowerAction = see | build | oversee | take_over | write_note | erase_note
 
 // Returns why `user` may not do `action` to this tower, or none if they may. The queries ask this
 // too, so the page offers only what the server would allow.
 pub fn refusal(user: User, saved: Tower, action: TowerAction) -> Str? {
-  if saved.raised_at is not none and action is not :see {
+  if saved.raised_at is not none and action is :build | :oversee | :take_over {
     return "The bell has been raised, so this tower is finished."
   }
 
@@ -33,12 +33,12 @@ pub fn refusal(user: User, saved: Tower, action: TowerAction) -> Str? {
 
 // The first row that matches wins.
 table tower_rules(action: TowerAction, role: Role, is_theirs: Bool) -> Str? {
-  :see or :build | _                | _     => none
-  :oversee       | :mason or :admin | true  => none
-  :oversee       | _                | _     => "Only this tower's mason can do that."
-  :take_over     | :admin           | false => none
-  :take_over     | :admin           | true  => "This tower is already yours."
-  :take_over     | _                | _     => "Only an admin can take over a tower."
+  :see or :build or :write_note | _                | _     => none
+  :oversee or :erase_note       | :mason or :admin | true  => none
+  :oversee or :erase_note       | _                | _     => "Only this tower's mason can do that."
+  :take_over                    | :admin           | false => none
+  :take_over                    | :admin           | true  => "This tower is already yours."
+  :take_over                    | _                | _     => "Only an admin can take over a tower."
 }
 
 // Returns the tower if `user` may do `action` to it. Otherwise the page shows why they may not.

@@ -1,10 +1,12 @@
 import calls { Edit, Seen }
 import server/access_test { Customer }
-import server/scenarios { anonymous }
+import server/scenarios { TestClient, anonymous }
 import server/two_worlds
 import ../share/moves { plain_plan }
 import ./account { joined, signed_in }
 import ./building { build }
+import ./crew { Grant }
+import ./diary
 import ./main { play }
 import ./oversight
 import ./people { invited }
@@ -21,6 +23,8 @@ test "each route keeps users apart" with scenarios {
     :shared("/_calls/building/worksite"),
     :shared("/_calls/building/lay"),
     :shared("/_calls/crew/list"),
+    :shared("/_calls/diary/newest"),
+    :shared("/_calls/diary/write"),
   ])
 }
 
@@ -29,11 +33,12 @@ test "each route keeps users apart" with scenarios {
 test "only masons can tell what a builder's email address is" with scenarios {
   set_time_limit(5m)
   two_worlds.run(play, worlds => {
-    (admin, (bo, _)) = (signed_in("admin"), invited("bo"))
+    (admin, (bo, bo_id)) = (signed_in("admin"), invited("bo"))
     _ = bo.post_call(Server.towers.found(plain_plan()))
     id = admin.send(Server.towers.found(plain_plan()))
     build(bo, id, [(1, 0, 4)])
     _ = bo.post_call(Server.oversight.change_plan(id, Edit.of(plain_plan(), plain_plan(height: 7))))
+    _ = bo.post_call(Server.crew.set_allowance(id, bo_id, one_stone()))
     _ = worlds.secretly_either(
       owner: admin,
       outsiders: [bo, anonymous()],
@@ -57,21 +62,33 @@ fn set_up_users(name: Str) -> Customer {
   ((mason, _), (leaver, leaver_id)) =
     (invited("mason-{name}", :mason), invited("left-{name}", :mason))
   _ = leaver.send(Server.towers.found(plain_plan()))
-  id = mason.send(Server.towers.found(plain_plan()))
-  build(user, id, [(1, 0, 4), (1, 9, 1)])
-  mason.send(Server.oversight.remove_stone(id, 2))
-  _ = mason.send(Server.oversight.change_plan(id, Edit.of(plain_plan(), plain_plan(height: 7))))
-  low = mason.send(Server.towers.found(plain_plan(height: 2)))
-  build(user, low, [(1, 0, 4), (2, 0, 4)])
-  mason.send(Server.oversight.raise_bell(low, Seen.of(plain_plan(height: 2))))
+  use_each_route(mason, user, leaver_id)
   Customer {
     people: [user],
     staff: [copy admin, copy mason],  // They may see every user's data.
     staff_only: [
       "/_calls/people/*", "/_calls/towers/found", "/_calls/towers/check_may_found",
       "/_calls/towers/plan_to_change", "/_calls/oversight/*", "/_calls/crew/set_allowance",
+      "/_calls/diary/erase_note",
     ],
     refused: [(signed_out, "/_calls/account/my_name"), (mason, only_for_admins)],
     leavers: [(leaver, admin.new_call(Server.people.set_disabled(leaver_id, true)))],
   }
 }
+
+// The test needs an example of each call that works.
+fn use_each_route(mason: TestClient, user: TestClient, builder_id: Str) {
+  id = mason.send(Server.towers.found(plain_plan()))
+  build(user, id, [(1, 0, 4), (1, 9, 1)])
+  mason.send(Server.oversight.remove_stone(id, 2))
+  _ = mason.send(Server.oversight.change_plan(id, Edit.of(plain_plan(), plain_plan(height: 7))))
+  _ = mason.send(Server.crew.set_allowance(id, builder_id, one_stone()))
+  user.send(Server.diary.write(id, "Hello"))
+  mason.send(Server.diary.erase_note(id, user.send(Server.diary.newest(id, none)).lines[0].id))
+
+  low = mason.send(Server.towers.found(plain_plan(height: 2)))
+  build(user, low, [(1, 0, 4), (2, 0, 4)])
+  mason.send(Server.oversight.raise_bell(low, Seen.of(plain_plan(height: 2))))
+}
+
+fn one_stone() -> Edit<Grant> { Edit.of(Grant { stones: none }, Grant { stones: 1 }) }

@@ -5,6 +5,7 @@ import ../share/plan { Plan }
 import ../share/stones { Place, Stone }
 import ./access
 import ./account
+import ./diary
 import ./state { State }
 import ./tower { LaidStone, Tower, day_of, start_of }
 
@@ -74,6 +75,7 @@ export mutation lay(user: User, edit db: State, edit tx: Tx, id: Text, place: Pl
   }
 
   db.towers.put(id, changed)
+  diary.record(edit db, edit tx, id, :laid(number, place))
   number
 }
 

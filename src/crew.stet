@@ -1,9 +1,10 @@
 // Who is building a tower, and how many stones each of them may lay.
 import calls { Edit }
 import fields
-import server/backend { Now, User }
+import server/backend { Now, Tx, User }
 import ../share/plan { Allowance }
 import ./access
+import ./diary
 import ./state { State }
 import ./tower { day_of }
 
@@ -40,12 +41,13 @@ export query list(user: User, db: State, now: Now, id: Text) -> List<Worker> {
 export mutation set_allowance(
   user: User,
   edit db: State,
+  edit tx: Tx,
   id: Text,
   builder_id: Text,
   change: Edit<Grant>,
 ) -> Grant {
   var changed = access.tower_for(db, user, id, :oversee)
-  if not db.names.has(builder_id) { fail calls.not_found("There's no such builder.") }
+  name = db.names.get(builder_id) else fail calls.not_found("There's no such builder.")
 
   grant = change.over(Grant { stones: changed.allowances.get(builder_id) })
   match grant.stones {
@@ -54,5 +56,6 @@ export mutation set_allowance(
   }
 
   db.towers.put(id, changed)
+  diary.record(edit db, edit tx, id, :granted(name, grant.stones))
   grant
 }

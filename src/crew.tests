@@ -19,6 +19,7 @@ test "the crew's table counts standing stones and today's apart" with test_tabs 
     mabel.send(Server.oversight.remove_stone(id, 5))
 
     tab = ann.open_tab("/towers/{id}")
+    tab.click("Crew")
     expect tab.texts(css("td .person > :last-child")) == ["bo", "ann"]
     expect tab.texts(css("td:not(:first-child)")) == ["3", "1", "4", "1", "2", "4"]
   })
@@ -31,6 +32,7 @@ test "the mason gives one builder their own allowance, and takes it back" with t
     no_stones = "The mason hasn't given you any stones for this tower."
     expect ann.send(laying(id, 1, 0, 1)) fails e and e.message == no_stones
 
+    tab.click("Crew")
     tab.click("Change ann's allowance")
     tab.type("Their stones a day", "21")
     tab.click("Save")

@@ -3,6 +3,7 @@ import calls { Edit, Seen }
 import server/backend { Tx, User }
 import ../share/plan { Plan }
 import ./access
+import ./diary
 import ./state { State }
 import ./tower { Tower }
 
@@ -18,6 +19,7 @@ export mutation remove_stone(user: User, edit db: State, edit tx: Tx, id: Text, 
   }
 
   db.towers.put(id, changed)
+  diary.record(edit db, edit tx, id, :removed(number))
 }
 
 // This can't be undone, so it's refused if the plan isn't the one that the mason was looking at.
@@ -30,6 +32,7 @@ export mutation raise_bell(user: User, edit db: State, edit tx: Tx, id: Text, se
 
   changed.raised_at = tx.now
   db.towers.put(id, changed)
+  diary.record(edit db, edit tx, id, :raised)
 }
 
 export mutation change_plan(
@@ -46,11 +49,13 @@ export mutation change_plan(
   }
 
   db.towers.put(id, changed)
+  if changed.plan != saved.plan { diary.record(edit db, edit tx, id, :replanned(changed.plan)) }
   changed.plan
 }
 
 // Without this, a tower whose mason has left could never be finished.
-export mutation take_over(user: User, edit db: State, id: Text) {
+export mutation take_over(user: User, edit db: State, edit tx: Tx, id: Text) {
   saved = access.tower_for(db, user, id, :take_over)
   db.towers.put(id, Tower { ..saved, mason_id: user.id })
+  diary.record(edit db, edit tx, id, :took_over)
 }

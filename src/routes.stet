@@ -5,6 +5,7 @@ import ./account
 import ./account_mail
 import ./building
 import ./crew
+import ./diary
 import ./oversight
 import ./people
 import ./reset
@@ -23,6 +24,7 @@ pub fn add(edit router: backend.Router) {
   account.add_routes(edit router)
   building.add_routes(edit router)
   crew.add_routes(edit router)
+  diary.add_routes(edit router)
   oversight.add_routes(edit router)
   people.add_routes(edit router)
   reset.add_routes(edit router)

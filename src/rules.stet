@@ -1,5 +1,6 @@
 // The tests behind `State.rules`. Most compare a tower as it `was` with how it is `now`.
 import server/saved_state { Tx }
+import ./entry { Entry }
 import ./roles { Role }
 import ./state { State }
 import ./tower { LaidStone, Tower, day_of }
@@ -40,8 +41,12 @@ pub fn is_within_allowances(before: State, after: State, tx: Tx) -> Bool {
   }) and after.tallies.all_changes(before.tallies, (_, was, now) => (now else 0) >= (was else 0))
 }
 
+fn is_by_its_mason(saved: Tower, tx: Tx) -> Bool {
+  tx.user_id == saved.mason_id and tx.role >= Role.mason.rank()
+}
+
 pub fn is_overseen_by_its_mason(was: Tower, now: Tower, tx: Tx) -> Bool {
-  if tx.user_id == was.mason_id and tx.role >= Role.mason.rank() { return true }
+  if is_by_its_mason(was, tx) { return true }
   was.stones.all(stone => now.stones.has(stone))
     and now.plan == was.plan
     and now.allowances == was.allowances
@@ -54,4 +59,13 @@ pub fn is_finished_properly(was: Tower, now: Tower, tx: Tx) -> Bool {
 
 pub fn keeps_its_mason(was: Tower, now: Tower, tx: Tx) -> Bool {
   now.mason_id == was.mason_id or (now.mason_id == tx.user_id and tx.role >= Role.admin.rank())
+}
+
+pub fn is_honest_entry(old_entry: Entry?, new_entry: Entry?, its_tower: Tower?, tx: Tx) -> Bool {
+  now = new_entry else return false
+  was = old_entry else return now.author_id == tx.user_id and now.at == tx.now
+  was.happening is :wrote(_)
+    and now == Entry { ..was, happening: :erased }
+    and its_tower is some(saved)
+    and is_by_its_mason(saved, tx)
 }

@@ -3,6 +3,7 @@
 import server/members
 import server/saved_state
 import server/store
+import ./entry { Entry, EntryIndexes }
 import ./roles { Role }
 import ./rules { all_edits }
 import ./tower { Tower }
@@ -19,6 +20,9 @@ pub type State {
 
   // How many stones have been laid, by the tower, the builder and the day.
   pub tallies: store.Table<(Text, Text, Int), Size> = store.Table(),
+
+  // By the tower, and then an id that sorts by time.
+  pub diary: store.Table<(Text, Text), Entry, store.InMemory, EntryIndexes> = store.Table(),
 }
 
 pub State is store.Tables
@@ -49,7 +53,7 @@ pub State is saved_state.Stored {
   // nothing is saved. state.tests breaks each one on purpose.
   fn rules(before: State, after: State, edit tx: saved_state.Tx) {
     // A new table won't compile until it's listed here. Give it a rule, or write `name: _`.
-    State { names, towers, tallies: _ } = after
+    State { names, towers, tallies: _, diary } = after
 
     only_own_name = names.all_changes(before.names, (member_id, _, _) => member_id == tx.user_id)
     tx.guard_rule(
@@ -98,5 +102,14 @@ pub State is saved_state.Stored {
       all_edits(before, after, (_, was, now) => rules.is_finished_properly(was, now, tx)),
     )
     proved require kept_finish
+
+    kept_diary = tx.keeps_rule(
+      "the diary is never forged or rewritten, though a tower's mason may erase a note",
+      diary.all_changes(
+        before.diary,
+        (ids, was, now) => rules.is_honest_entry(was, now, before.towers.get(ids.0), tx),
+      ),
+    )
+    proved require kept_diary
   }
 }

@@ -114,3 +114,20 @@ test "the ground can't be taken from under a stone" {
   expect broken_by("mabel", db => edit_tower(edit db, it => { it.plan.ground[2] = false }))
     .contains("off balance")
 }
+
+test "the diary is never forged or rewritten, though a tower's mason may erase a note" {
+  note = Entry { author_id: "ann", at: today, happening: :wrote("Hello") }
+  erased = Entry { ..note, happening: :erased }
+  var sample = sample_state()
+  sample.diary.insert(("t", "note"), note)
+  sample.diary.insert(("t", "deed"), Entry { ..note, happening: :removed(1) })
+
+  expect broken_by("ann", before: sample, db => db.diary.put(("t", "new"), note)) == ""
+  expect broken_by("mabel", before: sample, db => db.diary.put(("t", "note"), erased)) == ""
+  expect broken_by("bo", before: sample, db => db.diary.put(("t", "new"), note)).contains("diary")
+  expect broken_by("max", before: sample, db => db.diary.put(("t", "note"), erased))
+    .contains("diary")
+  expect broken_by("mabel", before: sample, db => db.diary.put(("t", "deed"), erased))
+    .contains("diary")
+  expect broken_by("mabel", before: sample, db => db.diary.remove(("t", "note"))).contains("diary")
+}

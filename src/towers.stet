@@ -4,6 +4,7 @@ import ../share/plan { Plan }
 import ../share/stones { Stone }
 import ./access
 import ./account
+import ./diary
 import ./state { State }
 import ./tower { Tower }
 
@@ -27,6 +28,7 @@ export mutation found(user: User, edit db: State, edit tx: Tx, plan: Plan) -> Te
   access.check_may_found(user)
   id = tx.new_id()
   db.towers.insert(id, Tower { plan, mason_id: user.id })
+  diary.record(edit db, edit tx, id, :founded)
   id
 }
 

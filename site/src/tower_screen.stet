@@ -5,20 +5,18 @@ import widgets/shortcuts
 import ../../share/bell
 import ../../share/survey { Survey }
 import ../../src/building { Worksite }
-import ../../src/crew
 import ../../src/oversight
-import ./crew_table { CrewTable }
 import ./elevation { Elevation }
 import ./hand { Hand }
 import ./keys
 import ./laying { LayingCard }
 import ./layout { Shell }
+import ./ledger { Ledger }
 import ./reports { BellReport, Figures, MostBurdened }
 import ./stone_card { StoneCard }
 
 view TowerScreen(id: Text) at "/towers/{id}" in Shell {
   live site = await Server.building.worksite(id)
-  live workers = await Server.crew.list(id)
   live surveyed = survey_of(@site)
   live is_open = @site.raised_at is none
   var hand = Hand {}
@@ -69,7 +67,7 @@ view TowerScreen(id: Text) at "/towers/{id}" in Shell {
       </div>
       <div class="stack below">
         <Figures site={@site} surveyed={@surveyed}/>
-        <CrewTable site={@site} workers={@workers}/>
+        <Ledger site={@site}/>
       </div>
     </div>
   </main>

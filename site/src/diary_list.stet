@@ -1,0 +1,86 @@
+// A tower's diary, newest first, with a form to leave a note.
+import avatar { Avatar }
+import icons { Icon }
+import widgets/dialog
+import widgets/relative_time { RelativeTime }
+import ../../src/diary { DiaryPage, Line }
+import ../../src/entry { Happening }
+
+pub view DiaryList(id: Text, shown: DiaryPage, is_newest: Bool, on.turn: Text?) {
+  <form
+    class="row"
+    on.submit={
+      await Server.diary.write(id, form)
+      form.reset()
+      await on.turn(none)
+    }
+  >
+    <div>
+      <input
+        name="note"
+        aria-label="Note"
+        placeholder="Leave a note for the crew"
+        required
+        autocomplete="off"
+      />
+    </div>
+    <button>"Post"</button>
+  </form>
+  <ul class="list diary">
+    for line in shown.lines {
+      <DiaryLine id={id} line={line} may_erase={shown.may_erase}/>
+    }
+  </ul>
+  <div class="row">
+    if not is_newest {
+      <button class="link" on.click={on.turn(none)}>"Newest"</button>
+    }
+    if shown.earlier is not none {
+      <button class="link end" on.click={on.turn(shown.earlier)}>"Earlier"</button>
+    }
+  </div>
+}
+
+view DiaryLine(id: Text, line: Line, may_erase: Bool) {
+  <li>
+    <Avatar name={line.author}/>
+    <div>
+      <p><b>{line.author}</b> " {told(line.happening)}"</p>
+      if line.happening is :wrote(note) { <p class="note">{note}</p> }
+    </div>
+    if may_erase and line.happening is :wrote(_) {
+      <button
+        class="ghost icon small"
+        aria-label="Erase {line.author}'s note"
+        on.click={await erase(id, line)}
+      >
+        <Icon name={icons.eraser}/>
+      </button>
+    }
+    <RelativeTime class="muted" at={line.at} is_past={true}/>
+  </li>
+}
+
+fn erase(id: Text, line: Line) {
+  if await dialog.confirm("Erase {line.author}'s note?", accept: "Erase", is_destructive: true) {
+    await Server.diary.erase_note(id, line.id)
+  }
+}
+
+// The rest of a sentence that begins with who did it.
+fn told(happening: Happening) -> Text {
+  match happening {
+    :founded => "broke ground."
+    :laid(number, place) => "laid stone {number}, {place.width} wide, in course {place.course}."
+    :removed(number) => "removed stone {number}."
+    :replanned(plan) => "changed the plan: {plan.height} courses, a bell of {plan.bell_weight} cwt and {a_day(plan.allowance)}."
+    :granted(name, some(stones)) => "gave {name} {a_day(stones)}."
+    :granted(name, none) => "gave {name} the plan's allowance."
+    :took_over => "took over as master mason."
+    :raised => "raised the bell!"
+    :wrote(_) => "wrote:"
+    :erased => "wrote a note that the mason has erased."
+  }
+}
+
+fn a_day(stones: Int) -> Text { "{stones.with_noun("stone", "stones")} a day" }

@@ -1,0 +1,2 @@
+/* This keeps the page from jumping while a tab loads. */
+[role=tabpanel] { min-height: 20rem; align-content: start }

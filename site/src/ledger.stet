@@ -1,0 +1,50 @@
+// The diary and the crew, in tabs under a tower's picture.
+import widgets/tabs
+import ../../src/building { Worksite }
+import ../../src/crew
+import ../../src/diary
+import ./crew_table { CrewTable }
+import ./diary_list { DiaryList }
+
+table Book | label: Str {
+  diary    | "Diary"
+  crew     | "Crew"
+}
+
+pub view Ledger(site: Worksite) {
+  var open_book = Book.diary
+
+  // The arrow keys change tabs here, so they mustn't also move the stone in hand.
+  <div class="stack" role="presentation" on.keydown={event.stop_propagation()}>
+    <tabs.Tabs
+      id="ledger"
+      aria-label="Records"
+      items={Book.all}
+      selected={@open_book}
+      on.select={@open_book = value}
+    >
+      view label(book) { {book.label} }
+    </tabs.Tabs>
+    <tabs.Panel id="ledger" class="stack">
+      match @open_book {
+        :diary => <DiaryPanel id={site.id}/>
+        :crew => <CrewPanel site={site}/>
+      }
+    </tabs.Panel>
+  </div>
+}
+
+view DiaryPanel(id: Text) {
+  var before: Text? = none
+  live fetched = Server.diary.newest(id, @before)
+
+  if @fetched is some(shown) {
+    <DiaryList id={id} shown={shown} is_newest={@before is none} on.turn={@before = value}/>
+  }
+}
+
+view CrewPanel(site: Worksite) {
+  live fetched = Server.crew.list(site.id)
+
+  if @fetched is some(workers) { <CrewTable site={site} workers={workers}/> }
+}

@@ -1,0 +1,85 @@
+import calls { Edit, Seen }
+import test_tabs { css }
+import server/scenarios { becomes_true, wait }
+import ../share/moves { plain_plan }
+import ./account { joined, signed_in }
+import ./building { build, founded, laying }
+import ./crew { Grant }
+import ./main { play }
+import ./oversight
+import ./people { invited }
+import ./towers
+
+with scenarios
+
+test "the diary tells what was done to this tower, but not what was refused" with test_tabs {
+  play(() => {
+    ((mabel, id), (ann, ann_id), admin) =
+      (founded(plain_plan()), invited("ann"), signed_in("admin"))
+    _ = mabel.send(Server.towers.found(plain_plan()))
+    build(ann, id, [(1, 0, 5), (1, 9, 1), (2, 0, 4)])
+    expect ann.send(laying(id, 5, 0, 1)) fails _
+    mabel.send(Server.oversight.remove_stone(id, 2))
+    _ = mabel.send(
+      Server.crew.set_allowance(id, ann_id, Edit.of(Grant { stones: none }, Grant { stones: 1 }))
+    )
+    lower = plain_plan(height: 2, allowance: 3)
+    _ = mabel.send(Server.oversight.change_plan(id, Edit.of(plain_plan(), lower)))
+    _ = mabel.send(Server.oversight.change_plan(id, Edit.of(lower, lower)))
+    admin.send(Server.oversight.take_over(id))
+    admin.send(Server.oversight.raise_bell(id, Seen.of(lower)))
+    ann.send(Server.diary.write(id, "Hurrah!"))
+
+    expect ann.open_tab("/towers/{id}").texts(css(".diary p")) == [
+      "ann wrote:",
+      "Hurrah!",
+      "Admin raised the bell!",
+      "Admin took over as master mason.",
+      "mabel changed the plan: 2 courses, a bell of 80 cwt and 3 stones a day.",
+      "mabel gave ann 1 stone a day.",
+      "mabel removed stone 2.",
+      "ann laid stone 3, 4 wide, in course 2.",
+      "ann laid stone 2, 1 wide, in course 1.",
+      "ann laid stone 1, 5 wide, in course 1.",
+      "mabel broke ground.",
+    ]
+  })
+}
+
+test "a builder leaves a note, and only the mason can erase it" with test_tabs {
+  play(() => {
+    ((mabel, id), ann) = (founded(plain_plan()), joined("ann"))
+    (tab, anns) = (mabel.open_tab("/towers/{id}"), ann.open_tab("/towers/{id}"))
+    anns.type("Note", "Keep the left side clear")
+    anns.click("Post")
+    expect anns.value("Note") == "" and not anns.is_visible("Erase ann's note")
+
+    lines = ann.send(Server.diary.newest(id, none)).lines
+    expect ann.send(Server.diary.erase_note(id, lines[0].id)) fails e and e.kind is :forbidden
+    expect mabel.send(Server.diary.erase_note(id, lines[1].id)) fails e
+      and e.message == "Only a note can be erased."
+
+    wait(3s)
+    tab.click("Erase ann's note")
+    tab.click("Erase")
+    expect becomes_true(3s, () => anns.is_visible("ann wrote a note that the mason has erased."))
+    expect not anns.screen().contains("left side")
+  })
+}
+
+test "a chatterer is stopped for the day, and their notes come a page at a time" with test_tabs {
+  play(() => {
+    (mabel, id) = founded(plain_plan())
+    for number in 1..=50 { mabel.send(Server.diary.write(id, "{number}")) }
+    expect mabel.send(Server.diary.write(id, "51")) fails e and e.message.contains("50 notes today")
+    wait(24h)
+
+    tab = mabel.open_tab("/towers/{id}")
+    expect tab.texts(css(".note")).last() == "36"
+    tab.click("Earlier")
+    expect tab.texts(css(".note")).first() == "35"
+    tab.type("Note", "51")
+    tab.click("Post")
+    expect tab.texts(css(".note")).first() == "51"
+  })
+}
