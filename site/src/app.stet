@@ -4,10 +4,12 @@ import calls { CallError }
 import site
 import ./layout { Layout }
 import ./account_screen
+import ./guide_screen
 import ./people_screen
 import ./plan_screens
 import ./reset_screens
 import ./sign_in { SignInForm }
+import ./sketches { FinishedTower }
 import ./tower_screen
 import ./town_screen
 
@@ -19,11 +21,24 @@ const config = site.Config {}
 view ErrorPage(error: CallError) at else in Layout {
   // If a session has just ended, the layout is already offering a sign-in.
   if error.kind is :signed_out and not Server.session_ended {
-    <main class="flow narrow"><SignInForm/></main>
+    <Welcome/>
   } else {
     <main class="flow narrow">
       <h1>{error.message}</h1>
       <a href="/">"Back to the towers"</a>
     </main>
   }
+}
+
+view Welcome() {
+  <main class="flow">
+    <hgroup>
+      <h1>"Raise the Bell Tower"</h1>
+      <p>"Lay a few stones a day with your neighbors, and keep them all in balance."</p>
+    </hgroup>
+    <div class="worksite">
+      <div class="framed"><FinishedTower/></div>
+      <SignInForm/>
+    </div>
+  </main>
 }

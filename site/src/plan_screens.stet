@@ -17,7 +17,7 @@ table Terrain | label: Str   | picture: Str {
   marsh       | "Marsh"      | "~##~~##~~##~~##~~##~"
 }
 
-pub const suggested = Plan {
+const suggested = Plan {
   name: "Millstream Tower",
   ground: ground_like(Terrain.millstream.picture),
   height: 10,
