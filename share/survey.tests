@@ -60,6 +60,16 @@ test "fresh mortar bears four courses, and cured mortar twelve" {
   expect fault_in(["M"] + twelve) == (1, :overloaded)
 }
 
+test "a site that's full of the narrowest stones is weighed exactly" {
+  full = List.filled_by(400, i => Stone {
+    number: i,
+    place: Place { course: i / 20 + 1, left: i % 20, width: 1 },
+    is_fresh: false,
+  })
+
+  expect Survey(ground_like(""), full).on_ground.all(load => load.weight == 200)
+}
+
 // ## Towers that are built at random
 
 type Near = Int where 0 <= it <= 7

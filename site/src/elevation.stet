@@ -34,7 +34,9 @@ pub view Elevation(
         />
       }
       <GroundLoads loads={@shown.on_ground}/>
-      if preview is some(held) { <StoneInHand preview={held}/> }
+      if preview is some(held) {
+        <StoneInHand preview={held} is_set_down={@hand.chosen is not none}/>
+      }
       if inspected is some(reading) {
         <g class="picked"><Outline place={reading.stone.place}/><Balance reading={reading}/></g>
       }
@@ -63,9 +65,9 @@ view Grid(height: Height, edit hand: Hand) {
   </g>
 }
 
-// The plumb line hangs from the stone that would give way, or else from the one in hand.
-view StoneInHand(preview: Preview) {
-  <g class="in-hand" class.refused={preview.objection is not none}>
+// The plumb bob hangs from the stone that would give way, or else from the one in hand.
+view StoneInHand(preview: Preview, is_set_down: Bool) {
+  <g class="in-hand" class.hovering={not is_set_down} class.refused={preview.objection is not none}>
     <Outline place={preview.place}/>
     surveyed = preview.surveyed else return
     watched = surveyed.fault()?.stone.number else unlaid

@@ -26,7 +26,7 @@ pub view LayingCard(site: Worksite, preview: Preview?, edit hand: Hand) {
         <Verdict preview={shown}/>
       } else {
         <p class="muted">
-          "Pick a width, and then a place in the picture. You'll see if it would hold before you lay it."
+          "Pick a width, and click a place in the picture. You'll see if it would hold before you lay it."
         </p>
       }
     </div>

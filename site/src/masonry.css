@@ -10,7 +10,7 @@ text { font-size: 12.5px; text-anchor: middle; font-variant-numeric: tabular-num
 .mortar { fill: var(--fresh-mortar); shape-rendering: crispEdges }
 
 .failing { --strain: #f2564a }
-.outline { fill: var(--tint, none); stroke: var(--outline); stroke-width: 3 }
+.outline { fill: var(--tint, none); stroke: var(--outline); stroke-width: 3; stroke-dasharray: var(--dashes, none) }
 .bracket { fill: none; stroke: var(--foreground); stroke-width: 3; stroke-linejoin: round }
 .plumb { fill: #2b2216; stroke: white; stroke-width: 2; paint-order: stroke }
 
@@ -25,6 +25,14 @@ text { font-size: 12.5px; text-anchor: middle; font-variant-numeric: tabular-num
 .timber { fill: light-dark(#74492a, #a9764c); fill-rule: evenodd }
 .roof { fill: #a8442f }
 .bell { fill: #dca62f; stroke: #7c5510; stroke-width: 2; transform-origin: 72px -92px }
+
+/* A phone draws the picture at half size, so the numbers grow and the percentages go. */
+@media (width < 40rem) {
+  .stone text { font-size: 22px; translate: 0 4px }
+  .percent { display: none }
+  .ground-load text { font-size: 19px }
+  .goal-label { font-size: 22px }
+}
 
 @media (prefers-reduced-motion: no-preference) {
   .raised .bell { animation: ring 1.6s ease-in-out 6 }

@@ -45,7 +45,7 @@ pub view LoadedStone(reading: Reading, ...g) {
     }
     <text x={x_of(@place.left) + x_of(@place.width) / 2} y={top_of(@place.course) + 17}>
       <tspan class="stone-number">"{reading.stone.number}"</tspan>
-      if @place.width > 1 { " · {reading.percent()}%" }
+      if @place.width > 1 { <tspan class="percent">" · {reading.percent()}%"</tspan> }
     </text>
   </g>
 }
@@ -61,7 +61,7 @@ pub view Outline(place: Place) {
   />
 }
 
-// A plumb line through the center of a stone's load, and a bracket that it has to stay within.
+// A plumb bob at the center of a stone's load, and a bracket that it has to stay within.
 pub view Balance(reading: Reading) {
   live bed = top_of(reading.stone.place.course - 1)
   live center = reading.load.moment * span_size / (2 * reading.load.weight)
@@ -69,7 +69,7 @@ pub view Balance(reading: Reading) {
   if (reading.supports.first(), reading.supports.last()) is (some(first), some(last)) {
     <path class="bracket" d="M{x_of(first)} {@bed + 7}v-7H{x_of(last + 1)}v7"/>
   }
-  <path class="plumb" transform="translate({@center} {@bed})" d="M-1-26h2V-8l5 7l-6 8l-6-8l5-7Z"/>
+  <path class="plumb" transform="translate({@center} {@bed})" d="M0-8l6 8l-6 8l-6-8Z"/>
 }
 
 pub view GroundLoads(loads: [Load]) {

@@ -103,3 +103,25 @@ test "a stone is laid once, whatever the network does" {
     expect tab.is_visible("2 of 3 left today") and tab.count(css(".stone")) == 1
   })
 }
+
+test "a stone can be laid by touch, on a page that fits a phone" {
+  set_time_limit(2m)
+  play(() => {
+    (mabel, id) = founded(plain_plan())
+    tab = mabel.open_tab("/towers/{id}")
+    tab.resize(360, 800)
+    tab.tap(css(".cell[x='180'][y='-28']"))
+    tab.tap("Lay stone")
+    tab.click("Crew")
+    expect tab.count(css(".stone")) == 1 and not tab.overflows_horizontally(css("html"))
+  })
+}
+
+test "no run of clicks and keys on a tower's screen makes it panic" {
+  set_time_limit(2m)
+  play(() => {
+    (mabel, id) = founded(plain_plan(height: 3))
+    build(mabel, id, [(1, 0, 4), (2, 0, 5)])
+    mabel.open_tab("/towers/{id}").run_random_steps(60)
+  })
+}
