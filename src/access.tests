@@ -57,7 +57,9 @@ const only_for_admins = """
 // This is called for each of two users, on one server. If the test can't make an export work, it
 // prints a line to add here, and a release waits for that.
 fn set_up_users(name: Str) -> Customer {
-  (user, signed_out, admin) = (joined(name), joined("old-{name}"), signed_in("admin"))
+  (newcomer, signed_out, admin) = (joined(name), joined("old-{name}"), signed_in("admin"))
+  changing = Server.account.change_password("a-password", "a-password")
+  user = newcomer.with_login(newcomer.post_call(changing))  // That call starts a new session.
   expect signed_out.post("/_calls/sign_out", "").status() == 204
   ((mason, _), (leaver, leaver_id)) =
     (invited("mason-{name}", :mason), invited("left-{name}", :mason))
