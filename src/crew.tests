@@ -13,15 +13,16 @@ test "the crew's table counts standing stones and today's apart" with test_tabs 
   play(() => {
     ((mabel, id), ann, bo) = (founded(plain_plan(allowance: 4)), joined("ann"), joined("bo"))
     build(bo, id, [(1, 0, 1), (1, 1, 1)])
+    build(joined("cy"), id, [(1, 8, 1), (1, 9, 1)])
     wait(24h)
     build(bo, id, [(1, 2, 1)])
     build(ann, id, [(1, 3, 1), (1, 4, 1)])
-    mabel.send(Server.oversight.remove_stone(id, 5))
+    mabel.send(Server.oversight.remove_stone(id, 7))
 
     tab = ann.open_tab("/towers/{id}")
     tab.click("Crew")
-    expect tab.texts(css("td .person > :last-child")) == ["bo", "ann"]
-    expect tab.texts(css("td:not(:first-child)")) == ["3", "1", "4", "1", "2", "4"]
+    expect tab.texts(css("td .person > :last-child")) == ["bo", "cy", "ann"]
+    expect tab.texts(css("td:not(:first-child)")) == ["3", "1", "4", "2", "0", "4", "1", "2", "4"]
   })
 }
 

@@ -13,6 +13,8 @@ pub table strain_at(percent: Int) -> Strain {
   else    => :critical
 }
 
+expect [49, 50, 79, 80].map(strain_at) == [Strain.light, :heavy, :heavy, :critical]
+
 pub view Block(place: Place) {
   <rect
     class="block shade-{(place.course + place.left) % 3}"

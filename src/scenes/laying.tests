@@ -125,3 +125,18 @@ test "no run of clicks and keys on a tower's screen makes it panic" {
     mabel.open_tab("/towers/{id}").run_random_steps(60)
   })
 }
+
+test "a stone that's slid under an overhang takes its share at once, on fresh mortar" {
+  play(() => {
+    (mabel, id) = founded(plain_plan(allowance: 4))
+    build(mabel, id, [(1, 1, 1)])
+    wait(24h)
+    build(mabel, id, [(2, 0, 4), (3, 0, 4), (4, 1, 2)])
+    tab = mabel.open_tab("/towers/{id}")
+    expect tab.count(css(".pips .spent")) == 3 and tab.is_visible("More at 12:00 AM")
+
+    tab.click("1 wide")
+    choose(tab, 1, 2)
+    expect tab.is_visible("Your stone would bear 60 cwt, and its fresh mortar takes only 40.")
+  })
+}

@@ -8,6 +8,7 @@ import ../account { joined }
 import ../building { build, founded, laying }
 import ../main { play }
 import ../oversight
+import ../towers
 
 with scenarios
 
@@ -72,5 +73,17 @@ test "a finished tower can't be changed" {
     expect mabel.send(laying(id, 1, 9, 1)) fails e and e.message == finished
     expect mabel.send(Server.oversight.remove_stone(id, 2)) fails e and e.message == finished
     expect mabel.send(raising) fails e and e.message == finished
+  })
+}
+
+test "the newest towers are listed first, and the finished ones last" with test_tabs {
+  play(() => {
+    (mabel, _) = founded(Plan { ..plain_plan(), name: "Old" })
+    _ = mabel.send(Server.towers.found(Plan { ..plain_plan(), name: "New" }))
+    low = Plan { ..plain_plan(height: 2), name: "Done" }
+    id = mabel.send(Server.towers.found(low))
+    build(mabel, id, [(1, 0, 4), (2, 0, 4)])
+    mabel.send(Server.oversight.raise_bell(id, Seen.of(low)))
+    expect mabel.open_tab("/").texts(css("h2")) == ["New", "Old", "Done"]
   })
 }

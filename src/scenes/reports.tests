@@ -90,3 +90,27 @@ test "the bell's report names a stone that it would crush" {
     expect tab.is_visible("Stone 1 would bear 260 cwt, and its mortar takes only 240.")
   })
 }
+
+test "the bell waits for the last of the stones that it would overload" {
+  play(() => {
+    (mabel, id) = founded(Plan { ..plain_plan(), bell_weight: 130 })
+    build(mabel, id, [(1, 0, 4)])
+    wait(2h)
+    build(mabel, id, [(2, 0, 4)])
+    expect mabel.open_tab("/towers/{id}").has_text(css(".bell-report"), "on Mar 2, 2027, 11:00 AM")
+  })
+}
+
+test "an inspected stone shows the center of its whole load, and the reach of its supports" {
+  play(() => {
+    (mabel, id) = founded(plain_plan())
+    build(mabel, id, [(1, 1, 2), (2, 0, 4), (3, 0, 1)])
+    tab = mabel.open_tab("/towers/{id}")
+    tab.click("Inspect stone 2")
+
+    // It has 40 cwt at 2 spans and 10 at half a span, which is 50 at 1.7 spans.
+    expect tab.attribute(css(".plumb"), "transform") == "translate(61 -28)"
+    expect tab.attribute(css(".bracket"), "d") == "M36 -21v-7H108v7"
+    expect tab.count(css("li:first-child .gauge [style*='88%']")) == 1
+  })
+}
