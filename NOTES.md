@@ -5,7 +5,7 @@ The brief leaves these open. Each says what the app does for now.
 - **When does a day begin?** Allowances start afresh at midnight UTC, for everyone at once. Mortar doesn't follow the calendar: it cures 24 hours after its stone was laid.
 - **Is a load that's centered exactly on the edge of its supports outside them?** No, so it's allowed.
 - **Does a builder get back a stone that the mason removes?** No. The mason can raise their allowance instead.
-- **Who is a townsperson?** Anyone who confirms an email address, so someone with two addresses gets two allowances. A mason who minds can set the usual allowance to 0, and give stones by name.
+- **Who is a townsperson?** Anyone who confirms an email address, so someone with two addresses gets two allowances. A mason who minds can set the plan's allowance to 0, and give stones by name.
 
 ## Rules that must always hold
 ### Who may see and do what
@@ -25,10 +25,14 @@ The brief leaves these open. Each says what the app does for now.
 - Nobody lays more stones on a tower in a day than their allowance.
 - A stone is never moved, backdated or put in someone else's name.
 - The bell is only raised on a tower that has reached its height and can carry it. After that, the tower never changes.
-- Nothing in the diary is ever rewritten.
+- Nothing in the diary is ever rewritten, except that a tower's mason may erase a note.
 
 ## Other rules that a user would notice
 - Stones that aren't laid by the end of the day are lost, and each tower has its own allowances.
 - A stone can go in any gap where it would rest on something, even under an overhang.
 - A mason can change the plan halfway, even the ground, as long as what's built still fits and stands.
 - Nothing checks that a plan can be finished. If it proves too hard, the mason can ease it.
+- The bell hangs where the mason says, and needs stone under all four of its spans. Until the height is reached, it's tried on the highest course so far.
+- Lowering an allowance takes back no stones that are already laid.
+- A person may write 50 notes a day, across all towers. A finished tower's diary stays open.
+- A tower's crew lists those who have a stone in it, laid one today or have their own allowance. While it's being built, its mason sees the whole town there.
