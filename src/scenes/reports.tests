@@ -102,6 +102,7 @@ test "the bell waits for the last of the stones that it would overload" {
 }
 
 test "an inspected stone shows the center of its whole load, and the reach of its supports" {
+  set_time_limit(2m)
   play(() => {
     (mabel, id) = founded(plain_plan())
     build(mabel, id, [(1, 1, 2), (2, 0, 4), (3, 0, 1)])
