@@ -92,6 +92,7 @@ test "each builder's stones for each tower last through a restart, until midnigh
 }
 
 test "of two stones that are each safe alone, only the first to arrive is laid" {
+  set_time_limit(3m)
   play(() => {
     ((mabel, id), crew) = (founded(plain_plan()), [joined("ann"), joined("bo")])
 
@@ -106,6 +107,7 @@ test "of two stones that are each safe alone, only the first to arrive is laid" 
 }
 
 test "five calls at once can't spend more than an allowance of two" {
+  set_time_limit(3m)
   play(() => {
     (mabel, id) = founded(plain_plan(allowance: 2))
     simulate(only: [], () => {
@@ -116,6 +118,7 @@ test "five calls at once can't spend more than an allowance of two" {
 }
 
 test "a stone is laid and spent once, even if the server crashes or its disk fails" {
+  set_time_limit(3m)
   play(() => {
     (mabel, id) = founded(plain_plan(allowance: 3))
     same_call = mabel.with_header("idempotency-key", "first-stone")

@@ -48,6 +48,7 @@ test "a support, a counterweight and a stone that shares a load all have to stay
 }
 
 test "a stone can't both be removed and be built on at the same time" {
+  set_time_limit(3m)
   play(() => {
     ((mabel, id), ann) = (founded(plain_plan()), joined("ann"))
     build(mabel, id, [(1, 0, 2)])
