@@ -14,6 +14,12 @@ pub type Span = Int where 0 <= it < site_width
 pub type Course = Int where 1 <= it <= max_height
 pub type Width = Int where 1 <= it <= max_width
 
+pub spec fn go_left_to_right(spans: [Span]) -> Bool {
+  every later in 0..spans.size {
+    every earlier in 0..later { spans[earlier] < spans[later] }
+  }
+}
+
 // Says for each span whether it's firm. The rest is water, which holds nothing up.
 pub type Ground = List<Bool> where it.size == site_width
 
@@ -29,8 +35,12 @@ pub data Place { course: Course, left: Span, width: Width }
 pub fn Place.right(self) -> Int { @left + @width }
 
 pub fn Place.spans(self) -> List<Span> {
+  claim result.size == @width and every i, span in result { span == @left + i }
+  claim every span: Span { result.has(span) == (@left <= span < @left + @width) }
+
   var spans = List<Span>()
   for span in @left..@right() { spans.push(span) }
+  prove every span in @left..@right() { spans[span - @left] == span }
   spans
 }
 

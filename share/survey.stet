@@ -1,20 +1,44 @@
 // Passes a tower's weight down to the ground, and finds any stone that's in trouble.
 import ./loads { Load }
-import ./stones { Ground, Place, Span, Stone, site_width }
+import ./stones { Ground, Place, Span, Stone, go_left_to_right, site_width }
 
 // `load` is the stone's own weight and all that reaches it from above. `supports` are its spans
 // that rest on something, from left to right.
-pub data Reading { stone: Stone, load: Load, supports: List<Span> }
+pub type Reading {
+  pub readonly stone: Stone,
+  pub readonly load: Load,
+  pub readonly supports: List<Span>,
+}
+  claim @load.weight > 0 and go_left_to_right(@supports)
+
+// Whether a stone at `place` has this span, with firm ground or another stone directly under it.
+pub spec fn rests_at(place: Place, span: Span, ground: Ground, stones: [Stone]) -> Bool {
+  is_over_something = if place.course == 1 {
+    ground[span]
+  } else {
+    any below in stones {
+      below.place.course + 1 == place.course and 0 <= span - below.place.left < below.place.width
+    }
+  }
+
+  0 <= span - place.left < place.width and is_over_something
+}
+
+pub spec fn Reading.has_true_supports(self, ground: Ground, stones: [Stone]) -> Bool {
+  every span: Span {
+    @supports.has(span) == rests_at(@stone.place, span, ground, stones)
+  }
+}
 
 pub type Trouble = unsupported | tips_left | tips_right | overloaded
 
 pub fn Reading.trouble(self) -> Trouble? {
-  // A stone that passes has support both to the left and to the right of its load's center.
-  claim if result is none {
-    @load.weight <= @stone.limit()
-      and (any span in @supports { 2 * span * @load.weight <= @load.moment })
-      and (any span in @supports { 2 * (span + 1) * @load.weight >= @load.moment })
-  }
+  // A stone passes just when it's within its limit, and has support both to the left and to the
+  // right of its load's center.
+  spec is_sound = @load.weight <= @stone.limit()
+    and (any span in @supports { 2 * span * @load.weight <= @load.moment })
+    and (any span in @supports { 2 * (span + 1) * @load.weight >= @load.moment })
+  claim (result is none) == is_sound
 
   if @supports.is_empty() { return :unsupported }
   if @load.is_left_of(@supports[0]) { return :tips_left }
@@ -59,6 +83,7 @@ pub fn Survey.new(ground: Ground, stones: [Stone], on_top: Burden? = none) -> Su
     == stones.sum(stone => own_load(stone).moment) + (on_top?.load.moment else 0)
 
   claim is_permutation(result.readings.map(reading => reading.stone), stones)
+  claim every reading in result.readings { reading.has_true_supports(ground, stones) }
 
   // This is what's on its way down each span.
   var falling = List.filled(site_width, Load {})
@@ -89,7 +114,7 @@ fn pass_through(
   claim falling.sum(load => load.weight) == (old falling).sum(load => load.weight) + stone.weight()
   claim falling.sum(load => load.moment)
     == (old falling).sum(load => load.moment) + own_load(stone).moment
-  claim result.stone == stone
+  claim result.stone == stone and result.has_true_supports(ground, stones)
 
   var carried = own_load(stone)
   for span in stone.place.left..stone.place.right() {
@@ -99,6 +124,9 @@ fn pass_through(
 
   spans = stone.place.spans()
   supports = spans.filter(span => is_held_up(stone.place, span, ground, stones))
+  prove every span in spans {
+    is_held_up(stone.place, span, ground, stones) == rests_at(stone.place, span, ground, stones)
+  }
 
   // With nothing to hold it up, the load drops straight down. Such a tower is refused, but it's
   // still drawn as a preview.
