@@ -57,10 +57,16 @@ pub fn Place.overlaps(self, other: Place) -> Bool {
 // A stone as it is at one moment. Stones are numbered in the order that they were laid.
 pub data Stone { key number: Int, place: Place, is_fresh: Bool }
 
-pub fn Stone.weight(self) -> Int { @place.width * weight_per_span }
+pub fn Stone.weight(self) -> Int {
+  claim result == 10 * @place.width
+
+  @place.width * weight_per_span
+}
 
 // The most that its mortar may bear, which includes the stone's own weight.
 pub fn Stone.limit(self) -> Int {
+  claim result == if @is_fresh { 40 * @place.width } else { 120 * @place.width }
+
   @place.width * (if @is_fresh { fresh_limit_per_span } else { cured_limit_per_span })
 }
 

@@ -1,34 +1,17 @@
 // Passes a tower's weight down to the ground, and finds any stone that's in trouble.
 import ./loads { Load }
+import ./statics
 import ./stones { Ground, Place, Span, Stone, go_left_to_right, site_width }
 
 // `load` is the stone's own weight and all that reaches it from above. `supports` are its spans
-// that rest on something, from left to right.
+// that rest on something, from left to right. `shares` has what it hands down at each of its spans.
 pub type Reading {
   pub readonly stone: Stone,
   pub readonly load: Load,
   pub readonly supports: List<Span>,
+  pub readonly shares: List<Load>,
 }
-  claim @load.weight > 0 and go_left_to_right(@supports)
-
-// Whether a stone at `place` has this span, with firm ground or another stone directly under it.
-pub spec fn rests_at(place: Place, span: Span, ground: Ground, stones: [Stone]) -> Bool {
-  is_over_something = if place.course == 1 {
-    ground[span]
-  } else {
-    any below in stones {
-      below.place.course + 1 == place.course and 0 <= span - below.place.left < below.place.width
-    }
-  }
-
-  0 <= span - place.left < place.width and is_over_something
-}
-
-pub spec fn Reading.has_true_supports(self, ground: Ground, stones: [Stone]) -> Bool {
-  every span: Span {
-    @supports.has(span) == rests_at(@stone.place, span, ground, stones)
-  }
-}
+  claim @load.weight > 0 and go_left_to_right(@supports) and @shares.size == @stone.place.width
 
 pub type Trouble = unsupported | tips_left | tips_right | overloaded
 
@@ -83,19 +66,56 @@ pub fn Survey.new(ground: Ground, stones: [Stone], on_top: Burden? = none) -> Su
     == stones.sum(stone => own_load(stone).moment) + (on_top?.load.moment else 0)
 
   claim is_permutation(result.readings.map(reading => reading.stone), stones)
-  claim every reading in result.readings { reading.has_true_supports(ground, stones) }
+  claim result.readings.map(reading => reading.stone) == from_the_top(stones)
+  claim statics.go_downward(result.readings)
+
+  // Each stone bears its own weight and all that reaches it, and shares that among its supports.
+  claim every reading in result.readings { statics.has_true_supports(reading, ground, stones) }
+  claim statics.bear_what_reaches_them(result.readings, spread(on_top))
+  claim every reading in result.readings { statics.presses_on_its_supports(reading) }
+
+  claim result.on_ground.size == site_width
+  claim every span, load in result.on_ground {
+    load == statics.falling_from(result.readings, spread(on_top), span)
+  }
 
   // This is what's on its way down each span.
-  var falling = List.filled(site_width, Load {})
-  if on_top is some(burden) { press(edit falling, burden) }
+  var falling = spread(on_top)
+  spec at_top = falling
 
-  top_down = stones.sorted_by(stone => (-stone.place.course, stone.place.left))
+  top_down = from_the_top(stones)
   var readings = List<Reading>()
   for stone in top_down {
+    invariant statics.bear_what_reaches_them(readings, at_top)
+    invariant every span, load in falling { load == statics.falling_from(readings, at_top, span) }
+
+    prove falling[stone.place.left..stone.place.right()]
+      == statics.reaching(stone.place, readings, at_top)
+    spec above = readings
     readings.push(pass_through(edit falling, stone, ground, stones))
+    prove every i in 0..readings.size { identical(readings[..i], above[..i]) }
   }
 
   Survey { readings, on_ground: falling }
+}
+
+pub fn from_the_top(stones: [Stone]) -> List<Stone> {
+  stones.sorted_by(stone => (-stone.place.course, stone.place.left))
+}
+
+// What a burden puts on each span of the site.
+pub fn spread(on_top: Burden?) -> List<Load> {
+  claim result.size == site_width
+  claim match on_top {
+    some(burden) => if go_left_to_right(burden.spans) {
+      statics.is_shared_out(result, 0, burden.load, burden.spans)
+    }
+    none => every load in result { load == Load {} }
+  }
+
+  var pressing = List.filled(site_width, Load {})
+  if on_top is some(burden) { press(edit pressing, burden) }
+  pressing
 }
 
 fn own_load(stone: Stone) -> Load {
@@ -114,10 +134,30 @@ fn pass_through(
   claim falling.sum(load => load.weight) == (old falling).sum(load => load.weight) + stone.weight()
   claim falling.sum(load => load.moment)
     == (old falling).sum(load => load.moment) + own_load(stone).moment
-  claim result.stone == stone and result.has_true_supports(ground, stones)
+  claim result.stone == stone and statics.has_true_supports(result, ground, stones)
+  claim statics.bears_itself_and(result, (old falling)[stone.place.left..stone.place.right()])
+  claim statics.presses_on_its_supports(result)
+  claim every span, load in falling {
+    load
+      == if statics.has_span(stone.place, span) {
+        result.shares[span - stone.place.left]
+      } else {
+        (old falling)[span]
+      }
+  }
 
   var carried = own_load(stone)
   for span in stone.place.left..stone.place.right() {
+    invariant falling.size == site_width
+    invariant every at, load in falling {
+      load == if stone.place.left <= at < span { Load {} } else { (old falling)[at] }
+    }
+
+    invariant carried.weight
+      == own_load(stone).weight + (old falling)[stone.place.left..span].sum(load => load.weight)
+    invariant carried.moment
+      == own_load(stone).moment + (old falling)[stone.place.left..span].sum(load => load.moment)
+
     carried = carried.plus(falling[span])
     falling[span] = Load {}
   }
@@ -125,7 +165,8 @@ fn pass_through(
   spans = stone.place.spans()
   supports = spans.filter(span => is_held_up(stone.place, span, ground, stones))
   prove every span in spans {
-    is_held_up(stone.place, span, ground, stones) == rests_at(stone.place, span, ground, stones)
+    is_held_up(stone.place, span, ground, stones)
+      == statics.rests_at(stone.place, span, ground, stones)
   }
 
   // With nothing to hold it up, the load drops straight down. Such a tower is refused, but it's
@@ -135,7 +176,7 @@ fn pass_through(
     spans: if supports.is_empty() { spans } else { supports },
   })
 
-  Reading { stone, load: carried, supports }
+  Reading { stone, load: carried, supports, shares: falling[stone.place.left..stone.place.right()] }
 }
 
 fn is_held_up(place: Place, span: Span, ground: Ground, stones: [Stone]) -> Bool {
@@ -150,7 +191,26 @@ fn press(edit falling: List<Load>, burden: Burden) {
     == (old falling).sum(load => load.weight) + burden.load.weight
   claim falling.sum(load => load.moment)
     == (old falling).sum(load => load.moment) + burden.load.moment
+  claim every span, load in falling { load == (old falling)[span] or burden.spans.has(span) }
+  claim if go_left_to_right(burden.spans) {
+    every i, span in burden.spans {
+      falling[span] == (old falling)[span].plus(loads.share_out(burden.load, burden.spans)[i])
+    }
+  }
 
   shares = loads.share_out(burden.load, burden.spans)
-  for i, span in burden.spans { falling[span] = falling[span].plus(shares[i]) }
+  for i, span in burden.spans {
+    invariant falling.size == site_width
+    invariant every at, load in falling {
+      load == (old falling)[at] or any done in 0..i { burden.spans[done] == at }
+    }
+
+    invariant if go_left_to_right(burden.spans) {
+      every done in 0..i {
+        falling[burden.spans[done]] == (old falling)[burden.spans[done]].plus(shares[done])
+      }
+    }
+
+    falling[span] = falling[span].plus(shares[i])
+  }
 }

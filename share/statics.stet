@@ -1,0 +1,86 @@
+// What a survey has to find, in the terms that its claims use. None of this runs, and it doesn't
+// share the survey's helpers for finding supports or adding up loads, so one slip can't change
+// both.
+import ./loads { Load }
+import ./stones { Ground, Place, Span, Stone }
+import ./survey { Reading }
+
+pub spec fn has_span(place: Place, span: Int) -> Bool { 0 <= span - place.left < place.width }
+
+// ## Supports
+
+// Whether a stone at `place` has this span, with firm ground or another stone directly under it.
+pub spec fn rests_at(place: Place, span: Span, ground: Ground, stones: [Stone]) -> Bool {
+  is_over_something = if place.course == 1 {
+    ground[span]
+  } else {
+    any below in stones {
+      below.place.course + 1 == place.course and has_span(below.place, span)
+    }
+  }
+
+  has_span(place, span) and is_over_something
+}
+
+pub spec fn has_true_supports(reading: Reading, ground: Ground, stones: [Stone]) -> Bool {
+  every span: Span {
+    reading.supports.has(span) == rests_at(reading.stone.place, span, ground, stones)
+  }
+}
+
+// ## What a stone bears
+
+pub spec fn go_downward(readings: [Reading]) -> Bool {
+  every later in 0..readings.size {
+    every earlier in 0..later {
+      readings[earlier].stone.place.course >= readings[later].stone.place.course
+    }
+  }
+}
+
+// What comes down a span from the stones `above`, which are listed from the top down. That's the
+// share of the lowest one to have the span, or if none has it, whatever presses there `at_top`.
+pub spec fn falling_from(above: [Reading], at_top: [Load], span: Int) -> Load {
+  lowest = above.last() else return at_top.get(span) else Load {}
+  if has_span(lowest.stone.place, span) { return lowest.shares[span - lowest.stone.place.left] }
+  falling_from(above[..above.size - 1], at_top, span)
+}
+
+pub spec fn reaching(place: Place, above: [Reading], at_top: [Load]) -> [Load] {
+  range_list(place.left, place.left + place.width).map(span => falling_from(above, at_top, span))
+}
+
+// A stone's own weight presses at its middle.
+pub spec fn bears_itself_and(reading: Reading, received: [Load]) -> Bool {
+  (place, weight) = (reading.stone.place, reading.stone.weight())
+  reading.load.weight == weight + received.sum(load => load.weight)
+    and reading.load.moment
+      == weight * (2 * place.left + place.width) + received.sum(load => load.moment)
+}
+
+pub spec fn bear_what_reaches_them(readings: [Reading], at_top: [Load]) -> Bool {
+  every i, reading in readings {
+    bears_itself_and(reading, reaching(reading.stone.place, readings[..i], at_top))
+  }
+}
+
+// ## What it hands down
+
+pub spec fn presses_on_its_supports(reading: Reading) -> Bool {
+  reading.supports.is_empty()
+    or is_shared_out(reading.shares, reading.stone.place.left, reading.load, reading.supports)
+}
+
+// Whether each of `spans` has its share of `load`, and no other span has anything, in a row of
+// loads that begins at the span `left`.
+pub spec fn is_shared_out(row: [Load], left: Int, load: Load, spans: [Span]) -> Bool {
+  if load.weight <= 0 or spans.is_empty() { return false }
+  shares = loads.share_out(load, spans)
+  shares.size == spans.size
+    and (every i, span in spans {
+      0 <= span - left < row.size and row[span - left] == shares[i]
+    })
+    and (every at, share in row {
+      share == Load {} or any span in spans { span == left + at }
+    })
+}
