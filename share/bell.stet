@@ -1,6 +1,7 @@
 // Whether the top of a tower, as high as it is so far, could carry the bell.
 import ./loads { Load }
 import ./plan { Plan, bell_width }
+import ./statics
 import ./stones { Place, Stone }
 import ./survey { Burden, Reading, Survey }
 
@@ -16,9 +17,25 @@ pub fn seat(plan: Plan) -> Place {
   Place { course: plan.height, left: plan.bell_left, width: bell_width }
 }
 
+// How many of the four spans under the bell have no stone in this course.
+pub spec fn bare_spans(plan: Plan, stones: [Stone], course: Int) -> Int {
+  range_list(plan.bell_left, plan.bell_left + 4).count(span => {
+    not any stone in stones {
+      stone.place.course == course and statics.has_span(stone.place, span)
+    }
+  })
+}
+
 pub fn survey_with_bell(plan: Plan, stones: [Stone]) -> Survey {
   claim result.on_ground.sum(load => load.weight)
     == stones.sum(stone => stone.weight()) + plan.bell_weight
+  claim if bare_spans(plan, stones, top_course(stones)) == 0 and statics.is_sound(result) {
+    statics.is_on_firm_ground(
+      result,
+      plan.ground,
+      stones.sum(stone => stone.weight()) + plan.bell_weight,
+    )
+  }
 
   hung = Load.centered(plan.bell_weight, plan.bell_left, bell_width)
   Survey(plan.ground, stones, on_top: Burden { load: hung, spans: seat(plan).spans() })

@@ -29,3 +29,10 @@ test "the bell can only be raised at the full height" {
   expect can_be_raised(plain_plan(height: 2), drawn(["BBBB", "AAAA"]))
   expect not can_be_raised(plain_plan(height: 2), drawn(["     C", "AAAA B"]))
 }
+
+test "a bell on a bridge is carried by the piers, and the water gets none of it" {
+  // The bell is 3/8 of the way across, so it gives 50 and 30. The stones give each pier 35.
+  bridge = Plan { ..plain_plan(), ground: stones.ground_like("#~~~#") }
+  expect survey_with_bell(bridge, drawn(["CCCCC", "A   B"])).on_ground[..6].map(it => it.weight)
+    == [85, 0, 0, 0, 65, 0]
+}

@@ -1,6 +1,7 @@
 // Whether a tower may be left as it would be after a change. The server decides with this, and the
 // page asks it too, to show the answer before a stone is spent.
 import ./plan { Plan }
+import ./statics
 import ./stones { Place, Stone }
 import ./survey { Reading, Survey }
 
@@ -12,6 +13,13 @@ pub fn objection_to(plan: Plan, stones: [Stone]) -> Objection? {
     == ((every stone in stones { stone.place.course <= plan.height })
       and are_apart(stones)
       and (every reading in Survey(plan.ground, stones).readings { reading.trouble() is none }))
+  claim if result is none {
+    statics.is_on_firm_ground(
+      Survey(plan.ground, stones),
+      plan.ground,
+      stones.sum(stone => stone.weight()),
+    )
+  }
 
   if stones.first_where(it => it.place.course > plan.height) is some(stone) {
     return :too_high(stone)

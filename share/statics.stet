@@ -2,8 +2,8 @@
 // share the survey's helpers for finding supports or adding up loads, so one slip can't change
 // both.
 import ./loads { Load }
-import ./stones { Ground, Place, Span, Stone }
-import ./survey { Reading }
+import ./stones { Ground, Place, Span, Stone, site_width }
+import ./survey { Reading, Survey }
 
 pub spec fn has_span(place: Place, span: Int) -> Bool { 0 <= span - place.left < place.width }
 
@@ -83,4 +83,35 @@ pub spec fn is_shared_out(row: [Load], left: Int, load: Load, spans: [Span]) -> 
     and (every at, share in row {
       share == Load {} or any span in spans { span == left + at }
     })
+}
+
+// ## A whole tower
+
+// This gathers the claims of `Survey.new` that the proofs about whole towers start from.
+pub spec fn is_survey_of(found: Survey, ground: Ground, stones: [Stone], at_top: [Load]) -> Bool {
+  is_permutation(found.readings.map(reading => reading.stone), stones)
+    and go_downward(found.readings)
+    and (every reading in found.readings { has_true_supports(reading, ground, stones) })
+    and bear_what_reaches_them(found.readings, at_top)
+    and (every reading in found.readings { presses_on_its_supports(reading) })
+    and found.on_ground.size == site_width
+    and (every span, load in found.on_ground { load == falling_from(found.readings, at_top, span) })
+}
+
+// Whether the water gets nothing, and the loads on the firm spans add up to `weight`.
+pub spec fn is_on_firm_ground(found: Survey, ground: Ground, weight: Int) -> Bool {
+  found.on_ground.size == site_width
+    and (every span, load in found.on_ground { ground[span] or load == Load {} })
+    and found.on_ground.sum(load => load.weight) == weight
+}
+
+// Whether each span that's pressed `at_top` has a stone somewhere to take that.
+pub spec fn is_over_stone(at_top: [Load], stones: [Stone]) -> Bool {
+  every span, load in at_top {
+    load == Load {} or any stone in stones { has_span(stone.place, span) }
+  }
+}
+
+pub spec fn is_sound(found: Survey) -> Bool {
+  every reading in found.readings { reading.trouble() is none }
 }

@@ -1,4 +1,5 @@
 // Passes a tower's weight down to the ground, and finds any stone that's in trouble.
+import ./grounding
 import ./loads { Load }
 import ./statics
 import ./stones { Ground, Place, Span, Stone, go_left_to_right, site_width }
@@ -79,6 +80,12 @@ pub fn Survey.new(ground: Ground, stones: [Stone], on_top: Burden? = none) -> Su
     load == statics.falling_from(result.readings, spread(on_top), span)
   }
 
+  // If every stone rests on something, and so does what's on top, then the water gets nothing.
+  claim if (every reading in result.readings { not reading.supports.is_empty() })
+      and statics.is_over_stone(spread(on_top), stones) {
+    every span, load in result.on_ground { ground[span] or load == Load {} }
+  }
+
   // This is what's on its way down each span.
   var falling = spread(on_top)
   spec at_top = falling
@@ -96,7 +103,13 @@ pub fn Survey.new(ground: Ground, stones: [Stone], on_top: Burden? = none) -> Su
     prove every i in 0..readings.size { identical(readings[..i], above[..i]) }
   }
 
-  Survey { readings, on_ground: falling }
+  found = Survey { readings, on_ground: falling }
+  proof if (every reading in found.readings { not reading.supports.is_empty() })
+      and statics.is_over_stone(at_top, stones) {
+    grounding.water_gets_nothing(found, ground, stones, at_top)
+  }
+
+  found
 }
 
 pub fn from_the_top(stones: [Stone]) -> List<Stone> {
