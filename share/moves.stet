@@ -2,7 +2,7 @@
 // page asks it too, to show the answer before a stone is spent.
 import ./plan { Plan }
 import ./statics
-import ./stones { Place, Stone }
+import ./stones { Place, Stone, are_apart }
 import ./survey { Reading, Survey }
 
 pub type Objection = too_high(Stone) | in_the_way(Stone) | unsound(Reading)
@@ -27,12 +27,6 @@ pub fn objection_to(plan: Plan, stones: [Stone]) -> Objection? {
 
   if first_overlapped(stones) is some(stone) { return :in_the_way(stone) }
   :unsound(try Survey(plan.ground, stones).fault())
-}
-
-spec fn are_apart(stones: [Stone]) -> Bool {
-  every later in 0..stones.size {
-    every earlier in 0..later { not stones[earlier].place.overlaps(stones[later].place) }
-  }
 }
 
 fn first_overlapped(stones: [Stone]) -> Stone? {

@@ -30,11 +30,14 @@ pub spec fn has_true_supports(reading: Reading, ground: Ground, stones: [Stone])
 
 // ## What a stone bears
 
-pub spec fn go_downward(readings: [Reading]) -> Bool {
-  every later in 0..readings.size {
-    every earlier in 0..later {
-      readings[earlier].stone.place.course >= readings[later].stone.place.course
-    }
+// A survey goes from the top down, and along each course from the left.
+pub spec fn comes_before(a: Place, b: Place) -> Bool {
+  a.course > b.course or (a.course == b.course and a.left < b.left)
+}
+
+pub spec fn are_from_the_top(stones: [Stone]) -> Bool {
+  every later in 0..stones.size {
+    every earlier in 0..later { not comes_before(stones[later].place, stones[earlier].place) }
   }
 }
 
@@ -90,7 +93,7 @@ pub spec fn is_shared_out(row: [Load], left: Int, load: Load, spans: [Span]) -> 
 // This gathers the claims of `Survey.new` that the proofs about whole towers start from.
 pub spec fn is_survey_of(found: Survey, ground: Ground, stones: [Stone], at_top: [Load]) -> Bool {
   is_permutation(found.readings.map(reading => reading.stone), stones)
-    and go_downward(found.readings)
+    and are_from_the_top(found.readings.map(reading => reading.stone))
     and (every reading in found.readings { has_true_supports(reading, ground, stones) })
     and bear_what_reaches_them(found.readings, at_top)
     and (every reading in found.readings { presses_on_its_supports(reading) })

@@ -57,6 +57,12 @@ pub fn Place.overlaps(self, other: Place) -> Bool {
 // A stone as it is at one moment. Stones are numbered in the order that they were laid.
 pub data Stone { key number: Int, place: Place, is_fresh: Bool }
 
+pub spec fn are_apart(stones: [Stone]) -> Bool {
+  every later in 0..stones.size {
+    every earlier in 0..later { not stones[earlier].place.overlaps(stones[later].place) }
+  }
+}
+
 pub fn Stone.weight(self) -> Int {
   claim result == 10 * @place.width
 

@@ -67,8 +67,7 @@ pub fn Survey.new(ground: Ground, stones: [Stone], on_top: Burden? = none) -> Su
     == stones.sum(stone => own_load(stone).moment) + (on_top?.load.moment else 0)
 
   claim is_permutation(result.readings.map(reading => reading.stone), stones)
-  claim result.readings.map(reading => reading.stone) == from_the_top(stones)
-  claim statics.go_downward(result.readings)
+  claim statics.are_from_the_top(result.readings.map(reading => reading.stone))
 
   // Each stone bears its own weight and all that reaches it, and shares that among its supports.
   claim every reading in result.readings { statics.has_true_supports(reading, ground, stones) }
@@ -90,7 +89,8 @@ pub fn Survey.new(ground: Ground, stones: [Stone], on_top: Burden? = none) -> Su
   var falling = spread(on_top)
   spec at_top = falling
 
-  top_down = from_the_top(stones)
+  top_down = stones.sorted_by(stone => (-stone.place.course, stone.place.left))
+  prove statics.are_from_the_top(top_down)
   var readings = List<Reading>()
   for stone in top_down {
     invariant statics.bear_what_reaches_them(readings, at_top)
@@ -103,6 +103,7 @@ pub fn Survey.new(ground: Ground, stones: [Stone], on_top: Burden? = none) -> Su
     prove every i in 0..readings.size { identical(readings[..i], above[..i]) }
   }
 
+  prove readings.map(reading => reading.stone) == top_down
   found = Survey { readings, on_ground: falling }
   proof if (every reading in found.readings { not reading.supports.is_empty() })
       and statics.is_over_stone(at_top, stones) {
@@ -110,10 +111,6 @@ pub fn Survey.new(ground: Ground, stones: [Stone], on_top: Burden? = none) -> Su
   }
 
   found
-}
-
-pub fn from_the_top(stones: [Stone]) -> List<Stone> {
-  stones.sorted_by(stone => (-stone.place.course, stone.place.left))
 }
 
 // What a burden puts on each span of the site.
@@ -188,6 +185,10 @@ fn pass_through(
     load: carried,
     spans: if supports.is_empty() { spans } else { supports },
   })
+
+  prove if not supports.is_empty() {
+    every i, span in supports { falling[span] == loads.share_out(carried, supports)[i] }
+  }
 
   Reading { stone, load: carried, supports, shares: falling[stone.place.left..stone.place.right()] }
 }

@@ -69,3 +69,22 @@ pub fn is_honest_entry(old_entry: Entry?, new_entry: Entry?, its_tower: Tower?, 
     and its_tower is some(saved)
     and is_by_its_mason(saved, tx)
 }
+
+// The harm that these rules are there to prevent is a tower that falls, whether at a change or
+// while nobody touches it. So a new tower stands, and no change that they allow puts an end to
+// that.
+pub proof fn a_new_tower_stands(founded: Tower, tx: Tx) {
+  require is_founded_and_kept(none, founded, tx) and founded.can_be_judged_at(tx.now)
+  claim founded.stands_at(tx.now)
+}
+
+pub proof fn no_allowed_change_fells_a_tower(was: Tower, stood_at: Moment, now: Tower, tx: Tx) {
+  require was.can_be_judged_at(stood_at)
+    and was.can_be_judged_at(tx.now)
+    and now.can_be_judged_at(tx.now)
+  require stood_at <= tx.now and was.stands_at(stood_at)
+  require still_stands(was, now, tx) and is_finished_properly(was, now, tx)
+  claim now.stands_at(tx.now)
+
+  tower.time_never_weakens_a_tower(was, stood_at, tx.now)
+}

@@ -1,5 +1,6 @@
 // A tower as it's saved, and how its mortar cures.
 import ../share/bell
+import ../share/curing
 import ../share/moves { Objection }
 import ../share/plan { Allowance, Plan }
 import ../share/stones { Place, Stone }
@@ -9,7 +10,12 @@ pub const curing_time = 24h
 // Allowances go by days that begin at midnight UTC, and are counted from 1970.
 const ms_per_day = 24 * 60 * 60 * 1000
 
-pub fn day_of(moment: Moment) -> Int { moment.ms().floor_div(ms_per_day) }
+pub fn day_of(moment: Moment) -> Int {
+  claim 0 <= moment.ms() - result * 86_400_000 < 86_400_000
+
+  moment.ms().floor_div(ms_per_day)
+}
+
 pub fn start_of(day: Int) -> Moment { Moment.epoch() + Duration.from_ms(day * ms_per_day) }
 
 pub data LaidStone { number: Int, place: Place, builder_id: Text, laid_at: Moment }
@@ -17,6 +23,9 @@ pub data LaidStone { number: Int, place: Place, builder_id: Text, laid_at: Momen
 pub fn LaidStone.cures_at(self) -> Moment { @laid_at + curing_time }
 
 pub fn LaidStone.as_of(self, now: Moment) -> Stone {
+  claim result.number == @number and result.place == @place
+  claim result.is_fresh == (now < @laid_at + 24h)
+
   Stone { number: @number, place: @place, is_fresh: now < @cures_at() }
 }
 
@@ -38,7 +47,11 @@ pub fn Tower.allowance_of(self, builder_id: Str) -> Allowance {
   @allowances.get(builder_id) else @plan.allowance
 }
 
-pub fn Tower.stones_at(self, now: Moment) -> List<Stone> { @stones.map(stone => stone.as_of(now)) }
+pub fn Tower.stones_at(self, now: Moment) -> List<Stone> {
+  claim result.size == @stones.size and every i, stone in result { stone == @stones[i].as_of(now) }
+
+  @stones.map(stone => stone.as_of(now))
+}
 
 pub fn Tower.objection_at(self, now: Moment) -> Objection? {
   moves.objection_to(@plan, @stones_at(now))
@@ -46,4 +59,28 @@ pub fn Tower.objection_at(self, now: Moment) -> Objection? {
 
 pub fn Tower.can_raise_bell_at(self, now: Moment) -> Bool {
   bell.can_be_raised(@plan, @stones_at(now))
+}
+
+// Whether every stone is sound, with the bell's weight too once that's raised.
+pub spec fn Tower.stands_at(self, now: Moment) -> Bool {
+  moves.objection_to(@plan, @stones_at(now)) is none
+    and (@raised_at is none or bell.can_be_raised(@plan, @stones_at(now)))
+}
+
+// Whether its surveys finish, which they wouldn't if a sum overflowed.
+pub spec fn Tower.can_be_judged_at(self, now: Moment) -> Bool {
+  moves.objection_to(@plan, @stones_at(now)) returns _
+    and bell.can_be_raised(@plan, @stones_at(now)) returns _
+}
+
+pub proof fn time_never_weakens_a_tower(saved: Tower, earlier: Moment, later: Moment) {
+  require saved.can_be_judged_at(earlier) and saved.can_be_judged_at(later)
+  require earlier <= later and saved.stands_at(earlier)
+  claim saved.stands_at(later)
+
+  (was, now) = (saved.stones_at(earlier), saved.stones_at(later))
+  curing.a_tower_goes_on_standing(saved.plan, was, now)
+  if saved.raised_at is not none {
+    curing.a_tower_goes_on_carrying_its_bell(saved.plan, was, now)
+  }
 }
