@@ -9,6 +9,12 @@ import ./tower { Tower }
 
 // A stone never changes and its number is never used again, so the number says all that was seen.
 export mutation remove_stone(user: User, edit db: State, edit tx: Tx, id: Text, number: Int) {
+  claim if succeeds and (old db).towers.row(id) is some(was) and was.has_rising_numbers() {
+    db.towers.row(id) is some(now)
+      and now.stones.size == was.stones.size - 1
+      and every stone in was.stones { now.stones.has(stone) == (stone.number != number) }
+  }
+
   var changed = access.tower_for(db, user, id, :oversee)
   at = changed.stones.find_where(stone => stone.number == number)
     else fail calls.invalid("Stone {number} isn't in the tower any more.")

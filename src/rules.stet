@@ -32,6 +32,12 @@ pub fn is_marked_truly(was: Tower, now: Tower, tx: Tx) -> Bool {
   added(was, now).all(stone => stone.builder_id == tx.user_id and stone.laid_at == tx.now)
 }
 
+// Every number that has ever been given is at most `last_number`, so one above that is new.
+pub fn gives_new_numbers(was: Tower, now: Tower) -> Bool {
+  now.last_number >= was.last_number
+    and added(was, now).all(stone => stone.number > was.last_number)
+}
+
 pub fn is_within_allowances(before: State, after: State, tx: Tx) -> Bool {
   today = day_of(tx.now)
   all_edits(before, after, (id, was, now) => {

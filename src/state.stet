@@ -31,6 +31,14 @@ pub fn State.laid_on(self, day: Int, tower_id: Str, builder_id: Str) -> Size {
   @tallies.get((tower_id, builder_id, day)) else 0
 }
 
+spec fn State.is_valid(self) -> Bool {
+  every id: Text {
+    if @towers.row(id) is some(saved) { saved.has_rising_numbers() }
+  }
+}
+
+pub proof fn new_state_is_valid() { claim State {}.is_valid() }
+
 pub const database = saved_state.Database<State>.new()
 
 // Users sign in with an email address that they've shown is theirs. Their session is in a cookie.
@@ -78,6 +86,17 @@ pub State is saved_state.Stored {
     )
     proved require kept_marks
 
+    kept_numbers = tx.keeps_rule(
+      "a stone's number is never used again",
+      all_edits(before, after, (_, was, now) => rules.gives_new_numbers(was, now)),
+    )
+    proved require kept_numbers
+
+    // So no mutation is ever stopped by `invariants`.
+    if not tx.skips_proof {
+      proved require if before.is_valid() { after.is_valid() }
+    }
+
     kept_allowances = tx.keeps_rule(
       "nobody lays more stones in a day than their allowance",
       rules.is_within_allowances(before, after, tx),
@@ -110,5 +129,17 @@ pub State is saved_state.Stored {
       ),
     )
     proved require kept_diary
+  }
+
+  // This also runs at a start, on rows that another release saved.
+  fn invariants(before: State, after: State, edit checks: saved_state.Checks) {
+    are_in_order =
+      after.towers.all_changes(before.towers, (_, _, now) => now?.is_numbered_in_order() != false)
+    checks.guard_rule(
+      "a tower's stones have distinct numbers, in the order that they were laid",
+      are_in_order,
+    )
+
+    proved require if before.is_valid() and checks.have_passed() { after.is_valid() }
   }
 }

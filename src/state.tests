@@ -72,6 +72,53 @@ test "a stone is never backdated or put in someone else's name" {
     .contains("backdated")
 }
 
+// Lays a stone, and gives it this number in place of the next.
+fn force_number(edit db: State, builder_id: Str, number: Int) {
+  force_stone(edit db, builder_id, free_place)
+  edit_tower(edit db, it => { it.stones[it.stones.size - 1].number = number })
+}
+
+test "a stone's number is never used again, even once that stone has been removed" {
+  var cleared = sample_state()
+  edit_tower(edit cleared, it => it.stones.clear())
+  for before in [sample_state(), copy cleared] {
+    expect broken_by("bo", before: before, db => force_number(edit db, "bo", 2)) == ""
+    expect broken_by("bo", before: before, db => force_number(edit db, "bo", 1))
+      .contains("used again")
+  }
+
+  // That would free the number for the next change.
+  expect broken_by("mabel", before: cleared, db => edit_tower(edit db, it => {
+    it.last_number = 0
+  })).contains("used again")
+}
+
+test "not even the mason moves a stone, by laying it afresh under its old number" {
+  moved = broken_by("mabel", db => {
+    edit_tower(edit db, it => it.stones.clear())
+    force_number(edit db, "mabel", 1)
+  })
+
+  expect moved.contains("used again")
+}
+
+test "stones' numbers are distinct and in order, and none is still to be given" {
+  var generous = sample_state()
+  edit_tower(edit generous, it => { it.plan.allowance = 2 })
+  twins = broken_by("bo", before: generous, db => {
+    force_stone(edit db, "bo", Place { course: 1, left: 15, width: 1 })
+    force_number(edit db, "bo", 2)
+  })
+
+  shuffled = broken_by("bo", db => {
+    force_stone(edit db, "bo", free_place)
+    edit_tower(edit db, it => it.stones.reverse())
+  })
+
+  expect twins.contains("distinct numbers") and shuffled.contains("distinct numbers")
+  expect broken_by("bo", db => force_number(edit db, "bo", 3)).contains("distinct numbers")
+}
+
 test "nobody lays more stones in a day than their allowance" {
   expect broken_by("ann", db => force_stone(edit db, "ann", free_place)).contains("allowance")
   expect broken_by("ann", db => db.tallies.remove(("t", "ann", 10))).contains("allowance")

@@ -43,6 +43,27 @@ pub data Tower {
   raised_at: Moment? = none,
 }
 
+// Whether the stones' numbers rise from 1 at least to `last_number` at most. The page keeps 0 for
+// the stone in hand.
+pub fn Tower.is_numbered_in_order(self) -> Bool {
+  claim result == @has_rising_numbers()
+
+  var previous = 0
+  for stone in @stones {
+    if stone.number <= previous { return false }
+    previous = stone.number
+  }
+
+  previous <= @last_number
+}
+
+pub spec fn Tower.has_rising_numbers(self) -> Bool {
+  @last_number >= 0 and every later, stone in @stones {
+    1 <= stone.number <= @last_number
+      and every earlier in 0..later { @stones[earlier].number < stone.number }
+  }
+}
+
 pub fn Tower.allowance_of(self, builder_id: Str) -> Allowance {
   @allowances.get(builder_id) else @plan.allowance
 }
