@@ -25,7 +25,7 @@ The brief leaves these open. Each says what the app does for now.
 - Nobody lays more stones on a tower in a day than their allowance.
 - A stone is never moved, backdated or put in someone else's name.
 - No two stones of a tower ever get the same number, even if the first has been removed.
-- The bell is only raised on a tower that has reached its height and can carry it. After that, the tower never changes.
+- The bell is only raised on a tower that has reached its height and can carry it, and is never backdated. After that, the tower never changes.
 - Nothing in the diary is ever rewritten, except that a tower's mason may erase a note.
 
 ## Other rules that a user would notice

@@ -23,6 +23,16 @@ pub type TowerAction = see | build | oversee | take_over | write_note | erase_no
 // Returns why `user` may not do `action` to this tower, or none if they may. The queries ask this
 // too, so the page offers only what the server would allow.
 pub fn refusal(user: User, saved: Tower, action: TowerAction) -> Str? {
+  spec is_open = saved.raised_at is none
+  spec is_its_mason = user.id == saved.mason_id and user.role >= Role.mason.rank()
+  claim (result is none) == match action {
+    :see | :write_note => true
+    :build => is_open
+    :oversee => is_open and is_its_mason
+    :erase_note => is_its_mason
+    :take_over => is_open and user.id != saved.mason_id and user.role >= Role.admin.rank()
+  }
+
   if saved.raised_at is not none and action is :build | :oversee | :take_over {
     return "The bell has been raised, so this tower is finished."
   }

@@ -4,6 +4,8 @@ import server/scenarios { becomes_true, wait }
 import ../share/moves { plain_plan }
 import ./account { joined, signed_in }
 import ./building { build, founded, laying, seen_by }
+import ./crew { Grant }
+import ./diary
 import ./main { play }
 import ./people { invited }
 import ./towers
@@ -144,5 +146,36 @@ test "a mason who's demoted loses their say, and an admin takes over" with test_
     tab.click("Take it over")
     expect tab.is_visible("Master mason: Admin") and not tab.is_visible("Take over")
     admin.send(Server.oversight.remove_stone(id, 1))
+  })
+}
+
+test "a demoted mason, another mason and an admin are refused each part of a mason's job" {
+  play(() => {
+    ((dora, dora_id), admin, low) =
+      (invited("dora", :mason), signed_in("admin"), plain_plan(height: 2))
+    id = dora.send(Server.towers.found(low))
+    build(dora, id, [(1, 0, 4), (2, 0, 4)])
+    dora.send(Server.diary.write(id, "It's ready."))
+    note_id = dora.send(Server.diary.newest(id, none)).lines[0].id
+    admin.send(Server.people.set_role(dora_id, :builder))
+
+    (before, raising) = (seen_by(dora, id), Server.oversight.raise_bell(id, Seen.of(low)))
+    more = Edit.of(Grant { stones: none }, Grant { stones: 9 })
+    for other in [copy dora, invited("max", :mason).0, copy admin] {
+      for reply in [
+        other.post_call(raising),
+        other.post_call(Server.oversight.remove_stone(id, 2)),
+        other.post_call(Server.oversight.change_plan(id, Edit.of(low, plain_plan()))),
+        other.post_call(Server.crew.set_allowance(id, dora_id, more)),
+        other.post_call(Server.diary.erase_note(id, note_id)),
+      ] {
+        expect reply.status() == 403 and reply.contains("Only this tower's mason can do that.")
+      }
+    }
+
+    expect seen_by(dora, id) == before
+    admin.send(Server.people.set_role(dora_id, :mason))
+    dora.send(raising)
+    expect seen_by(dora, id).raised_at is not none
   })
 }

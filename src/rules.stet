@@ -60,7 +60,8 @@ pub fn is_overseen_by_its_mason(was: Tower, now: Tower, tx: Tx) -> Bool {
 }
 
 pub fn is_finished_properly(was: Tower, now: Tower, tx: Tx) -> Bool {
-  was.raised_at is none and (now.raised_at is none or now.can_raise_bell_at(tx.now))
+  was.raised_at is none
+    and (now.raised_at is none or (now.raised_at == tx.now and now.can_raise_bell_at(tx.now)))
 }
 
 pub fn keeps_its_mason(was: Tower, now: Tower, tx: Tx) -> Bool {

@@ -116,7 +116,7 @@ pub State is saved_state.Stored {
     proved require kept_masons
 
     kept_finish = tx.keeps_rule(
-      "the bell is only raised on a tower that's ready, which then never changes",
+      "the bell is only raised now, on a tower that's ready, which then never changes",
       all_edits(before, after, (_, was, now) => rules.is_finished_properly(was, now, tx)),
     )
     proved require kept_finish

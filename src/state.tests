@@ -151,6 +151,86 @@ test "the bell is only raised on a tower that's ready, which then never changes"
     .contains("never changes")
 }
 
+// Two courses lie under the bell, and could carry it today.
+fn ready_state() -> State {
+  var ready = sample_state()
+  edit_tower(edit ready, it => it.stones.clear())
+  for course in 1..=2 {
+    force_stone(edit ready, "cy", Place { course, left: 0, width: 4 })
+  }
+
+  ready
+}
+
+fn force_bell(edit db: State, raised_at: Moment = today) {
+  edit_tower(edit db, it => { it.raised_at = raised_at })
+}
+
+test "only a tower's mason raises its bell, even when it's ready" {
+  expect broken_by("mabel", before: ready_state(), db => force_bell(edit db)) == ""
+  expect broken_by(
+    each("ann", "cy", "max", "admin", ""),
+    before: ready_state(),
+    db => force_bell(edit db),
+  ).contains("raises its bell")
+}
+
+test "a bell is never backdated, or raised on mortar that has yet to cure enough" {
+  expect broken_by("mabel", before: ready_state(), db => force_bell(edit db, raised_at: today - 1h))
+    .contains("raised now")
+
+  // The lower stone is just at its limit with a bell of 80 cwt.
+  var heavier = ready_state()
+  edit_tower(edit heavier, it => { it.plan.bell_weight = 81 })
+  expect broken_by("mabel", before: heavier, db => force_bell(edit db)).contains("ready")
+}
+
+type Oversight = remove_stone | change_plan | set_allowance | raise_bell
+
+fn force_oversight(edit db: State, deed: Oversight) {
+  edit_tower(edit db, it => match deed {
+    :remove_stone => _ = it.stones.pop()
+    :change_plan => it.plan.allowance = 9
+    :set_allowance => it.allowances["ann"] = 9
+    :raise_bell => it.raised_at = today
+  })
+}
+
+test "a mason who has been demoted can only build on their tower, like anyone else" {
+  // Dora is a builder now, but the tower is still in her name.
+  var doras = ready_state()
+  edit_tower(edit doras, it => { it.mason_id = "dora" })
+  for deed in Oversight.all {
+    expect broken_by("mabel", before: ready_state(), db => force_oversight(edit db, deed)) == ""
+    expect broken_by("dora", before: doras, db => force_oversight(edit db, deed))
+      .starts_with("only a tower's mason")
+  }
+
+  note = Entry { author_id: "ann", at: today, happening: :wrote("Hello") }
+  doras.diary.insert(("t", "note"), note)
+  erased = Entry { ..note, happening: :erased }
+  expect broken_by("dora", before: doras, db => db.diary.put(("t", "note"), erased))
+    .contains("diary")
+  expect broken_by("dora", before: doras, db => force_stone(edit db, "dora", free_place)) == ""
+}
+
+test "neither its mason nor an admin changes a finished tower, or lowers its bell" {
+  var finished = ready_state()
+  force_bell(edit finished, raised_at: today - 1h)
+  for deed in Oversight.all {
+    expect broken_by("mabel", before: finished, db => force_oversight(edit db, deed))
+      .contains("never changes")
+  }
+
+  expect broken_by("mabel", before: finished, db => edit_tower(edit db, it => {
+    it.raised_at = none
+  })).contains("never changes")
+
+  expect broken_by("admin", before: finished, db => edit_tower(edit db, it => {
+    it.mason_id = "admin"
+  })).contains("never changes")
+}
+
 test "only an admin takes over a tower" {
   expect broken_by("admin", db => edit_tower(edit db, it => { it.mason_id = "admin" })) == ""
   expect broken_by("max", db => edit_tower(edit db, it => { it.mason_id = "max" }))
