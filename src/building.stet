@@ -64,12 +64,27 @@ fn barrow_of(db: State, id: Str, saved: Tower, user_id: Str, now: Moment) -> Bar
 // The page sends only the place. It's judged against the tower as it's saved, whatever the
 // builder's screen showed, and a refusal undoes the whole change. Returns the new stone's number.
 export mutation lay(user: User, edit db: State, edit tx: Tx, id: Text, place: Place) -> Int {
-  var changed = access.tower_for(db, user, id, :build)
-  spend_a_stone(edit db, tx, id, changed.allowance_of(user.id))
+  spec today = day_of(old tx.now)
+  spec laid = (old db).laid_on(today, id, old tx.user_id)
 
-  number = changed.last_number + 1
-  changed.last_number = number
-  changed.stones.push(LaidStone { number, place, builder_id: user.id, laid_at: tx.now })
+  // A sound stone within the allowance is always accepted. It goes where it was asked to, and costs
+  // one.
+  claim if (old db).towers.row(id) is some(was) {
+    built = was.with_stone(place, user.id, old tx.now)
+    succeeds
+        == (was.raised_at is none
+          and laid < was.allowance_of(user.id)
+          and built.objection_at(old tx.now) is none)
+      and (fails or (db.towers.row(id) is some(now) and identical(now, built)))
+  }
+
+  claim if succeeds { db.laid_on(today, id, old tx.user_id) == laid + 1 }
+
+  saved = access.tower_for(db, user, id, :build)
+  spend_a_stone(edit db, tx, id, saved.allowance_of(user.id))
+
+  changed = saved.with_stone(place, user.id, tx.now)
+  number = changed.last_number
   if changed.objection_at(tx.now) is some(objection) {
     fail calls.invalid(objection.explained(new_number: number))
   }

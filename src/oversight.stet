@@ -15,11 +15,22 @@ export mutation remove_stone(user: User, edit db: State, edit tx: Tx, id: Text, 
       and every stone in was.stones { now.stones.has(stone) == (stone.number != number) }
   }
 
-  var changed = access.tower_for(db, user, id, :oversee)
-  at = changed.stones.find_where(stone => stone.number == number)
+  // Its mason is only refused a stone if the rest wouldn't stand without it.
+  claim if (old db).towers.row(id) is some(was)
+      and was.has_rising_numbers()
+      and access.refusal(user, was, :oversee) is none {
+    every i, stone in was.stones {
+      if stone.number == number {
+        succeeds == (was.without_stone(i).objection_at(old tx.now) is none)
+      }
+    }
+  }
+
+  saved = access.tower_for(db, user, id, :oversee)
+  at = saved.stones.find_where(stone => stone.number == number)
     else fail calls.invalid("Stone {number} isn't in the tower any more.")
 
-  _ = changed.stones.remove(at)
+  changed = saved.without_stone(at)
   if changed.objection_at(tx.now) is some(objection) {
     fail calls.invalid("Stone {number} has to stay. {objection.explained()}")
   }

@@ -65,7 +65,36 @@ pub spec fn Tower.has_rising_numbers(self) -> Bool {
 }
 
 pub fn Tower.allowance_of(self, builder_id: Str) -> Allowance {
+  claim if @allowances.has(builder_id) {
+    @allowances.get(builder_id) == result
+  } else {
+    result == @plan.allowance
+  }
+
   @allowances.get(builder_id) else @plan.allowance
+}
+
+pub fn Tower.with_stone(take self, place: Place, builder_id: Str, laid_at: Moment) -> Tower {
+  claim result.last_number == old @last_number + 1
+  claim identical(result, Tower {
+    ..old self,
+    stones: result.stones,
+    last_number: result.last_number,
+  })
+
+  claim result.stones
+    == old @stones + [LaidStone { number: result.last_number, place, builder_id, laid_at }]
+
+  @last_number += 1
+  @stones.push(LaidStone { number: @last_number, place, builder_id, laid_at })
+  self
+}
+
+pub fn Tower.without_stone(take self, at: Int) -> Tower {
+  require 0 <= at < @stones.size
+
+  _ = @stones.remove(at)
+  self
 }
 
 pub fn Tower.stones_at(self, now: Moment) -> List<Stone> {
