@@ -30,6 +30,15 @@ pub fn seen_by(person: TestClient, id: Str) -> Worksite {
   person.send(Server.building.worksite(id))
 }
 
+// Makes `count` calls that overlap, each `gap_ms` after the one before, or ahead of it if that's
+// negative. A call takes about 8 ms, so gaps from -8 to 8 have one arrive at each stage of another.
+pub fn race<T: Owned>(count: Size, gap_ms: Int, call: concurrent fn(Int) -> T) -> List<T> {
+  tasks.map_index(count, i => {
+    wait(1ms * gap_ms.abs() * (if gap_ms < 0 { count - 1 - i } else { i }))
+    call(i)
+  })
+}
+
 test "a refused stone is explained, changes nothing and isn't spent" {
   play(() => {
     ((_, id), ann) = (founded(plain_plan(allowance: 3)), joined("ann"))
@@ -93,25 +102,34 @@ test "each builder's stones for each tower last through a restart, until midnigh
 
 test "of two stones that are each safe alone, only the first to arrive is laid" {
   set_time_limit(3m)
+  gap_ms = each(-8..=8)
   play(() => {
     ((mabel, id), crew) = (founded(plain_plan()), [joined("ann"), joined("bo")])
 
     // The pier bears 70 cwt, and takes 80 while it's fresh.
     build(mabel, id, [(1, 1, 2), (2, 0, 5)])
     simulate(only: [], () => {
-      replies = tasks.map_index(2, i => crew[i].post_call(laying(id, 3, 3 * i, 1)))
+      replies = race(2, gap_ms, i => crew[i].post_call(laying(id, 3, 3 * i, 1)))
       expect replies.count(reply => reply.status() == 200) == 1
       expect replies.count(reply => reply.contains("Stone 1 would bear 90 cwt")) == 1
+
+      winner = if replies[0].status() == 200 { 0 } else { 1 }
+      expect seen_by(mabel, id).stones[2..].map(it => Int(it.place.left)) == [3 * winner]
+      expect seen_by(crew[winner], id).barrow.left == 19
+      expect seen_by(crew[1 - winner], id).barrow.left == 20
     })
   })
 }
 
 test "five calls at once can't spend more than an allowance of two" {
   set_time_limit(3m)
+  gap_ms = each(-8..=8)
   play(() => {
     (mabel, id) = founded(plain_plan(allowance: 2))
     simulate(only: [], () => {
-      _ = tasks.map_index(5, i => mabel.post_call(laying(id, 1, i, 1)))
+      replies = race(5, gap_ms, i => mabel.post_call(laying(id, 1, i, 1)))
+      expect replies.count(reply => reply.status() == 200) == 2
+      expect replies.count(reply => reply.contains("all your stones for today")) == 3
       expect seen_by(mabel, id).stones.map(it => it.number) == [1, 2]
     })
   })

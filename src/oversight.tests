@@ -1,9 +1,8 @@
-import tasks
 import test_tabs { css }
 import server/scenarios { becomes_true, wait }
 import ../share/moves { plain_plan }
 import ./account { joined, signed_in }
-import ./building { build, founded, laying, seen_by }
+import ./building { build, founded, laying, race, seen_by }
 import ./crew { Grant }
 import ./diary
 import ./main { play }
@@ -51,11 +50,12 @@ test "a support, a counterweight and a stone that shares a load all have to stay
 
 test "a stone can't both be removed and be built on at the same time" {
   set_time_limit(3m)
+  gap_ms = each(-8..=8)
   play(() => {
     ((mabel, id), ann) = (founded(plain_plan()), joined("ann"))
     build(mabel, id, [(1, 0, 2)])
     simulate(only: [], () => {
-      replies = tasks.map_index(2, i => {
+      replies = race(2, gap_ms, i => {
         if i == 0 { return ann.post_call(laying(id, 2, 0, 2)) }
         mabel.post_call(Server.oversight.remove_stone(id, 1))
       })
