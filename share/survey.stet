@@ -32,7 +32,12 @@ pub fn Reading.trouble(self) -> Trouble? {
 }
 
 // The load as a percentage of the limit. It's rounded up, so it's over 100 for any overload.
-pub fn Reading.percent(self) -> Int { (100 * @load.weight).ceil_div(@stone.limit()) }
+pub fn Reading.percent(self) -> Int {
+  claim (result - 1) * @stone.limit() < 100 * @load.weight <= result * @stone.limit()
+  claim (result > 100) == (@load.weight > @stone.limit())
+
+  (100 * @load.weight).ceil_div(@stone.limit())
+}
 
 // There's a reading for each stone, from the top down, and a load for each span of the ground.
 pub data Survey { readings: List<Reading>, on_ground: List<Load> }
@@ -49,6 +54,13 @@ pub fn Survey.reading_of(self, number: Int) -> Reading? {
 }
 
 pub fn Survey.most_burdened(self, count: Size) -> List<Reading> {
+  claim result.size == min(count, @readings.size)
+  claim every listed in result { result.count_of(listed) <= @readings.count_of(listed) }
+  claim every i in 1..result.size { result[i - 1].percent() >= result[i].percent() }
+  claim every reading in @readings {
+    result.has(reading) or every listed in result { listed.percent() >= reading.percent() }
+  }
+
   var ranked = @readings.sorted_by(reading => (-reading.percent(), reading.stone.number))
   ranked.truncate(count)
   ranked
