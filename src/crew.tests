@@ -64,3 +64,28 @@ test "only the mason sets an allowance, which can stop a builder altogether" {
     expect ann.send(laying(id, 1, 0, 1)) fails e and e.kind is :forbidden
   })
 }
+
+test "whoever laid a stone today or has their own allowance is in the crew" with test_tabs {
+  play(() => {
+    ((mabel, id), ann, (_, bo_id)) =
+      (founded(plain_plan(allowance: 4)), joined("ann"), invited("bo"))
+    (plans, seven) = (Grant { stones: none }, Grant { stones: 7 })
+    build(ann, id, [(1, 0, 1)])
+    mabel.send(Server.oversight.remove_stone(id, 1))
+    _ = mabel.send(Server.crew.set_allowance(id, bo_id, Edit.of(plans, seven)))
+    expect ann.send(Server.crew.list(id)).map(it => it.name).sorted() == ["ann", "bo"]
+
+    tab = mabel.open_tab("/towers/{id}")
+    tab.click("Crew")
+    expect tab.is_visible("7 · change")
+    tab.click("Change bo's allowance")
+    expect tab.value("Their stones a day") == "7"
+    expect tab.is_visible("Leave it blank to give them the plan's 4.")
+    tab.close()
+
+    _ = mabel.send(Server.crew.set_allowance(id, bo_id, Edit.of(seven, plans)))
+    wait(24h)
+    expect ann.send(Server.crew.list(id)).is_empty()
+    expect ann.open_tab("/towers/{id}").is_visible("mabel gave bo the plan's allowance.")
+  })
+}

@@ -78,8 +78,23 @@ test "a chatterer is stopped for the day, and their notes come a page at a time"
     expect tab.texts(css(".note")).last() == "36"
     tab.click("Earlier")
     expect tab.texts(css(".note")).first() == "35"
+    tab.click("Newest")
+    expect tab.texts(css(".note")).first() == "50"
+    tab.click("Earlier")
     tab.type("Note", "51")
     tab.click("Post")
     expect tab.texts(css(".note")).first() == "51"
+  })
+}
+
+test "each person's notes are counted across all towers, even those that were erased" {
+  play(() => {
+    (mabel, id) = founded(plain_plan())
+    other_id = mabel.send(Server.towers.found(plain_plan()))
+    for number in 1..=50 { mabel.send(Server.diary.write(id, "{number}")) }
+    mabel.send(Server.diary.erase_note(id, mabel.send(Server.diary.newest(id, none)).lines[0].id))
+    expect mabel.send(Server.diary.write(other_id, "51")) fails e
+      and e.message.contains("50 notes today")
+    expect joined("ann").send(Server.diary.write(id, "Hush.")) succeeds
   })
 }

@@ -4,6 +4,7 @@ import server/scenarios { becomes_true, wait }
 import ../../share/moves { plain_plan }
 import ../../share/plan { Plan }
 import ../../share/stones { ground_like }
+import ../account { joined }
 import ../building { build, founded }
 import ../main { play }
 
@@ -113,5 +114,30 @@ test "an inspected stone shows the center of its whole load, and the reach of it
     expect tab.attribute(css(".plumb"), "transform") == "translate(61 -28)"
     expect tab.attribute(css(".bracket"), "d") == "M36 -21v-7H108v7"
     expect tab.count(css("li:first-child .gauge [style*='88%']")) == 1
+  })
+}
+
+test "a builder sees a half-built tower's progress, and just where its mortar is fresh" {
+  play(() => {
+    (mabel, id) = founded(plain_plan())
+    build(mabel, id, [(1, 1, 1), (1, 9, 1)])
+    wait(24h)
+    build(mabel, id, [(2, 0, 3)])
+    tab = joined("ann").open_tab("/")
+    expect tab.attribute(css("progress"), "value") == "2"
+      and tab.attribute(css("progress"), "max") == "6"
+
+    tab.click("St. Anne's")
+    expect tab.texts(css(".goal-label")) == ["6 courses"] and not tab.is_visible("Change the plan")
+    expect tab.count(css(".mortar")) == 1 and tab.attribute(css(".mortar"), "x") == "36"
+
+    // A stone would fit in either place, but has nothing under it in the second.
+    tab.hover(css(".cell[x='540'][y='-28']"))
+    expect tab.count(css(".in-hand")) == 1 and tab.count(css(".in-hand.refused")) == 0
+    tab.hover(css(".cell[x='540'][y='-56']"))
+    expect tab.count(css(".in-hand.refused")) == 1
+
+    tab.click("Inspect stone 1")
+    expect tab.texts(css(".inspected dd")) == ["10 cwt", "30 cwt", "80 cwt more", "Cured"]
   })
 }
