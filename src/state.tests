@@ -130,6 +130,18 @@ test "nobody lays more stones in a day than their allowance" {
   expect untallied.contains("allowance")
 }
 
+test "a builder's own allowance counts in place of the plan's, whether it's higher or lower" {
+  var sample = sample_state()
+  edit_tower(edit sample, it => {
+    it.allowances["ann"] = 2
+    it.allowances["bo"] = 0
+  })
+
+  expect broken_by("ann", before: sample, db => force_stone(edit db, "ann", free_place)) == ""
+  expect broken_by("bo", before: sample, db => force_stone(edit db, "bo", free_place))
+    .contains("allowance")
+}
+
 test "only a tower's mason removes a stone, or changes its plan or allowances" {
   expect broken_by("mabel", db => edit_tower(edit db, it => it.stones.clear())) == ""
   other = each("ann", "max", "admin")
@@ -235,6 +247,8 @@ test "only an admin takes over a tower" {
   expect broken_by("admin", db => edit_tower(edit db, it => { it.mason_id = "admin" })) == ""
   expect broken_by("max", db => edit_tower(edit db, it => { it.mason_id = "max" }))
     .contains("takes over")
+  expect broken_by("admin", db => edit_tower(edit db, it => { it.mason_id = "max" }))
+    .contains("takes over")
 }
 
 test "the ground can't be taken from under a stone" {
@@ -257,4 +271,15 @@ test "the diary is never forged or rewritten, though a tower's mason may erase a
   expect broken_by("mabel", before: sample, db => db.diary.put(("t", "deed"), erased))
     .contains("diary")
   expect broken_by("mabel", before: sample, db => db.diary.remove(("t", "note"))).contains("diary")
+
+  backdated = Entry { ..note, at: today - 1h }
+  expect broken_by("ann", before: sample, db => db.diary.put(("t", "new"), backdated))
+    .contains("diary")
+  for rewritten in [
+    Entry { ..note, happening: :wrote("Bye") },
+    Entry { ..erased, author_id: "bo" },
+  ] {
+    expect broken_by("mabel", before: sample, db => db.diary.put(("t", "note"), rewritten))
+      .contains("diary")
+  }
 }
