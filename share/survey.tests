@@ -125,3 +125,11 @@ test "each course carries all that's above it, and water none" (drops: [(Near, W
   for span, load in whole.on_ground { expect ground[span] or load.weight == 0 }
   expect Survey(ground, built.reversed()) == whole
 }
+
+// The proofs are only about surveys that finish, and a preview surveys towers that would fall.
+test "no sum overflows in a heap of more stones than a site holds" (places: [Place; 401]) {
+  heap = places.map(place => Stone { number: 1, place, is_fresh: true })
+  heaviest_bell = Burden { load: Load.centered(400, 16, 4), spans: [16, 17, 18, 19] }
+  found = Survey(ground_like("##~~~##~#"), heap, on_top: heaviest_bell)
+  expect found.on_ground.sum(it => it.weight) == 400 + places.sum(it => 10 * it.width)
+}
