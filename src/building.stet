@@ -67,14 +67,13 @@ export mutation lay(user: User, edit db: State, edit tx: Tx, id: Text, place: Pl
   spec today = day_of(old tx.now)
   spec laid = (old db).laid_on(today, id, old tx.user_id)
 
-  // A sound stone within the allowance is always accepted. It goes where it was asked to, and costs
-  // one.
+  // A sound stone within the allowance is always accepted, goes where it was put, and costs one.
   claim if (old db).towers.row(id) is some(was) {
     built = was.with_stone(place, user.id, old tx.now)
     succeeds
         == (was.raised_at is none
           and laid < was.allowance_of(user.id)
-          and built.objection_at(old tx.now) is none)
+          and built.stands_at(old tx.now))
       and (fails or (db.towers.row(id) is some(now) and identical(now, built)))
   }
 

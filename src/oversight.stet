@@ -20,9 +20,7 @@ export mutation remove_stone(user: User, edit db: State, edit tx: Tx, id: Text, 
       and was.has_rising_numbers()
       and access.refusal(user, was, :oversee) is none {
     every i, stone in was.stones {
-      if stone.number == number {
-        succeeds == (was.without_stone(i).objection_at(old tx.now) is none)
-      }
+      if stone.number == number { succeeds == was.without_stone(i).stands_at(old tx.now) }
     }
   }
 
