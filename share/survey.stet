@@ -193,13 +193,15 @@ fn pass_through(
 
   // With nothing to hold it up, the load drops straight down. Such a tower is refused, but it's
   // still drawn as a preview.
-  press(edit falling, Burden {
-    load: carried,
-    spans: if supports.is_empty() { spans } else { supports },
-  })
+  burden = Burden { load: carried, spans: if supports.is_empty() { spans } else { supports } }
+  prove go_left_to_right(burden.spans)
+  prove every span in burden.spans {
+    statics.has_span(stone.place, span) and falling[span] == Load {}
+  }
 
-  prove if not supports.is_empty() {
-    every i, span in supports { falling[span] == loads.share_out(carried, supports)[i] }
+  press(edit falling, burden)
+  prove every i, span in burden.spans {
+    falling[span] == loads.share_out(burden.load, burden.spans)[i]
   }
 
   Reading { stone, load: carried, supports, shares: falling[stone.place.left..stone.place.right()] }
