@@ -11,26 +11,44 @@ To check it, run `stet prove --thorough` and `stet test --thorough --scripts`.
 ## How weight is passed down
 A stone is 1 to 5 spans wide. For each span it weighs 10 cwt and may bear 120, or 40 while its mortar is fresh, counting its own weight. From the top down, each stone spreads its load over the spans that hold it up, as evenly as the law of the lever allows. The shares are whole numbers, and each remembers where it presses, so rounding neither loses weight nor moves its center.
 
-That's in share/, which the server decides with and the page previews with. Start at share/survey.stet. src/state.stet has the saved data and its rules, src/access.stet says who may do what, and site/ is the page.
+That's in share/, which the server decides with and the page previews with. Start at share/survey.stet, whose claims use the terms in share/statics.stet. src/state.stet has the saved data and its rules, src/access.stet says who may do what, and site/ is the page.
 
 ## What's proved
-For any stones, whenever a survey of them finishes:
-- With or without the bell, the loads on the ground add up exactly to the weight above, none is negative, and together they're centered exactly under it.
-- A tower passes just when no stone is too high, none overlap, and the survey finds none in trouble. A stone that passes is within its limit, and its load is centered within the supports that the survey found.
-- Fresh mortar bears less, and time never lowers a stone's limit.
+Of any stones on any ground, with or without the bell:
+- A stone's supports are just its spans that have a stone or firm ground directly under them.
+- A stone bears its own weight and all that comes down its spans, from the nearest stone above or else the bell. If it has supports, it hands all of that to them, and none elsewhere. Its weight and limits are as above, and its mortar is fresh for 24 hours.
+- The loads on the ground add up exactly to the weight above, none is negative, and together they're centered exactly under it. If the tower stands, and any bell has stone under all four spans, the water gets none of it.
+- A tower passes just when no stone is too high, none overlap, and each is within its limit with its load centered within its supports.
+- The bell's trial gives the right one of its four answers, and names the right stones or number of bare spans. The bell can be raised just when the top course is at the full height, has stone under all four of its spans, and no stone would give way.
+- A tower that stands goes on standing as its mortar cures, and one that carries its bell goes on carrying it.
+- The most burdened stones are listed in order of their percentages, and none that's left out has a higher one. A percentage is over 100 just when the stone is overloaded.
 
-For every mutation, and also checked as each change is saved:
-- Stones and plans only change if the tower then passes, and the bell is only raised if it passes its trial. These hold because the server runs those checks on every call, and refuses if they fail.
-- Nobody lays more than their allowance on a tower in a day, and no stone is backdated or put in another's name.
-- Only a mason founds a tower. Only its own mason removes a stone, changes its plan or allowances, or raises its bell, and only an admin takes it over.
+Of every mutation, and also checked as each change is saved:
+- Stones and plans only change if the tower then passes, and the bell is only raised if it passes its trial. These hold because the server runs those checks on every call, and refuses if they fail. It's proved that they're enough: a new tower stands, and neither time nor a change that passes them brings it down.
+- Nobody lays more than their allowance on a tower in a UTC day. No stone or bell is backdated, and no stone is moved or put in another's name.
+- A tower's stones have distinct numbers, and a number is never used again.
+- Only a mason founds a tower. Only its own mason, while still a mason, removes a stone, changes its plan or allowances, or raises its bell, and only an admin takes it over.
 - No tower is deleted, and a finished one never changes. No diary entry is put in another's name or rewritten, except that the mason may erase a note.
 
+Of laying and removing, on an unfinished tower:
+- A stone is accepted just when its builder has one left and the tower would stand. It goes where it was put, and costs one stone.
+- The tower's mason can remove a stone just when the rest would stand, and only that stone goes.
+
+### Where the proofs stop
+- They're about surveys that finish. That no sum overflows is only tested, on heaps of up to 401 stones.
+- They take it that time goes forward. If the server's clock is set back, cured mortar can count as fresh again until the clock catches up.
+- They trust Stet's store to make changes one at a time and to undo a refused one, and its sign-in to say who is calling.
+- They cover this release's changes. Towers that another release saved have their numbers checked at the start, but aren't surveyed until they're changed.
+
+## What's only checked at run time
+- That only a mason sets someone else's name.
+
 ## What's only tested
-- Each stone's own weight, center and limit, finding its supports, and how much of its load each gets. That's checked against sums done by hand. Random towers are also checked to be centered over what holds them at every course, and to put nothing on water.
-- That the bell's trial asks for the full height and a level seat, that mortar takes 24 hours, that a day turns at midnight UTC, and which allowance is a builder's.
-- That a sound move is accepted, that a refused one costs nothing, and that the diary records each deed.
-- Who can see what, accounts, simultaneous moves, lost replies and restarts.
-- Everything that the page shows.
+- How a load is divided among its supports, which is checked against sums done by hand. Random towers are also checked to be centered over what holds them at every course.
+- That a sound plan, allowance, note or raising of the bell is accepted, that a refused move costs nothing, that the diary records each deed, and the limit on notes.
+- Who can see what, email addresses included, and accounts, lost replies and restarts.
+- Simultaneous moves. Three races are each run over 200 times, with different timings. Every two of eight changes to a tower are also raced, about a dozen times a pair, and have to end as if one had come first.
+- Everything that the page shows, and that it asks about the right stones.
 
 ## Stet's parts
 The page uses the starter's look, data_table, dialog, toasts, tabs, shortcuts, relative_time, avatar and icons. It leaves out:
