@@ -51,7 +51,7 @@ Of laying and removing, on an unfinished tower:
 - Everything that the page shows, and that it asks about the right stones.
 
 ## Stet's parts
-The page uses the starter's look, data_table, dialog, toasts, tabs, shortcuts, relative_time, avatar and icons. It leaves out:
+The page uses the starter's look, data_table, dialog, drafts, toasts, tabs, shortcuts, relative_time, avatar and icons. It leaves out:
 - zoomable, since the whole site always fits, and its arrow keys and double click would clash with placing a stone.
 - tooltips, since hovering already previews a stone, and a stone's details have to work by touch.
 - panes, since the picture has a fixed shape and the cards beside it gain nothing from more room.

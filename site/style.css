@@ -27,6 +27,8 @@
 .beside h2 { display: flex; align-items: center; gap: .5rem }
 .beside h2 small { font: .875rem var(--font-sans) }
 .framed { margin: 0; border: 1px solid var(--border); border-radius: var(--radius); background: var(--card); overflow: hidden }
+.unsaved { width: min(100% - 2rem, 71rem); margin-inline: auto }
+.unsaved:has(button) { padding-bottom: 2rem }
 
 .sign-in { width: 100%; max-width: 24rem; margin-inline: auto }
 .signed-out { visibility: hidden }

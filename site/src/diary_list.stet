@@ -1,31 +1,42 @@
 // A tower's diary, newest first, with a form to leave a note.
 import avatar { Avatar }
+import drafts
+import editing { Draft }
 import icons { Icon }
 import widgets/dialog
 import widgets/relative_time { RelativeTime }
 import ../../src/diary { DiaryPage, Line }
-import ../../src/entry { Happening }
+import ../../src/entry { Happening, Note }
 
-pub view DiaryList(id: Text, shown: DiaryPage, is_newest: Bool, on.turn: Text?) {
+pub view NoteForm(id: Text, on.post) {
+  var draft = Draft<Note>.blank()
+
   <form
-    class="row"
+    edits={edit @draft}
+    key={id}
     on.submit={
       await Server.diary.write(id, form)
       form.reset()
-      await on.turn(none)
+      await on.post()
     }
   >
-    <div>
-      <input
-        name="note"
-        aria-label="Note"
-        placeholder="Leave a note for the crew"
-        required
-        autocomplete="off"
-      />
+    <div class="row">
+      <div class="note-field">
+        <input
+          value={edit @draft}
+          aria-label="Note"
+          placeholder="Leave a note for the crew"
+          required
+          autocomplete="off"
+        />
+      </div>
+      <button>"Post"</button>
     </div>
-    <button>"Post"</button>
+    <drafts.Autosave name="note"/>
   </form>
+}
+
+pub view DiaryList(id: Text, shown: DiaryPage, is_newest: Bool, on.turn: Text?) {
   <ul class="list diary">
     for line in shown.lines {
       <DiaryLine id={id} line={line} may_erase={shown.may_erase}/>

@@ -1,5 +1,6 @@
 // What the screens share.
 import avatar { Avatar }
+import drafts
 import icons { Icon }
 import router
 import widgets/dialog
@@ -61,6 +62,7 @@ pub view Shell(children: view()) in Layout {
       </div>
     </header>
     children()
+    <div class="unsaved"><drafts.UnsavedDrafts/></div>
     <dialog.ConfirmDialog/>
     <toasts.ToastList/>
   </div>

@@ -4,7 +4,7 @@ import ../../src/building { Worksite }
 import ../../src/crew
 import ../../src/diary
 import ./crew_table { CrewTable }
-import ./diary_list { DiaryList }
+import ./diary_list { DiaryList, NoteForm }
 
 table Book | label: Str {
   diary    | "Diary"
@@ -38,6 +38,7 @@ view DiaryPanel(id: Text) {
   var before: Text? = none
   live fetched = Server.diary.newest(id, @before)
 
+  <NoteForm id={id} on.post={@before = none}/>
   if @fetched is some(shown) {
     <DiaryList id={id} shown={shown} is_newest={@before is none} on.turn={@before = value}/>
   }

@@ -1,4 +1,5 @@
 // Where a mason draws up a tower's plan.
+import drafts
 import editing { Draft }
 import router
 import ../../share/plan { Plan, bell_width }
@@ -50,9 +51,10 @@ view FoundScreen() at "/found" in Shell {
         router.push("/towers/{id}")
       }
     >
+      <drafts.Autosave name="plan"/>
       <PlanFields draft={edit @draft} built={[]}>
         <button class="primary">"Break ground"</button>
-        <button type="button" on.click={router.push("/")}>"Cancel"</button>
+        <button type="button" on.click={form.reset(); router.push("/")}>"Cancel"</button>
       </PlanFields>
     </form>
   </main>
@@ -74,9 +76,10 @@ view PlanScreen(id: Text) at "/towers/{id}/plan" in Shell {
         router.push("/towers/{id}")
       }
     >
+      <drafts.Autosave name="plan"/>
       <PlanFields draft={edit @draft} built={@site.stones}>
         <button class="primary">"Save the plan"</button>
-        <button type="button" on.click={router.push("/towers/{id}")}>"Cancel"</button>
+        <button type="button" on.click={form.reset(); router.push("/towers/{id}")}>"Cancel"</button>
       </PlanFields>
     </form>
   </main>
