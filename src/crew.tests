@@ -89,3 +89,14 @@ test "whoever laid a stone today or has their own allowance is in the crew" with
     expect ann.open_tab("/towers/{id}").is_visible("mabel gave bo the plan's allowance.")
   })
 }
+
+test "the mason can tell two builders of the same name apart" with test_tabs {
+  play(() => {
+    (mabel, id) = founded(plain_plan(allowance: 0))
+    _ = (joined("ann"), invited("eve", known_as: "ann"))
+    tab = mabel.open_tab("/towers/{id}")
+    tab.click("Crew")
+    rows = tab.texts(css("tbody tr"))
+    expect rows.size == 4 and Set.of(rows).size == 4
+  })
+}
