@@ -1,8 +1,8 @@
-import test_tabs { css }
+import test_tabs { css, in_row }
 import server/scenarios { becomes_true, wait }
 import ../share/moves { plain_plan }
 import ./account { joined }
-import ./building { build, founded, laying }
+import ./building { build, founded, laying, seen_by }
 import ./main { play }
 import ./oversight
 import ./people { invited }
@@ -98,5 +98,23 @@ test "the mason can tell two builders of the same name apart" with test_tabs {
     tab.click("Crew")
     rows = tab.texts(css("tbody tr"))
     expect rows.size == 4 and Set.of(rows).size == 4
+  })
+}
+
+// Comparing names wouldn't do, since these all look alike. The last begins with a Cyrillic letter.
+test "stones go to the builder whom the mason means, whatever others are called" with test_tabs {
+  lookalike = each("ann", "ann ", "an\u{200b}n", "\u{430}nn")
+  meant = each("ann", "eve")
+  play(() => {
+    (mabel, id) = founded(plain_plan(allowance: 0))
+    (ann, eve) = (joined("ann"), invited("eve", known_as: lookalike).0)
+    tab = mabel.open_tab("/towers/{id}")
+    tab.click("Crew")
+    tab.click(in_row("{meant}@example.com", css("button")))
+    expect tab.has_text(css("dialog"), "{meant}@example.com")
+    tab.type("Their stones a day", "3")
+    tab.click("Save")
+    expect (seen_by(ann, id).barrow.left, seen_by(eve, id).barrow.left)
+      == (if meant == "ann" { (3, 0) } else { (0, 3) })
   })
 }
