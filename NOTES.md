@@ -37,4 +37,4 @@ The brief leaves these open. Each says what the app does for now.
 - Lowering an allowance takes back no stones that are already laid.
 - A person may write 50 notes a day, across all towers. A finished tower's diary stays open.
 - A half-written note or plan stays on its author's device, even through a sign-out, until they save it, cancel it or discard it.
-- A tower's crew lists those who have a stone in it, laid one today or have their own allowance. While it's being built, its mason sees the whole town there.
+- A tower's crew lists those who have a stone in it, laid one today or have their own allowance. While it's being built, its mason sees the whole town there, with their email addresses.

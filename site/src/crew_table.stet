@@ -7,7 +7,8 @@ import ../../src/building { Worksite }
 import ../../src/crew { Grant, Worker }
 import ./layout { Field }
 
-pub view CrewTable(site: Worksite, workers: List<Worker>) {
+// `emails` is by id, and is empty for anyone but the tower's mason.
+pub view CrewTable(site: Worksite, workers: List<Worker>, emails: Map<Text, Text>) {
   live columns = [
     column("name", "Builder"),
     column("standing", "In the tower", numeric: true),
@@ -21,7 +22,15 @@ pub view CrewTable(site: Worksite, workers: List<Worker>) {
   <data_table.Table table={@rows} label="Crew" empty="Nobody has laid a stone yet." cards={false}>
     view cell(worker, field) {
       match field {
-        "name" => <span class="person"><Avatar name={worker.name}/><span>{worker.name}</span></span>
+        "name" => {
+          <span class="person">
+            <Avatar name={worker.name}/>
+            <span>
+              {worker.name}
+              if emails.get(worker.id) is some(email) { <small class="muted">{email}</small> }
+            </span>
+          </span>
+        }
         "allowance" if site.may_oversee => {
           <button
             class="link"
@@ -38,11 +47,17 @@ pub view CrewTable(site: Worksite, workers: List<Worker>) {
   if workers.size > 10 { <data_table.Footer table={@rows}/> }
 
   if workers.first_where(it => @editing_id == it.id) is some(worker) {
-    <AllowanceDialog key={worker.id} site={site} worker={worker} on.close={@editing_id = none}/>
+    <AllowanceDialog
+      key={worker.id}
+      site={site}
+      worker={worker}
+      email={emails.get(worker.id)}
+      on.close={@editing_id = none}
+    />
   }
 }
 
-view AllowanceDialog(site: Worksite, worker: Worker, on.close) {
+view AllowanceDialog(site: Worksite, worker: Worker, email: Str?, on.close) {
   var draft =
     Draft.of(Grant { stones: if worker.has_own_allowance { worker.allowance } else { none } })
 
@@ -56,6 +71,7 @@ view AllowanceDialog(site: Worksite, worker: Worker, on.close) {
       }
     >
       <h2>"{worker.name}'s allowance"</h2>
+      if email is some(address) { <p class="muted">{address}</p> }
       <Field label="Their stones a day" type="number" value={edit @draft.stones} autofocus/>
       <p class="muted">"Leave it blank to give them the plan's {site.plan.allowance}."</p>
       <footer>

@@ -3,6 +3,7 @@ import widgets/tabs
 import ../../src/building { Worksite }
 import ../../src/crew
 import ../../src/diary
+import ../../src/people
 import ./crew_table { CrewTable }
 import ./diary_list { DiaryList, NoteForm }
 
@@ -28,7 +29,8 @@ pub view Ledger(site: Worksite) {
     <tabs.Panel id="ledger" class="stack">
       match @open_book {
         :diary => <DiaryPanel id={site.id}/>
-        :crew => <CrewPanel site={site}/>
+        :crew if site.may_oversee => <MasonsCrewPanel site={site}/>
+        :crew => <CrewPanel site={site} emails={Map()}/>
       }
     </tabs.Panel>
   </div>
@@ -44,8 +46,17 @@ view DiaryPanel(id: Text) {
   }
 }
 
-view CrewPanel(site: Worksite) {
+// Anyone can join under any name, so the mason goes by addresses, which only masons may ask for.
+view MasonsCrewPanel(site: Worksite) {
+  live everyone = Server.people.list()
+
+  <CrewPanel site={site} emails={Map.of(@everyone else [], person => (person.id, person.email))}/>
+}
+
+view CrewPanel(site: Worksite, emails: Map<Text, Text>) {
   live fetched = Server.crew.list(site.id)
 
-  if @fetched is some(workers) { <CrewTable site={site} workers={workers}/> }
+  if @fetched is some(workers) {
+    <CrewTable site={site} workers={workers} emails={emails}/>
+  }
 }

@@ -54,7 +54,15 @@ view FoundScreen() at "/found" in Shell {
       <drafts.Autosave name="plan"/>
       <PlanFields draft={edit @draft} built={[]}>
         <button class="primary">"Break ground"</button>
-        <button type="button" on.click={form.reset(); router.push("/")}>"Cancel"</button>
+        <button
+          type="button"
+          on.click={
+            form.reset()
+            router.push("/")
+          }
+        >
+          "Cancel"
+        </button>
       </PlanFields>
     </form>
   </main>
@@ -79,7 +87,15 @@ view PlanScreen(id: Text) at "/towers/{id}/plan" in Shell {
       <drafts.Autosave name="plan"/>
       <PlanFields draft={edit @draft} built={@site.stones}>
         <button class="primary">"Save the plan"</button>
-        <button type="button" on.click={form.reset(); router.push("/towers/{id}")}>"Cancel"</button>
+        <button
+          type="button"
+          on.click={
+            form.reset()
+            router.push("/towers/{id}")
+          }
+        >
+          "Cancel"
+        </button>
       </PlanFields>
     </form>
   </main>

@@ -1,0 +1,1 @@
+.person small { display: block }
