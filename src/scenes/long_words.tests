@@ -1,10 +1,13 @@
 // Names and notes may be one long word, and everyone else's page has to show them.
-import test_tabs { css }
+import test_tabs { BrowserTab, css }
 import server/scenarios
 import ../../share/moves { plain_plan }
+import ../../share/plan { Plan }
 import ../building { build, founded }
+import ../diary
 import ../main { play }
 import ../people { invited }
+import ../towers
 
 with scenarios, test_tabs
 
@@ -16,5 +19,39 @@ test "a builder's long name doesn't widen the page for whoever inspects their st
     tab = mabel.open_tab("/towers/{id}")
     tab.click("Inspect stone 1")
     expect not tab.overflows_horizontally(css("html"))
+  })
+}
+
+// A dialog or a table that's too wide scrolls by itself, and hides its buttons that way.
+fn fits(tab: BrowserTab) -> Bool {
+  not tab.overflows_horizontally(css("html, dialog, .card, :has(> table)"))
+}
+
+test "each screen fits its window, with every name, address and note one long word" {
+  set_time_limit(3m)
+  width = each(360, 1280)
+  play(() => {
+    name = "W".repeat(100)
+    mason = invited("m".repeat(60), :mason, known_as: name).0
+    builder = invited("b".repeat(60), known_as: "M".repeat(100)).0
+    id = mason.send(Server.towers.found(Plan { ..plain_plan(height: 2), name: "W".repeat(60) }))
+    build(builder, id, [(1, 0, 4), (2, 0, 4)])
+    mason.send(Server.diary.write(id, "W".repeat(300)))
+
+    builders = builder.open_tab("/towers/{id}")
+    builders.resize(width, 800)
+    expect fits(builders)
+    builders.close()
+
+    tab = mason.open_tab("/")
+    tab.resize(width, 800)
+    expect fits(tab)
+    for control in [
+      "W".repeat(60), "Inspect stone 1", "Erase {name}'s note", "Cancel", "Crew",
+      "Change {name}'s allowance", "Cancel", "Change the plan", "People", "Your account",
+    ] {
+      tab.click(control)
+      expect fits(tab)
+    }
   })
 }
