@@ -13,8 +13,12 @@
 .strain-heavy { --strain: #f0bd55 }
 .strain-critical { --strain: #ee8a5a }
 
+/* A name or a note may be one long word. */
+h1, h2, p, .person { overflow-wrap: anywhere }
+
 .brand { font-family: var(--font-heading) }
 .person { display: flex; align-items: center; gap: .5rem; color: inherit; text-decoration: none }
+.person .wide-only { max-width: 10rem; overflow: hidden; text-overflow: ellipsis; white-space: nowrap }
 
 /* A picture of the site, with its controls beside it, or under it on a narrow screen. */
 .worksite { display: grid; grid-template-columns: minmax(0, 1fr); gap: 1.25rem; align-items: start }

@@ -1,1 +1,2 @@
+.person { white-space: normal }
 .person small { display: block }

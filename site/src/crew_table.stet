@@ -19,7 +19,7 @@ pub view CrewTable(site: Worksite, workers: List<Worker>, emails: Map<Text, Text
   var editing_id: Text? = none
 
   if workers.size > 10 { <data_table.Search table={@rows} label="Find a builder"/> }
-  <data_table.Table table={@rows} label="Crew" empty="Nobody has laid a stone yet." cards={false}>
+  <data_table.Table table={@rows} label="Crew" empty="Nobody has laid a stone yet.">
     view cell(worker, field) {
       match field {
         "name" => {
