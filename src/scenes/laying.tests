@@ -140,3 +140,16 @@ test "a stone that's slid under an overhang takes its share at once, on fresh mo
     expect tab.is_visible("Your stone would bear 60 cwt, and its fresh mortar takes only 40.")
   })
 }
+
+test "a place that's picked while the last stone is on its way stays picked" {
+  play(() => {
+    (mabel, id) = founded(plain_plan())
+    tab = mabel.open_tab("/towers/{id}")
+    choose(tab, 1, 5)
+    tab.set_network(:late_reply(1s))
+    tab.click("Lay stone")
+    choose(tab, 1, 10)
+    expect becomes_true(5s, () => tab.is_visible("You laid stone 1."))
+    expect tab.is_visible("Course 1, from span 10 · weighs 30 cwt")
+  })
+}
