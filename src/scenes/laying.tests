@@ -153,3 +153,34 @@ test "a place that's picked while the last stone is on its way stays picked" {
     expect tab.is_visible("Course 1, from span 10 · weighs 30 cwt")
   })
 }
+
+// What a builder may do next, and the hand that they then have, as `hand_in` describes it.
+table NextMove | controls: [Str]       | hand: Str {
+  nothing      | []                    | "3 wide"
+  width        | ["2 wide"]            | "2 wide"
+  nudge        | ["Move up"]           | "3 wide, Course 2, from span 5 · weighs 30 cwt"
+  both         | ["1 wide", "Move up"] | "1 wide, Course 2, from span 6 · weighs 10 cwt"
+  inspect      | ["Inspect stone 1"]   | "Stone 1"
+}
+
+fn hand_in(tab: BrowserTab) -> Text {
+  (
+    tab.texts(css(".widths [aria-pressed=true]")).map(it => Text("{it} wide"))
+      + tab.texts(css(".verdict small, .inspected h2"))
+  ).join(", ")
+}
+
+test "a reply puts away the stone that was laid, and undoes nothing that was done since" {
+  next = NextMove.all[each(0..NextMove.all.size)]
+  play(() => {
+    (mabel, id) = founded(plain_plan())
+    build(mabel, id, [(1, 0, 1)])
+    tab = mabel.open_tab("/towers/{id}")
+    choose(tab, 1, 5)
+    tab.set_network(:late_reply(3s))
+    tab.click("Lay stone")
+    for control in next.controls { tab.click(control) }
+    wait(10s)
+    expect hand_in(tab) == next.hand and tab.count(css(".stone")) == 2
+  })
+}
