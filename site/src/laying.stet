@@ -10,8 +10,11 @@ pub view LayingCard(site: Worksite, preview: Preview?, edit hand: Hand) {
   action lay(place: Place) {
     skip if running
 
+    chosen = @hand.chosen
     number = await Server.building.lay(site.id, place)
-    @hand.put_away()
+
+    // The builder may have picked the next stone's place by now.
+    if @hand.chosen == chosen { @hand.put_away() }
     toasts.show("You laid stone {number}.", kind: :success)
   }
 
