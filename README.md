@@ -9,7 +9,7 @@ Open http://127.0.0.1:8081, sign in as that admin, and found a tower, or make so
 To check it, run `stet prove --thorough` and `stet test --thorough --scripts`.
 
 ## How weight is passed down
-A stone is 1 to 5 spans wide. For each span it weighs 10 cwt and may bear 120, or 40 while its mortar is fresh, counting its own weight. From the top down, each stone spreads its load over the spans that hold it up, as evenly as the law of the lever allows. The shares are whole numbers, and each remembers where it presses, so rounding neither loses weight nor moves its center.
+A stone is 1 to 5 spans wide. For each span it weighs 10 cwt and may bear 120, or 40 while its mortar is fresh, counting its own weight. From the top down, each stone spreads its load over the spans that hold it up, giving them all as large an even share as the law of the lever allows. The rest goes to the outermost one on the side that the load leans to. The shares are whole numbers, and each remembers where it presses, so rounding neither loses weight nor moves its center.
 
 That's in share/, which the server decides with and the page previews with. Start at share/survey.stet, whose claims use the terms in share/statics.stet. src/state.stet has the saved data and its rules, src/access.stet says who may do what, and site/ is the page.
 

@@ -13,6 +13,12 @@ test "of two piers, the nearer takes more, as on a lever" {
   expect weights_of(Load.centered(100, 3, 1), [0, 4]) == [25, 75]
 }
 
+test "of three or more, the outermost on the load's side takes the most, and the rest the same" {
+  expect weights_of(Load.centered(100, 1, 1), [0, 1, 2, 3, 4]) == [60, 10, 10, 10, 10]
+  expect weights_of(Load.centered(100, 1, 2), [0, 2, 4]) == [50, 25, 25]
+  expect weights_of(Load.centered(100, 2, 2), [0, 2, 4]) == [25, 25, 50]
+}
+
 test "a load at the very edge rests on the last support alone" {
   expect weights_of(Load.centered(40, 0, 4), [0, 1]) == [0, 40]
   expect weights_of(Load.centered(40, 0, 4), [2, 3]) == [40, 0]
@@ -33,5 +39,14 @@ test "each share of a balanced load presses within its own span" (extra: Extra, 
   moment = weight * 2 * supports[0] + Int(lean) % (weight * 2 * width + 1)
   for i, share in share_out(Load { weight, moment }, supports) {
     expect not share.is_left_of(supports[i]) and not share.is_right_of(supports[i])
+  }
+}
+
+// The test above leaves out a bell, which can weigh less than a stone of its width.
+test "each share of any bell presses within its own span" {
+  for weight in 10..=400 {
+    for span, share in share_out(Load.centered(weight, 0, 4), [0, 1, 2, 3]) {
+      expect not share.is_left_of(span) and not share.is_right_of(span)
+    }
   }
 }

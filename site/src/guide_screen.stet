@@ -18,7 +18,7 @@ view GuideScreen() at "/guide" in Shell {
         <CloseUp places={[(1, 1, 1), (1, 5, 1), (2, 1, 5), (3, 1, 3)]}/>
         <h2>"Weight goes down"</h2>
         <p>
-          "A stone weighs {weight_per_span} hundredweight (cwt) for each span of its width. It hands that to its supports, with all that it carries, and the nearer support takes more."
+          "A stone weighs {weight_per_span} hundredweight (cwt) for each span of its width. It hands that to its supports, with all that it carries. If that's off center, the outermost support on that side takes the most."
         </p>
       </div>
       <div class="card stack">
