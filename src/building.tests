@@ -1,7 +1,7 @@
 // These scenes call the server directly, as anyone could.
 import tasks
 import time
-import server/scenarios { TestClient, anonymous, kill, start, wait }
+import server/scenarios { TestClient, anonymous, kill, move_clock, start, wait }
 import ../share/moves { plain_plan }
 import ./account { joined }
 import ./main { play }
@@ -77,6 +77,21 @@ test "mortar cures 24 hours after it's laid, and not at midnight" {
     wait(1m)
     expect mabel.send(laying(id, 2, 0, 5)) == 2
     expect seen_by(mabel, id).stones.map(it => it.is_fresh) == [false, true]
+  })
+}
+
+// The proofs take it that time goes forward.
+test "if the clock goes back to before mortar cured, what rests on it waits for the clock" {
+  play(() => {
+    (mabel, id) = founded(plain_plan())
+    build(mabel, id, [(1, 2, 1)])
+    wait(24h + 1m)
+    build(mabel, id, [(2, 0, 5)])
+    move_clock(-10m)
+    expect mabel.send(laying(id, 1, 15, 1)) fails e
+      and e.message == "Stone 1 would bear 60 cwt, and its fresh mortar takes only 40."
+    wait(10m)
+    expect mabel.send(laying(id, 1, 15, 1)) == 3
   })
 }
 
