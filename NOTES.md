@@ -2,15 +2,20 @@
 
 ## Open questions
 The brief leaves these open. Each says what the app does for now.
-- **When does a day begin?** Allowances start afresh at midnight UTC, for everyone at once. Mortar doesn't follow the calendar: it cures 24 hours after its stone was laid.
+- **May two people have the same name?** Yes, and nobody can change theirs. So a stranger can join under the mason's name, and their notes and stones then look like the mason's. Only a tower's mason sees the addresses that tell its crew apart. Unique names would stop that, but would refuse real namesakes.
+- **Who erases a note on a finished tower whose mason has left?** Nobody can, since a finished tower can't be taken over, and its diary stays open to anyone who joins. An admin could be allowed to erase notes, or the diary could close.
+- **Does mortar stay cured if the server's clock is set back by over a minute?** No. A tower that relies on it then shows an overload, and refuses any change that leaves that, until the clock catches up. A stone that was laid while the clock was fast stays fresh for that much longer. Saving which stones have cured would end the wait, but a fast clock would then cure them early for good.
+- **May rounding decide whether a stone tips?** It does, so a design can stand while its mirror image is refused. On a stone at spans 1–4, put stones at 2–3 and 4–5, and one at 1–5 on those. That stands, but its mirror image tips. Whole numbers can't always be shared evenly, so another rounding would only move such cases, and could leave a saved tower unsound.
+- **Which of three or more supports takes the most?** The outermost on the side that the load leans to, even if the load is right over another. 100 cwt over the second of five is shared as 60, 10, 10, 10 and 10. A gradual slope would be more natural, but could leave a saved tower unsound.
+- **When does a day begin?** Allowances start afresh at midnight UTC, for everyone at once, so a builder can lay two days' stones within a minute. Mortar doesn't follow the calendar: it cures 24 hours after its stone was laid.
 - **Is a load that's centered exactly on the edge of its supports outside them?** No, so it's allowed.
 - **Does a builder get back a stone that the mason removes?** No. The mason can raise their allowance instead.
-- **Who is a townsperson?** Anyone who confirms an email address, so someone with two addresses gets two allowances. A mason who minds can set the plan's allowance to 0, and give stones by name.
+- **Who is a townsperson?** Anyone who confirms an email address, so someone with two addresses gets two allowances, even if they're ann@ and ann+2@ in one mailbox. A mason who minds can set the plan's allowance to 0, and give stones to each builder by their address.
 
 ## Rules that must always hold
 ### Who may see and do what
 - A visitor who hasn't signed in sees no tower, and changes none.
-- A **builder** is anyone who has signed in. They see every tower, with its loads, its crew and its diary. They lay stones and write in the diary, only ever in their own name.
+- A **builder** is anyone who has signed in. They see every tower, with its loads, its crew and its diary. They lay stones and write in the diary, only ever under their own account.
 - A **mason** can also found a tower, and invite or disable builders.
 - Only **a tower's own mason** changes its plan, sets its allowances, removes a stone from it or raises its bell, and only while they're still a mason.
 - An **admin** is a mason who also gives out roles, and can take over a tower, as when its mason has left.
@@ -32,7 +37,7 @@ The brief leaves these open. Each says what the app does for now.
 - Stones that aren't laid by the end of the day are lost, and each tower has its own allowances.
 - A stone can go in any gap where it would rest on something, even under an overhang.
 - A mason can change the plan halfway, even the ground, as long as what's built still fits and stands.
-- Nothing checks that a plan can be finished. If it proves too hard, the mason can ease it.
+- Nothing checks that a plan can be finished, even if its ground is all water. If it proves too hard, the mason can ease it. A tower is never deleted.
 - The bell hangs where the mason says, and needs stone under all four of its spans. Until the height is reached, it's tried on the highest course so far.
 - Lowering an allowance takes back no stones that are already laid.
 - A person may write 50 notes a day, across all towers. A finished tower's diary stays open.

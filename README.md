@@ -36,19 +36,20 @@ Of laying and removing, on an unfinished tower:
 
 ### Where the proofs stop
 - They're about surveys that finish. That no sum overflows is only tested, on heaps of up to 401 stones.
-- They take it that time goes forward. If the server's clock is set back, cured mortar can count as fresh again until the clock catches up.
+- They take it that time goes forward. If the server's clock is set back, cured mortar can count as fresh again, and a tower that relies on it is overloaded until the clock catches up.
+- "Another's name" means another's account. Two accounts can have the same name.
 - They trust Stet's store to make changes one at a time and to undo a refused one, and its sign-in to say who is calling.
-- They cover this release's changes. Towers that another release saved have their numbers checked at the start, but aren't surveyed until they're changed.
+- They cover this release's changes. Towers that another release saved have their numbers checked at the start, but aren't surveyed until they're changed. If a release divides loads differently or lowers a limit, such a tower may refuse every change, even a removal.
 
 ## What's only checked at run time
 - That only a mason sets someone else's name.
 
 ## What's only tested
-- How a load is divided among its supports, which is checked against sums done by hand. Random towers are also checked to be centered over what holds them at every course.
+- How a load is divided among its supports, which is checked against sums done by hand, and that each share presses within its own span. The claims would allow any division that keeps the total and its center. Random towers are also checked to be centered over what holds them at every course.
 - That a sound plan, allowance, note or raising of the bell is accepted, that a refused move costs nothing, that the diary records each deed, and the limit on notes.
 - Who can see what, email addresses included, and accounts, lost replies and restarts.
 - Simultaneous moves. Three races are each run over 200 times, with different timings. Every two of eight changes to a tower are also raced, about a dozen times a pair, and have to end as if one had come first.
-- Everything that the page shows, and that it asks about the right stones.
+- Everything that the page shows, that it asks about the right stones, and that it keeps an unsaved note or plan.
 
 ## Stet's parts
 The page uses the starter's look, data_table, dialog, drafts, toasts, tabs, shortcuts, relative_time, avatar and icons. It leaves out:
