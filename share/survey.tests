@@ -72,16 +72,21 @@ test "a site that's full of the narrowest stones is weighed exactly" {
 
 // ## Towers that are built at random
 
-type Near = Int where 0 <= it <= 7
+pub type Near = Int where 0 <= it <= 7
+
+// Where a stone lands if it's dropped from above, unless that's too high.
+pub fn dropped(built: [Stone], left: Near, width: Width) -> Place? {
+  below = built.filter(it => it.place.left < left + width and left < it.place.right())
+  course = (below.map(it => Int(it.place.course)).max() else 0) + 1
+  if course > 20 { none } else { Place { course, left, width } }
+}
 
 // Drops each stone from above, and keeps it if the tower is still sound.
 fn grown(ground: Ground, drops: [(Near, Width)]) -> List<Stone> {
   var built = List<Stone>()
   for number, (left, width) in drops {
-    below = built.filter(it => it.place.left < left + width and left < it.place.right())
-    course = (below.map(it => Int(it.place.course)).max() else 0) + 1
-    if course > 20 { continue }
-    built.push(Stone { number, place: Place { course, left, width }, is_fresh: false })
+    place = dropped(built, left, width) else continue
+    built.push(Stone { number, place, is_fresh: false })
     if Survey(ground, built).fault() is not none { _ = built.pop() }
   }
 
