@@ -5,7 +5,6 @@ The brief leaves these open. Each says what the app does for now.
 - **May two people have the same name?** Yes, and nobody can change theirs. So a stranger can join under the mason's name, and their notes and stones then look like the mason's. Only a tower's mason sees the addresses that tell its crew apart. Unique names would stop that, but would refuse real namesakes.
 - **Who erases a note on a finished tower whose mason has left?** Nobody can, since a finished tower can't be taken over, and its diary stays open to anyone who joins. An admin could be allowed to erase notes, or the diary could close.
 - **Does mortar stay cured if the server's clock is set back by over a minute?** No. A tower that relies on it then shows an overload, and refuses any change that leaves that, until the clock catches up. A stone that was laid while the clock was fast stays fresh for that much longer. Saving which stones have cured would end the wait, but a fast clock would then cure them early for good.
-- **May rounding decide whether a stone tips?** It does, so a design can stand while its mirror image is refused. On a stone at spans 1–4, put stones at 2–3 and 4–5, and one at 1–5 on those. That stands, but its mirror image tips. Whole numbers can't always be shared evenly, so another rounding would only move such cases, and could leave a saved tower unsound.
 - **Which of three or more supports takes the most?** The outermost on the side that the load leans to, even if the load is right over another. 100 cwt over the second of five is shared as 60, 10, 10, 10 and 10. A gradual slope would be more natural, but could leave a saved tower unsound.
 - **When does a day begin?** Allowances start afresh at midnight UTC, for everyone at once, so a builder can lay two days' stones within a minute. Mortar doesn't follow the calendar: it cures 24 hours after its stone was laid.
 - **Is a load that's centered exactly on the edge of its supports outside them?** No, so it's allowed.
@@ -27,6 +26,7 @@ The brief leaves these open. Each says what the app does for now.
 - No two stones are in the same place, and none is above the height to reach.
 - A change is judged against the tower as it is now, with whatever others have just built. One that's refused changes nothing, and costs no stone.
 - The whole-number loads that reach the ground add up exactly to the weight above.
+- A tower stands just when its mirror image does, with the ground and the bell mirrored too, and their loads are mirrored. The one exception is the limit that README.md gives.
 - Nobody lays more stones on a tower in a day than their allowance.
 - A stone is never moved, backdated or put in someone else's name.
 - No two stones of a tower ever get the same number, even if the first has been removed.
@@ -35,6 +35,7 @@ The brief leaves these open. Each says what the app does for now.
 
 ## Other rules that a user would notice
 - Stones that aren't laid by the end of the day are lost, and each tower has its own allowances.
+- If several stones would give way, a refusal names the highest, and of those the leftmost.
 - A stone can go in any gap where it would rest on something, even under an overhang.
 - A mason can change the plan halfway, even the ground, as long as what's built still fits and stands.
 - Nothing checks that a plan can be finished, even if its ground is all water. If it proves too hard, the mason can ease it. A tower is never deleted.

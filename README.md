@@ -11,6 +11,10 @@ To check it, run `stet prove --thorough` and `stet test --thorough --scripts`.
 ## How weight is passed down
 A stone is 1 to 5 spans wide. For each span it weighs 10 cwt and may bear 120, or 40 while its mortar is fresh, counting its own weight. From the top down, each stone spreads its load over the spans that hold it up, giving them all as large an even share as the law of the lever allows. The rest goes to the outermost one on the side that the load leans to. The shares are whole numbers, and each remembers where it presses, so rounding neither loses weight nor moves its center.
 
+The even share is rounded to the nearest hundredweight, and the outermost support makes up the difference. If the load leans neither way, or so little that this would leave the outermost with less than the others, what doesn't divide is handed out in pairs from both ends, and an odd hundredweight goes to the middle support, or with no middle one, to the outermost.
+
+So a tower's mirror image gets the same verdict and the mirrored loads, with **one limit: if an odd load is centered exactly between two or four supports that mirror each other, the rightmost takes the odd hundredweight.** A bell of odd weight is always such a load.
+
 That's in share/, which the server decides with and the page previews with. Start at share/survey.stet, whose claims use the terms in share/statics.stet. src/state.stet has the saved data and its rules, src/access.stet says who may do what, and site/ is the page.
 
 ## What's proved
@@ -18,6 +22,7 @@ Of any stones on any ground, with or without the bell:
 - A stone's supports are just its spans that have a stone or firm ground directly under them.
 - A stone bears its own weight and all that comes down its spans, from the nearest stone above or else the bell. If it has supports, it hands all of that to them, and none elsewhere. Its weight and limits are as above, and its mortar is fresh for 24 hours.
 - The loads on the ground add up exactly to the weight above, none is negative, and together they're centered exactly under it. If the tower stands, and any bell has stone under all four spans, the water gets none of it.
+- Any load that a stone could bear is shared among mirrored supports in mirror image, but for the limit above.
 - A tower passes just when no stone is too high, none overlap, and each is within its limit with its load centered within its supports.
 - The bell's trial gives the right one of its four answers, and names the right stones or number of bare spans. The bell can be raised just when the top course is at the full height, has stone under all four of its spans, and no stone would give way.
 - A tower that stands goes on standing as its mortar cures, and one that carries its bell goes on carrying it.
@@ -45,7 +50,7 @@ Of laying and removing, on an unfinished tower:
 - That only a mason sets someone else's name.
 
 ## What's only tested
-- How a load is divided among its supports, which is checked against sums done by hand, and that each share presses within its own span. The claims would allow any division that keeps the total and its center. Random towers are also checked to be centered over what holds them at every course.
+- How a load is divided among its supports, which is checked against sums done by hand, and that each share presses within its own span. The claims would allow any division that keeps the total and its center, and favors neither side. Random towers are also checked to be centered over what holds them at every course, and against their mirror images.
 - That a sound plan, allowance, note or raising of the bell is accepted, that a refused move costs nothing, that the diary records each deed, and the limit on notes.
 - Who can see what, email addresses included, and accounts, lost replies and restarts.
 - Simultaneous moves. Three races are each run over 200 times, with different timings. Every two of eight changes to a tower are also raced, about a dozen times a pair, and have to end as if one had come first.

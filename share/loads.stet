@@ -16,7 +16,7 @@ pub fn Load.plus(self, other: Load) -> Load {
 pub fn Load.is_left_of(self, span: Span) -> Bool { @moment < @weight * 2 * span }
 pub fn Load.is_right_of(self, span: Span) -> Bool { @moment > @weight * 2 * (span + 1) }
 
-fn middle(span: Span) -> Int { 2 * span + 1 }
+pub fn middle(span: Span) -> Int { 2 * span + 1 }
 
 // Returns each support's share of a load. The supports go from left to right.
 pub fn share_out(load: Load, supports: [Span]) -> List<Load> {
@@ -28,63 +28,75 @@ pub fn share_out(load: Load, supports: [Span]) -> List<Load> {
   // If rounding moved the load's center, a tower could lean a little further with every course.
   claim result.sum(share => share.moment) == load.moment
 
+  outermost = leaned_on(load, supports)
   weights = share_weight(load, supports)
-  var shares = List<Load>()
-  for i, weight in weights { shares.push(Load.centered(weight, supports[i], 1)) }
+  var shares = List.filled_by(supports.size, i => Load.centered(weights[i], supports[i], 1))
 
-  // The shares all press a little off the middles of their spans, by enough to keep the center.
+  // One share presses a little off the middle of its span, by enough to keep the center.
   missing = load.moment - shares.sum(share => share.moment)
-  offsets = apportion(missing, weights)
-  for i, offset in offsets {
-    invariant shares.sum(share => share.moment) == load.moment - missing + offsets[..i].sum()
-
-    shares[i].moment += offset
-  }
-
+  shares[outermost].moment += missing
   shares
 }
 
-// Spreads as much of the weight evenly as the law of the lever allows. The rest goes to the
-// outermost support on the side that the load leans to.
-fn share_weight(load: Load, supports: [Span]) -> List<Int> {
+// Negative if the load leans to the left, and positive if to the right. That's measured from the
+// supports' average, or if it's just there, from halfway between the outermost two.
+pub fn lean(load: Load, supports: [Span]) -> Int {
+  require not supports.is_empty()
+
+  from_average = load.moment * supports.size - load.weight * supports.sum(middle)
+  if from_average != 0 { return from_average }
+  load.moment - load.weight * (supports[0] + supports[supports.size - 1] + 1)
+}
+
+// The position of the outermost support on the side that the load leans to. If it leans neither
+// way, that's the rightmost, which is the only place where left and right are treated differently.
+pub fn leaned_on(load: Load, supports: [Span]) -> Int {
+  require not supports.is_empty()
+
+  if lean(load, supports) < 0 { 0 } else { supports.size - 1 }
+}
+
+// Gives the supports as large an even share as the law of the lever allows, to the nearest whole
+// number, and the rest to the one that the load leans on. The others all get just the same, so
+// that rounding doesn't tip a stone that lies under two of them.
+pub fn share_weight(load: Load, supports: [Span]) -> List<Int> {
   require load.weight > 0 and not supports.is_empty()
   claim result.size == supports.size and result.sum() == load.weight
   claim every weight in result { weight >= 0 }
 
-  (count, middles) = (supports.size, supports.sum(middle))
+  count = supports.size
   if count == 1 { return [load.weight] }
 
-  outermost = if load.moment * count > load.weight * middles { count - 1 } else { 0 }
+  outermost = leaned_on(load, supports)
   pivot = middle(supports[outermost])
-  by_lever = count * (load.moment - load.weight * pivot) / (middles - count * pivot)
+  (leverage, reach) = (load.moment - load.weight * pivot, supports.sum(middle) - count * pivot)
 
   // A load that's centered beyond the pivot rests on that support alone.
-  spread = by_lever.clamp(0, load.weight)
-  var weights = apportion(spread, List.filled(count, 1))
-  weights[outermost] += load.weight - spread
+  even_share = max(0, (2 * leverage + reach) / (2 * reach))
+  rest = load.weight - count * even_share
+
+  // If the load hardly leans, rounding up can leave less than an even share for the outermost.
+  if rest < 0 or lean(load, supports) == 0 { return split_evenly(load.weight, count, outermost) }
+
+  var weights = List.filled(count, even_share)
+  weights[outermost] += rest
   weights
 }
 
-// Splits a whole number in proportion to `parts`. It rounds the running total, and not each share,
-// so that nothing is lost.
-fn apportion(total: Int, parts: [Int]) -> List<Int> {
-  require parts.sum() > 0 and parts.all(part => part >= 0)
-  claim result.size == parts.size and result.sum() == total
-  claim if total >= 0 {
-    every share in result { share >= 0 }
+// What doesn't divide is handed out in pairs, from both ends inward. An odd hundredweight goes to
+// the middle support, or if there's none, to the one at `outermost`.
+pub fn split_evenly(total: Int, count: Size, outermost: Int) -> List<Int> {
+  require total >= 0 and 0 <= outermost < count
+  claim result.size == count and result.sum() == total
+  claim every weight in result { weight >= 0 }
+
+  (even_share, pairs) = (total / count, total % count / 2)
+  var weights =
+    List.filled_by(count, i => even_share + (if min(i, count - 1 - i) < pairs { 1 } else { 0 }))
+  prove every n in 0..=count {
+    weights[..n].sum() == n * even_share + min(n, pairs) + max(0, n + pairs - count)
   }
 
-  whole = parts.sum()
-  var shares = List<Int>(), counted = 0, given = 0
-  for i, part in parts {
-    invariant counted == parts[..i].sum() and counted >= 0
-    invariant shares.sum() == given and given == total * counted / whole
-
-    counted += part
-    due = total * counted / whole
-    shares.push(due - given)
-    given = due
-  }
-
-  shares
+  weights[if count % 2 == 1 { count / 2 } else { outermost }] += total % count % 2
+  weights
 }
