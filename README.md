@@ -22,10 +22,10 @@ Of any stones on any ground, with or without the bell:
 - A stone's supports are just its spans that have a stone or firm ground directly under them.
 - A stone bears its own weight and all that comes down its spans, from the nearest stone above or else the bell. If it has supports, it hands all of that to them, and none elsewhere. Its weight and limits are as above, and its mortar is fresh for 24 hours.
 - The loads on the ground add up exactly to the weight above, none is negative, and together they're centered exactly under it. If the tower stands, and any bell has stone under all four spans, the water gets none of it.
-- Any load that a stone could bear is shared among mirrored supports in mirror image, but for the limit above.
 - A tower passes just when no stone is too high, none overlap, and each is within its limit with its load centered within its supports.
 - The bell's trial gives the right one of its four answers, and names the right stones or number of bare spans. The bell can be raised just when the top course is at the full height, has stone under all four of its spans, and no stone would give way.
 - A tower that stands goes on standing as its mortar cures, and one that carries its bell goes on carrying it.
+- If a tower stands, or can carry its bell, and none of its loads meets the limit above, then so does its mirror image, and the loads on its stones and on the ground are mirrored. So a tower and its image only get different verdicts if the one that stands meets that limit.
 - The most burdened stones are listed in order of their percentages, and none that's left out has a higher one. A percentage is over 100 just when the stone is overloaded.
 
 Of every mutation, and also checked as each change is saved:
@@ -50,7 +50,8 @@ Of laying and removing, on an unfinished tower:
 - That only a mason sets someone else's name.
 
 ## What's only tested
-- How a load is divided among its supports, which is checked against sums done by hand, and that each share presses within its own span. The claims would allow any division that keeps the total and its center, and favors neither side. Random towers are also checked to be centered over what holds them at every course, and against their mirror images.
+- How a load is divided among its supports, which is checked against sums done by hand, and that each share presses within its own span. The claims would allow any division that keeps the total and its center, and favors neither side. Random towers are also checked to be centered over what holds them at every course.
+- That a refused tower's mirror image shows the mirrored loads and faults.
 - That a sound plan, allowance, note or raising of the bell is accepted, that a refused move costs nothing, that the diary records each deed, and the limit on notes.
 - Who can see what, email addresses included, and accounts, lost replies and restarts.
 - Simultaneous moves. Three races are each run over 200 times, with different timings. Every two of eight changes to a tower are also raced, about a dozen times a pair, and have to end as if one had come first.

@@ -25,7 +25,7 @@ pub proof fn water_gets_nothing(found: Survey, ground: Ground, stones: [Stone], 
 }
 
 // The position of the last reading to have this span, or -1 if none has it.
-spec fn lowest_with(readings: [Reading], at_top: [Load], span: Int) -> Int {
+pub spec fn lowest_with(readings: [Reading], at_top: [Load], span: Int) -> Int {
   claim -1 <= result < readings.size
   claim every lower in result + 1..readings.size { not has_span(readings[lower].stone.place, span) }
   claim if result < 0 {

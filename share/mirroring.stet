@@ -1,4 +1,4 @@
-// Proves that rounding favors neither left nor right.
+// Proves that rounding favors neither left nor right, when one load is shared among its supports.
 import ./loads { Load, lean, leaned_on, middle, share_out, share_weight, split_evenly }
 import ./stones { Span, cured_limit_per_span, go_left_to_right, max_width, site_width }
 
@@ -29,7 +29,7 @@ pub spec fn has_to_pick_a_side(load: Load, supports: [Span]) -> Bool {
 }
 
 // Whether one stone could bear `load` on these supports, and the other two are their images.
-spec fn is_mirrored_burden(load: Load, supports: [Span], image: Load, images: [Span]) -> Bool {
+pub spec fn is_mirrored_burden(load: Load, supports: [Span], image: Load, images: [Span]) -> Bool {
   0 < load.weight <= max_width * cured_limit_per_span
     and 0 <= load.moment <= 2 * site_width * load.weight
     and not supports.is_empty()
