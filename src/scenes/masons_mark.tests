@@ -1,6 +1,7 @@
 // Anyone may join under the mason's name, so the page marks the mason's account.
+import calls { Seen }
 import test_tabs { BrowserTab, css }
-import server/scenarios { becomes_true }
+import server/scenarios { TestClient, becomes_true }
 import ../../share/moves { plain_plan }
 import ../account { joined, signed_in }
 import ../building { build, founded }
@@ -8,6 +9,7 @@ import ../diary
 import ../main { play }
 import ../oversight
 import ../people { invited }
+import ../roles { Role }
 import ../towers
 
 with scenarios, test_tabs
@@ -78,5 +80,52 @@ test "a takeover moves the mark, on old lines too, but only on that tower" {
 
     tab.visit("/towers/{other_id}")
     expect tab.is_visible("Well done") and marked_lines(tab) == ["mabel broke ground."]
+  })
+}
+
+type History = nothing | demoted | disabled | finished | taken_over | taken_over_and_finished
+
+// All four are called mabel, and the first founds the tower. The last is an admin.
+const cast: List<Role> = [:mason, :builder, :mason, :admin]
+
+test "whatever has happened, everyone sees the mark on the tower's mason, and on nobody else" {
+  set_time_limit(3m)
+  history = History.all[each(0..History.all.size)]
+  play(() => {
+    (admin, low) = (signed_in("admin"), plain_plan(height: 2))
+    var people = List<(TestClient, Text)>()
+    for i, role in cast { people.push(invited("person{i}", role, known_as: "mabel")) }
+    ((founder, founder_id), (other_mason, _), (successor, _)) = (people[0], people[2], people[3])
+    id = founder.send(Server.towers.found(low))
+    _ = other_mason.send(Server.towers.found(low))
+
+    // They have from 1 to 4 stones in the tower, and each writes a note that says how many.
+    for i, (person, _) in people { build(person, id, [(1, i, 1)]) }
+    build(people[1].0, id, [(2, 0, 4)])
+    build(other_mason, id, [(1, 5, 1), (1, 6, 1)])
+    build(successor, id, [(1, 7, 1), (1, 8, 1), (1, 9, 1)])
+    for i, (person, _) in people { person.send(Server.diary.write(id, "{i + 1}")) }
+
+    mason = if history is :taken_over | :taken_over_and_finished { 3 } else { 0 }
+    if mason == 3 { successor.send(Server.oversight.take_over(id)) }
+    match history {
+      :nothing | :taken_over => {}
+      :demoted => admin.send(Server.people.set_role(founder_id, :builder))
+      :disabled => admin.send(Server.people.set_disabled(founder_id, true))
+      :finished | :taken_over_and_finished =>
+        people[mason].0.send(Server.oversight.raise_bell(id, Seen.of(low)))
+    }
+
+    for i, (person, _) in people {
+      if i == 0 and history is :disabled { continue }
+      tab = person.open_tab("/towers/{id}")
+      expect tab.texts(css(".diary li:has(.masons-mark) .note")) == ["{mason + 1}"]
+      expect marked_rows(tab) == ["{mason + 1}"]
+      for laid_by in 0..cast.size {
+        expect is_stone_marked(tab, laid_by + 1) == (laid_by == mason)
+      }
+
+      tab.close()
+    }
   })
 }
