@@ -39,10 +39,13 @@ Of laying and removing, on an unfinished tower:
 - A stone is accepted just when its builder has one left and the tower would stand. It goes where it was put, and costs one stone.
 - The tower's mason can remove a stone just when the rest would stand, and only that stone goes.
 
+Of what the server sends:
+- A diary line, a row of the crew or a stone is flagged as the mason's just when its account is that tower's mason now. That the page draws the mark from that flag is only tested.
+
 ### Where the proofs stop
 - They're about surveys that finish. That no sum overflows is only tested, on heaps of up to 401 stones.
 - They take it that time goes forward. If the server's clock is set back, cured mortar can count as fresh again, and a tower that relies on it is overloaded until the clock catches up.
-- "Another's name" means another's account. Two accounts can have the same name.
+- "Another's name" means another's account. Two accounts can have the same name, and only the mason's is marked.
 - They trust Stet's store to make changes one at a time and to undo a refused one, and its sign-in to say who is calling.
 - They cover this release's changes. Towers that another release saved have their numbers checked at the start, but aren't surveyed until they're changed. If a release divides loads differently or lowers a limit, such a tower may refuse every change, even a removal.
 

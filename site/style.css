@@ -18,6 +18,8 @@ h1, h2, p, .person { overflow-wrap: anywhere }
 
 .brand { font-family: var(--font-heading) }
 .person { display: flex; align-items: center; gap: .5rem; color: inherit; text-decoration: none }
+.byline { display: flex; flex-wrap: wrap; align-items: center; gap: .15rem .5rem }
+.byline p { margin: 0 }
 .person .wide-only { max-width: 10rem; overflow: hidden; text-overflow: ellipsis; white-space: nowrap }
 
 /* A picture of the site, with its controls beside it, or under it on a narrow screen. */

@@ -10,7 +10,7 @@ import ./state { State }
 import ./tower { LaidStone, Tower, day_of, start_of }
 
 // Who laid a stone, and when.
-pub data Mark { key number: Int, builder: Text, is_mine: Bool, laid_at: Moment, cures_at: Moment }
+pub data Mark { key number: Int, builder: Text, is_mine: Bool, is_by_mason: Bool, laid_at: Moment, cures_at: Moment }
 
 // The user's own stones for today.
 pub data Barrow { left: Int, allowance: Int, refilled_at: Moment }
@@ -28,13 +28,19 @@ pub data Worksite {
 }
 
 export query worksite(user: User, db: State, now: Now, id: Text) -> Worksite {
+  claim if succeeds and db.towers.row(id) is some(its_tower) {
+    result.marks.size == its_tower.stones.size and every i, stone in its_tower.stones {
+      result.marks[i].number == stone.number and result.marks[i].is_by_mason == (stone.builder_id == its_tower.mason_id)
+    }
+  }
+
   saved = access.tower_for(db, user, id, :see)
   Worksite {
     id,
     plan: saved.plan,
     mason: account.name_of(db, saved.mason_id),
     stones: saved.stones_at(now),
-    marks: saved.stones.map(stone => mark_of(db, stone, user.id)),
+    marks: saved.stones.map(stone => mark_of(db, saved, stone, user.id)),
     barrow: barrow_of(db, id, saved, user.id, now),
     raised_at: saved.raised_at,
     may_oversee: access.refusal(user, saved, :oversee) is none,
@@ -42,11 +48,12 @@ export query worksite(user: User, db: State, now: Now, id: Text) -> Worksite {
   }
 }
 
-fn mark_of(db: State, stone: LaidStone, user_id: Str) -> Mark {
+fn mark_of(db: State, saved: Tower, stone: LaidStone, user_id: Str) -> Mark {
   Mark {
     number: stone.number,
     builder: account.name_of(db, stone.builder_id),
     is_mine: stone.builder_id == user_id,
+    is_by_mason: stone.builder_id == saved.mason_id,
     laid_at: stone.laid_at,
     cures_at: stone.cures_at(),
   }

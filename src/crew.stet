@@ -14,6 +14,7 @@ pub data Grant { stones: Allowance? }
 pub data Worker {
   key id: Text,
   name: Text,
+  is_mason: Bool,  // Of this tower.
   standing: Int,
   laid_today: Int,
   allowance: Allowance,
@@ -24,10 +25,15 @@ pub Worker is fields.Fields
 
 // The mason gets the whole town, so as to give stones to anyone. Others get those who take part.
 export query list(user: User, db: State, now: Now, id: Text) -> List<Worker> {
+  claim if succeeds and db.towers.row(id) is some(its_tower) {
+    every worker in result { worker.is_mason == (worker.id == its_tower.mason_id) }
+  }
+
   saved = access.tower_for(db, user, id, :see)
   town = db.names.all().to_list().map(((builder_id, name)) => Worker {
     id: builder_id,
     name,
+    is_mason: builder_id == saved.mason_id,
     standing: saved.stones.count(stone => stone.builder_id == builder_id),
     laid_today: db.laid_on(day_of(now), id, builder_id),
     allowance: saved.allowance_of(builder_id),

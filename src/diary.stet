@@ -16,16 +16,24 @@ pub fn record(edit db: State, edit tx: Tx, tower_id: Str, happening: Happening) 
   db.diary.insert((tower_id, tx.new_id()), Entry { author_id: tx.user_id, at: tx.now, happening })
 }
 
-pub data Line { key id: Text, author: Text, at: Moment, happening: Happening }
+pub data Line { key id: Text, author: Text, is_by_mason: Bool, at: Moment, happening: Happening }
 
 // `earlier` is what to pass as `before` for the following page, if there is one.
 pub data DiaryPage { lines: List<Line>, earlier: Text?, may_erase: Bool }
 
 export query newest(user: User, db: State, id: Text, before: Text?) -> DiaryPage {
+  claim if succeeds and db.towers.row(id) is some(its_tower) {
+    every line in result.lines {
+      db.diary.row((id, line.id)) is some(row)
+        and line.is_by_mason == (row.author_id == its_tower.mason_id)
+    }
+  }
+
   saved = access.tower_for(db, user, id, :see)
   found = db.diary.all().under(id).reversed().page(before else "", page_size, (ids, row) => Line {
     id: ids.1,
     author: account.name_of(db, row.author_id),
+    is_by_mason: row.author_id == saved.mason_id,
     at: row.at,
     happening: row.happening,
   })

@@ -6,6 +6,7 @@ import widgets/dialog
 import ../../src/building { Worksite }
 import ../../src/crew { Grant, Worker }
 import ./layout { Field }
+import ./masons_mark { MasonsMark }
 
 // `emails` is by id, and is empty for anyone but the tower's mason.
 pub view CrewTable(site: Worksite, workers: List<Worker>, emails: Map<Text, Text>) {
@@ -29,6 +30,7 @@ pub view CrewTable(site: Worksite, workers: List<Worker>, emails: Map<Text, Text
               {worker.name}
               if emails.get(worker.id) is some(email) { <small class="muted">{email}</small> }
             </span>
+            if worker.is_mason { <MasonsMark/> }
           </span>
         }
         "allowance" if site.may_oversee => {

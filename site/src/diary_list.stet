@@ -7,6 +7,7 @@ import widgets/dialog
 import widgets/relative_time { RelativeTime }
 import ../../src/diary { DiaryPage, Line }
 import ../../src/entry { Happening, Note }
+import ./masons_mark { MasonsMark }
 
 pub view NoteForm(id: Text, on.post) {
   var draft = Draft<Note>.blank()
@@ -56,7 +57,10 @@ view DiaryLine(id: Text, line: Line, may_erase: Bool) {
   <li>
     <Avatar name={line.author}/>
     <div>
-      <p><b>{line.author}</b> " {told(line.happening)}"</p>
+      <div class="byline">
+        <p><b>{line.author}</b> " {told(line.happening)}"</p>
+        if line.is_by_mason { <MasonsMark/> }
+      </div>
       if line.happening is :wrote(note) { <p class="note">{note}</p> }
     </div>
     if may_erase and line.happening is :wrote(_) {

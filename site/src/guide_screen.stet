@@ -52,7 +52,7 @@ view GuideScreen() at "/guide" in Shell {
       <section>
         <h2>"Working together"</h2>
         <p>
-          "You get only a few stones a day, and can't save them up, so agree on a design in the diary. Only the tower's mason can take a stone out."
+          "You get only a few stones a day, and can't save them up, so agree on a design in the diary. Only the tower's mason can take a stone out. Names can be shared, so know the mason by the Master mason badge."
         </p>
       </section>
       <section>

@@ -8,6 +8,7 @@ import ../../share/moves
 import ../../share/survey { Reading }
 import ../../src/building { Worksite }
 import ../../src/oversight
+import ./masons_mark { MasonsMark }
 
 pub view StoneCard(site: Worksite, reading: Reading, on.close) {
   live stone = reading.stone
@@ -21,10 +22,13 @@ pub view StoneCard(site: Worksite, reading: Reading, on.close) {
       </button>
     </h2>
     mark = site.marks.first_where(it => it.number == @stone.number) else return
-    <p class="muted">
-      "Laid by {if mark.is_mine { "you" } else { mark.builder }}, "
-      <RelativeTime at={mark.laid_at} is_past={true}/>
-    </p>
+    <div class="byline">
+      <p class="muted">
+        "Laid by {if mark.is_mine { "you" } else { mark.builder }}, "
+        <RelativeTime at={mark.laid_at} is_past={true}/>
+      </p>
+      if mark.is_by_mason { <MasonsMark/> }
+    </div>
     <dl>
       <dt>"Its own weight"</dt><dd>"{@stone.weight()} cwt"</dd>
       <dt>"From above"</dt><dd>"{reading.load.weight - @stone.weight()} cwt"</dd>

@@ -19,10 +19,7 @@ fn marked_lines(tab: BrowserTab) -> List<Text> { tab.texts(css(".diary li:has(.m
 
 // How many stones each marked row of the crew has in the tower, which tells namesakes apart.
 fn marked_rows(tab: BrowserTab) -> List<Text> {
-  tab.click("Crew")
-  found = tab.texts(css("tbody tr:has(.masons-mark) td:nth-child(2)"))
-  tab.click("Diary")
-  found
+  tab.texts(css("tbody tr:has(.masons-mark) td:nth-child(2)"))
 }
 
 fn is_stone_marked(tab: BrowserTab, number: Int) -> Bool {
@@ -62,7 +59,8 @@ test "a takeover moves the mark, on old lines too, but only on that tower" {
     other_id = mabel.send(Server.towers.found(plain_plan()))
     build(mabel, id, [(1, 0, 1)])
     build(admin, id, [(1, 1, 1), (1, 2, 1)])
-    tab = joined("ann").open_tab("/towers/{id}")
+    (tab, crew) = (joined("ann").open_tab("/towers/{id}"), joined("bo").open_tab("/towers/{id}"))
+    crew.click("Crew")
     expect marked_lines(tab) == ["mabel laid stone 1, 1 wide, in course 1.", "mabel broke ground."]
 
     admin.send(Server.oversight.take_over(id))
@@ -76,7 +74,8 @@ test "a takeover moves the mark, on old lines too, but only on that tower" {
       "Admin laid stone 3, 1 wide, in course 1.",
       "Admin laid stone 2, 1 wide, in course 1.",
     ]
-    expect marked_rows(tab) == ["2"] and is_stone_marked(tab, 2) and not is_stone_marked(tab, 1)
+    expect is_stone_marked(tab, 2) and not is_stone_marked(tab, 1)
+    expect becomes_true(3s, () => marked_rows(crew) == ["2"])
 
     tab.visit("/towers/{other_id}")
     expect tab.is_visible("Well done") and marked_lines(tab) == ["mabel broke ground."]
@@ -120,6 +119,7 @@ test "whatever has happened, everyone sees the mark on the tower's mason, and on
       if i == 0 and history is :disabled { continue }
       tab = person.open_tab("/towers/{id}")
       expect tab.texts(css(".diary li:has(.masons-mark) .note")) == ["{mason + 1}"]
+      tab.click("Crew")
       expect marked_rows(tab) == ["{mason + 1}"]
       for laid_by in 0..cast.size {
         expect is_stone_marked(tab, laid_by + 1) == (laid_by == mason)
