@@ -3,7 +3,7 @@ import test_tabs { css }
 import server/scenarios { becomes_true, wait }
 import ../share/moves { plain_plan }
 import ./account { joined, signed_in }
-import ./building { build, founded, laying }
+import ./building { build, founded, laying, seen_by }
 import ./crew { Grant }
 import ./main { play }
 import ./oversight
@@ -64,6 +64,57 @@ test "a builder leaves a note, and only the mason can erase it" with test_tabs {
     tab.click("Erase")
     expect becomes_true(3s, () => anns.is_visible("ann wrote a note that the mason has erased."))
     expect not anns.screen().contains("left side")
+  })
+}
+
+test "an admin erases a note on a finished tower whose mason has left" with test_tabs {
+  play(() => {
+    ((mabel, mabel_id), ann, admin) = (invited("mabel", :mason), joined("ann"), signed_in("admin"))
+    id = mabel.send(Server.towers.found(plain_plan(height: 2)))
+    build(mabel, id, [(1, 0, 4), (2, 0, 4)])
+    mabel.send(Server.oversight.raise_bell(id, Seen.of(plain_plan(height: 2))))
+    admin.send(Server.people.set_disabled(mabel_id, true))
+    ann.send(Server.diary.write(id, "Something rude"))
+    (before, written) = (seen_by(ann, id), ann.send(Server.diary.newest(id, none)).lines)
+    for other in [copy ann, invited("max", :mason).0] {
+      expect other.send(Server.diary.erase_note(id, written[0].id)) fails e and e.kind is :forbidden
+    }
+
+    wait(1h)
+    (tab, anns) = (admin.open_tab("/towers/{id}"), ann.open_tab("/towers/{id}"))
+    tab.click("Erase ann's note")
+    tab.click("Erase")
+    for page in [tab, anns] {
+      expect becomes_true(3s, () => page.is_visible("ann wrote a note that has been erased."))
+      expect not page.screen().contains("rude") and page.is_visible("Master mason: mabel")
+    }
+
+    expect ann.send(Server.diary.newest(id, none)).lines
+      == [Line { ..written[0], happening: :erased }] + written[1..]
+    expect seen_by(ann, id) == before
+  })
+}
+
+test "an admin erases a note without taking over, and gets no other say" with test_tabs {
+  play(() => {
+    ((mabel, id), admin) = (founded(plain_plan()), signed_in("admin"))
+    build(mabel, id, [(1, 0, 4)])
+    mabel.send(Server.diary.write(id, "Something rude"))
+    (before, lines) = (seen_by(mabel, id), admin.send(Server.diary.newest(id, none)).lines)
+    admin.send(Server.diary.erase_note(id, lines[0].id))
+
+    expect admin.send(Server.diary.erase_note(id, lines[1].id)) fails e
+      and e.message == "Only a note can be erased."
+    expect admin.send(Server.oversight.remove_stone(id, 1)) fails e and e.kind is :forbidden
+    lowering = Server.oversight.change_plan(id, Edit.of(plain_plan(), plain_plan(height: 3)))
+    expect admin.send(lowering) fails e and e.kind is :forbidden
+
+    expect seen_by(mabel, id) == before
+    expect admin.open_tab("/towers/{id}").texts(css(".diary p")) == [
+      "mabel wrote a note that has been erased.",
+      "mabel laid stone 1, 4 wide, in course 1.",
+      "mabel broke ground.",
+    ]
   })
 }
 
