@@ -4,6 +4,7 @@ import server/backend { Tx, User }
 import ./access
 import ./account
 import ./entry { Entry, Happening, Note }
+import ./roles { Role }
 import ./state { State }
 import ./tower { day_of }
 
@@ -55,6 +56,19 @@ export mutation write(user: User, edit db: State, edit tx: Tx, id: Text, note: N
 }
 
 export mutation erase_note(user: User, edit db: State, id: Text, entry_id: Text) {
+  // No note is beyond an admin's reach, whatever has become of its tower or that tower's mason.
+  claim if (old db).towers.row(id) is some(its_tower)
+      and (old db).diary.row((id, entry_id)) is some(was)
+      and was.happening is :wrote(_) {
+    is_its_mason = user.id == its_tower.mason_id and user.role >= Role.mason.rank()
+    succeeds == (is_its_mason or user.role >= Role.admin.rank())
+      and (fails
+        or (db.diary.row((id, entry_id)) is some(now)
+          and now == Entry { ..was, happening: :erased }))
+  }
+
+  claim identical(db, State { ..old db, diary: db.diary })
+
   _ = access.tower_for(db, user, id, :erase_note)
   saved = db.diary.get((id, entry_id)) else fail calls.not_found("There's no such note.")
   if saved.happening is :erased { return }

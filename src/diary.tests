@@ -118,6 +118,38 @@ test "an admin erases a note without taking over, and gets no other say" with te
   })
 }
 
+test "just a tower's mason and admins are offered the eraser, and can use it" with test_tabs {
+  (is_finished, is_demoted) = (each(false, true), each(false, true))
+  play(() => {
+    ((mabel, mabel_id), ann, admin) = (invited("mabel", :mason), joined("ann"), signed_in("admin"))
+    id = mabel.send(Server.towers.found(plain_plan(height: 2)))
+    build(ann, id, [(1, 0, 4), (2, 0, 4)])
+    if is_finished {
+      mabel.send(Server.oversight.raise_bell(id, Seen.of(plain_plan(height: 2))))
+    }
+
+    if is_demoted { admin.send(Server.people.set_role(mabel_id, :builder)) }
+
+    for (person, may_erase) in [
+      (copy mabel, not is_demoted),
+      (copy admin, true),
+      (copy ann, false),
+      (joined("bo"), false),
+      (invited("max", :mason).0, false),
+    ] {
+      ann.send(Server.diary.write(id, "Something rude"))
+      tab = person.open_tab("/towers/{id}")
+      expect tab.count(css(".diary li:first-child button")) == (if may_erase { 1 } else { 0 })
+      tab.close()
+
+      note_id = ann.send(Server.diary.newest(id, none)).lines[0].id
+      reply = person.post_call(Server.diary.erase_note(id, note_id))
+      expect (reply.status() == 403) == not may_erase
+      expect (ann.send(Server.diary.newest(id, none)).lines[0].happening is :erased) == may_erase
+    }
+  })
+}
+
 test "a chatterer is stopped for the day, and their notes come a page at a time" with test_tabs {
   play(() => {
     (mabel, id) = founded(plain_plan())
