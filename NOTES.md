@@ -2,7 +2,6 @@
 
 ## Open questions
 The brief leaves these open. Each says what the app does for now.
-- **Who erases a note on a finished tower whose mason has left?** Nobody can, since a finished tower can't be taken over, and its diary stays open to anyone who joins. An admin could be allowed to erase notes, or the diary could close.
 - **Does mortar stay cured if the server's clock is set back by over a minute?** No. A tower that relies on it then shows an overload, and refuses any change that leaves that, until the clock catches up. A stone that was laid while the clock was fast stays fresh for that much longer. Saving which stones have cured would end the wait, but a fast clock would then cure them early for good.
 - **Which of three or more supports takes the most?** The outermost on the side that the load leans to, even if the load is right over another. 100 cwt over the second of five is shared as 60, 10, 10, 10 and 10. A gradual slope would be more natural, but could leave a saved tower unsound.
 - **When does a day begin?** Allowances start afresh at midnight UTC, for everyone at once, so a builder can lay two days' stones within a minute. Mortar doesn't follow the calendar: it cures 24 hours after its stone was laid.
@@ -16,7 +15,7 @@ The brief leaves these open. Each says what the app does for now.
 - A **builder** is anyone who has signed in. They see every tower, with its loads, its crew and its diary. They lay stones and write in the diary, only ever under their own account.
 - A **mason** can also found a tower, and invite or disable builders.
 - Only **a tower's own mason** changes its plan, sets its allowances, removes a stone from it or raises its bell, and only while they're still a mason.
-- An **admin** is a mason who also gives out roles, and can take over a tower, as when its mason has left.
+- An **admin** is a mason who also gives out roles, and can take over a tower, as when its mason has left. They may erase a note on any tower, finished or not, which gives them no other power over it.
 - Only masons and admins see anyone's email address.
 - Only a tower's own mason ever carries its "Master mason" mark, which no name can imitate. It goes by the account that the tower has as its mason now, so a takeover moves it, on old lines too.
 
@@ -31,7 +30,7 @@ The brief leaves these open. Each says what the app does for now.
 - A stone is never moved, backdated or put in someone else's name.
 - No two stones of a tower ever get the same number, even if the first has been removed.
 - The bell is only raised on a tower that has reached its height and can carry it, and is never backdated. After that, the tower never changes.
-- Nothing in the diary is ever rewritten, except that a tower's mason may erase a note.
+- Nothing in the diary is ever rewritten, except that the tower's mason, while still a mason, or an admin may erase a note. Nobody else may, not even its author.
 
 ## Other rules that a user would notice
 - Stones that aren't laid by the end of the day are lost, and each tower has its own allowances.
@@ -42,6 +41,6 @@ The brief leaves these open. Each says what the app does for now.
 - The bell hangs where the mason says, and needs stone under all four of its spans. Until the height is reached, it's tried on the highest course so far.
 - Lowering an allowance takes back no stones that are already laid.
 - Two people may have the same name, and nobody can change theirs. Everyone sees the mason's mark on diary lines, in the crew and where a stone says who laid it, on finished towers too. A mason who is demoted or disabled keeps it until the tower is taken over.
-- A person may write 50 notes a day, across all towers. A finished tower's diary stays open.
+- A person may write 50 notes a day, across all towers. A finished tower's diary stays open. An erased note's line keeps its author and time, and doesn't say who erased it.
 - A half-written note or plan stays on its author's device, even through a sign-out, until they save it, cancel it or discard it.
 - A tower's crew lists those who have a stone in it, laid one today or have their own allowance. While it's being built, its mason sees the whole town there, with their email addresses.

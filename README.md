@@ -33,11 +33,14 @@ Of every mutation, and also checked as each change is saved:
 - Nobody lays more than their allowance on a tower in a UTC day. No stone or bell is backdated, and no stone is moved or put in another's name.
 - A tower's stones have distinct numbers, and a number is never used again.
 - Only a mason founds a tower. Only its own mason, while still a mason, removes a stone, changes its plan or allowances, or raises its bell, and only an admin takes it over.
-- No tower is deleted, and a finished one never changes. No diary entry is put in another's name or rewritten, except that the mason may erase a note.
+- No tower is deleted, and a finished one never changes. No diary entry is put in another's name or rewritten, except that the tower's mason or an admin may erase a note.
 
 Of laying and removing, on an unfinished tower:
 - A stone is accepted just when its builder has one left and the tower would stand. It goes where it was put, and costs one stone.
 - The tower's mason can remove a stone just when the rest would stand, and only that stone goes.
+
+Of erasing, on any tower:
+- A note is erased just when its tower's mason, while still a mason, or an admin asks. Its line keeps its author and time, and nothing outside the diary changes.
 
 Of what the server sends:
 - A diary line, a row of the crew or a stone is flagged as the mason's just when its account is that tower's mason now. That the page draws the mark from that flag is only tested.

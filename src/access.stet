@@ -29,7 +29,7 @@ pub fn refusal(user: User, saved: Tower, action: TowerAction) -> Str? {
     :see | :write_note => true
     :build => is_open
     :oversee => is_open and is_its_mason
-    :erase_note => is_its_mason
+    :erase_note => is_its_mason or user.role >= Role.admin.rank()
     :take_over => is_open and user.id != saved.mason_id and user.role >= Role.admin.rank()
   }
 
@@ -45,7 +45,9 @@ pub fn refusal(user: User, saved: Tower, action: TowerAction) -> Str? {
 table tower_rules(action: TowerAction, role: Role, is_theirs: Bool) -> Str? {
   :see or :build or :write_note | _                | _     => none
   :oversee or :erase_note       | :mason or :admin | true  => none
-  :oversee or :erase_note       | _                | _     => "Only this tower's mason can do that."
+  :oversee                      | _                | _     => "Only this tower's mason can do that."
+  :erase_note                   | :admin           | _     => none
+  :erase_note                   | _                | _     => "Only this tower's mason or an admin can do that."
   :take_over                    | :admin           | false => none
   :take_over                    | :admin           | true  => "This tower is already yours."
   :take_over                    | _                | _     => "Only an admin can take over a tower."

@@ -3,7 +3,7 @@ import test_tabs { css }
 import server/scenarios { becomes_true, wait }
 import ../share/moves { plain_plan }
 import ./account { joined, signed_in }
-import ./building { build, founded, laying, seen_by }
+import ./building { build, founded, laying, race, seen_by }
 import ./crew { Grant }
 import ./main { play }
 import ./oversight
@@ -46,7 +46,7 @@ test "the diary tells what was done to this tower, but not what was refused" wit
   })
 }
 
-test "a builder leaves a note, and only the mason can erase it" with test_tabs {
+test "a builder leaves a note, which the mason can erase and they can't" with test_tabs {
   play(() => {
     ((mabel, id), ann) = (founded(plain_plan()), joined("ann"))
     (tab, anns) = (mabel.open_tab("/towers/{id}"), ann.open_tab("/towers/{id}"))
@@ -62,7 +62,7 @@ test "a builder leaves a note, and only the mason can erase it" with test_tabs {
     wait(3s)
     tab.click("Erase ann's note")
     tab.click("Erase")
-    expect becomes_true(3s, () => anns.is_visible("ann wrote a note that the mason has erased."))
+    expect becomes_true(3s, () => anns.is_visible("ann wrote a note that has been erased."))
     expect not anns.screen().contains("left side")
   })
 }
@@ -144,9 +144,24 @@ test "just a tower's mason and admins are offered the eraser, and can use it" wi
 
       note_id = ann.send(Server.diary.newest(id, none)).lines[0].id
       reply = person.post_call(Server.diary.erase_note(id, note_id))
-      expect (reply.status() == 403) == not may_erase
+      expect may_erase
+        or (reply.status() == 403
+          and reply.contains("Only this tower's mason or an admin can do that."))
       expect (ann.send(Server.diary.newest(id, none)).lines[0].happening is :erased) == may_erase
     }
+  })
+}
+
+test "the mason and an admin can erase the same note at once" {
+  gap_ms = each(-8..=8)
+  play(() => {
+    ((mabel, id), admin) = (founded(plain_plan()), signed_in("admin"))
+    joined("ann").send(Server.diary.write(id, "Something rude"))
+    written = mabel.send(Server.diary.newest(id, none)).lines
+    erasers = [copy mabel, admin]
+    _ = race(2, gap_ms, i => erasers[i].send(Server.diary.erase_note(id, written[0].id)))
+    expect mabel.send(Server.diary.newest(id, none)).lines
+      == [Line { ..written[0], happening: :erased }, written[1]]
   })
 }
 

@@ -4,7 +4,6 @@ import ../share/moves { plain_plan }
 import ./account { joined, signed_in }
 import ./building { build, founded, laying, race, seen_by }
 import ./crew { Grant }
-import ./diary
 import ./main { play }
 import ./people { invited }
 import ./towers
@@ -155,8 +154,6 @@ test "a demoted mason, another mason and an admin are refused each part of a mas
       (invited("dora", :mason), signed_in("admin"), plain_plan(height: 2))
     id = dora.send(Server.towers.found(low))
     build(dora, id, [(1, 0, 4), (2, 0, 4)])
-    dora.send(Server.diary.write(id, "It's ready."))
-    note_id = dora.send(Server.diary.newest(id, none)).lines[0].id
     admin.send(Server.people.set_role(dora_id, :builder))
 
     (before, raising) = (seen_by(dora, id), Server.oversight.raise_bell(id, Seen.of(low)))
@@ -167,7 +164,6 @@ test "a demoted mason, another mason and an admin are refused each part of a mas
         other.post_call(Server.oversight.remove_stone(id, 2)),
         other.post_call(Server.oversight.change_plan(id, Edit.of(low, plain_plan()))),
         other.post_call(Server.crew.set_allowance(id, dora_id, more)),
-        other.post_call(Server.diary.erase_note(id, note_id)),
       ] {
         expect reply.status() == 403 and reply.contains("Only this tower's mason can do that.")
       }

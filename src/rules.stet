@@ -74,7 +74,7 @@ pub fn is_honest_entry(old_entry: Entry?, new_entry: Entry?, its_tower: Tower?, 
   was.happening is :wrote(_)
     and now == Entry { ..was, happening: :erased }
     and its_tower is some(saved)
-    and is_by_its_mason(saved, tx)
+    and (is_by_its_mason(saved, tx) or tx.role >= Role.admin.rank())
 }
 
 // The harm that these rules are there to prevent is a tower that falls, whether at a change or

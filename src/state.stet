@@ -122,7 +122,7 @@ pub State is saved_state.Stored {
     proved require kept_finish
 
     kept_diary = tx.keeps_rule(
-      "the diary is never forged or rewritten, though a tower's mason may erase a note",
+      "the diary is never forged or rewritten, though a tower's mason or an admin may erase a note",
       diary.all_changes(
         before.diary,
         (ids, was, now) => rules.is_honest_entry(was, now, before.towers.get(ids.0), tx),

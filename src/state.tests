@@ -256,21 +256,22 @@ test "the ground can't be taken from under a stone" {
     .contains("off balance")
 }
 
-test "the diary is never forged or rewritten, though a tower's mason may erase a note" {
+test "the diary is never forged or rewritten, though a tower's mason or an admin may erase a note" {
   note = Entry { author_id: "ann", at: today, happening: :wrote("Hello") }
   erased = Entry { ..note, happening: :erased }
   var sample = sample_state()
   sample.diary.insert(("t", "note"), note)
   sample.diary.insert(("t", "deed"), Entry { ..note, happening: :removed(1) })
 
+  eraser = each("mabel", "admin")
   expect broken_by("ann", before: sample, db => db.diary.put(("t", "new"), note)) == ""
-  expect broken_by("mabel", before: sample, db => db.diary.put(("t", "note"), erased)) == ""
+  expect broken_by(eraser, before: sample, db => db.diary.put(("t", "note"), erased)) == ""
   expect broken_by("bo", before: sample, db => db.diary.put(("t", "new"), note)).contains("diary")
-  expect broken_by("max", before: sample, db => db.diary.put(("t", "note"), erased))
+  expect broken_by(each("max", "ann"), before: sample, db => db.diary.put(("t", "note"), erased))
     .contains("diary")
-  expect broken_by("mabel", before: sample, db => db.diary.put(("t", "deed"), erased))
+  expect broken_by(eraser, before: sample, db => db.diary.put(("t", "deed"), erased))
     .contains("diary")
-  expect broken_by("mabel", before: sample, db => db.diary.remove(("t", "note"))).contains("diary")
+  expect broken_by(eraser, before: sample, db => db.diary.remove(("t", "note"))).contains("diary")
 
   backdated = Entry { ..note, at: today - 1h }
   expect broken_by("ann", before: sample, db => db.diary.put(("t", "new"), backdated))
@@ -279,7 +280,7 @@ test "the diary is never forged or rewritten, though a tower's mason may erase a
     Entry { ..note, happening: :wrote("Bye") },
     Entry { ..erased, author_id: "bo" },
   ] {
-    expect broken_by("mabel", before: sample, db => db.diary.put(("t", "note"), rewritten))
+    expect broken_by(eraser, before: sample, db => db.diary.put(("t", "note"), rewritten))
       .contains("diary")
   }
 }

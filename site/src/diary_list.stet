@@ -94,7 +94,7 @@ fn told(happening: Happening) -> Text {
     :took_over => "took over as master mason."
     :raised => "raised the bell!"
     :wrote(_) => "wrote:"
-    :erased => "wrote a note that the mason has erased."
+    :erased => "wrote a note that has been erased."
   }
 }
 
