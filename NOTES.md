@@ -1,13 +1,7 @@
 # Notes
 
 ## Open questions
-The brief leaves these open. Each says what the app does for now.
-- **Does mortar stay cured if the server's clock is set back by over a minute?** No. A tower that relies on it then shows an overload, and refuses any change that leaves that, until the clock catches up. A stone that was laid while the clock was fast stays fresh for that much longer. Saving which stones have cured would end the wait, but a fast clock would then cure them early for good.
-- **Which of three or more supports takes the most?** The outermost on the side that the load leans to, even if the load is right over another. 100 cwt over the second of five is shared as 60, 10, 10, 10 and 10. A gradual slope would be more natural, but could leave a saved tower unsound.
-- **When does a day begin?** Allowances start afresh at midnight UTC, for everyone at once, so a builder can lay two days' stones within a minute. Mortar doesn't follow the calendar: it cures 24 hours after its stone was laid.
-- **Is a load that's centered exactly on the edge of its supports outside them?** No, so it's allowed.
-- **Does a builder get back a stone that the mason removes?** No. The mason can raise their allowance instead.
-- **Who is a townsperson?** Anyone who confirms an email address, so someone with two addresses gets two allowances, even if they're ann@ and ann+2@ in one mailbox. A mason who minds can set the plan's allowance to 0, and give stones to each builder by their address.
+- **Is a load "truly outside" its supports by the whole numbers, or by exact fractions?** By the whole numbers that the page shows, with no tolerance. Fractions would very rarely give another answer, either way. On a stone at spans 3–5, put stones at 5–6 and 1–4, then one at 2–5, and one at 1–2 on that. The load on the stone at 1–4 is exactly on its edge, so that's accepted, though fractions would put it a hundredth of a span outside. To rule that out, balance would have to be judged by loads that aren't whole numbers.
 
 ## Rules that must always hold
 ### Who may see and do what
@@ -33,6 +27,12 @@ The brief leaves these open. Each says what the app does for now.
 - Nothing in the diary is ever rewritten, except that the tower's mason, while still a mason, or an admin may erase a note. Nobody else may, not even its author.
 
 ## Other rules that a user would notice
+- Each confirmed email address is a townsperson, so someone with two gets two allowances, even if they're ann@ and ann+2@ in one mailbox. A mason who minds can set the plan's allowance to 0, and give stones to each builder by their address.
+- A day begins at midnight UTC, for everyone at once, so a builder can lay two days' stones within a minute. Mortar doesn't follow the calendar: it cures 24 hours after its stone was laid.
+- If the server's clock is set back by over a minute, cured mortar can be fresh again. A tower that relies on it then shows an overload, and refuses any change that leaves that, until the clock catches up. A stone that was laid while the clock was fast stays fresh for that much longer.
+- Of three or more supports, the outermost on the side that the load leans to takes the most, even if the load is right over another. 100 cwt over the second of five is shared as 60, 10, 10, 10 and 10.
+- A load that's centered exactly on the edge of its supports is allowed.
+- A stone that the mason removes isn't given back to its builder. The mason can raise their allowance instead.
 - Stones that aren't laid by the end of the day are lost, and each tower has its own allowances.
 - If several stones would give way, a refusal names the highest, and of those the leftmost.
 - A stone can go in any gap where it would rest on something, even under an overhang.
