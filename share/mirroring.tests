@@ -17,8 +17,11 @@ fn picks_a_side(load: Load, supports: [Span]) -> Bool {
   load.weight % 2 == 1 and supports.size is 2 | 4 and distances.all(it => distances.has(-it))
 }
 
+// A stone with no supports drops its load down all of its spans.
 fn any_picks_a_side(found: Survey) -> Bool {
-  found.readings.any(it => picks_a_side(it.load, it.supports))
+  found.readings.any(it => {
+    picks_a_side(it.load, if it.supports.is_empty() { it.stone.place.spans() } else { it.supports })
+  })
 }
 
 fn expect_mirrored(found: Survey, image: Survey) {
@@ -49,7 +52,7 @@ test "a tower and its mirror image get the same verdict and mirrored loads, at e
     place = dropped(built, left, width) else continue
     tried = built + [Stone { number, place, is_fresh }]
     (found, image) = (Survey(ground, tried), tried.map(flipped_stone))
-    if found.readings.any(it => it.supports.is_empty()) or any_picks_a_side(found) { continue }
+    if any_picks_a_side(found) { continue }
 
     expect_mirrored(found, Survey(other_plan.ground, image))
     stands = objection_to(plan, tried) is none
