@@ -11,11 +11,11 @@ To check it, run `stet prove --thorough` and `stet test --thorough --scripts`.
 ## How weight is passed down
 A stone is 1 to 5 spans wide. For each span it weighs 10 cwt and may bear 120, or 40 while its mortar is fresh, counting its own weight. From the top down, each stone spreads its load over the spans that hold it up, giving them all as large an even share as the law of the lever allows. The rest goes to the outermost one on the side that the load leans to. The shares are whole numbers, and each remembers where it presses, so rounding neither loses weight nor moves its center.
 
-The even share is rounded to the nearest hundredweight, and the outermost support makes up the difference. If the load leans neither way, or so little that this would leave the outermost with less than the others, what doesn't divide is handed out in pairs from both ends, and an odd hundredweight goes to the middle support, or with no middle one, to the outermost.
+The even share is rounded to the nearest hundredweight, and the outermost support makes up the difference. If the load leans neither way, or so little that this would leave the outermost with less than the others, what doesn't divide is handed out in pairs from both ends, and an odd hundredweight goes to the middle support, or with no middle one, to the outermost on the side that the load leans to.
 
 So a tower's mirror image gets the same verdict and the mirrored loads, with **one limit: if an odd load is centered exactly between two or four supports that mirror each other, the rightmost takes the odd hundredweight.** A bell of odd weight is always such a load.
 
-That's in share/, which the server decides with and the page previews with. Start at share/survey.stet, whose claims use the terms in share/statics.stet. src/state.stet has the saved data and its rules, src/access.stet says who may do what, and site/ is the page.
+That's in share/, which the server decides with and the page previews with. Start at share/survey.stet, whose claims use the terms in share/statics.stet. The proof about mirror images is in share/mirroring.stet and share/mirrored_towers.stet. src/state.stet has the saved data and its rules, src/access.stet says who may do what, and site/ is the page.
 
 ## What's proved
 Of any stones on any ground, with or without the bell:

@@ -1,4 +1,5 @@
-// How one stone shares its load among the spans that hold it up.
+// How one stone shares its load among the spans that hold it up. The helpers of `share_out` are
+// only public for the proofs in mirroring.stet.
 import ./stones { Span }
 
 // A weight, and where it presses. `moment` is the weight times its distance from the site's left

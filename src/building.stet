@@ -10,7 +10,14 @@ import ./state { State }
 import ./tower { LaidStone, Tower, day_of, start_of }
 
 // Who laid a stone, and when.
-pub data Mark { key number: Int, builder: Text, is_mine: Bool, is_by_mason: Bool, laid_at: Moment, cures_at: Moment }
+pub data Mark {
+  key number: Int,
+  builder: Text,
+  is_mine: Bool,
+  is_by_mason: Bool,
+  laid_at: Moment,
+  cures_at: Moment,
+}
 
 // The user's own stones for today.
 pub data Barrow { left: Int, allowance: Int, refilled_at: Moment }
@@ -30,7 +37,8 @@ pub data Worksite {
 export query worksite(user: User, db: State, now: Now, id: Text) -> Worksite {
   claim if succeeds and db.towers.row(id) is some(its_tower) {
     result.marks.size == its_tower.stones.size and every i, stone in its_tower.stones {
-      result.marks[i].number == stone.number and result.marks[i].is_by_mason == (stone.builder_id == its_tower.mason_id)
+      result.marks[i].number == stone.number
+        and result.marks[i].is_by_mason == (stone.builder_id == its_tower.mason_id)
     }
   }
 
