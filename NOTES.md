@@ -1,14 +1,14 @@
 # Notes
 
 ## Open questions
-- **Is a load "truly outside" its supports by the whole numbers, or by exact fractions?** By the whole numbers that the page shows, with no tolerance. Fractions would very rarely give another answer, either way. On a stone at spans 3–5, put stones at 5–6 and 1–4, then one at 2–5, and one at 1–2 on that. The load on the stone at 1–4 is exactly on its edge, so that's accepted, though fractions would put it a hundredth of a span outside. To rule that out, balance would have to be judged by loads that aren't whole numbers.
+None.
 
 ## Rules that must always hold
 ### Who may see and do what
 - A visitor who hasn't signed in sees no tower, and changes none.
-- A **builder** is anyone who has signed in. They see every tower, with its loads, its crew and its diary. They lay stones and write in the diary, only ever under their own account.
+- A **builder** is anyone who has signed in. They see every tower, with its loads, its design, its crew and its diary. They lay stones and write in the diary, only ever under their own account.
 - A **mason** can also found a tower, and invite or disable builders.
-- Only **a tower's own mason** changes its plan, sets its allowances, removes a stone from it or raises its bell, and only while they're still a mason.
+- Only **a tower's own mason** changes its plan, saves its design, sets its allowances, removes a stone from it or raises its bell, and only while they're still a mason.
 - An **admin** is a mason who also gives out roles, and can take over a tower, as when its mason has left. They may erase a note on any tower, finished or not, which gives them no other power over it.
 - Only masons and admins see anyone's email address.
 - Only a tower's own mason ever carries its "Master mason" mark, which no name can imitate. It goes by the account that the tower has as its mason now, so a takeover moves it, on old lines too.
@@ -26,12 +26,19 @@
 - The bell is only raised on a tower that has reached its height and can carry it, and is never backdated. After that, the tower never changes.
 - Nothing in the diary is ever rewritten, except that the tower's mason, while still a mason, or an admin may erase a note. Nobody else may, not even its author.
 
+### The design
+- Chalk weighs nothing, holds nothing up and costs no stones. It never stops a removal, a change of plan or the bell.
+- A saved design has at most 60 stones, and none of them overlap. A save never replaces a design that has changed since the editing began.
+- If a design is Sound and the mason changes nothing, a crew that lays only Ready stones, in any order, waiting when none is Ready, always ends with a tower that can take its bell once cured.
+- No stone spoils a design unless its builder confirmed that, counting what others have just built or saved. To spoil it is to stand, but turn Sound into another verdict.
+
 ## Other rules that a user would notice
 - Each confirmed email address is a townsperson, so someone with two gets two allowances, even if they're ann@ and ann+2@ in one mailbox. A mason who minds can set the plan's allowance to 0, and give stones to each builder by their address.
 - A day begins at midnight UTC, for everyone at once, so a builder can lay two days' stones within a minute. Mortar doesn't follow the calendar: it cures 24 hours after its stone was laid.
 - If the server's clock is set back by over a minute, cured mortar can be fresh again. A tower that relies on it then shows an overload, and refuses any change that leaves that, until the clock catches up. A stone that was laid while the clock was fast stays fresh for that much longer.
 - Of three or more supports, the outermost on the side that the load leans to takes the most, even if the load is right over another. 100 cwt over the second of five is shared as 60, 10, 10, 10 and 10.
 - A load that's centered exactly on the edge of its supports is allowed.
+- The whole numbers that the page shows decide whether a load is outside its supports, with no tolerance, even in the very rare tower where exact fractions would give another answer.
 - A stone that the mason removes isn't given back to its builder. The mason can raise their allowance instead.
 - Stones that aren't laid by the end of the day are lost, and each tower has its own allowances.
 - If several stones would give way, a refusal names the highest, and of those the leftmost.
@@ -44,3 +51,9 @@
 - A person may write 50 notes a day, across all towers. A finished tower's diary stays open. An erased note's line keeps its author and time, and doesn't say who erased it.
 - A half-written note or plan stays on its author's device, even through a sign-out, until they save it, cancel it or discard it.
 - A tower's crew lists those who have a stone in it, laid one today or have their own allowance. While it's being built, its mason sees the whole town there, with their email addresses.
+- A design's verdict counts every standing stone, chalked or not, and is the first that applies of Blocked, No seat, Gives way, No order found and Sound. Any of them may be saved. An empty design is no design, so it has no verdict and nothing spoils it. A finished tower shows no chalk.
+- A chalked stone's state is the first that applies of Built, Blocked, Later, Waiting and Ready, whatever the viewer's allowance. One that has to wait for mortar, and would then spoil the design, is Later.
+- A builder confirms spoiling one design. If the mason has saved another by the time that the stone arrives, and it spoils that too, they're asked again. If it spoils nothing by then, it's laid, and its diary line is an ordinary one.
+- The diary records every save of a design. One that changes no stone doesn't count as a change, but changing a design and changing it back does.
+- Editing begins when the chalking screen is opened. A draft stays in that browser tab, through a reload or a refusal, until it's saved or discarded, or the tab is closed or signed out. If the saved design has changed meanwhile, the mason can choose to have the draft replace it.
+- When the diary shows only notes, it includes the lines of those that were erased.
