@@ -1,0 +1,73 @@
+// A design is stones in chalk. Its verdict lets all mortar cure, so that goes only by the places of
+// the stones that are `standing`, and doesn't change with time.
+import ./bell
+import ./moves { Objection }
+import ./plan { Plan }
+import ./stones { Place, Span, Stone }
+import ./survey { Reading }
+
+// - `blocked` has the chalked stones that there's no room for.
+// - `no_seat` has the spans under the bell that would be bare.
+// - `gives_way` has a stone that couldn't bear the finished tower and its bell.
+// - `no_order` has the chalked stones that the rehearsal couldn't lay.
+pub type Verdict =
+  | blocked(List<Place>)
+  | no_seat(List<Span>)
+  | gives_way(Reading)
+  | no_order(left_over: List<Place>, against_first: Objection)
+  | sound
+
+// An empty design is no design, so it has no verdict.
+pub fn verdict_on(plan: Plan, standing: [Place], chalk: [Place]) -> Verdict? {
+  if chalk.is_empty() { return none }
+
+  to_lay = unbuilt(standing, chalk)
+  blocked = to_lay.filter(place => is_blocked(plan, standing, place))
+  if not blocked.is_empty() { return :blocked(blocked) }
+
+  whole = standing + to_lay
+  bare = bell.seat(plan).spans().filter(span => not whole.any(it => it.covers(plan.height, span)))
+  if not bare.is_empty() { return :no_seat(bare) }
+
+  if bell.survey_with_bell(plan, cured(whole)).fault() is some(weak) { return :gives_way(weak) }
+  rehearse(plan, standing, to_lay)
+}
+
+// The lowest comes first, and then the leftmost.
+pub fn in_order(places: [Place]) -> List<Place> {
+  places.sorted_by(place => (place.course, place.left))
+}
+
+pub fn unbuilt(standing: [Place], chalk: [Place]) -> List<Place> {
+  in_order(chalk).filter(place => not standing.has(place))
+}
+
+// This is for a chalked stone that isn't built.
+pub fn is_blocked(plan: Plan, standing: [Place], place: Place) -> Bool {
+  place.course > plan.height or standing.any(it => it.overlaps(place))
+}
+
+// Keeps laying the first stone of `to_lay` that would stand.
+fn rehearse(plan: Plan, standing: [Place], to_lay: [Place]) -> Verdict {
+  first = to_lay.first() else return :sound
+  against_first = objection_once_cured(plan, standing, first)
+    else return rehearse(plan, standing + [first], to_lay[1..])
+
+  for at in 1..to_lay.size {
+    if objection_once_cured(plan, standing, to_lay[at]) is none {
+      return rehearse(plan, standing + [to_lay[at]], to_lay[..at] + to_lay[at + 1..])
+    }
+  }
+
+  :no_order(to_lay, against_first)
+}
+
+// What would keep a stone from being laid at `place`, once all other mortar had cured.
+pub fn objection_once_cured(plan: Plan, standing: [Place], place: Place) -> Objection? {
+  moves.objection_to(plan, cured(standing) + [Stone { number: 0, place, is_fresh: true }])
+}
+
+// A verdict knows its stones by their places, so these have no numbers.
+fn cured(places: [Place]) -> List<Stone> {
+  places.map(place => Stone { number: 0, place, is_fresh: false })
+}
