@@ -6,6 +6,33 @@ import ./plan { Plan }
 import ./stones { Place, Span, Stone }
 import ./survey { Reading }
 
+pub const max_chalked = 60
+
+// `revision` counts the changes, so that a save or a builder's confirmation can say which design it
+// was meant for.
+pub data Design { chalk: List<Place> = [], revision: Int = 0 }
+
+pub type Flaw = too_many | overlapping(Place, Place)
+
+// Why this chalk can't be saved, whatever its verdict.
+pub fn flaw_in(chalk: [Place]) -> Flaw? {
+  if chalk.size > max_chalked { return :too_many }
+  for later in 0..chalk.size {
+    for earlier in 0..later {
+      if chalk[earlier].overlaps(chalk[later]) { return :overlapping(chalk[earlier], chalk[later]) }
+    }
+  }
+
+  none
+}
+
+pub fn Flaw.explained(self) -> Text {
+  match self {
+    :too_many => "A design can have at most {max_chalked} stones."
+    :overlapping(one, other) => "Chalk in {other.named()} would overlap the chalk in {one.named()}."
+  }
+}
+
 // - `blocked` has the chalked stones that there's no room for.
 // - `no_seat` has the spans under the bell that would be bare.
 // - `gives_way` has a stone that couldn't bear the finished tower and its bell.

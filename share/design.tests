@@ -28,7 +28,14 @@ pub fn arch() -> List<Place> {
     + List.filled_by(8, i => Place { course: i + 3, left: 8, width: 4 })
 }
 
-fn arch_without(written: Str) -> List<Place> { arch().filter(it => not places(written).has(it)) }
+// Stones of one span, which fill each course in turn.
+pub fn pebbles(count: Size) -> List<Place> {
+  List.filled_by(count, i => Place { course: i / 20 + 1, left: i % 20, width: 1 })
+}
+
+pub fn arch_without(written: Str) -> List<Place> {
+  arch().filter(it => not places(written).has(it))
+}
 
 test "the arch is sound, however much of it is built and however it's listed" {
   built = arch()[..each(0..=13)]

@@ -54,6 +54,12 @@ pub fn Place.overlaps(self, other: Place) -> Bool {
   @course == other.course and @left < other.right() and other.left < @right()
 }
 
+// As the picture numbers it, which is from 1.
+pub fn Place.named(self) -> Text {
+  if @width == 1 { return "course {@course}, span {@right()}" }
+  "course {@course}, spans {@left + 1}–{@right()}"
+}
+
 // A stone as it is at one moment. Stones are numbered in the order that they were laid.
 pub data Stone { key number: Int, place: Place, is_fresh: Bool }
 

@@ -17,7 +17,8 @@ pub fn check_may_found(user: User) {
   if not may_found(user) { fail calls.forbidden("Only a mason can found a tower.") }
 }
 
-// To oversee a tower is to remove a stone, change the plan, set an allowance or raise the bell.
+// To oversee a tower is to remove a stone, change the plan, save the design, set an allowance or
+// raise the bell.
 pub type TowerAction = see | build | oversee | take_over | write_note | erase_note
 
 // Returns why `user` may not do `action` to this tower, or none if they may. The queries ask this

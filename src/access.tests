@@ -2,6 +2,7 @@ import calls { Edit, Seen }
 import server/access_test { Customer }
 import server/scenarios { TestClient, anonymous }
 import server/two_worlds
+import ../share/design { places }
 import ../share/moves { plain_plan }
 import ./account { joined, signed_in }
 import ./building { build }
@@ -85,6 +86,7 @@ fn use_each_route(mason: TestClient, user: TestClient, builder_id: Str) {
   mason.send(Server.oversight.remove_stone(id, 2))
   _ = mason.send(Server.oversight.change_plan(id, Edit.of(plain_plan(), plain_plan(height: 7))))
   _ = mason.send(Server.crew.set_allowance(id, builder_id, one_stone()))
+  mason.send(Server.oversight.save_design(id, 0, places("2: 1-4")))
   user.send(Server.diary.write(id, "Hello"))
   mason.send(Server.diary.erase_note(id, user.send(Server.diary.newest(id, none)).lines[0].id))
 

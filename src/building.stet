@@ -1,6 +1,7 @@
 // One tower's worksite, and the work that's done there.
 import calls
 import server/backend { Now, Tx, User }
+import ../share/design { Design }
 import ../share/plan { Plan }
 import ../share/stones { Place, Stone }
 import ./access
@@ -28,6 +29,7 @@ pub data Worksite {
   mason: Text,
   stones: List<Stone>,
   marks: List<Mark>,
+  design: Design,  // A finished tower shows no chalk.
   barrow: Barrow,
   raised_at: Moment?,
   may_oversee: Bool,
@@ -49,6 +51,7 @@ export query worksite(user: User, db: State, now: Now, id: Text) -> Worksite {
     mason: account.name_of(db, saved.mason_id),
     stones: saved.stones_at(now),
     marks: saved.stones.map(stone => mark_of(db, saved, stone, user.id)),
+    design: if saved.raised_at is none { saved.design } else { Design {} },
     barrow: barrow_of(db, id, saved, user.id, now),
     raised_at: saved.raised_at,
     may_oversee: access.refusal(user, saved, :oversee) is none,

@@ -17,6 +17,7 @@ pub type Happening =
   | raised
   | wrote(Note)
   | erased
+  | chalked(stones: Int)
 
 pub data Entry { author_id: Text, at: Moment, happening: Happening }
 

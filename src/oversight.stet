@@ -1,7 +1,9 @@
 // What a tower's mason does to it.
 import calls { Edit, Seen }
 import server/backend { Tx, User }
+import ../share/design { Design }
 import ../share/plan { Plan }
+import ../share/stones { Place }
 import ./access
 import ./diary
 import ./state { State }
@@ -66,6 +68,30 @@ export mutation change_plan(
   db.towers.put(id, changed)
   if changed.plan != saved.plan { diary.record(edit db, edit tx, id, :replanned(changed.plan)) }
   changed.plan
+}
+
+// `begun_from` is the revision that was saved when the editing began. Any verdict may be saved.
+export mutation save_design(
+  user: User,
+  edit db: State,
+  edit tx: Tx,
+  id: Text,
+  begun_from: Int,
+  chalk: List<Place>,
+) {
+  var changed = access.tower_for(db, user, id, :oversee)
+  if design.flaw_in(chalk) is some(flaw) { fail calls.invalid(flaw.explained()) }
+  if begun_from != changed.design.revision {
+    fail calls.invalid("The saved design has changed since you began, so yours wasn't saved.")
+  }
+
+  ordered = design.in_order(chalk)
+  if ordered != changed.design.chalk {
+    changed.design = Design { chalk: ordered, revision: begun_from + 1 }
+    db.towers.put(id, changed)
+  }
+
+  diary.record(edit db, edit tx, id, :chalked(chalk.size))
 }
 
 // Without this, a tower whose mason has left could never be finished.

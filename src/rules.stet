@@ -1,5 +1,6 @@
 // The tests behind `State.rules`. Most compare a tower as it `was` with how it is `now`.
 import server/saved_state { Tx }
+import ../share/design
 import ./entry { Entry }
 import ./roles { Role }
 import ./state { State }
@@ -55,8 +56,14 @@ pub fn is_overseen_by_its_mason(was: Tower, now: Tower, tx: Tx) -> Bool {
   if is_by_its_mason(was, tx) { return true }
   was.stones.all(stone => now.stones.has(stone))
     and now.plan == was.plan
+    and now.design == was.design
     and now.allowances == was.allowances
     and now.raised_at == was.raised_at
+}
+
+pub fn is_chalked_properly(was: Tower, now: Tower) -> Bool {
+  now.design == was.design
+    or (design.flaw_in(now.design.chalk) is none and now.design.revision > was.design.revision)
 }
 
 pub fn is_finished_properly(was: Tower, now: Tower, tx: Tx) -> Bool {

@@ -104,10 +104,16 @@ pub State is saved_state.Stored {
     proved require kept_allowances
 
     kept_oversight = tx.keeps_rule(
-      "only a tower's mason removes a stone, changes its plan or allowances, or raises its bell",
+      "only a tower's mason removes a stone, changes its plan, design or allowances, or raises its bell",
       all_edits(before, after, (_, was, now) => rules.is_overseen_by_its_mason(was, now, tx)),
     )
     proved require kept_oversight
+
+    kept_chalk = tx.keeps_rule(
+      "a design has at most 60 stones, none of which overlap, and each change is a new revision",
+      all_edits(before, after, (_, was, now) => rules.is_chalked_properly(was, now)),
+    )
+    proved require kept_chalk
 
     kept_masons = tx.keeps_rule(
       "only an admin takes over a tower",

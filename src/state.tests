@@ -1,5 +1,6 @@
 // These tests break each rule in `State.rules` on purpose. The mutations never do, so nothing else
 // would notice if a rule were weakened or removed.
+import ../share/design { Design, places }
 import ../share/moves { plain_plan }
 import ../share/stones { Place }
 
@@ -153,6 +154,26 @@ test "only a tower's mason removes a stone, or changes its plan or allowances" {
     .contains("tower's mason")
 }
 
+fn force_design(edit db: State, chalk: [Place], revision: Int = 1) {
+  edit_tower(edit db, it => { it.design = Design { chalk, revision } })
+}
+
+test "only a tower's mason changes its design" {
+  expect broken_by("mabel", db => force_design(edit db, [free_place])) == ""
+  expect broken_by(each("ann", "max", "admin"), db => force_design(edit db, [free_place]))
+    .contains("tower's mason")
+}
+
+test "a design has at most 60 stones, none of which overlap, and each change is a new revision" {
+  expect broken_by("mabel", db => force_design(edit db, design.pebbles(60))) == ""
+  for chalk in [design.pebbles(61), places("1: 7-11, 1: 11-12")] {
+    expect broken_by("mabel", db => force_design(edit db, chalk)).contains("at most 60")
+  }
+
+  expect broken_by("mabel", db => force_design(edit db, [free_place], revision: 0))
+    .contains("new revision")
+}
+
 test "the bell is only raised on a tower that's ready, which then never changes" {
   expect broken_by("mabel", db => edit_tower(edit db, it => { it.raised_at = today }))
     .contains("ready")
@@ -197,12 +218,13 @@ test "a bell is never backdated, or raised on mortar that has yet to cure enough
   expect broken_by("mabel", before: heavier, db => force_bell(edit db)).contains("ready")
 }
 
-type Oversight = remove_stone | change_plan | set_allowance | raise_bell
+type Oversight = remove_stone | change_plan | save_design | set_allowance | raise_bell
 
 fn force_oversight(edit db: State, deed: Oversight) {
   edit_tower(edit db, it => match deed {
     :remove_stone => _ = it.stones.pop()
     :change_plan => it.plan.allowance = 9
+    :save_design => it.design = Design { chalk: [free_place], revision: 1 }
     :set_allowance => it.allowances["ann"] = 9
     :raise_bell => it.raised_at = today
   })

@@ -1,6 +1,7 @@
 // A tower as it's saved, and how its mortar cures.
 import ../share/bell
 import ../share/curing
+import ../share/design { Design }
 import ../share/moves { Objection }
 import ../share/plan { Allowance, Plan }
 import ../share/stones { Place, Stone }
@@ -41,6 +42,7 @@ pub data Tower {
   stones: List<LaidStone> = [],
   last_number: Int = 0,  // A removed stone's number is never given to another.
   raised_at: Moment? = none,
+  design: Design = Design {},
 }
 
 // Whether the stones' numbers rise from 1 at least to `last_number` at most. The page keeps 0 for

@@ -89,6 +89,8 @@ fn told(happening: Happening) -> Text {
     :laid(number, place) => "laid stone {number}, {place.width} wide, in course {place.course}."
     :removed(number) => "removed stone {number}."
     :replanned(plan) => "changed the plan: {plan.height} courses, a bell of {plan.bell_weight} cwt and {a_day(plan.allowance)}."
+    :chalked(0) => "saved the design with no stones in it."
+    :chalked(stones) => "saved a design of {stones.with_noun("stone", "stones")}."
     :granted(name, some(stones)) => "gave {name} {a_day(stones)}."
     :granted(name, none) => "gave {name} the plan's allowance."
     :took_over => "took over as master mason."

@@ -1,6 +1,7 @@
 // Races each kind of change to a tower against each other kind, and against itself.
 import calls { Edit, Seen }
 import server/scenarios { TestClient }
+import ../../share/design { Design, places }
 import ../../share/moves { plain_plan }
 import ../../share/plan { Plan }
 import ../../share/stones { Stone, ground_like }
@@ -31,6 +32,7 @@ type Deed =
   | remove_third
   | remove_seat
   | flood_ground
+  | chalk_design
   | stop_ann
   | raise_bell
   | take_over
@@ -46,6 +48,7 @@ fn Town.perform(self, id: Str, deed: Deed) -> Int {
     :remove_seat => @mabel.post_call(Server.oversight.remove_stone(id, 2))
     :flood_ground =>
       @mabel.post_call(Server.oversight.change_plan(id, Edit.of(low_plan(), flooded)))
+    :chalk_design => @mabel.post_call(Server.oversight.save_design(id, 0, places("1: 6-8")))
     :stop_ann => @mabel.post_call(Server.crew.set_allowance(id, @ann_id, stopping))
     :raise_bell => @mabel.post_call(Server.oversight.raise_bell(id, Seen.of(low_plan())))
     :take_over => @admin.post_call(Server.oversight.take_over(id))
@@ -59,6 +62,7 @@ data Outcome {
   plan: Plan,
   mason: Text,
   stones: List<Stone>,
+  design: Design,
   anns_stones_left: Int,
   is_raised: Bool,
 }
@@ -70,6 +74,7 @@ fn Town.outcome(self, id: Str, statuses: [Int]) -> Outcome {
     plan: site.plan,
     mason: site.mason,
     stones: site.stones,
+    design: site.design,
     anns_stones_left: site.barrow.left,
     is_raised: site.raised_at is not none,
   }
