@@ -60,6 +60,16 @@ pub fn verdict_on(plan: Plan, standing: [Place], chalk: [Place]) -> Verdict? {
   rehearse(plan, standing, to_lay)
 }
 
+// If a stone at `place` would turn Sound into another verdict, this is that verdict.
+pub fn spoiled_by(plan: Plan, standing: [Place], chalk: [Place], place: Place) -> Verdict? {
+  after = try verdict_on(plan, standing + [place], chalk)
+  if after is :sound or verdict_on(plan, standing, chalk) != :sound { return none }
+  after
+}
+
+// The code of the refusal that a stone gets if it would spoil the design, and isn't confirmed.
+pub const unconfirmed = "spoils_design"
+
 // The lowest comes first, and then the leftmost.
 pub fn in_order(places: [Place]) -> List<Place> {
   places.sorted_by(place => (place.course, place.left))

@@ -54,7 +54,7 @@ fn name_of(stone: Stone, new_number: Int?) -> Text {
   if new_number == stone.number { "Your stone" } else { "Stone {stone.number}" }
 }
 
-fn what_would_happen(reading: Reading) -> Text {
+pub fn what_would_happen(reading: Reading) -> Text {
   mortar = if reading.stone.is_fresh { "fresh mortar" } else { "mortar" }
   match reading.trouble() else panic("only a stone that's in trouble is objected to") {
     :unsupported => "would have nothing firm under it"

@@ -63,6 +63,8 @@ pub fn Place.named(self) -> Text {
 // A stone as it is at one moment. Stones are numbered in the order that they were laid.
 pub data Stone { key number: Int, place: Place, is_fresh: Bool }
 
+pub fn places_of(stones: [Stone]) -> List<Place> { stones.map(stone => stone.place) }
+
 pub spec fn are_apart(stones: [Stone]) -> Bool {
   every later in 0..stones.size {
     every earlier in 0..later { not stones[earlier].place.overlaps(stones[later].place) }

@@ -4,9 +4,11 @@ import server/backend { Now, Tx, User }
 import ../share/design { Design }
 import ../share/plan { Plan }
 import ../share/stones { Place, Stone }
+import ../share/verdict_words
 import ./access
 import ./account
 import ./diary
+import ./entry { Happening }
 import ./state { State }
 import ./tower { LaidStone, Tower, day_of, start_of }
 
@@ -81,17 +83,27 @@ fn barrow_of(db: State, id: Str, saved: Tower, user_id: Str, now: Moment) -> Bar
 
 // The page sends only the place. It's judged against the tower as it's saved, whatever the
 // builder's screen showed, and a refusal undoes the whole change. Returns the new stone's number.
-export mutation lay(user: User, edit db: State, edit tx: Tx, id: Text, place: Place) -> Int {
+// `may_spoil` is the revision of the design that the builder has agreed to spoil, if they have.
+export mutation lay(
+  user: User,
+  edit db: State,
+  edit tx: Tx,
+  id: Text,
+  place: Place,
+  may_spoil: Int? = none,
+) -> Int {
   spec today = day_of(old tx.now)
   spec laid = (old db).laid_on(today, id, old tx.user_id)
 
-  // A sound stone within the allowance is always accepted, goes where it was put, and costs one.
+  // A sound stone within the allowance is always accepted, unless it would spoil the design without
+  // its builder's word. It goes where it was put, and costs one.
   claim if (old db).towers.row(id) is some(was) {
     built = was.with_stone(place, user.id, old tx.now)
     succeeds
         == (was.raised_at is none
           and laid < was.allowance_of(user.id)
-          and built.stands_at(old tx.now))
+          and built.stands_at(old tx.now)
+          and (was.spoiled_by(place) is none or may_spoil == was.design.revision))
       and (fails or (db.towers.row(id) is some(now) and identical(now, built)))
   }
 
@@ -106,8 +118,20 @@ export mutation lay(user: User, edit db: State, edit tx: Tx, id: Text, place: Pl
     fail calls.invalid(objection.explained(new_number: number))
   }
 
+  spoiled = saved.spoiled_by(place)
+  if spoiled is some(verdict) and may_spoil != saved.design.revision {
+    warning = verdict_words.warning(verdict, saved.stones_at(tx.now))
+    fail calls.invalid(warning).with_code(design.unconfirmed)
+  }
+
   db.towers.put(id, changed)
-  diary.record(edit db, edit tx, id, :laid(number, place))
+  happening: Happening = if spoiled is none {
+    :laid(number, place)
+  } else {
+    :spoiled(number, place)
+  }
+
+  diary.record(edit db, edit tx, id, happening)
   number
 }
 

@@ -18,6 +18,7 @@ pub type Happening =
   | wrote(Note)
   | erased
   | chalked(stones: Int)
+  | spoiled(number: Int, place: Place)
 
 pub data Entry { author_id: Text, at: Moment, happening: Happening }
 

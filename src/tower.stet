@@ -1,7 +1,7 @@
 // A tower as it's saved, and how its mortar cures.
 import ../share/bell
 import ../share/curing
-import ../share/design { Design }
+import ../share/design { Design, Verdict }
 import ../share/moves { Objection }
 import ../share/plan { Allowance, Plan }
 import ../share/stones { Place, Stone }
@@ -107,6 +107,12 @@ pub fn Tower.stones_at(self, now: Moment) -> List<Stone> {
 
 pub fn Tower.objection_at(self, now: Moment) -> Objection? {
   moves.objection_to(@plan, @stones_at(now))
+}
+
+pub fn Tower.standing(self) -> List<Place> { @stones.map(stone => stone.place) }
+
+pub fn Tower.spoiled_by(self, place: Place) -> Verdict? {
+  design.spoiled_by(@plan, @standing(), @design.chalk, place)
 }
 
 pub fn Tower.can_raise_bell_at(self, now: Moment) -> Bool {

@@ -87,6 +87,8 @@ fn told(happening: Happening) -> Text {
   match happening {
     :founded => "broke ground."
     :laid(number, place) => "laid stone {number}, {place.width} wide, in course {place.course}."
+    :spoiled(number, place) =>
+      "laid stone {number}, {place.width} wide, in course {place.course}, which spoiled the design."
     :removed(number) => "removed stone {number}."
     :replanned(plan) => "changed the plan: {plan.height} courses, a bell of {plan.bell_weight} cwt and {a_day(plan.allowance)}."
     :chalked(0) => "saved the design with no stones in it."

@@ -106,6 +106,7 @@ test "of two saves at once from the same design, just one is kept" {
 
 test "chalk never stops a removal, a change of plan or the bell, and then it's gone" {
   play(() => {
+    // The design is only sound with a stone in course 2, and a height of 3.
     (mabel, id) = chalked(meadow(3, 20), places("1: 9-12, 3: 9-12"))
     lay_all(mabel, id, places("1: 9-12, 2: 9-12"))
     mabel.send(Server.oversight.remove_stone(id, 2))
