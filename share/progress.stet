@@ -1,0 +1,44 @@
+// How far each chalked stone has got, and what it's waiting for.
+import ./design { Verdict }
+import ./moves { Objection }
+import ./plan { Plan }
+import ./stones { Place, Stone, places_of }
+import ./survey { Reading, Survey }
+
+// Why waiting for the mortar wouldn't be enough.
+pub type Delay = cannot_stand(Objection) | spoils(Verdict)
+
+// `waiting` has the stones whose mortar has to cure first, as they'd be loaded today.
+pub type Progress = built | blocked | later(Delay) | waiting(List<Reading>) | ready
+
+pub data ChalkedStone { key place: Place, progress: Progress }
+
+pub fn of_all(plan: Plan, stones: [Stone], chalk: [Place]) -> List<ChalkedStone> {
+  design.in_order(chalk)
+    .map(place => ChalkedStone { place, progress: progress_of(plan, stones, chalk, place) })
+}
+
+pub fn progress_of(plan: Plan, stones: [Stone], chalk: [Place], place: Place) -> Progress {
+  standing = places_of(stones)
+  if standing.has(place) { return :built }
+  if design.is_blocked(plan, standing, place) { return :blocked }
+  if design.objection_once_cured(plan, standing, place) is some(objection) {
+    return :later(:cannot_stand(objection))
+  }
+
+  if design.spoiled_by(plan, standing, chalk, place) is some(verdict) {
+    return :later(:spoils(verdict))
+  }
+
+  today = Survey(plan.ground, stones + [Stone { number: 0, place, is_fresh: true }])
+  overloaded = today.readings.filter(reading => reading.trouble() is not none)
+  if overloaded.is_empty() { :ready } else { :waiting(overloaded) }
+}
+
+pub table Progress.title(self) -> Str {
+  :built      => "Built"
+  :blocked    => "Blocked"
+  :later(_)   => "Later"
+  :waiting(_) => "Waiting"
+  :ready      => "Ready"
+}
