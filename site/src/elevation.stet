@@ -19,7 +19,10 @@ pub view Elevation(
   live shown = preview?.surveyed else surveyed
 
   <figure class="framed">
-    <Landscape plan={site.plan} class="elevation" role="group" aria-label="Side view of the tower">
+    <p class="whose-loads" class.previewed={preview?.surveyed is not none}>
+      if preview?.surveyed is none { "Today's loads" } else { "Preview: the loads with your stone" }
+    </p>
+    <Landscape plan={site.plan} is_numbered={true} class="elevation" role="group" aria-label="Side view of the tower">
       <Belfry plan={site.plan} is_raised={site.raised_at is not none}/>
       if site.raised_at is none { <Grid height={site.plan.height} hand={edit @hand}/> }
       for reading in @shown.readings if reading.stone.number != unlaid key reading.stone.number {

@@ -14,3 +14,8 @@ rect { shape-rendering: crispEdges }
 .turf { fill: light-dark(#6f9a4f, #3f5c38) }
 .water { fill: var(--water) }
 .ripple { fill: none; stroke: #ffffff80; stroke-width: 2; stroke-linecap: round }
+
+.rulers rect { fill: var(--muted) }
+.rulers text { fill: var(--foreground); font-size: 14px; text-anchor: middle }
+.course-number { stroke: var(--background); stroke-width: 3; paint-order: stroke }
+@media (width < 40rem) { .rulers text { font-size: 21px } }

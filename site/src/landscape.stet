@@ -6,16 +6,18 @@ import ./geometry { span_size, top_of, x_of }
 const margin = 40
 const room_for_belfry = 185
 const depth = 56
+const ruler_size = 26
 
 // The scenery runs this far past each side, to fill a frame that's wider than the picture.
 const overrun = 600
 
-pub view Landscape(plan: Plan, children: view(), ...svg) {
+pub view Landscape(plan: Plan, is_numbered: Bool = false, children: view(), ...svg) {
   live top = top_of(max(plan.height, 7)) - room_for_belfry
+  live bottom = if is_numbered { depth + ruler_size } else { depth }
 
   <svg
     class="landscape"
-    viewBox="{-margin} {@top} {x_of(site_width) + 2 * margin} {depth - @top}"
+    viewBox="{-margin} {@top} {x_of(site_width) + 2 * margin} {@bottom - @top}"
     ...
   >
     <g transform="translate(0 {@top})"><Sky/></g>
@@ -23,6 +25,7 @@ pub view Landscape(plan: Plan, children: view(), ...svg) {
     <path class="near-hills" d="M-600 0V-50Q-200-20 60-62T480-48T900-60T1320-40V0Z"/>
     for x in [-150, -96, -22, 26, 84, 596, 648, 706, 800] { <House x={x}/> }
     <Soil ground={plan.ground}/>
+    if is_numbered { <Rulers courses={plan.height}/> }
     children()
   </svg>
 }
@@ -54,4 +57,17 @@ view Soil(ground: Ground) {
       <path class="ripple" d="M{x_of(span) + 6} {22 + span % 2 * 16}q6-5 12 0t12 0"/>
     }
   }
+}
+
+// Both count from 1. The spans' numbers have a strip of their own, apart from the ground's loads.
+view Rulers(courses: Int) {
+  <g class="rulers" aria-hidden="true">
+    <rect x={-overrun} y={depth} width={x_of(site_width) + 2 * overrun} height={ruler_size}/>
+    for span in 0..site_width {
+      <text class="span-number" x={x_of(span) + span_size / 2} y={depth + 19}>"{span + 1}"</text>
+    }
+    for course in 1..=courses {
+      <text class="course-number" x={-margin / 2} y={top_of(course) + 20}>"{course}"</text>
+    }
+  </g>
 }

@@ -10,7 +10,16 @@ import ../../src/building { Worksite }
 import ../../src/oversight
 import ./masonry { strain_at }
 
-pub view Figures(site: Worksite, surveyed: Survey) {
+// The picture's loads count a stone that's being previewed, and these reports don't. The line is
+// always there, so that the page doesn't jump as the pointer crosses the picture.
+view AsOfToday(is_previewing: Bool) {
+  <p class="muted as-of-today">
+    if is_previewing { "Today, without your stone" } else { "Today" }
+  </p>
+}
+
+pub view Figures(site: Worksite, surveyed: Survey, is_previewing: Bool) {
+  <AsOfToday is_previewing={is_previewing}/>
   <dl class="stats">
     <div><dt>"Courses"</dt><dd>"{bell.top_course(site.stones)} of {site.plan.height}"</dd></div>
     <div>
@@ -30,9 +39,10 @@ fn weight_above(site: Worksite) -> Int {
     + (if site.raised_at is none { 0 } else { site.plan.bell_weight })
 }
 
-pub view MostBurdened(surveyed: Survey, on.inspect: Int) {
+pub view MostBurdened(surveyed: Survey, is_previewing: Bool, on.inspect: Int) {
   <section class="card stack burdened">
     <h2><Icon name={icons.weight}/>"Most burdened"</h2>
+    <AsOfToday is_previewing={is_previewing}/>
     if surveyed.readings.is_empty() { <p class="muted">"No stone has been laid yet."</p> }
     <ol>
       for reading in surveyed.most_burdened(5) key reading.stone.number {
@@ -56,7 +66,7 @@ pub view MostBurdened(surveyed: Survey, on.inspect: Int) {
   </section>
 }
 
-pub view BellReport(site: Worksite) {
+pub view BellReport(site: Worksite, is_previewing: Bool) {
   <section class="card stack bell-report">
     <h2>
       <Icon name={icons.bell}/>
@@ -68,6 +78,7 @@ pub view BellReport(site: Worksite) {
         "It was raised on {locale.moment_date(raised_at)}, and the tower is finished. Thank you, all!"
       </p>
     } else {
+      <AsOfToday is_previewing={is_previewing}/>
       <BellTrial site={site}/>
       if bell.can_be_raised(site.plan, site.stones) { <Raising site={site}/> }
     }

@@ -27,6 +27,7 @@ view TowerScreen(id: Text) at "/towers/{id}" in Shell {
     none
   }
 
+  live is_previewing = @preview?.surveyed is not none
   var listener = shortcuts.Listener()
 
   <title>{@site.plan.name}</title>
@@ -62,11 +63,11 @@ view TowerScreen(id: Text) at "/towers/{id}" in Shell {
         } else if @is_open {
           <LayingCard site={@site} preview={@preview} hand={edit @hand}/>
         }
-        <BellReport site={@site}/>
-        <MostBurdened surveyed={@surveyed} on.inspect={@hand.inspect(value)}/>
+        <BellReport site={@site} is_previewing={@is_previewing}/>
+        <MostBurdened surveyed={@surveyed} is_previewing={@is_previewing} on.inspect={@hand.inspect(value)}/>
       </div>
       <div class="stack below">
-        <Figures site={@site} surveyed={@surveyed}/>
+        <Figures site={@site} surveyed={@surveyed} is_previewing={@is_previewing}/>
         <Ledger site={@site}/>
       </div>
     </div>

@@ -141,3 +141,34 @@ test "a builder sees a half-built tower's progress, and just where its mortar is
     expect tab.texts(css(".inspected dd")) == ["10 cwt", "30 cwt", "80 cwt more", "Cured"]
   })
 }
+
+test "the picture numbers its spans and courses from 1" {
+  play(() => {
+    (mabel, id) = founded(plain_plan(height: 3))
+    tab = mabel.open_tab("/towers/{id}")
+    expect tab.texts(css(".course-number")) == ["1", "2", "3"]
+    expect tab.texts(css(".span-number")) == List.filled_by(20, i => Text("{i + 1}"))
+
+    // The cell of course 2 and span 5 is 36 across from 144, and 28 down from -56.
+    expect tab.attribute(css(".span-number", text: "5"), "x") == "162"
+    expect tab.attribute(css(".course-number", text: "2"), "y") == "-36"
+  })
+}
+
+test "during a preview, the page says which loads are today's" {
+  play(() => {
+    (mabel, id) = founded(plain_plan())
+    build(mabel, id, [(1, 2, 1)])
+    tab = mabel.open_tab("/towers/{id}")
+    expect tab.is_visible("Today's loads") and tab.texts(css(".ground-load")) == ["10"]
+
+    tab.hover(css(".cell[x='72'][y='-56']"))
+    expect tab.is_visible("Preview: the loads with your stone")
+    expect tab.texts(css(".ground-load")) == ["40"] and tab.texts(css(".stats dd"))[3] == "10 cwt"
+    expect tab.texts(css(".as-of-today")) == List<Text>.filled(3, "Today, without your stone")
+
+    // A stone that doesn't fit has no loads to show.
+    tab.hover(css(".cell[x='108'][y='-28']"))
+    expect tab.is_visible("Today's loads") and not tab.is_visible("Today, without your stone")
+  })
+}
