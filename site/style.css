@@ -9,6 +9,20 @@
   --fresh-mortar: #3d76a3;
 }
 
+/* The state of a chalked stone, and the slate that it's drawn on. */
+:root { --slate: #ffffff }
+.is-built, .is-ready { --chalk: #17703c }
+.is-waiting { --chalk: #1f5c8c }
+.is-later { --chalk: #56504a }
+.is-blocked { --chalk: #b3261c }
+@media (prefers-color-scheme: dark) {
+  :root { --slate: #161a28 }
+  .is-built, .is-ready { --chalk: #8fe3ab }
+  .is-waiting { --chalk: #9fd0f5 }
+  .is-later { --chalk: #d6d2ca }
+  .is-blocked { --chalk: #ff9d94 }
+}
+
 .strain-light { --strain: var(--stone) }
 .strain-heavy { --strain: #f0bd55 }
 .strain-critical { --strain: #ee8a5a }

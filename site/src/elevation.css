@@ -11,5 +11,5 @@ figcaption span { display: flex; align-items: center; gap: .35rem }
 i { width: 1.3rem; height: .8rem; border: 1px solid #6d5f4b; border-radius: 2px; background: var(--strain) }
 i.fresh { border-bottom: 4px solid var(--fresh-mortar) }
 
-.whose-loads { margin: 0; padding: .35rem .75rem; color: var(--muted-foreground); font-size: .85rem }
+.whose-loads { max-width: none; margin: 0; padding: .35rem .75rem; color: var(--muted-foreground); font-size: .85rem }
 .whose-loads.previewed { background: var(--primary); color: var(--primary-foreground) }

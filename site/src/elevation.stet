@@ -1,8 +1,11 @@
 // The side view of a tower that's being built.
+import ../../share/design { Verdict }
 import ../../share/plan { Height }
+import ../../share/progress { ChalkedStone }
 import ../../share/stones { site_width }
 import ../../share/survey { Reading, Survey }
 import ../../src/building { Worksite }
+import ./chalk_marks { ChalkButton, ChalkOverStone, KeyToSigns }
 import ./geometry { course_size, span_size, top_of, x_of }
 import ./hand { Cell, Hand, Preview, unlaid }
 import ./landscape { Landscape }
@@ -12,6 +15,8 @@ import ./masonry { Balance, Belfry, GroundLoads, LoadedStone, Outline }
 pub view Elevation(
   site: Worksite,
   surveyed: Survey,
+  chalked: [ChalkedStone],
+  verdict: Verdict?,
   preview: Preview?,
   inspected: Reading?,
   edit hand: Hand,
@@ -22,9 +27,18 @@ pub view Elevation(
     <p class="whose-loads" class.previewed={preview?.surveyed is not none}>
       if preview?.surveyed is none { "Today's loads" } else { "Preview: the loads with your stone" }
     </p>
-    <Landscape plan={site.plan} is_numbered={true} class="elevation" role="group" aria-label="Side view of the tower">
+    <Landscape
+      plan={site.plan}
+      courses={chalk_marks.courses_to_show(site.plan, chalked)}
+      class="elevation"
+      role="group"
+      aria-label="Side view of the tower"
+    >
       <Belfry plan={site.plan} is_raised={site.raised_at is not none}/>
       if site.raised_at is none { <Grid height={site.plan.height} hand={edit @hand}/> }
+      for stone in chalked if stone.progress is not :built {
+        <ChalkButton stone={stone} on.pick={@hand.pick(stone.place)}/>
+      }
       for reading in @shown.readings if reading.stone.number != unlaid key reading.stone.number {
         stone = reading.stone
         <LoadedStone
@@ -36,6 +50,7 @@ pub view Elevation(
           on.keydown.enter={@hand.inspect(stone.number)}
         />
       }
+      <ChalkOverStone plan={site.plan} chalked={chalked} verdict={verdict}/>
       <GroundLoads loads={@shown.on_ground}/>
       if preview is some(held) {
         <StoneInHand preview={held} is_set_down={@hand.chosen is not none}/>
@@ -44,7 +59,7 @@ pub view Elevation(
         <g class="picked"><Outline place={reading.stone.place}/><Balance reading={reading}/></g>
       }
     </Landscape>
-    <Legend/>
+    <Legend has_chalk={not chalked.is_empty()}/>
   </figure>
 }
 
@@ -78,7 +93,7 @@ view StoneInHand(preview: Preview, is_set_down: Bool) {
   </g>
 }
 
-view Legend() {
+view Legend(has_chalk: Bool) {
   <figcaption class="row muted">
     <span><i class="strain-light"></i>"Lightly loaded"</span>
     <span><i class="strain-heavy"></i>"From 50%"</span>
@@ -86,5 +101,6 @@ view Legend() {
     <span><i class="strain-light fresh"></i>"Fresh mortar"</span>
     <span>"◆ Center of a load"</span>
     <span>"▾ Ground load, in cwt"</span>
+    if has_chalk { <KeyToSigns/> }
   </figcaption>
 }

@@ -36,6 +36,12 @@ pub fn Hand.nudge(edit self, plan: Plan, right: Int = 0, up: Int = 0) {
   }
 }
 
+// Takes up a stone's width and place.
+pub fn Hand.pick(edit self, place: Place) {
+  @width = place.width
+  @choose(Cell { course: place.course, span: place.left + @spans_left_of_grip() })
+}
+
 pub fn Hand.choose(edit self, cell: Cell) { self = Hand { width: @width, chosen: cell } }
 pub fn Hand.inspect(edit self, number: Int) { self = Hand { width: @width, inspected: number } }
 pub fn Hand.put_away(edit self) { self = Hand { width: @width } }

@@ -11,9 +11,10 @@ const ruler_size = 26
 // The scenery runs this far past each side, to fill a frame that's wider than the picture.
 const overrun = 600
 
-pub view Landscape(plan: Plan, is_numbered: Bool = false, children: view(), ...svg) {
-  live top = top_of(max(plan.height, 7)) - room_for_belfry
-  live bottom = if is_numbered { depth + ruler_size } else { depth }
+// Given `courses`, it has room for that many, and numbers them and the spans.
+pub view Landscape(plan: Plan, courses: Int? = none, children: view(), ...svg) {
+  live top = min(top_of(max(plan.height, 7)) - room_for_belfry, top_of((courses else 0) + 1))
+  live bottom = if courses is none { depth } else { depth + ruler_size }
 
   <svg
     class="landscape"
@@ -25,7 +26,7 @@ pub view Landscape(plan: Plan, is_numbered: Bool = false, children: view(), ...s
     <path class="near-hills" d="M-600 0V-50Q-200-20 60-62T480-48T900-60T1320-40V0Z"/>
     for x in [-150, -96, -22, 26, 84, 596, 648, 706, 800] { <House x={x}/> }
     <Soil ground={plan.ground}/>
-    if is_numbered { <Rulers courses={plan.height}/> }
+    if courses is some(count) { <Rulers courses={count}/> }
     children()
   </svg>
 }

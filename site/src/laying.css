@@ -10,3 +10,4 @@
 /* This has room for its longest sentence, so that the buttons below it stay still. */
 .verdict { min-height: 4.2rem }
 .arrows { gap: .25rem }
+.about-the-design:empty { position: absolute }

@@ -2,11 +2,13 @@
 import icons { Icon }
 import locale
 import widgets/toasts
+import ../../share/progress { ChalkedStone }
 import ../../share/stones { Place, max_width, weight_per_span }
 import ../../src/building { Barrow, Worksite }
+import ./design_report { ChalkNote }
 import ./hand { Hand, Preview, unlaid }
 
-pub view LayingCard(site: Worksite, preview: Preview?, edit hand: Hand) {
+pub view LayingCard(site: Worksite, chalked: [ChalkedStone], preview: Preview?, edit hand: Hand) {
   action lay(place: Place) {
     skip if running
 
@@ -53,6 +55,11 @@ pub view LayingCard(site: Worksite, preview: Preview?, edit hand: Hand) {
       >
         "Lay stone"
       </button>
+    </div>
+    <div class="stack about-the-design" role="status">
+      if chalked.first_where(it => it.place == preview?.place) is some(picked) {
+        <ChalkNote site={site} stone={picked}/>
+      }
     </div>
   </section>
 }

@@ -3,9 +3,13 @@ import icons { Icon }
 import widgets/dialog
 import widgets/shortcuts
 import ../../share/bell
+import ../../share/design
+import ../../share/progress
+import ../../share/stones { Place, places_of }
 import ../../share/survey { Survey }
 import ../../src/building { Worksite }
 import ../../src/oversight
+import ./design_report { DesignReport }
 import ./elevation { Elevation }
 import ./hand { Hand }
 import ./keys
@@ -19,6 +23,8 @@ view TowerScreen(id: Text) at "/towers/{id}" in Shell {
   live site = await Server.building.worksite(id)
   live surveyed = survey_of(@site)
   live is_open = @site.raised_at is none
+  live verdict = design.verdict_on(@site.plan, places_of(@site.stones), @site.design.chalk)
+  live chalked = progress.of_all(@site.plan, @site.stones, @site.design.chalk)
   var hand = Hand {}
   live inspected = if @hand.inspected is some(number) { @surveyed.reading_of(number) } else { none }
   live preview = if @is_open and @inspected is none {
@@ -29,6 +35,14 @@ view TowerScreen(id: Text) at "/towers/{id}" in Shell {
 
   live is_previewing = @preview?.surveyed is not none
   var listener = shortcuts.Listener()
+
+  // A chalked stone that's built can't be laid again, but it can be inspected.
+  fn pick(place: Place) {
+    match @site.stones.first_where(it => it.place == place) {
+      some(stone) => @hand.inspect(stone.number)
+      none => @hand.pick(place)
+    }
+  }
 
   <title>{@site.plan.name}</title>
   <main
@@ -53,6 +67,8 @@ view TowerScreen(id: Text) at "/towers/{id}" in Shell {
       <Elevation
         site={@site}
         surveyed={@surveyed}
+        chalked={@chalked}
+        verdict={@verdict}
         preview={@preview}
         inspected={@inspected}
         hand={edit @hand}
@@ -61,10 +77,20 @@ view TowerScreen(id: Text) at "/towers/{id}" in Shell {
         if @inspected is some(reading) {
           <StoneCard site={@site} reading={reading} on.close={@hand.put_away()}/>
         } else if @is_open {
-          <LayingCard site={@site} preview={@preview} hand={edit @hand}/>
+          <LayingCard site={@site} chalked={@chalked} preview={@preview} hand={edit @hand}/>
+        }
+        if @is_open {
+          <section class="card stack design">
+            <h2><Icon name={icons.pencil_ruler}/>"The design"</h2>
+            <DesignReport site={@site} chalked={@chalked} verdict={@verdict} on.pick={pick(value)}/>
+          </section>
         }
         <BellReport site={@site} is_previewing={@is_previewing}/>
-        <MostBurdened surveyed={@surveyed} is_previewing={@is_previewing} on.inspect={@hand.inspect(value)}/>
+        <MostBurdened
+          surveyed={@surveyed}
+          is_previewing={@is_previewing}
+          on.inspect={@hand.inspect(value)}
+        />
       </div>
       <div class="stack below">
         <Figures site={@site} surveyed={@surveyed} is_previewing={@is_previewing}/>
