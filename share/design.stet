@@ -67,8 +67,9 @@ pub fn spoiled_by(plan: Plan, standing: [Place], chalk: [Place], place: Place) -
   after
 }
 
-// The code of the refusal that a stone gets if it would spoil the design, and isn't confirmed.
-pub const unconfirmed = "spoils_design"
+// When a stone is refused for spoiling a design, the code says which revision there is to confirm.
+pub fn spoiling_code(revision: Int) -> Text { "spoils_design_{revision}" }
+pub fn revision_in(code: Str?) -> Int? { (try (try code).strip_prefix("spoils_design_")).to_int() }
 
 // The lowest comes first, and then the leftmost.
 pub fn in_order(places: [Place]) -> List<Place> {

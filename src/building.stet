@@ -121,7 +121,7 @@ export mutation lay(
   spoiled = saved.spoiled_by(place)
   if spoiled is some(verdict) and may_spoil != saved.design.revision {
     warning = verdict_words.warning(verdict, saved.stones_at(tx.now))
-    fail calls.invalid(warning).with_code(design.unconfirmed)
+    fail calls.invalid(warning).with_code(design.spoiling_code(saved.design.revision))
   }
 
   db.towers.put(id, changed)

@@ -4,6 +4,7 @@
 .picked { --outline: var(--primary); pointer-events: none }
 .in-hand { --outline: #1f8a4c; --tint: #c9f0d2d9; pointer-events: none }
 .in-hand.hovering { --dashes: 6 4 }
+.in-hand.spoiling { --outline: #b86e00; --tint: #ffe2a8cc }
 .in-hand.refused { --outline: #c92f24; --tint: #ffd0c9b3 }
 
 figcaption { gap: .25rem 1rem; margin: 0; padding: .5rem .75rem; font-size: .8rem }

@@ -85,7 +85,7 @@ view Grid(height: Height, edit hand: Hand) {
 
 // The plumb bob hangs from the stone that would give way, or else from the one in hand.
 view StoneInHand(preview: Preview, is_set_down: Bool) {
-  <g class="in-hand" class.hovering={not is_set_down} class.refused={preview.objection is not none}>
+  <g class="in-hand" class.hovering={not is_set_down} class.refused={preview.objection is not none} class.spoiling={preview.spoiled is not none}>
     <Outline place={preview.place}/>
     surveyed = preview.surveyed else return
     watched = surveyed.fault()?.stone.number else unlaid

@@ -1,7 +1,8 @@
 // The stone that a builder is holding, and what would happen if they laid it.
+import ../../share/design { Verdict }
 import ../../share/moves { Objection }
 import ../../share/plan { Plan }
-import ../../share/stones { Course, Place, Span, Stone, Width, site_width }
+import ../../share/stones { Course, Place, Span, Stone, Width, places_of, site_width }
 import ../../share/survey { Survey }
 
 pub data Cell { course: Course, span: Span }
@@ -50,12 +51,18 @@ pub fn Hand.put_away(edit self) { self = Hand { width: @width } }
 pub const unlaid = 0
 
 // `surveyed` is none if the stone doesn't fit, since there are then no loads to show.
-pub data Preview { place: Place, objection: Objection?, surveyed: Survey? }
+// `spoiled` is what a sound design would become, if the stone would stand but spoil it.
+pub data Preview { place: Place, objection: Objection?, surveyed: Survey?, spoiled: Verdict? }
 
-pub fn Hand.preview(self, plan: Plan, stones: [Stone]) -> Preview? {
+pub fn Hand.preview(self, plan: Plan, stones: [Stone], chalk: [Place]) -> Preview? {
   place = try @place()
   with_it = stones + [Stone { number: unlaid, place, is_fresh: true }]
   objection = moves.objection_to(plan, with_it)
   fits = objection is none | some(:unsound(_))
-  Preview { place, objection, surveyed: if fits { Survey(plan.ground, with_it) } else { none } }
+  Preview {
+    place,
+    objection,
+    surveyed: if fits { Survey(plan.ground, with_it) } else { none },
+    spoiled: if objection is none { design.spoiled_by(plan, places_of(stones), chalk, place) } else { none },
+  }
 }

@@ -1,19 +1,40 @@
 // The controls for choosing a stone and laying it.
 import icons { Icon }
 import locale
+import widgets/dialog
 import widgets/toasts
+import ../../share/design
 import ../../share/progress { ChalkedStone }
 import ../../share/stones { Place, max_width, weight_per_span }
+import ../../share/verdict_words
 import ../../src/building { Barrow, Worksite }
 import ./design_report { ChalkNote }
 import ./hand { Hand, Preview, unlaid }
 
 pub view LayingCard(site: Worksite, chalked: [ChalkedStone], preview: Preview?, edit hand: Hand) {
+  var is_asking = false
+
+  // It's the server that knows whether a stone would spoil the design, with whatever others have
+  // just built or saved. Returns none if it would, and the builder thinks better of it.
+  fn send(place: Place) -> Int? {
+    var may_spoil: Int? = none
+    loop {
+      return await Server.building.lay(site.id, place, may_spoil) catch e {
+        may_spoil = design.revision_in(e.code) else fail e
+        @is_asking = true
+        is_confirmed = await confirm_spoiling(e.message)
+        @is_asking = false
+        if is_confirmed { continue }
+        return none
+      }
+    }
+  }
+
   action lay(place: Place) {
     skip if running
 
     chosen = @hand.chosen
-    number = await Server.building.lay(site.id, place)
+    number = await send(place) else return
 
     // The builder may have picked the next stone's place by now.
     if @hand.chosen == chosen { @hand.put_away() }
@@ -25,7 +46,7 @@ pub view LayingCard(site: Worksite, chalked: [ChalkedStone], preview: Preview?, 
     <StonesLeft barrow={site.barrow}/>
     <WidthPicker hand={edit @hand}/>
     <div class="verdict" role="status">
-      if lay.running {
+      if lay.running and not @is_asking {
         <p class="muted">"Spreading the mortar…"</p>
       } else if preview is some(shown) {
         <Verdict preview={shown}/>
@@ -59,9 +80,15 @@ pub view LayingCard(site: Worksite, chalked: [ChalkedStone], preview: Preview?, 
     <div class="stack about-the-design" role="status">
       if chalked.first_where(it => it.place == preview?.place) is some(picked) {
         <ChalkNote site={site} stone={picked}/>
+      } else if preview?.spoiled is some(spoiled) {
+        <small class="muted">{verdict_words.warning(spoiled, site.stones)}</small>
       }
     </div>
   </section>
+}
+
+fn confirm_spoiling(warning: Text) -> Bool {
+  await dialog.confirm("Lay it anyway?", detail: warning, accept: "Spoil the design", is_destructive: true)
 }
 
 view StonesLeft(barrow: Barrow) {
@@ -97,6 +124,8 @@ view Verdict(preview: Preview) {
 
   if preview.objection is some(objection) {
     <p class="danger">{objection.explained(new_number: unlaid)}</p>
+  } else if preview.spoiled is not none {
+    <p class="warning">"It would hold, but would spoil the design."</p>
   } else if preview.surveyed is some(surveyed) {
     worst = surveyed.readings.map(it => it.percent()).max() else return
     <p class="success">"It would hold, with no stone over {worst}% of its limit."</p>

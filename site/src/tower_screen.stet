@@ -28,7 +28,7 @@ view TowerScreen(id: Text) at "/towers/{id}" in Shell {
   var hand = Hand {}
   live inspected = if @hand.inspected is some(number) { @surveyed.reading_of(number) } else { none }
   live preview = if @is_open and @inspected is none {
-    @hand.preview(@site.plan, @site.stones)
+    @hand.preview(@site.plan, @site.stones, @site.design.chalk)
   } else {
     none
   }

@@ -19,11 +19,11 @@ pub fn chalk_at(written: Str) -> Text {
   css(".chalk[aria-label^='Chalk in {place_at(written).named()}:']")
 }
 
-fn state_in(tab: BrowserTab, written: Str) -> Text {
+pub fn state_in(tab: BrowserTab, written: Str) -> Text {
   tab.name_of(chalk_at(written)).cut_last(' ').1 else ""
 }
 
-fn note_in(tab: BrowserTab) -> List<Text> { tab.texts(css(".about-the-design small")) }
+pub fn note_in(tab: BrowserTab) -> List<Text> { tab.texts(css(".about-the-design small")) }
 
 // The x, y and width of the one place that the picture marks for the verdict.
 pub fn concerned_in(tab: BrowserTab) -> List<Text> {

@@ -26,7 +26,7 @@ test "a stone that would spoil the design is refused until it's confirmed" with 
     expect verdict_for(ann, id) == :sound
 
     expect lay_all(ann, id, places("2: 5-7")) fails e
-      and e.code == design.unconfirmed
+      and design.revision_in(e.code) == 1
       and e.message
         == "It would spoil the design, turning Sound into “Blocked”. There's no room for the chalk in course 2, spans 5–8."
     expect seen_by(ann, id) == before
@@ -52,7 +52,7 @@ test "a confirmation is for one design, and only counts if the stone stands and 
     (mabel, id) = chalked(meadow(2, 20), places("1: 9-12, 2: 9-12"))
     mabel.send(Server.oversight.save_design(id, 1, places("1: 8-12, 2: 9-12")))
     expect mabel.send(Server.building.lay(id, place_at("1: 10"), 1)) fails e
-      and e.code == design.unconfirmed
+      and design.revision_in(e.code) == 2
     expect mabel.send(Server.building.lay(id, place_at("2: 10"), 2)) fails e
       and e.message == "Your stone would have nothing firm under it."
 
@@ -66,7 +66,7 @@ test "once the design is rubbed out, nothing spoils it, even on a tower that's r
     // With the bell, the lowest stone is just at its limit.
     (mabel, id) = chalked(meadow(3, 340), places("1: 9-12"))
     lay_all(mabel, id, places("1: 9-12, 2: 8-10, 2: 11-13, 3: 9-12"))
-    expect lay_all(mabel, id, places("3: 8")) fails e and e.code == design.unconfirmed
+    expect lay_all(mabel, id, places("3: 8")) fails e and design.revision_in(e.code) == 1
     mabel.send(Server.oversight.save_design(id, 1, []))
     expect lay_all(mabel, id, places("3: 8")) succeeds
   })
