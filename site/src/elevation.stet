@@ -64,7 +64,7 @@ pub view Elevation(
 }
 
 // This is for the pointer. The keyboard reaches the same places by the buttons beside the picture.
-view Grid(height: Height, edit hand: Hand) {
+pub view Grid(height: Height, edit hand: Hand) {
   <g on.pointerleave={@hand.hovered = none}>
     for course in 1..=height {
       for span in 0..site_width {
@@ -85,7 +85,12 @@ view Grid(height: Height, edit hand: Hand) {
 
 // The plumb bob hangs from the stone that would give way, or else from the one in hand.
 view StoneInHand(preview: Preview, is_set_down: Bool) {
-  <g class="in-hand" class.hovering={not is_set_down} class.refused={preview.objection is not none} class.spoiling={preview.spoiled is not none}>
+  <g
+    class="in-hand"
+    class.hovering={not is_set_down}
+    class.refused={preview.objection is not none}
+    class.spoiling={preview.spoiled is not none}
+  >
     <Outline place={preview.place}/>
     surveyed = preview.surveyed else return
     watched = surveyed.fault()?.stone.number else unlaid

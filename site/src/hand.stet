@@ -22,6 +22,10 @@ pub fn Hand.place(self) -> Place? {
   Place { course: cell.course, left, width: @width }
 }
 
+pub fn Hand.set_down(self) -> Place? {
+  if @chosen is none { none } else { @place() }
+}
+
 fn Hand.spans_left_of_grip(self) -> Int { (@width - 1) / 2 }
 
 // The first nudge only sets the stone down where it's shown, or else on the ground under the bell.
@@ -63,6 +67,10 @@ pub fn Hand.preview(self, plan: Plan, stones: [Stone], chalk: [Place]) -> Previe
     place,
     objection,
     surveyed: if fits { Survey(plan.ground, with_it) } else { none },
-    spoiled: if objection is none { design.spoiled_by(plan, places_of(stones), chalk, place) } else { none },
+    spoiled: if objection is none {
+      design.spoiled_by(plan, places_of(stones), chalk, place)
+    } else {
+      none
+    },
   }
 }

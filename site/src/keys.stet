@@ -1,4 +1,4 @@
-// The keyboard's shortcuts on a tower's screen.
+// The keyboard's shortcuts on a tower's screen, and where its design is chalked.
 import widgets/shortcuts { Command }
 import ../../share/plan { Plan }
 import ../../share/stones { Width, max_width }
@@ -21,6 +21,15 @@ pub fn commands(hand: Hand) -> List<Command<Gesture>> {
   offered.push(Command { id: :upward(1), label: "Move up", keys: "up" })
   offered.push(Command { id: :upward(-1), label: "Move down", keys: "down" })
   offered
+}
+
+pub type Stroke = move(Gesture) | chalk | rub_out
+
+pub fn chalking_commands(hand: Hand) -> List<Command<Stroke>> {
+  commands(hand).map(it => Command { id: Stroke.move(it.id), label: it.label, keys: it.keys }) + [
+    Command { id: Stroke.chalk, label: "Chalk it", keys: "c" },
+    Command { id: Stroke.rub_out, label: "Rub out", keys: "r" },
+  ]
 }
 
 pub fn perform(gesture: Gesture, edit hand: Hand, plan: Plan) {

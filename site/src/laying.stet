@@ -4,6 +4,7 @@ import locale
 import widgets/dialog
 import widgets/toasts
 import ../../share/design
+import ../../share/plan { Plan }
 import ../../share/progress { ChalkedStone }
 import ../../share/stones { Place, max_width, weight_per_span }
 import ../../share/verdict_words
@@ -56,19 +57,7 @@ pub view LayingCard(site: Worksite, chalked: [ChalkedStone], preview: Preview?, 
         </p>
       }
     </div>
-    <div class="row arrows">
-      <button class="icon" aria-label="Move left" on.click={@hand.nudge(site.plan, right: -1)}>
-        <Icon name={icons.arrow_left}/>
-      </button>
-      <button class="icon" aria-label="Move down" on.click={@hand.nudge(site.plan, up: -1)}>
-        <Icon name={icons.arrow_down}/>
-      </button>
-      <button class="icon" aria-label="Move up" on.click={@hand.nudge(site.plan, up: 1)}>
-        <Icon name={icons.arrow_up}/>
-      </button>
-      <button class="icon" aria-label="Move right" on.click={@hand.nudge(site.plan, right: 1)}>
-        <Icon name={icons.arrow_right}/>
-      </button>
+    <Arrows plan={site.plan} hand={edit @hand}>
       <button
         class="primary end"
         disabled={@hand.chosen is none or preview?.objection is not none or site.barrow.left == 0}
@@ -76,7 +65,7 @@ pub view LayingCard(site: Worksite, chalked: [ChalkedStone], preview: Preview?, 
       >
         "Lay stone"
       </button>
-    </div>
+    </Arrows>
     <div class="stack about-the-design" role="status">
       if chalked.first_where(it => it.place == preview?.place) is some(picked) {
         <ChalkNote site={site} stone={picked}/>
@@ -88,7 +77,12 @@ pub view LayingCard(site: Worksite, chalked: [ChalkedStone], preview: Preview?, 
 }
 
 fn confirm_spoiling(warning: Text) -> Bool {
-  await dialog.confirm("Lay it anyway?", detail: warning, accept: "Spoil the design", is_destructive: true)
+  await dialog.confirm(
+    "Lay it anyway?",
+    detail: warning,
+    accept: "Spoil the design",
+    is_destructive: true,
+  )
 }
 
 view StonesLeft(barrow: Barrow) {
@@ -103,7 +97,26 @@ view StonesLeft(barrow: Barrow) {
   }
 }
 
-view WidthPicker(edit hand: Hand) {
+// The children are the buttons that act on the stone in hand.
+pub view Arrows(plan: Plan, edit hand: Hand, children: view()) {
+  <div class="row arrows">
+    <button class="icon" aria-label="Move left" on.click={@hand.nudge(plan, right: -1)}>
+      <Icon name={icons.arrow_left}/>
+    </button>
+    <button class="icon" aria-label="Move down" on.click={@hand.nudge(plan, up: -1)}>
+      <Icon name={icons.arrow_down}/>
+    </button>
+    <button class="icon" aria-label="Move up" on.click={@hand.nudge(plan, up: 1)}>
+      <Icon name={icons.arrow_up}/>
+    </button>
+    <button class="icon" aria-label="Move right" on.click={@hand.nudge(plan, right: 1)}>
+      <Icon name={icons.arrow_right}/>
+    </button>
+    children()
+  </div>
+}
+
+pub view WidthPicker(edit hand: Hand) {
   <div class="widths" role="group" aria-label="Width">
     for width in 1..=max_width {
       <button

@@ -83,6 +83,9 @@ view TowerScreen(id: Text) at "/towers/{id}" in Shell {
           <section class="card stack design">
             <h2><Icon name={icons.pencil_ruler}/>"The design"</h2>
             <DesignReport site={@site} chalked={@chalked} verdict={@verdict} on.pick={pick(value)}/>
+            <a class="button" href="/towers/{id}/design">
+              if @site.may_oversee { "Chalk the design" } else { "Try changes in chalk" }
+            </a>
           </section>
         }
         <BellReport site={@site} is_previewing={@is_previewing}/>
