@@ -22,7 +22,13 @@ pub data Line { key id: Text, author: Text, is_by_mason: Bool, at: Moment, happe
 // `earlier` is what to pass as `before` for the following page, if there is one.
 pub data DiaryPage { lines: List<Line>, earlier: Text?, may_erase: Bool }
 
-export query newest(user: User, db: State, id: Text, before: Text?) -> DiaryPage {
+export query newest(
+  user: User,
+  db: State,
+  id: Text,
+  before: Text?,
+  only_notes: Bool = false,
+) -> DiaryPage {
   claim if succeeds and db.towers.row(id) is some(its_tower) {
     every line in result.lines {
       db.diary.row((id, line.id)) is some(row)
@@ -31,12 +37,15 @@ export query newest(user: User, db: State, id: Text, before: Text?) -> DiaryPage
   }
 
   saved = access.tower_for(db, user, id, :see)
-  found = db.diary.all().under(id).reversed().page(before else "", page_size, (ids, row) => Line {
-    id: ids.1,
-    author: account.name_of(db, row.author_id),
-    is_by_mason: row.author_id == saved.mason_id,
-    at: row.at,
-    happening: row.happening,
+  found = db.diary.all().under(id).reversed().page(before else "", page_size, (ids, row) => {
+    if only_notes and row.happening is not :wrote(_) | :erased { return none }
+    some(Line {
+      id: ids.1,
+      author: account.name_of(db, row.author_id),
+      is_by_mason: row.author_id == saved.mason_id,
+      at: row.at,
+      happening: row.happening,
+    })
   })
 
   DiaryPage {

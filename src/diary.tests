@@ -196,3 +196,31 @@ test "each person's notes are counted across all towers, even those that were er
     expect joined("ann").send(Server.diary.write(id, "Hush.")) succeeds
   })
 }
+
+test "the diary can show only notes, a full page at a time" with test_tabs {
+  play(() => {
+    (mabel, id) = founded(plain_plan())
+    tab = mabel.open_tab("/towers/{id}")
+    tab.click("Only notes")
+    expect tab.is_visible("Nobody has written a note yet.")
+    tab.click("Only notes")
+
+    for number in 1..=17 {
+      mabel.send(Server.diary.write(id, "{number}"))
+      build(mabel, id, [(1, number, 1)])
+    }
+
+    mabel.send(Server.diary.erase_note(id, mabel.send(Server.diary.newest(id, none)).lines[1].id))
+    wait(3s)
+    tab.click("Earlier")
+    tab.click("Only notes")
+    expect tab.texts(css(".diary p"))[0] == "mabel wrote a note that has been erased."
+    expect tab.texts(css(".note")) == List.filled_by(14, i => Text("{16 - i}"))
+    tab.click("Earlier")
+    expect tab.texts(css(".diary p")) == ["mabel wrote:", "2", "mabel wrote:", "1"]
+    expect not tab.is_visible("Earlier")
+
+    tab.click("Only notes")
+    expect tab.texts(css(".diary p"))[0] == "mabel laid stone 17, 1 wide, in course 1."
+  })
+}

@@ -38,10 +38,16 @@ pub view Ledger(site: Worksite) {
 
 view DiaryPanel(id: Text) {
   var before: Text? = none
-  live fetched = Server.diary.newest(id, @before)
+  var only_notes = false
+  live fetched = Server.diary.newest(id, @before, @only_notes)
 
   <NoteForm id={id} on.post={@before = none}/>
+  <label>
+    <input type="checkbox" role="switch" checked={edit @only_notes} on.change={@before = none}/>
+    "Only notes"
+  </label>
   if @fetched is some(shown) {
+    if shown.lines.is_empty() { <p class="muted">"Nobody has written a note yet."</p> }
     <DiaryList id={id} shown={shown} is_newest={@before is none} on.turn={@before = value}/>
   }
 }
