@@ -1,5 +1,6 @@
 // The rules of the game, for a new builder.
 import widgets/shortcuts
+import ../../share/design { max_chalked }
 import ../../share/stones { cured_limit_per_span, fresh_limit_per_span, weight_per_span }
 import ./layout { Shell }
 import ./sketches { CloseUp }
@@ -52,7 +53,7 @@ view GuideScreen() at "/guide" in Shell {
       <section>
         <h2>"Working together"</h2>
         <p>
-          "You get only a few stones a day, and can't save them up, so agree on a design in the diary. Only the tower's mason can take a stone out. Names can be shared, so know the mason by the Master mason badge."
+          "You get only a few stones a day, and can't save them up, so follow the design, and talk it over in the diary. Only the tower's mason can take a stone out. Names can be shared, so know the mason by the Master mason badge."
         </p>
       </section>
       <section>
@@ -62,5 +63,49 @@ view GuideScreen() at "/guide" in Shell {
         </p>
       </section>
     </div>
+    <ChalkGuide/>
   </main>
+}
+
+view ChalkGuide() {
+  <div class="columns">
+    <section>
+      <h2>"Chalking a design"</h2>
+      <p>
+        "A design is up to {max_chalked} stones in chalk, which everyone sees until the bell is raised. Chalk weighs nothing, holds nothing up and costs no stones."
+      </p>
+      <p>
+        "Anyone can try changes on their own screen, from the tower's design card. Pick a width and a place and press Chalk it, or pick a chalked stone and press Rub out. The keys are "
+        <shortcuts.KeyCaps keys="c"/> " and " <shortcuts.KeyCaps keys="r"/> "."
+      </p>
+      <p>
+        "Only the tower's mason can save a design, whatever its verdict. If another has been saved meanwhile, the save is refused and the draft is kept. An empty design is no design."
+      </p>
+    </section>
+    <section>
+      <h2>"Its verdict"</h2>
+      <p>"This counts every standing stone too, and is the first of these that applies."</p>
+      <ol>
+        <li><b>"Blocked:"</b> " some chalk is above the height, or overlaps a stone that isn't in exactly its place."</li>
+        <li><b>"No seat:"</b> " with all of it built, some spans under the bell would be bare."</li>
+        <li><b>"Gives way:"</b> " with all of it cured and the bell hung, a stone would tip or be crushed."</li>
+        <li><b>"No order found:"</b> " a rehearsal gets stuck. It keeps laying the lowest, then leftmost, chalked stone that would stand, and lets the mortar cure each time. Another order might work."</li>
+        <li><b>"Sound:"</b> " lay only Ready stones, in any order, and wait if there's none. You'll end with a tower that can take its bell."</li>
+      </ol>
+    </section>
+    <section>
+      <h2>"Building from it"</h2>
+      <p>"Click or tap a chalked stone, or tab to it and press Enter, to take up its width and place. Each shows its state."</p>
+      <ul>
+        <li><b>"✓ Built:"</b> " a stone stands in exactly its place."</li>
+        <li><b>"✕ Blocked:"</b> " there's no room for it."</li>
+        <li><b>"… Later:"</b> " it wouldn't stand even on cured mortar, or would spoil the design. Pick it to see why."</li>
+        <li><b>"◷ Waiting:"</b> " mortar has to cure first. Pick it to see until when."</li>
+        <li><b>"+ Ready:"</b> " it can be laid now."</li>
+      </ul>
+      <p>
+        "Any stone that would turn Sound into another verdict spoils the design. You're warned, and it's only laid if you confirm it, which the diary then says. Chalk never stops a removal, a change of plan or the bell."
+      </p>
+    </section>
+  </div>
 }

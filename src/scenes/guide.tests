@@ -1,6 +1,6 @@
 import test_tabs { css, open_tab }
 import server/scenarios
-import ../account { join_by_form }
+import ../account { join_by_form, joined }
 import ../main { play }
 
 test "a newcomer joins, and the guide's pictures fail just where its words say"
@@ -12,5 +12,16 @@ test "a newcomer joins, and the guide's pictures fail just where its words say"
     tab.click("How to build")
     expect tab.texts(css(".failing")) == ["2 · 13%", "1 · 138%"]
     expect tab.texts(css(".card:first-child .ground-load")) == ["57", "43"]
+  })
+}
+
+test "the guide teaches each verdict, and each state of a chalked stone" with scenarios, test_tabs {
+  play(() => {
+    tab = joined("ann").open_tab("/guide")
+    expect tab.texts(css("main ol b"))
+      == ["Blocked:", "No seat:", "Gives way:", "No order found:", "Sound:"]
+    expect tab.texts(css("main ul b"))
+      == ["✓ Built:", "✕ Blocked:", "… Later:", "◷ Waiting:", "+ Ready:"]
+    expect tab.has_text(css("main"), "spoils the design")
   })
 }
