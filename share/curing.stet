@@ -54,7 +54,21 @@ pub proof fn a_tower_goes_on_carrying_its_bell(plan: Plan, earlier: [Stone], lat
   )
 }
 
-proof fn stays_sound(
+// Nor does it matter in which order the stones are listed.
+pub proof fn the_bell_is_borne_in_any_order(plan: Plan, one: [Stone], other: [Stone]) {
+  require is_permutation(one, other) and are_apart(one)
+  require bell.survey_with_bell(plan, one) returns _, bell.survey_with_bell(plan, other) returns _
+  require is_sound(bell.survey_with_bell(plan, one))
+  claim is_sound(bell.survey_with_bell(plan, other))
+
+  (first, second) = (bell.survey_with_bell(plan, one), bell.survey_with_bell(plan, other))
+  permutation_has_same_items(one, other)
+  permutation_transitive(second.readings.map(it => it.stone), other, one)
+  prove every reading in second.readings { statics.has_true_supports(reading, plan.ground, one) }
+  stays_sound(first, second, plan.ground, one, one, survey.spread(bell.hung(plan)))
+}
+
+pub proof fn stays_sound(
   first: Survey,
   second: Survey,
   ground: Ground,

@@ -3,6 +3,7 @@
 import ./bell
 import ./moves { Objection }
 import ./plan { Plan }
+import ./statics
 import ./stones { Place, Span, Stone }
 import ./survey { Reading }
 
@@ -14,8 +15,16 @@ pub data Design { chalk: List<Place> = [], revision: Int = 0 }
 
 pub type Flaw = too_many | overlapping(Place, Place)
 
+pub spec fn are_apart(places: [Place]) -> Bool {
+  every later in 0..places.size {
+    every earlier in 0..later { not places[earlier].overlaps(places[later]) }
+  }
+}
+
 // Why this chalk can't be saved, whatever its verdict.
 pub fn flaw_in(chalk: [Place]) -> Flaw? {
+  claim (result is none) == (chalk.size <= 60 and are_apart(chalk))
+
   if chalk.size > max_chalked { return :too_many }
   for later in 0..chalk.size {
     for earlier in 0..later {
@@ -46,22 +55,56 @@ pub type Verdict =
 
 // An empty design is no design, so it has no verdict.
 pub fn verdict_on(plan: Plan, standing: [Place], chalk: [Place]) -> Verdict? {
+  spec has_room = every place in chalk {
+    standing.has(place)
+      or (place.course <= plan.height and every other in standing { not other.overlaps(place) })
+  }
+
+  claim (result is none) == chalk.is_empty()
+  claim (result is some(:blocked(_))) == not has_room
+  claim if has_room and result is some(verdict) {
+    all_built = completed(standing, chalk)
+    missing = bell.bare_spans(plan, all_built, plan.height)
+    match verdict {
+      :blocked(_) => false
+      :no_seat(spans) => spans.size == missing > 0
+      :gives_way(weak) => missing == 0
+        and weak.trouble() is not none
+        and bell.survey_with_bell(plan, all_built).readings.has(weak)
+      :no_order(_, _) | :sound => missing == 0
+        and statics.is_sound(bell.survey_with_bell(plan, all_built))
+        and (verdict is :sound) == can_be_rehearsed(plan, standing, unbuilt(standing, chalk))
+    }
+  }
+
   if chalk.is_empty() { return none }
 
   to_lay = unbuilt(standing, chalk)
   blocked = to_lay.filter(place => is_blocked(plan, standing, place))
   if not blocked.is_empty() { return :blocked(blocked) }
 
-  whole = standing + to_lay
-  bare = bell.seat(plan).spans().filter(span => not whole.any(it => it.covers(plan.height, span)))
+  whole = completed(standing, chalk)
+  bare = bare_in_seat(plan, whole)
   if not bare.is_empty() { return :no_seat(bare) }
 
-  if bell.survey_with_bell(plan, cured(whole)).fault() is some(weak) { return :gives_way(weak) }
+  if bell.survey_with_bell(plan, whole).fault() is some(weak) { return :gives_way(weak) }
   rehearse(plan, standing, to_lay)
+}
+
+fn bare_in_seat(plan: Plan, whole: [Stone]) -> List<Span> {
+  claim result.size == bell.bare_spans(plan, whole, plan.height)
+
+  left = plan.bell_left
+  prove range_list(left, left + 4) == [left, left + 1, left + 2, left + 3]
+  bell.seat(plan).spans().filter(span => not whole.any(it => it.place.covers(plan.height, span)))
 }
 
 // If a stone at `place` would turn Sound into another verdict, this is that verdict.
 pub fn spoiled_by(plan: Plan, standing: [Place], chalk: [Place], place: Place) -> Verdict? {
+  claim (result is not none)
+    == (verdict_on(plan, standing, chalk) == :sound
+      and verdict_on(plan, standing + [place], chalk) != :sound)
+
   after = try verdict_on(plan, standing + [place], chalk)
   if after is :sound or verdict_on(plan, standing, chalk) != :sound { return none }
   after
@@ -73,11 +116,25 @@ pub fn revision_in(code: Str?) -> Int? { (try (try code).strip_prefix("spoils_de
 
 // The lowest comes first, and then the leftmost.
 pub fn in_order(places: [Place]) -> List<Place> {
+  claim is_permutation(result, places)
+  claim every i in 1..result.size {
+    (result[i - 1].course, result[i - 1].left) <= (result[i].course, result[i].left)
+  }
+
   places.sorted_by(place => (place.course, place.left))
 }
 
 pub fn unbuilt(standing: [Place], chalk: [Place]) -> List<Place> {
+  claim every place: Place {
+    result.has(place) == (chalk.has(place) and not standing.has(place))
+  }
+
   in_order(chalk).filter(place => not standing.has(place))
+}
+
+// The tower with all of its chalk built and cured.
+pub fn completed(standing: [Place], chalk: [Place]) -> List<Stone> {
+  cured(standing + unbuilt(standing, chalk))
 }
 
 // This is for a chalked stone that isn't built.
@@ -87,17 +144,39 @@ pub fn is_blocked(plan: Plan, standing: [Place], place: Place) -> Bool {
 
 // Keeps laying the first stone of `to_lay` that would stand.
 fn rehearse(plan: Plan, standing: [Place], to_lay: [Place]) -> Verdict {
-  first = to_lay.first() else return :sound
-  against_first = objection_once_cured(plan, standing, first)
-    else return rehearse(plan, standing + [first], to_lay[1..])
+  claim result is :sound | :no_order(_, _)
+  claim (result is :sound) == can_be_rehearsed(plan, standing, to_lay)
 
-  for at in 1..to_lay.size {
-    if objection_once_cured(plan, standing, to_lay[at]) is none {
-      return rehearse(plan, standing + [to_lay[at]], to_lay[..at] + to_lay[at + 1..])
+  var built: List<Place> = standing, rest: List<Place> = to_lay
+  while not rest.is_empty() {
+    invariant can_be_rehearsed(plan, built, rest) == can_be_rehearsed(plan, standing, to_lay)
+
+    at = next_to_lay(plan, built, rest) else {
+      against_first = objection_once_cured(plan, built, rest[0]) else panic("it would be next")
+      return :no_order(rest, against_first)
     }
+
+    built.push(rest.remove(at))
   }
 
-  :no_order(to_lay, against_first)
+  :sound
+}
+
+pub spec fn can_be_rehearsed(plan: Plan, standing: [Place], to_lay: [Place]) -> Bool {
+  decreases to_lay.size
+
+  if to_lay.is_empty() { return true }
+  at = next_to_lay(plan, standing, to_lay) else return false
+  can_be_rehearsed(plan, standing + [to_lay[at]], to_lay.without(at))
+}
+
+// The position of the first stone that would stand.
+pub fn next_to_lay(plan: Plan, standing: [Place], to_lay: [Place]) -> Int? {
+  claim if result is some(at) {
+    0 <= at < to_lay.size and objection_once_cured(plan, standing, to_lay[at]) is none
+  }
+
+  to_lay.find_where(place => objection_once_cured(plan, standing, place) is none)
 }
 
 // What would keep a stone from being laid at `place`, once all other mortar had cured.
@@ -106,6 +185,6 @@ pub fn objection_once_cured(plan: Plan, standing: [Place], place: Place) -> Obje
 }
 
 // A verdict knows its stones by their places, so these have no numbers.
-fn cured(places: [Place]) -> List<Stone> {
+pub fn cured(places: [Place]) -> List<Stone> {
   places.map(place => Stone { number: 0, place, is_fresh: false })
 }

@@ -2,6 +2,7 @@
 import ./design { Verdict }
 import ./moves { Objection }
 import ./plan { Plan }
+import ./statics
 import ./stones { Place, Stone, places_of }
 import ./survey { Reading, Survey }
 
@@ -19,6 +20,22 @@ pub fn of_all(plan: Plan, stones: [Stone], chalk: [Place]) -> List<ChalkedStone>
 }
 
 pub fn progress_of(plan: Plan, stones: [Stone], chalk: [Place], place: Place) -> Progress {
+  claim (result is :built) == (any stone in stones { stone.place == place })
+  claim (result is :blocked)
+    == (result is not :built
+      and (place.course > plan.height or any stone in stones { stone.place.overlaps(place) }))
+  claim if result is :later(_) | :waiting(_) | :ready {
+    (result is :later(_))
+      == (design.objection_once_cured(plan, places_of(stones), place) is not none
+        or design.spoiled_by(plan, places_of(stones), chalk, place) is not none)
+  }
+
+  claim if result is :waiting(_) | :ready {
+    (result is :ready) == statics.is_sound(
+      Survey(plan.ground, stones + [Stone { number: 0, place, is_fresh: true }])
+    )
+  }
+
   standing = places_of(stones)
   if standing.has(place) { return :built }
   if design.is_blocked(plan, standing, place) { return :blocked }

@@ -107,6 +107,11 @@ export mutation lay(
       and (fails or (db.towers.row(id) is some(now) and identical(now, built)))
   }
 
+  // Whatever was saved or built just before, a sound design stays sound without that word.
+  claim if succeeds and (old db).towers.row(id) is some(was) and db.towers.row(id) is some(now) {
+    may_spoil == was.design.revision or was.verdict() != :sound or now.verdict() == :sound
+  }
+
   claim if succeeds { db.laid_on(today, id, old tx.user_id) == laid + 1 }
 
   saved = access.tower_for(db, user, id, :build)

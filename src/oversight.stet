@@ -79,6 +79,21 @@ export mutation save_design(
   begun_from: Int,
   chalk: List<Place>,
 ) {
+  claim if (old db).towers.row(id) is some(was) {
+    succeeds
+        == (access.refusal(user, was, :oversee) is none
+          and chalk.size <= 60
+          and design.are_apart(chalk)
+          and begun_from == was.design.revision)
+      and (fails
+        or (db.towers.row(id) is some(now)
+          and is_permutation(now.design.chalk, chalk)
+          and identical(now, Tower { ..was, design: now.design })))
+  }
+
+  // Chalk costs no stones.
+  claim identical(db.tallies, (old db).tallies)
+
   var changed = access.tower_for(db, user, id, :oversee)
   if design.flaw_in(chalk) is some(flaw) { fail calls.invalid(flaw.explained()) }
   if begun_from != changed.design.revision {

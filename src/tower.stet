@@ -111,6 +111,8 @@ pub fn Tower.objection_at(self, now: Moment) -> Objection? {
 
 pub fn Tower.standing(self) -> List<Place> { @stones.map(stone => stone.place) }
 
+pub spec fn Tower.verdict(self) -> Verdict? { design.verdict_on(@plan, @standing(), @design.chalk) }
+
 pub fn Tower.spoiled_by(self, place: Place) -> Verdict? {
   design.spoiled_by(@plan, @standing(), @design.chalk, place)
 }

@@ -86,20 +86,37 @@ view ChalkGuide() {
       <h2>"Its verdict"</h2>
       <p>"This counts every standing stone too, and is the first of these that applies."</p>
       <ol>
-        <li><b>"Blocked:"</b> " some chalk is above the height, or overlaps a stone that isn't in exactly its place."</li>
+        <li>
+          <b>"Blocked:"</b>
+          " some chalk is above the height, or overlaps a stone that isn't in exactly its place."
+        </li>
         <li><b>"No seat:"</b> " with all of it built, some spans under the bell would be bare."</li>
-        <li><b>"Gives way:"</b> " with all of it cured and the bell hung, a stone would tip or be crushed."</li>
-        <li><b>"No order found:"</b> " a rehearsal gets stuck. It keeps laying the lowest, then leftmost, chalked stone that would stand, and lets the mortar cure each time. Another order might work."</li>
-        <li><b>"Sound:"</b> " lay only Ready stones, in any order, and wait if there's none. You'll end with a tower that can take its bell."</li>
+        <li>
+          <b>"Gives way:"</b>
+          " with all of it cured and the bell hung, a stone would tip or be crushed."
+        </li>
+        <li>
+          <b>"No order found:"</b>
+          " a rehearsal gets stuck. It keeps laying the lowest, then leftmost, chalked stone that would stand, and lets the mortar cure each time. Another order might work."
+        </li>
+        <li>
+          <b>"Sound:"</b>
+          " lay only Ready stones, in any order, and wait if there's none. You'll end with a tower that can take its bell."
+        </li>
       </ol>
     </section>
     <section>
       <h2>"Building from it"</h2>
-      <p>"Click or tap a chalked stone, or tab to it and press Enter, to take up its width and place. Each shows its state."</p>
+      <p>
+        "Click or tap a chalked stone, or tab to it and press Enter, to take up its width and place. Each shows its state."
+      </p>
       <ul>
         <li><b>"✓ Built:"</b> " a stone stands in exactly its place."</li>
         <li><b>"✕ Blocked:"</b> " there's no room for it."</li>
-        <li><b>"… Later:"</b> " it wouldn't stand even on cured mortar, or would spoil the design. Pick it to see why."</li>
+        <li>
+          <b>"… Later:"</b>
+          " it wouldn't stand even on cured mortar, or would spoil the design. Pick it to see why."
+        </li>
         <li><b>"◷ Waiting:"</b> " mortar has to cure first. Pick it to see until when."</li>
         <li><b>"+ Ready:"</b> " it can be laid now."</li>
       </ul>
