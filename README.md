@@ -1,6 +1,6 @@
 # Raise the Bell Tower
 
-A cooperative building game. Townspeople each lay a few stones a day on a tower that has to stay balanced while its mortar cures, until it can carry the bell. A master mason sets the ground, the height and the allowances. The app's "How to build" screen teaches the game, and NOTES.md has the rules.
+A cooperative building game. Townspeople each lay a few stones a day on a tower that has to stay balanced while its mortar cures, until it can carry the bell. A master mason sets the ground, the height and the allowances, and can chalk a design for the crew to follow. The app's "How to build" screen teaches the game, and NOTES.md has the rules.
 
     ADMIN_EMAIL=you@example.com ADMIN_PASSWORD=… stet run --watch
 
@@ -17,6 +17,11 @@ So a tower's mirror image gets the same verdict and the mirrored loads, with **o
 
 That's in share/, which the server decides with and the page previews with. Start at share/survey.stet, whose claims use the terms in share/statics.stet. The proof about mirror images is in share/mirroring.stet and share/mirrored_towers.stet. src/state.stet has the saved data and its rules, src/access.stet says who may do what, and site/ is the page.
 
+## How a design is judged
+A design is up to 60 stones in chalk, and its verdict counts every standing stone too. If nothing is blocked, the bell has its seat and the finished tower would carry it, a rehearsal keeps laying the lowest, then leftmost, unbuilt chalked stone that would stand, and lets all mortar cure before each. That has **one limit: the rehearsal never goes back, so where it says No order found, another order might work.**
+
+No verdict is saved. The page works it out from what's standing, and so does the server for each stone that's laid. That's in share/design.stet, each chalked stone's state is in share/progress.stet, and share/finishing.stet proves that following them works. With 60 stones chalked on a tower of 160, a verdict took 2 ms on the server, and all the states took 90 ms in Chromium.
+
 ## What's proved
 Of any stones on any ground, with or without the bell:
 - A stone's supports are just its spans that have a stone or firm ground directly under them.
@@ -28,16 +33,26 @@ Of any stones on any ground, with or without the bell:
 - If a tower stands, or can carry its bell, and none of its loads meets the limit above, then so does its mirror image, and the loads on its stones and on the ground are mirrored. So a tower and its image only get different verdicts if the one that stands meets that limit.
 - The most burdened stones are listed in order of their percentages, and none that's left out has a higher one. A percentage is over 100 just when the stone is overloaded.
 
+Of any design:
+- It's Blocked, has No seat, with the right number of bare spans, or Gives way, just when that's the first to apply. Otherwise it's Sound just when the rehearsal lays every stone. An empty one has no verdict. That the rehearsal tries the stones in the order above is only tested.
+- A chalked stone is Built or Blocked just when it should be. Otherwise it's Later just when it wouldn't stand on cured mortar or would spoil the design, and of the rest, it's Ready just when today's mortar would bear it.
+- A Ready stone stands, and keeps a Sound design Sound. While a Sound design has stones to build, one is Ready by the time that all mortar has cured. When all are built, the tower can take its bell once cured. So a crew that lays only Ready stones always finishes, if the mason changes nothing.
+
 Of every mutation, and also checked as each change is saved:
 - Stones and plans only change if the tower then passes, and the bell is only raised if it passes its trial. These hold because the server runs those checks on every call, and refuses if they fail. It's proved that they're enough: a new tower stands, and neither time nor a change that passes them brings it down.
 - Nobody lays more than their allowance on a tower in a UTC day. No stone or bell is backdated, and no stone is moved or put in another's name.
 - A tower's stones have distinct numbers, and a number is never used again.
-- Only a mason founds a tower. Only its own mason, while still a mason, removes a stone, changes its plan or allowances, or raises its bell, and only an admin takes it over.
+- Only a mason founds a tower. Only its own mason, while still a mason, removes a stone, changes its plan, design or allowances, or raises its bell, and only an admin takes it over.
+- A saved design has at most 60 stones, and none overlap.
 - No tower is deleted, and a finished one never changes. No diary entry is put in another's name or rewritten, except that the tower's mason or an admin may erase a note.
 
 Of laying and removing, on an unfinished tower:
-- A stone is accepted just when its builder has one left and the tower would stand. It goes where it was put, and costs one stone.
+- A stone is accepted just when its builder has one left, the tower would stand, and either it spoils no design or the call confirms spoiling the one that's saved now. Chalk has no other say. It goes where it was put, and costs one stone.
+- So a Sound design stays Sound unless the call confirms that. That the page only confirms once it has asked the builder is only tested.
 - The tower's mason can remove a stone just when the rest would stand, and only that stone goes.
+
+Of saving a design:
+- It's saved just when the mason of an unfinished tower sends up to 60 stones that don't overlap, begun from the revision that's saved now. Those become the design, nothing else in the tower changes, and no stone is spent. Each change makes a new revision.
 
 Of erasing, on any tower:
 - A note is erased just when its tower's mason, while still a mason, or an admin asks. Its line keeps its author and time, and nothing outside the diary changes.
@@ -59,14 +74,19 @@ Of what the server sends:
 - How a load is divided among its supports, which is checked against sums done by hand, and that each share presses within its own span. The claims would allow any division that keeps the total and its center, and favors neither side. Random towers are also checked to be centered over what holds them at every course.
 - That a refused tower's mirror image shows the mirrored loads and faults.
 - That a sound plan, allowance, note or raising of the bell is accepted, that a refused move costs nothing, that the diary records each deed, and the limit on notes.
+- Which stones a verdict lists as blocked or left over, and when a Waiting stone can be laid. Verdicts and states are also compared with a slow model, on random designs that are built in random orders.
+- That chalk never stops a change of plan or the bell.
 - Who can see what, email addresses included, and accounts, lost replies and restarts.
-- Simultaneous moves. Three races are each run over 200 times, with different timings. Every two of eight changes to a tower are also raced, about a dozen times a pair, and have to end as if one had come first.
-- Everything that the page shows, that it asks about the right stones, and that it keeps an unsaved note or plan.
+- Simultaneous moves. Four races are each run over 200 times, with different timings. Every two of nine changes to a tower are also raced, about a dozen times a pair, and have to end as if one had come first.
+- Everything that the page shows, that it asks about the right stones, and that it keeps an unsaved note, plan or design.
 
 ## Stet's parts
 The page uses the starter's look, data_table, dialog, drafts, toasts, tabs, shortcuts, relative_time, avatar and icons. It leaves out:
 - zoomable, since the whole site always fits, and its arrow keys and double click would clash with placing a stone.
 - tooltips, since hovering already previews a stone, and a stone's details have to work by touch.
+- drafts, for a design, though notes and plans use it. Its form follows the saved value and merges it in, where a design's save has to be refused if that has changed. The draft is kept in a storage slot instead.
+- data_table, for the chalked stones, which are a list of buttons in a narrow card, and have no columns.
+- undo, since a stone that's rubbed out stays in hand, and one press chalks it again.
 - panes, since the picture has a fixed shape and the cards beside it gain nothing from more room.
 
 ## Putting it online

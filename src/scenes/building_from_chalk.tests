@@ -1,7 +1,7 @@
 import calls { Edit }
 import test_tabs { BrowserTab, css }
 import server/scenarios { TestClient, becomes_true, kill, start, wait }
-import ../../share/design { arch, meadow, millstream, place_at, places }
+import ../../share/design { arch, meadow, millstream, pebbles, place_at, places }
 import ../../share/plan { Plan }
 import ../../share/stones { places_of }
 import ../account { joined }
@@ -193,5 +193,23 @@ test "a stone that would stand is for later if it would spoil the design, and sa
     lay_all(mabel, id, places("1: 12"))
     expect becomes_true(3s, () => state_in(tab, "3: 9-13") == "Waiting")
     expect note_in(tab)[0].starts_with("It can be laid on Mar 2, 2027, 10:00 AM.")
+  })
+}
+
+// A span of ground bears at most twelve courses, so few sound designs could have more stones.
+test "a design of 60 stones is judged and built from, on a tower of 160" {
+  set_time_limit(5m)
+  play(() => {
+    (mabel, id) = chalked(meadow(11, 20), pebbles(220)[160..])
+    for course in pebbles(160).chunks(20) {
+      lay_all(mabel, id, course)
+      wait(24h)
+    }
+
+    tab = mabel.open_tab("/towers/{id}")
+    expect verdict_in(tab)[0] == "Sound" and tab.count(css(".chalk.is-ready")) == 20
+    tab.click(chalk_at("9: 20"))
+    tab.click("Lay stone")
+    expect tab.is_visible("1 of 60 built") and state_in(tab, "10: 20") == "Ready"
   })
 }
