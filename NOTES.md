@@ -1,7 +1,7 @@
 # Notes
 
 ## Open questions
-None.
+- If the mason rubs a stone out of the design while a press that counted it is on its way, should it still be laid? For now it's passed over, since the press is meant to do what the design says, and a stone that's laid can't be had back.
 
 ## Rules that must always hold
 ### Who may see and do what
@@ -32,6 +32,10 @@ None.
 - If a design is Sound and the mason changes nothing, a crew that lays only Ready stones, in any order, waiting when none is Ready, always ends with a tower that can take its bell once cured.
 - No stone spoils a design unless its builder confirmed that, counting what others have just built or saved. To spoil it is to stand, but turn Sound into another verdict.
 
+### Laying the Ready stones with one press
+- A press lays only stones that its button counted, and costs exactly as many stones as it lays. Each is an ordinary stone, so all the rules above hold for it. A press confirms nothing, so it never spoils a design.
+- A press that's sent again because its reply was lost lays nothing more, and reports what it did lay.
+
 ## Other rules that a user would notice
 - Each confirmed email address is a townsperson, so someone with two gets two allowances, even if they're ann@ and ann+2@ in one mailbox. A mason who minds can set the plan's allowance to 0, and give stones to each builder by their address.
 - A day begins at midnight UTC, for everyone at once, so a builder can lay two days' stones within a minute. Mortar doesn't follow the calendar: it cures 24 hours after its stone was laid.
@@ -54,6 +58,9 @@ None.
 - A design's verdict counts every standing stone, chalked or not, and is the first that applies of Blocked, No seat, Gives way, No order found and Sound. Any of them may be saved. An empty design is no design, so it has no verdict and nothing spoils it. A finished tower shows no chalk.
 - A chalked stone's state is the first that applies of Built, Blocked, Later, Waiting and Ready, whatever the viewer's allowance. One that has to wait for mortar, and would then spoil the design, is Later.
 - A builder confirms spoiling one design. If the mason has saved another by the time that the stone arrives, and it spoils that too, they're asked again. If it spoils nothing by then, it's laid, and its diary line is an ordinary one.
+- The button for Ready stones is on an unfinished tower's screen whenever there's a design. It counts those that the screen shows as Ready, lowest and then leftmost, up to the builder's stones left today, and the picture stars them. If that's none, it reads "Lay 0 Ready stones" and is disabled, and the page gives each reason that applies.
+- A press judges each stone in its turn, counting those that it has just laid, so of two that are Ready alone it may lay only the first. It passes over one that's built, is no longer chalked, wouldn't stand, would spoil the design or is beyond the builder's stones for the day. It then goes on to the next, and no other takes that one's place. If the bell has been raised meanwhile, the whole press is refused.
+- What a press laid and passed over stays on the screen until the next press, or until the builder leaves it.
 - The diary records every save of a design. One that changes no stone doesn't count as a change, but changing a design and changing it back does.
 - Editing begins when the chalking screen is opened. A draft stays in that browser tab, through a reload or a refusal, until it's saved or discarded, or the tab is closed or signed out. If the saved design has changed meanwhile, the mason can choose to have the draft replace it.
 - When the diary shows only notes, it includes the lines of those that were erased.
