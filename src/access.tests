@@ -23,6 +23,7 @@ test "each route keeps users apart" with scenarios {
     :shared("/_calls/towers/list"),
     :shared("/_calls/building/worksite"),
     :shared("/_calls/building/lay"),
+    :shared("/_calls/building/lay_ready"),
     :shared("/_calls/crew/list"),
     :shared("/_calls/diary/newest"),
     :shared("/_calls/diary/write"),
@@ -87,6 +88,7 @@ fn use_each_route(mason: TestClient, user: TestClient, builder_id: Str) {
   _ = mason.send(Server.oversight.change_plan(id, Edit.of(plain_plan(), plain_plan(height: 7))))
   _ = mason.send(Server.crew.set_allowance(id, builder_id, one_stone()))
   mason.send(Server.oversight.save_design(id, 0, places("2: 1-4")))
+  _ = user.send(Server.building.lay_ready(id, places("2: 1-4")))
   user.send(Server.diary.write(id, "Hello"))
   mason.send(Server.diary.erase_note(id, user.send(Server.diary.newest(id, none)).lines[0].id))
 

@@ -9,6 +9,7 @@ import ./access
 import ./account
 import ./diary
 import ./entry { Happening }
+import ./press { Counted, Report }
 import ./state { State }
 import ./tower { LaidStone, Tower, day_of, start_of }
 
@@ -149,4 +150,22 @@ fn spend_a_stone(edit db: State, tx: Tx, id: Str, allowance: Int) {
   laid = db.laid_on(today, id, tx.user_id)
   if laid >= allowance { fail calls.invalid("You've laid all your stones for today.") }
   db.tallies.put((id, tx.user_id, today), laid + 1)
+}
+
+// Lays those of the counted stones that are Ready when their turn comes. The page sends the places,
+// and not a number of them, so that no other stone can take the place of one that's passed over.
+export mutation lay_ready(user: User, edit db: State, edit tx: Tx, id: Text, counted: Counted) -> Report {
+  var built = access.tower_for(db, user, id, :build)
+  (today, last_number) = (day_of(tx.now), built.last_number)
+  spent = db.laid_on(today, id, user.id)
+  report = press.lay_in_turn(edit built, counted, built.allowance_of(user.id) - spent, user.id, tx.now)
+  if report.laid.is_empty() { return report }
+
+  db.towers.put(id, built)
+  db.tallies.put((id, user.id, today), spent + report.laid.size)
+  for i, place in report.laid {
+    diary.record(edit db, edit tx, id, :laid(last_number + 1 + i, place))
+  }
+
+  report
 }
