@@ -52,6 +52,14 @@ pub fn progress_of(plan: Plan, stones: [Stone], chalk: [Place], place: Place) ->
   if overloaded.is_empty() { :ready } else { :waiting(overloaded) }
 }
 
+// The stones that one press lays. `chalked` is in the order that `of_all` gives.
+pub fn counted(chalked: [ChalkedStone], stones_left: Int) -> List<Place> {
+  require stones_left >= 0
+
+  ready = chalked.filter(it => it.progress is :ready)
+  ready[..min(ready.size, stones_left)].map(it => it.place)
+}
+
 pub table Progress.title(self) -> Str {
   :built      => "Built"
   :blocked    => "Blocked"

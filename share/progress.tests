@@ -50,6 +50,13 @@ test "a stone that would stand is for later, if it would leave no order for the 
   expect progress_of(plan, laid(propped, cured: 3), chalk, chalk[3]) == :ready
 }
 
+test "a press counts the lowest and then leftmost ready stones, up to the builder's stones left" {
+  chalk = places("2: 1, 1: 9, 2: 9, 1: 5, 1: 1, 1: 3")
+  stones_left = each(0..=5)
+  expect counted(of_all(meadow(2, 20), laid(places("1: 1, 1: 3-4")), chalk), stones_left)
+    == places("1: 5, 1: 9, 2: 1")[..min(3, stones_left)]
+}
+
 // This follows the ticket's words, and judges designs by the slow model.
 fn modeled_title(plan: Plan, stones: [Stone], chalk: [Place], place: Place) -> Str {
   (standing, new_stone) = (stones.map(it => it.place), Stone { number: 99, place, is_fresh: true })

@@ -154,11 +154,18 @@ fn spend_a_stone(edit db: State, tx: Tx, id: Str, allowance: Int) {
 
 // Lays those of the counted stones that are Ready when their turn comes. The page sends the places,
 // and not a number of them, so that no other stone can take the place of one that's passed over.
-export mutation lay_ready(user: User, edit db: State, edit tx: Tx, id: Text, counted: Counted) -> Report {
+export mutation lay_ready(
+  user: User,
+  edit db: State,
+  edit tx: Tx,
+  id: Text,
+  counted: Counted,
+) -> Report {
   var built = access.tower_for(db, user, id, :build)
   (today, last_number) = (day_of(tx.now), built.last_number)
   spent = db.laid_on(today, id, user.id)
-  report = press.lay_in_turn(edit built, counted, built.allowance_of(user.id) - spent, user.id, tx.now)
+  report =
+    press.lay_in_turn(edit built, counted, built.allowance_of(user.id) - spent, user.id, tx.now)
   if report.laid.is_empty() { return report }
 
   db.towers.put(id, built)

@@ -16,6 +16,7 @@ import ./keys
 import ./laying { LayingCard }
 import ./layout { Shell }
 import ./ledger { Ledger }
+import ./ready_card { ReadyCard }
 import ./reports { BellReport, Figures, MostBurdened }
 import ./stone_card { StoneCard }
 
@@ -25,6 +26,7 @@ view TowerScreen(id: Text) at "/towers/{id}" in Shell {
   live is_open = @site.raised_at is none
   live verdict = design.verdict_on(@site.plan, places_of(@site.stones), @site.design.chalk)
   live chalked = progress.of_all(@site.plan, @site.stones, @site.design.chalk)
+  live counted = progress.counted(@chalked, @site.barrow.left)
   var hand = Hand {}
   live inspected = if @hand.inspected is some(number) { @surveyed.reading_of(number) } else { none }
   live preview = if @is_open and @inspected is none {
@@ -74,6 +76,9 @@ view TowerScreen(id: Text) at "/towers/{id}" in Shell {
         hand={edit @hand}
       />
       <div class="stack beside">
+        if @is_open {
+          <ReadyCard site={@site} chalked={@chalked} counted={@counted} hand={edit @hand}/>
+        }
         if @inspected is some(reading) {
           <StoneCard site={@site} reading={reading} on.close={@hand.put_away()}/>
         } else if @is_open {
