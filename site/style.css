@@ -42,6 +42,7 @@ h1, h2, p, .person { overflow-wrap: anywhere }
   .worksite { grid-template: auto 1fr / minmax(0, 1fr) 21rem }
   .beside { grid-row: span 2 }
 }
+@media (width < 56rem) { .beside:has(> .ready) { display: contents } }
 
 .beside .card { --gap: .6rem; padding: 1rem }
 .beside h2 { display: flex; align-items: center; gap: .5rem }

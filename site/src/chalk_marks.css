@@ -10,6 +10,9 @@
 .is-blocked .chalk-line { stroke-width: 2; stroke-dasharray: 10 3 2 3 }
 .is-built .chalk-line, .over-stone .chalk-line { fill-opacity: 0 }
 
+.chalk.counted .chalk-line { fill: var(--chalk); fill-opacity: 1 }
+.chalk.counted text { fill: var(--slate) }
+
 .over-stone { pointer-events: none }
 .concerned { --outline: #c92f24; --tint: #f2564a33 }
 .seal circle { fill: var(--chalk); stroke: var(--slate) }

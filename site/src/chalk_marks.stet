@@ -32,14 +32,17 @@ pub fn courses_to_show(plan: Plan, chalked: [ChalkedStone]) -> Int {
   max(plan.height, chalked.map(it => Int(it.place.course)).max() else 0)
 }
 
-pub view ChalkButton(stone: ChalkedStone, on.pick) {
+// A stone that the next press lays is filled in, and has a star for its sign.
+pub view ChalkButton(stone: ChalkedStone, is_counted: Bool = false, on.pick) {
   live place = stone.place
 
   <g
     class="chalk {class_for(stone.progress)}"
+    class.counted={is_counted}
     role="button"
     tabindex="0"
     aria-label="Chalk in {@place.named()}: {stone.progress.title()}"
+    aria-description={if is_counted { "Your next press lays this." }}
     on.click={on.pick()}
     on.keydown.enter={on.pick()}
     on.keydown.space.prevent={on.pick()}
@@ -47,7 +50,7 @@ pub view ChalkButton(stone: ChalkedStone, on.pick) {
     <ChalkLine place={@place}/>
     if stone.progress is :built | :blocked { return }
     <text x={x_of(@place.left) + x_of(@place.width) / 2} y={top_of(@place.course) + 18}>
-      {sign_for(stone.progress)}
+      {if is_counted { "★" } else { sign_for(stone.progress) }}
       if @place.width > 1 {
         <tspan class="state-word">" {stone.progress.title()}"</tspan>
       }

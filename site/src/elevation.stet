@@ -2,7 +2,7 @@
 import ../../share/design { Verdict }
 import ../../share/plan { Height }
 import ../../share/progress { ChalkedStone }
-import ../../share/stones { site_width }
+import ../../share/stones { Place, site_width }
 import ../../share/survey { Reading, Survey }
 import ../../src/building { Worksite }
 import ./chalk_marks { ChalkButton, ChalkOverStone, KeyToSigns }
@@ -16,6 +16,7 @@ pub view Elevation(
   site: Worksite,
   surveyed: Survey,
   chalked: [ChalkedStone],
+  counted: [Place],
   verdict: Verdict?,
   preview: Preview?,
   inspected: Reading?,
@@ -37,7 +38,11 @@ pub view Elevation(
       <Belfry plan={site.plan} is_raised={site.raised_at is not none}/>
       if site.raised_at is none { <Grid height={site.plan.height} hand={edit @hand}/> }
       for stone in chalked if stone.progress is not :built {
-        <ChalkButton stone={stone} on.pick={@hand.pick(stone.place)}/>
+        <ChalkButton
+          stone={stone}
+          is_counted={counted.has(stone.place)}
+          on.pick={@hand.pick(stone.place)}
+        />
       }
       for reading in @shown.readings if reading.stone.number != unlaid key reading.stone.number {
         stone = reading.stone
@@ -106,6 +111,9 @@ view Legend(has_chalk: Bool) {
     <span><i class="strain-light fresh"></i>"Fresh mortar"</span>
     <span>"◆ Center of a load"</span>
     <span>"▾ Ground load, in cwt"</span>
-    if has_chalk { <KeyToSigns/> }
+    if has_chalk {
+      <KeyToSigns/>
+      <span>"★ Ready, for your next press"</span>
+    }
   </figcaption>
 }

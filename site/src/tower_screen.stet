@@ -70,6 +70,7 @@ view TowerScreen(id: Text) at "/towers/{id}" in Shell {
         site={@site}
         surveyed={@surveyed}
         chalked={@chalked}
+        counted={@counted}
         verdict={@verdict}
         preview={@preview}
         inspected={@inspected}

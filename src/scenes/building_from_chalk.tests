@@ -32,14 +32,15 @@ pub fn concerned_in(tab: BrowserTab) -> List<Text> {
 
 test "everyone sees the arch in chalk, with just its first course ready" {
   play(() => {
-    ((mabel, id), ann) = (founded(Plan { ..millstream(), allowance: each(0, 20) }), joined("ann"))
+    (allowance, ready) = each((0, "+ Ready"), (20, "★ Ready"))
+    ((mabel, id), ann) = (founded(Plan { ..millstream(), allowance }), joined("ann"))
     tab = ann.open_tab("/towers/{id}")
     expect verdict_in(tab) == ["Nothing is chalked."]
 
     mabel.send(Server.oversight.save_design(id, 0, arch()))
     expect becomes_true(3s, () => tab.is_visible("Sound")) and tab.is_visible("0 of 13 built")
     expect tab.texts(css(".chalk"))
-      == List<Text>.filled(2, "+ Ready") + List<Text>.filled(11, "… Later")
+      == List<Text>.filled(2, ready) + List<Text>.filled(11, "… Later")
     expect tab.texts(css(".stats dd")) == ["0 of 10", "0 of 0", "0 cwt", "0 cwt"]
     expect tab.count(css(".pips .spent, .ground-load, .concerned rect")) == 0
 
@@ -183,7 +184,7 @@ test "a stone that would stand is for later if it would spoil the design, and sa
     (mabel, id) = chalked(meadow(3, 20), places("1: 8-11, 1: 12, 2: 9-12, 3: 9-13"))
     lay_all(mabel, id, places("1: 8-11, 2: 9-12"))
     tab = mabel.open_tab("/towers/{id}")
-    expect verdict_in(tab)[0] == "Sound" and tab.texts(css(".chalk")) == ["+", "… Later"]
+    expect verdict_in(tab)[0] == "Sound" and tab.texts(css(".chalk")) == ["★", "… Later"]
     tab.click(chalk_at("3: 9-13"))
     expect note_in(tab) == [
       "It would spoil the design, turning Sound into “No order found”. A rehearsal gets stuck, and leaves over course 1, span 12. If that were laid then, the stone in course 1, span 12 would bear 46 cwt, and its fresh mortar takes only 40.",

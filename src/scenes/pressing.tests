@@ -23,6 +23,16 @@ fn hindrances_in(tab: BrowserTab) -> List<Text> {
   tab.texts(css(".ready small"))
 }
 
+// Whether the picture singles out just these stones, by a fill and a star, and to a screen reader.
+fn singles_out(tab: BrowserTab, written: Str) -> Bool {
+  expected = places(written)
+  tab.texts(css(".chalk")).count(it => it.starts_with("★")) == expected.size
+    and tab.count(css(".counted")) == expected.size
+    and expected.all(place => {
+      tab.has_text(css(".counted[aria-description][aria-label*='{place.named()}:']"), "★")
+    })
+}
+
 // The page drops a click on a button that has only just changed or been pressed.
 fn press(tab: BrowserTab, button: Str) {
   wait(3s)
@@ -35,7 +45,7 @@ test "a crew builds the arch a press at a time, until it has to wait for the mor
     (mabel, id) = chalked(Plan { ..millstream(), allowance: 3 }, arch())
     (ann, bo) = (joined("ann"), joined("bo"))
     anns = ann.open_tab("/towers/{id}")
-    expect anns.count(css(".ready small")) == 0
+    expect anns.count(css(".ready small")) == 0 and singles_out(anns, "1: 5-9, 1: 12-16")
     anns.click("Lay 2 Ready stones")
     expect seen_by(ann, id).stones.map(it => (it.number, it.place))
       == [(1, arch()[0]), (2, arch()[1])]
@@ -47,9 +57,10 @@ test "a crew builds the arch a press at a time, until it has to wait for the mor
 
     bos = bo.open_tab("/towers/{id}")
     expect anns.count(css(".chalk.is-ready")) == 3 and bos.is_visible("Lay 3 Ready stones")
+    expect singles_out(anns, "2: 5-8") and singles_out(bos, "2: 5-8, 2: 9-12, 2: 13-16")
     press(anns, "Lay 1 Ready stone")
     expect places_of(seen_by(ann, id).stones) == arch()[..3]
-    expect hindrances_in(anns) == ["You have no stones left today."]
+    expect hindrances_in(anns) == ["You have no stones left today."] and singles_out(anns, "")
 
     wait(3s)
     bos.set_network(:late_request(1s))
@@ -87,7 +98,8 @@ test "on a phone, twenty stones are laid once and reported, though the reply is 
   play(() => {
     ((_, id), ann) = (chalked(meadow(2, 120), pebbles(20) + places("2: 9-12")), joined("ann"))
     tab = ann.open_tab("/towers/{id}")
-    tab.resize(360, 800)
+    tab.resize(360, 640)
+    expect tab.bounding_box("Lay 20 Ready stones").y < tab.bounding_box(css(".elevation")).y
     tab.set_network(:lost_reply(1))
     tab.tap("Lay 20 Ready stones")
     expect becomes_true(45s, () => report_in(tab) == ["Your last press laid 20 stones."])
@@ -134,6 +146,7 @@ test "there's no button without a design, on the chalking screen or on a finishe
     expect becomes_true(3s, () => tab.is_visible("Lay 2 Ready stones"))
     tab.visit("/towers/{id}/design")
     expect tab.count(css(".chalk.is-ready")) == 2 and not tab.screen().contains("Ready stone")
+    expect singles_out(tab, "")
 
     lay_all(mabel, id, places("1: 9-12, 2: 9-12"))
     mabel.send(Server.oversight.raise_bell(id, Seen.of(meadow(2, 20))))
