@@ -108,7 +108,10 @@ view ChalkGuide() {
     <section>
       <h2>"Building from it"</h2>
       <p>
-        "Click or tap a chalked stone, or tab to it and press Enter, to take up its width and place. Each shows its state."
+        "One button on the tower's screen, such as “Lay 3 Ready stones”, lays as many as you have stones for today, lowest and then leftmost first. The picture marks them with a ★. If one can't be laid when its turn comes, you keep that stone and are told why."
+      </p>
+      <p>
+        "To lay one by hand, click or tap a chalked stone, or tab to it and press Enter, to take up its width and place. Each shows its state."
       </p>
       <ul>
         <li><b>"✓ Built:"</b> " a stone stands in exactly its place."</li>

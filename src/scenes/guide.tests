@@ -23,5 +23,6 @@ test "the guide teaches each verdict, and each state of a chalked stone" with sc
     expect tab.texts(css("main ul b"))
       == ["✓ Built:", "✕ Blocked:", "… Later:", "◷ Waiting:", "+ Ready:"]
     expect tab.has_text(css("main"), "spoils the design")
+    expect tab.has_text(css("main"), "“Lay 3 Ready stones”")
   })
 }
