@@ -1,9 +1,11 @@
 // These scenes call the server directly, as anyone could.
 import calls { Seen }
 import server/scenarios { TestClient, anonymous, kill, start }
-import ../share/design { arch, meadow, millstream, pebbles, places }
-import ../share/plan { Plan }
-import ../share/stones { places_of }
+import ../share/design { Design, Site, arch, meadow, millstream, pebbles, places, site_from }
+import ../share/plan { BellWeight, Plan }
+import ../share/progress
+import ../share/stones { Stone, Width, places_of }
+import ../share/survey { Near }
 import ./account { joined }
 import ./building { race, seen_by }
 import ./diary
@@ -180,4 +182,38 @@ test "presses at once lay each stone once, and each builder pays for just their 
       expect standing.size >= 3 and standing == pebbles(standing.size)
     })
   })
+}
+
+// The server asks what it asks of a stone that's laid by hand, and the page works out each state.
+test "a press lays just the counted stones that the page would show as Ready in their turn" (
+  drops: [(Near, Width, Bool); 20],
+  bell_left: Near,
+  bell_weight: BellWeight,
+  allowance: Allowance,
+) {
+  Site { plan, standing, chalk } = site_from(drops, bell_left, bell_weight)
+  var built = Tower { plan, mason_id: "mabel", design: Design { chalk } }, now = Moment.epoch()
+  for place in standing {
+    built = built.with_stone(place, "bo", now)
+    now += 24h
+  }
+
+  // Most presses send what a button would count, and every third sends all the chalk.
+  for round in 0..12 {
+    var stones = built.stones_at(now), expected = List<Place>()
+    shown = progress.counted(progress.of_all(plan, stones, chalk), allowance)
+    counted = if round % 3 == 2 { chalk } else { shown }
+    for place in counted {
+      if expected.size < allowance and progress.progress_of(plan, stones, chalk, place) is :ready {
+        stones.push(Stone { number: stones.size + 1, place, is_fresh: true })
+        expected.push(place)
+      }
+    }
+
+    report = lay_in_turn(edit built, counted, allowance, "ann", now)
+    expect report.laid == expected and built.stones_at(now) == stones
+    expect report.passed_over.map(it => it.place) == counted.filter(it => not expected.has(it))
+    expect report.laid.is_empty() == shown.is_empty()
+    now += 9h
+  }
 }

@@ -189,3 +189,19 @@ test "a press only puts away a stone in hand that it has laid, and works while o
     expect tab.is_visible("6 of 13 built") and tab.texts(css(".inspected h2")) == ["Stone 1"]
   })
 }
+
+test "the largest press lays 20 stones of a design of 60, on a tower of 160" {
+  set_time_limit(5m)
+  play(() => {
+    (mabel, id) = chalked(meadow(11, 20), pebbles(220)[160..])
+    for course in pebbles(160).chunks(20) {
+      lay_all(mabel, id, course)
+      wait(24h)
+    }
+
+    tab = mabel.open_tab("/towers/{id}")
+    tab.click("Lay 20 Ready stones")
+    expect report_in(tab) == ["Your last press laid 20 stones."]
+    expect places_of(seen_by(mabel, id).stones) == pebbles(180) and verdict_in(tab)[0] == "Sound"
+  })
+}
