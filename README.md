@@ -1,6 +1,6 @@
 # Raise the Bell Tower
 
-A cooperative building game. Townspeople each lay a few stones a day on a tower that has to stay balanced while its mortar cures, until it can carry the bell. A master mason sets the ground, the height and the allowances, and can chalk a design for the crew to follow. The app's "How to build" screen teaches the game, and NOTES.md has the rules.
+A cooperative building game. Townspeople each lay a few stones a day on a tower that has to stay balanced while its mortar cures, until it can carry the bell. A master mason sets the ground, the height and the allowances, and can chalk a design for the crew to follow, whose Ready stones a builder lays with one press. The app's "How to build" screen teaches the game, and NOTES.md has the rules.
 
     ADMIN_EMAIL=you@example.com ADMIN_PASSWORD=… stet run --watch
 
@@ -21,6 +21,8 @@ That's in share/, which the server decides with and the page previews with. Star
 A design is up to 60 stones in chalk, and its verdict counts every standing stone too. If nothing is blocked, the bell has its seat and the finished tower would carry it, a rehearsal keeps laying the lowest, then leftmost, unbuilt chalked stone that would stand, and lets all mortar cure before each. That has **one limit: the rehearsal never goes back, so where it says No order found, another order might work.**
 
 No verdict is saved. The page works it out from what's standing, and so does the server for each stone that's laid. That's in share/design.stet, each chalked stone's state is in share/progress.stet, and share/finishing.stet proves that following them works. With 60 stones chalked on a tower of 160, a verdict took 2 ms on the server, and all the states took 90 ms in Chromium.
+
+A press of the button for Ready stones sends the places that it counted, and src/press.stet judges each in its turn, all in one change. On that same tower, judging a press of 20 stones took 70 ms.
 
 ## What's proved
 Of any stones on any ground, with or without the bell:
@@ -46,10 +48,15 @@ Of every mutation, and also checked as each change is saved:
 - A saved design has at most 60 stones, and none overlap.
 - No tower is deleted, and a finished one never changes. No diary entry is put in another's name or rewritten, except that the tower's mason or an admin may erase a note.
 
-Of laying and removing, on an unfinished tower:
+Of laying by hand and removing, on an unfinished tower:
 - A stone is accepted just when its builder has one left, the tower would stand, and either it spoils no design or the call confirms spoiling the one that's saved now. Chalk has no other say. It goes where it was put, and costs one stone.
 - So a Sound design stays Sound unless the call confirms that. That the page only confirms once it has asked the builder is only tested.
 - The tower's mason can remove a stone just when the rest would stand, and only that stone goes.
+
+Of a press of the button for Ready stones:
+- It lays only chalked stones that it sent, and costs exactly as many as it lays. They're its builder's, laid now, with the next numbers, and nothing else in the tower changes. That the page sends just the stones that its button counted and starred, lowest and then leftmost, is only tested.
+- On an unfinished tower, each of those is laid in its turn just when it's chalked, its builder has a stone left, and it would stand without spoiling the design. So a Sound design stays Sound. That this agrees with what the page calls Ready is only tested.
+- Its reply lists just the stones that it laid, and names all the rest as passed over. The reasons that it gives are only tested.
 
 Of saving a design:
 - It's saved just when the mason of an unfinished tower sends up to 60 stones that don't overlap, begun from the revision that's saved now. Those become the design, nothing else in the tower changes, and no stone is spent. Each change makes a new revision.
@@ -75,9 +82,10 @@ Of what the server sends:
 - That a refused tower's mirror image shows the mirrored loads and faults.
 - That a sound plan, allowance, note or raising of the bell is accepted, that a refused move costs nothing, that the diary records each deed, and the limit on notes.
 - Which stones a verdict lists as blocked or left over, and when a Waiting stone can be laid. Verdicts and states are also compared with a slow model, on random designs that are built in random orders.
+- That a press which is sent again lays nothing more and gets its first report, even after a crash. Stet's store does that, and remembers a press for a day.
 - That chalk never stops a change of plan or the bell.
 - Who can see what, email addresses included, and accounts, lost replies and restarts.
-- Simultaneous moves. Four races are each run over 200 times, with different timings. Every two of nine changes to a tower are also raced, about a dozen times a pair, and have to end as if one had come first.
+- Simultaneous moves. Four races are each run over 200 times, with different timings. Every two of nine changes to a tower are also raced, about a dozen times a pair, and have to end as if one had come first. Presses are raced against each other, three at a time.
 - Everything that the page shows, that it asks about the right stones, and that it keeps an unsaved note, plan or design.
 
 ## Stet's parts
@@ -87,6 +95,7 @@ The page uses the starter's look, data_table, dialog, drafts, toasts, tabs, shor
 - drafts, for a design, though notes and plans use it. Its form follows the saved value and merges it in, where a design's save has to be refused if that has changed. The draft is kept in a storage slot instead.
 - data_table, for the chalked stones, which are a list of buttons in a narrow card, and have no columns.
 - undo, since a stone that's rubbed out stays in hand, and one press chalks it again.
+- toasts, for what a press did, since its list of reasons has to stay until it's been read.
 - panes, since the picture has a fixed shape and the cards beside it gain nothing from more room.
 
 ## Putting it online

@@ -55,6 +55,9 @@ pub fn progress_of(plan: Plan, stones: [Stone], chalk: [Place], place: Place) ->
 // The stones that one press lays. `chalked` is in the order that `of_all` gives.
 pub fn counted(chalked: [ChalkedStone], stones_left: Int) -> List<Place> {
   require stones_left >= 0
+  spec shown_ready = chalked.filter(it => it.progress is :ready)
+  claim result.size == min(shown_ready.size, stones_left)
+  claim every i, place in result { place == shown_ready[i].place }
 
   ready = chalked.filter(it => it.progress is :ready)
   ready[..min(ready.size, stones_left)].map(it => it.place)

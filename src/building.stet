@@ -161,6 +161,30 @@ export mutation lay_ready(
   id: Text,
   counted: Counted,
 ) -> Report {
+  spec day = day_of(old tx.now)
+  claim succeeds == ((old db).towers.row(id) is some(was) and was.raised_at is none)
+
+  // It lays only stones that were counted and are chalked, and reports just those as laid.
+  claim if succeeds and (old db).towers.row(id) is some(was) {
+    db.towers.row(id) is some(now)
+      and press.has_gained(was, now, result.laid, user.id, old tx.now)
+      and (every place in result.laid { counted.has(place) and was.design.chalk.has(place) })
+      and (was.verdict() != :sound or now.verdict() == :sound)
+  }
+
+  // No stone is passed over without cause.
+  claim if succeeds and (old db).towers.row(id) is some(was) {
+    left = was.allowance_of(user.id) - (old db).laid_on(day, id, user.id)
+    db.towers.row(id) is some(now)
+      and identical(now, press.after_press(was, counted, left, user.id, old tx.now))
+  }
+
+  // It names each of the rest, and costs exactly as many stones as it lays.
+  claim if succeeds {
+    is_permutation(result.laid + result.passed_over.map(it => it.place), counted)
+      and db.laid_on(day, id, user.id) == (old db).laid_on(day, id, user.id) + result.laid.size
+  }
+
   var built = access.tower_for(db, user, id, :build)
   (today, last_number) = (day_of(tx.now), built.last_number)
   spent = db.laid_on(today, id, user.id)
