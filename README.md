@@ -27,21 +27,22 @@ A press of the button for Ready stones sends the places that it counted, and src
 ## What's proved
 Of any stones on any ground, with or without the bell:
 - A stone's supports are just its spans that have a stone or firm ground directly under them.
-- A stone bears its own weight and all that comes down its spans, from the nearest stone above or else the bell. If it has supports, it hands all of that to them, and none elsewhere. Its weight and limits are as above, and its mortar is fresh for 24 hours.
+- A stone bears its own weight and all that comes down its spans, from the nearest stone above or else the bell. If it has supports, it hands all of that to them, and none elsewhere. For each span it weighs 10 cwt and may bear 120, or 40 for its first 24 hours.
 - The loads on the ground add up exactly to the weight above, none is negative, and together they're centered exactly under it. If the tower stands, and any bell has stone under all four spans, the water gets none of it.
-- A tower passes just when no stone is too high, none overlap, and each is within its limit with its load centered within its supports.
-- The bell's trial gives the right one of its four answers, and names the right stones or number of bare spans. The bell can be raised just when the top course is at the full height, has stone under all four of its spans, and no stone would give way.
+- A tower counts as standing just when no stone is too high, none overlap, and each is within its limit with its load centered within its supports.
+- The bell's trial rightly says whether the top has no seat for it, is too weak, has to cure first or could carry it now, and names the right stones or number of bare spans. The bell can be raised just when the top course is at the full height, has stone under all four of its spans, and no stone would give way.
 - A tower that stands goes on standing as its mortar cures, and one that carries its bell goes on carrying it.
-- If a tower stands, or can carry its bell, and none of its loads meets the limit above, then so does its mirror image, and the loads on its stones and on the ground are mirrored. So a tower and its image only get different verdicts if the one that stands meets that limit.
+- If a tower stands, or can carry its bell, then so does its mirror image, and the loads on its stones and on the ground are mirrored. That leaves out a bell of odd weight, and a tower in which an odd load is centered exactly between two or four supports that mirror each other.
 - The most burdened stones are listed in order of their percentages, and none that's left out has a higher one. A percentage is over 100 just when the stone is overloaded.
 
 Of any design:
-- It's Blocked, has No seat, with the right number of bare spans, or Gives way, just when that's the first to apply. Otherwise it's Sound just when the rehearsal lays every stone. An empty one has no verdict. That the rehearsal tries the stones in the order above is only tested.
+- It's Blocked, has No seat, with the right number of bare spans, or Gives way, just when that's the first to apply. Otherwise it's Sound just when the rehearsal lays every stone. An empty one has no verdict.
 - A chalked stone is Built or Blocked just when it should be. Otherwise it's Later just when it wouldn't stand on cured mortar or would spoil the design, and of the rest, it's Ready just when today's mortar would bear it.
-- A Ready stone stands, and keeps a Sound design Sound. While a Sound design has stones to build, one is Ready by the time that all mortar has cured. When all are built, the tower can take its bell once cured. So a crew that lays only Ready stones always finishes, if the mason changes nothing.
+- A Ready stone stands, and keeps a Sound design Sound. While a Sound design has stones to build, one is Ready by the time that all mortar has cured. When all are built, the tower can take its bell once cured. So a crew that lays only Ready stones always finishes a Sound design, if the mason changes nothing.
+- Two things are only tested: that verdicts and states let the mortar cure where they should, and that the rehearsal tries every stone, lowest and then leftmost. So the proofs back Sound and Ready, but would let a good design or stone be turned down.
 
-Of every mutation, and also checked as each change is saved:
-- Stones and plans only change if the tower then passes, and the bell is only raised if it passes its trial. These hold because the server runs those checks on every call, and refuses if they fail. It's proved that they're enough: a new tower stands, and neither time nor a change that passes them brings it down.
+Of every change that anyone can ask for, and also checked as it's saved:
+- Stones and plans only change if the tower then stands, and the bell is only raised if it passes its trial. These hold because the server runs those checks on every call, and refuses if they fail. It's proved that they're enough: a new tower stands, and neither time nor a change that passes them brings it down.
 - Nobody lays more than their allowance on a tower in a UTC day. No stone or bell is backdated, and no stone is moved or put in another's name.
 - A tower's stones have distinct numbers, and a number is never used again.
 - Only a mason founds a tower. Only its own mason, while still a mason, removes a stone, changes its plan, design or allowances, or raises its bell, and only an admin takes it over.
@@ -54,8 +55,8 @@ Of laying by hand and removing, on an unfinished tower:
 - The tower's mason can remove a stone just when the rest would stand, and only that stone goes.
 
 Of a press of the button for Ready stones:
-- It lays only chalked stones that it sent, and costs exactly as many as it lays. They're its builder's, laid now, with the next numbers, and nothing else in the tower changes. That the page sends just the stones that its button counted and starred, lowest and then leftmost, is only tested.
-- On an unfinished tower, each of those is laid in its turn just when it's chalked, its builder has a stone left, and it would stand without spoiling the design. So a Sound design stays Sound. That this agrees with what the page calls Ready is only tested.
+- It lays only stones that the page sent and that are still chalked, and costs exactly as many as it lays. They're its builder's, laid now, with the next numbers, and nothing else in the tower changes. That the page sends just the stones that its button counted and starred, lowest and then leftmost, is only tested.
+- On an unfinished tower, each stone that was sent is laid just when, in its turn, it's chalked, its builder has a stone left, and it would stand without spoiling the design. So a Sound design stays Sound, but a press may lay fewer than its button says. That these conditions match what the page calls Ready is only tested.
 - Its reply lists just the stones that it laid, and names all the rest as passed over. The reasons that it gives are only tested.
 
 Of saving a design:
@@ -68,11 +69,11 @@ Of what the server sends:
 - A diary line, a row of the crew or a stone is flagged as the mason's just when its account is that tower's mason now. That the page draws the mark from that flag is only tested.
 
 ### Where the proofs stop
-- They're about surveys that finish. That no sum overflows is only tested, on heaps of up to 401 stones.
+- They take it that no sum of loads overflows. That's only tested, on heaps of up to 401 stones.
 - They take it that time goes forward. If the server's clock is set back, cured mortar can count as fresh again, and a tower that relies on it is overloaded until the clock catches up.
-- "Another's name" means another's account. Two accounts can have the same name, and only the mason's is marked.
+- They're about accounts, and not people or names. Someone with two email addresses gets two allowances. Two accounts can have the same name, and only the mason's is marked.
 - They trust Stet's store to make changes one at a time and to undo a refused one, and its sign-in to say who is calling.
-- They cover this release's changes. Towers that another release saved have their numbers checked at the start, but aren't surveyed until they're changed. If a release divides loads differently or lowers a limit, such a tower may refuse every change, even a removal.
+- They cover this release's changes. Towers that another release saved have their numbers checked at the start, but not their loads until they're changed. If a release divides loads differently or lowers a limit, such a tower may refuse every change, even a removal.
 
 ## What's only checked at run time
 - That only a mason sets someone else's name.
@@ -82,7 +83,7 @@ Of what the server sends:
 - That a refused tower's mirror image shows the mirrored loads and faults.
 - That a sound plan, allowance, note or raising of the bell is accepted, that a refused move costs nothing, that the diary records each deed, and the limit on notes.
 - Which stones a verdict lists as blocked or left over, and when a Waiting stone can be laid. Verdicts and states are also compared with a slow model, on random designs that are built in random orders.
-- That a press which is sent again lays nothing more and gets its first report, even after a crash. Stet's store does that, and remembers a press for a day.
+- That a press which is sent again lays nothing more and gets its first report, even after a crash. Stet's store does that, and remembers a press for a day. The page doesn't always show that report, and REVIEWS.md says when.
 - That chalk never stops a change of plan or the bell.
 - Who can see what, email addresses included, and accounts, lost replies and restarts.
 - Simultaneous moves. Four races are each run over 200 times, with different timings. Every two of nine changes to a tower are also raced, about a dozen times a pair, and have to end as if one had come first. Presses are raced against each other, three at a time.
