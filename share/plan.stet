@@ -20,3 +20,10 @@ pub data Plan {
   bell_weight: BellWeight,
   allowance: Allowance,
 }
+
+// This can't be a `where`, since a tower that an earlier release saved may be all water.
+pub fn Plan.has_firm_ground(self) -> Bool {
+  claim result == (any span in 0..site_width { @ground[span] })
+
+  @ground.has(true)
+}

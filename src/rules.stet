@@ -20,6 +20,11 @@ pub fn is_founded_and_kept(was: Tower?, now: Tower?, tx: Tx) -> Bool {
     or (tx.role >= Role.mason.rank() and kept == Tower { plan: kept.plan, mason_id: tx.user_id })
 }
 
+pub fn is_planned_on_ground(was: Tower?, now: Tower?) -> Bool {
+  kept = now else return true
+  kept.plan.has_firm_ground() or (was is some(earlier) and earlier.plan == kept.plan)
+}
+
 pub fn still_stands(was: Tower, now: Tower, tx: Tx) -> Bool {
   (was.plan == now.plan and was.stones == now.stones) or now.objection_at(tx.now) is none
 }

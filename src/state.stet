@@ -74,6 +74,12 @@ pub State is saved_state.Stored {
     )
     proved require kept_founding
 
+    kept_ground = tx.keeps_rule(
+      "a new or changed plan has firm ground",
+      towers.all_changes(before.towers, (_, was, now) => rules.is_planned_on_ground(was, now)),
+    )
+    proved require kept_ground
+
     kept_standing = tx.keeps_rule(
       "no stone is overloaded, off balance, too high or in another's place",
       all_edits(before, after, (_, was, now) => rules.still_stands(was, now, tx)),

@@ -2,7 +2,8 @@
 // would notice if a rule were weakened or removed.
 import ../share/design { Design, places }
 import ../share/moves { plain_plan }
-import ../share/stones { Place }
+import ../share/plan { Plan }
+import ../share/stones { Place, Span, ground_like, site_width }
 
 const today = Moment.epoch() + 240h
 
@@ -54,6 +55,38 @@ test "only a mason founds a tower, and it starts empty" {
   expect broken_by(each("ann", "max"), db => db.towers.put("new", anns)).contains("founds")
   expect broken_by("max", db => db.towers.put("new", Tower { ..maxs, raised_at: today }))
     .contains("founds")
+}
+
+test "a plan is saved just when it has somewhere to lay a first stone" (firm: List<Span>) {
+  var plan = plain_plan()
+  for span in 0..site_width { plan.ground[span] = firm.has(span) }
+  has_room = List.filled_by(site_width, left => Place { course: 1, left, width: 1 }).any(place => {
+    Tower { plan, mason_id: "max" }.with_stone(place, "ann", today).objection_at(today) is none
+  })
+
+  expected = if has_room { "" } else { "a new or changed plan has firm ground" }
+  expect broken_by("max", db => db.towers.put("new", Tower { plan, mason_id: "max" })) == expected
+  expect broken_by("mabel", db => edit_tower(edit db, it => {
+    it.stones.clear()
+    it.plan = plan
+  })) == expected
+}
+
+test "a tower that's already all water can be taken over, and its mason can give it ground" {
+  var flooded = State {}
+  plan = Plan { ..plain_plan(), ground: ground_like("~".repeat(site_width)) }
+  flooded.towers.insert("t", Tower { plan, mason_id: "mabel" })
+  expect broken_by("admin", before: flooded, db => edit_tower(edit db, it => {
+    it.mason_id = "admin"
+  })) == ""
+
+  expect broken_by("mabel", before: flooded, db => edit_tower(edit db, it => {
+    it.plan.ground[0] = true
+  })) == ""
+
+  expect broken_by("mabel", before: flooded, db => edit_tower(edit db, it => {
+    it.plan.height = 9
+  })).contains("firm ground")
 }
 
 test "a tower is never deleted" {
