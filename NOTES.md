@@ -14,6 +14,7 @@
 - Only a tower's own mason ever carries its "Master mason" mark, which no name can imitate. It goes by the account that the tower has as its mason now, so a takeover moves it, on old lines too.
 
 ### The tower
+- No tower is founded, and no plan is changed, without at least one span of firm ground.
 - No stone is ever overloaded. A stone may bear less until its mortar is a day old.
 - Every stone rests on something, and its load is never centered outside its supports.
 - No two stones are in the same place, and none is above the height to reach.
@@ -48,7 +49,8 @@
 - If several stones would give way, a refusal names the highest, and of those the leftmost.
 - A stone can go in any gap where it would rest on something, even under an overhang.
 - A mason can change the plan halfway, even the ground, as long as what's built still fits and stands.
-- Nothing checks that a plan can be finished, even if its ground is all water. If it proves too hard, the mason can ease it. A tower is never deleted.
+- One firm span is enough, and nothing checks that a plan can be finished. If it proves too hard, the mason can ease it. A tower is never deleted.
+- A tower that an earlier release saved with no firm ground still opens. Any change to its plan has to give it some.
 - The bell hangs where the mason says, and needs stone under all four of its spans. Until the height is reached, it's tried on the highest course so far.
 - Lowering an allowance takes back no stones that are already laid.
 - Two people may have the same name, and nobody can change theirs. Everyone sees the mason's mark on diary lines, in the crew and where a stone says who laid it, on finished towers too. A mason who is demoted or disabled keeps it until the tower is taken over.

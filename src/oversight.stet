@@ -8,6 +8,7 @@ import ./access
 import ./diary
 import ./state { State }
 import ./tower { Tower }
+import ./towers
 
 // A stone never changes and its number is never used again, so the number says all that was seen.
 export mutation remove_stone(user: User, edit db: State, edit tx: Tx, id: Text, number: Int) {
@@ -61,6 +62,7 @@ export mutation change_plan(
 ) -> Plan {
   saved = access.tower_for(db, user, id, :oversee)
   changed = Tower { ..saved, plan: change.over(saved.plan) }
+  if changed.plan != saved.plan { towers.check_has_firm_ground(changed.plan) }
   if changed.objection_at(tx.now) is some(objection) {
     fail calls.invalid("That plan doesn't suit what's been built. {objection.explained()}")
   }

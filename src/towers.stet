@@ -1,10 +1,12 @@
 // The town's towers, and their plans.
+import calls
 import server/backend { Now, Tx, User }
 import ../share/plan { Plan }
 import ../share/stones { Stone }
 import ./access
 import ./account
 import ./diary
+import ./roles { Role }
 import ./state { State }
 import ./tower { Tower }
 
@@ -23,9 +25,16 @@ export query list(user: User, db: State, now: Now) -> Town {
   Town { towers: listed.sorted_by(it => it.is_raised), may_found: access.may_found(user) }
 }
 
+pub fn check_has_firm_ground(plan: Plan) {
+  if not plan.has_firm_ground() { fail calls.invalid("At least one span must be firm ground.") }
+}
+
 // Returns the new tower's id.
 export mutation found(user: User, edit db: State, edit tx: Tx, plan: Plan) -> Text {
+  claim succeeds == (user.role >= Role.mason.rank() and plan.has_firm_ground())
+
   access.check_may_found(user)
+  check_has_firm_ground(plan)
   id = tx.new_id()
   db.towers.insert(id, Tower { plan, mason_id: user.id })
   diary.record(edit db, edit tx, id, :founded)
