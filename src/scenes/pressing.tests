@@ -1,6 +1,6 @@
 import calls { Seen }
 import test_tabs { BrowserTab, css }
-import server/scenarios { becomes_true, wait }
+import server/scenarios { TestClient, becomes_true, wait }
 import ../../share/design { arch, meadow, millstream, pebbles, places }
 import ../../share/plan { Plan }
 import ../../share/stones { places_of }
@@ -169,6 +169,37 @@ test "a press is reported even if the whole design is rubbed out before it arriv
         "The stone in course 1, spans 5–9 is no longer in the design.",
         "The stone in course 1, spans 12–16 is no longer in the design.",
       ]
+  })
+}
+
+// Returns Mabel, and the id of a tower that needs one more stone, which is Ready.
+fn nearly_built() -> (TestClient, Text) {
+  (mabel, id) = chalked(meadow(2, 20), places("1: 9-12, 2: 9-12"))
+  lay_all(mabel, id, places("1: 9-12"))
+  (mabel, id)
+}
+
+test "the press that lays the last stone is still reported once the bell is raised" {
+  is_reply_lost = each(false, true)
+  play(() => {
+    ((mabel, id), ann) = (nearly_built(), joined("ann"))
+    (anns, bos) = (ann.open_tab("/towers/{id}"), joined("bo").open_tab("/towers/{id}"))
+    if is_reply_lost { anns.set_network(:lost_reply(1)) }
+    anns.click("Lay 1 Ready stone")
+    expect report_in(anns).is_empty() == is_reply_lost
+    mabel.send(Server.oversight.raise_bell(id, Seen.of(meadow(2, 20))))
+    wait(1m)
+
+    for tab in [anns, bos] {
+      expect tab.count(css(".belfry.raised")) == 1 and not tab.screen().contains("Ready stone")
+    }
+
+    expect report_in(anns) == ["Your last press laid 1 stone."] and report_in(bos).is_empty()
+    expect seen_by(ann, id).stones.size == 2 and seen_by(ann, id).barrow.left == 19
+
+    anns.click("Towers")
+    anns.back()
+    expect anns.count(css(".belfry.raised")) == 1 and report_in(anns).is_empty()
   })
 }
 
