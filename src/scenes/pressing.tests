@@ -15,7 +15,7 @@ import ./saving_designs { chalked, lay_all }
 
 with scenarios, test_tabs
 
-fn report_in(tab: BrowserTab) -> List<Text> { tab.texts(css(".press-report p")) }
+pub fn report_in(tab: BrowserTab) -> List<Text> { tab.texts(css(".press-report p")) }
 
 // What the page says is keeping the button disabled.
 fn hindrances_in(tab: BrowserTab) -> List<Text> {
@@ -173,7 +173,7 @@ test "a press is reported even if the whole design is rubbed out before it arriv
 }
 
 // Returns Mabel, and the id of a tower that needs one more stone, which is Ready.
-fn nearly_built() -> (TestClient, Text) {
+pub fn nearly_built() -> (TestClient, Text) {
   (mabel, id) = chalked(meadow(2, 20), places("1: 9-12, 2: 9-12"))
   lay_all(mabel, id, places("1: 9-12"))
   (mabel, id)
