@@ -1,7 +1,7 @@
 # Notes
 
 ## Open questions
-- If the mason rubs a stone out of the design while a press that counted it is on its way, should it still be laid? For now it's passed over, since the press is meant to do what the design says, and a stone that's laid can't be had back.
+None.
 
 ## Rules that must always hold
 ### Who may see and do what
@@ -35,6 +35,7 @@
 
 ### Laying the Ready stones with one press
 - A press lays only stones that its button counted, and costs exactly as many stones as it lays. Each is an ordinary stone, so all the rules above hold for it. A press confirms nothing, so it never spoils a design.
+- A stone that's rubbed out while a press is on its way isn't laid.
 - A press that's sent again because its reply was lost lays nothing more, and reports what it did lay.
 
 ## Other rules that a user would notice
@@ -62,7 +63,8 @@
 - A builder confirms spoiling one design. If the mason has saved another by the time that the stone arrives, and it spoils that too, they're asked again. If it spoils nothing by then, it's laid, and its diary line is an ordinary one.
 - The button for Ready stones is on an unfinished tower's screen whenever there's a design. It counts those that the screen shows as Ready, lowest and then leftmost, up to the builder's stones left today, and the picture stars them. If that's none, it reads "Lay 0 Ready stones" and is disabled, and the page gives each reason that applies.
 - A press judges each stone in its turn, counting those that it has just laid, so of two that are Ready alone it may lay only the first. It passes over one that's built, is no longer chalked, wouldn't stand, would spoil the design or is beyond the builder's stones for the day. It then goes on to the next, and no other takes that one's place. If the bell has been raised meanwhile, the whole press is refused.
-- What a press laid and passed over stays on the screen until the next press, or until the builder leaves it.
+- What a press laid and passed over stays on the screen until the next press, or until the builder leaves it, even once the bell is raised. If the reply is lost, then after a reload, an ended session or a long outage, they may only be told to check their press.
+- Unless the design is Sound, laying its Ready stones can lead to a dead end, with no warning.
 - The diary records every save of a design. One that changes no stone doesn't count as a change, but changing a design and changing it back does.
 - Editing begins when the chalking screen is opened. A draft stays in that browser tab, through a reload or a refusal, until it's saved or discarded, or the tab is closed or signed out. If the saved design has changed meanwhile, the mason can choose to have the draft replace it.
 - When the diary shows only notes, it includes the lines of those that were erased.

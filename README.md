@@ -83,7 +83,7 @@ Of what the server sends:
 - That a refused tower's mirror image shows the mirrored loads and faults.
 - That a sound plan, allowance, note or raising of the bell is accepted, that a refused move costs nothing, that the diary records each deed, and the limit on notes.
 - Which stones a verdict lists as blocked or left over, and when a Waiting stone can be laid. Verdicts and states are also compared with a slow model, on random designs that are built in random orders.
-- That a press which is sent again lays nothing more and gets its first report, even after a crash. Stet's store does that, and remembers a press for a day. The page doesn't always show that report, and REVIEWS.md says when.
+- That a press which is sent again lays nothing more and gets its first report, even after a crash. Stet's store does that, and remembers a press for a day. The page shows that report whatever has become of the tower, and NOTES.md says when it can't.
 - That chalk never stops a change of plan or the bell.
 - Who can see what, email addresses included, and accounts, lost replies and restarts.
 - Simultaneous moves. Four races are each run over 200 times, with different timings. Every two of nine changes to a tower are also raced, about a dozen times a pair, and have to end as if one had come first. Presses are raced against each other, three at a time.

@@ -17,7 +17,7 @@ pub view ReadyCard(site: Worksite, chalked: [ChalkedStone], counted: [Place], ed
     @report = answer
   }
 
-  // A press is reported even if the design was rubbed out while it was on its way.
+  // The report outlasts the chalk, which goes when it's rubbed out or the bell is raised.
   if chalked.is_empty() and @report is none { return }
   <section class="card stack ready" aria-label="Ready stones">
     if not chalked.is_empty() {

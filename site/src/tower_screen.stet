@@ -77,9 +77,7 @@ view TowerScreen(id: Text) at "/towers/{id}" in Shell {
         hand={edit @hand}
       />
       <div class="stack beside">
-        if @is_open {
-          <ReadyCard site={@site} chalked={@chalked} counted={@counted} hand={edit @hand}/>
-        }
+        <ReadyCard site={@site} chalked={@chalked} counted={@counted} hand={edit @hand}/>
         if @inspected is some(reading) {
           <StoneCard site={@site} reading={reading} on.close={@hand.put_away()}/>
         } else if @is_open {
