@@ -1,5 +1,5 @@
-import test_tabs { open_tab }
-import server/scenarios { TestClient, anonymous, checkpoint }
+import test_tabs { css, open_tab }
+import server/scenarios { TestClient, anonymous, checkpoint, wait }
 import ./account { mailed_code, signed_in }
 import ./main { play }
 import ./people
@@ -56,5 +56,53 @@ test "an admin can disable another, even the first, but not themselves" with sce
     ann.send(Server.people.set_disabled(id_of(ann, "admin"), true))
     expect first.send(Server.people.list()) fails e and e.kind is :signed_out
     expect ann.send(Server.people.set_disabled(ann_id, true)) fails e and e.kind is :forbidden
+  })
+}
+
+// Returns the id of someone whom the admin has invited, and who hasn't accepted.
+fn only_invited(name: Str) -> Text {
+  admin = signed_in("admin")
+  admin.send(Server.people.invite(name, "{name}@example.com", :builder))
+  id_of(admin, name)
+}
+
+fn can_sign_in(name: Str) -> Bool {
+  anonymous().post_call(Server.account.sign_in("{name}@example.com", "a-password")).status() < 300
+}
+
+test "a mason sees who is disabled, and only an admin lets them back" with scenarios, test_tabs {
+  play(() => {
+    (admin, mabel) = (signed_in("admin"), invited("mabel", :mason).0)
+    (ann_id, bo_id, cy_id) = (invited("ann").1, invited("bo").1, only_invited("cy"))
+    _ = only_invited("di")
+    for id in [ann_id, cy_id] { admin.send(Server.people.set_disabled(id, true)) }
+    tab = mabel.open_tab("/people")
+    tab.click("Disable bo@example.com")
+
+    for id in [ann_id, bo_id, cy_id] {
+      expect mabel.send(Server.people.set_disabled(id, false)) fails e and e.kind is :forbidden
+    }
+
+    expect mabel.send(Server.people.withdraw(cy_id)) fails e and e.kind is :forbidden
+    expect not can_sign_in("ann") and not can_sign_in("bo")
+    expect tab.texts(css("main li small")) == [
+      "admin",
+      "mason",
+      "builder, disabled",
+      "builder, disabled",
+      "builder, invited, disabled",
+      "builder, invited",
+    ]
+    expect tab.texts(css("main li button")) == ["Disable", "Delete"]
+    tab.click("Delete di@example.com")
+
+    office = admin.open_tab("/people")
+    for control in ["Enable ann", "Enable bo", "Delete cy"] {
+      wait(3s)
+      office.click("{control}@example.com")
+    }
+
+    expect can_sign_in("ann") and can_sign_in("bo")
+    expect admin.send(Server.people.list()).map(it => it.name) == ["Admin", "mabel", "ann", "bo"]
   })
 }
