@@ -106,3 +106,41 @@ test "a mason sees who is disabled, and only an admin lets them back" with scena
     expect admin.send(Server.people.list()).map(it => it.name) == ["Admin", "mabel", "ann", "bo"]
   })
 }
+
+type Attempt = enable | delete | invite_again | give_role | ask_for_link | use_old_link | join_again
+
+test "a ban outlasts whatever a mason and the banned person try" (
+  has_joined: Bool,
+  attempts: [Attempt; 4],
+) with scenarios {
+  set_time_limit(2m)
+  play(() => {
+    (admin, mabel) = (signed_in("admin"), invited("mabel", :mason).0)
+    (since, email) = (checkpoint(), Text("ann@example.com"))
+    id = if has_joined { invited("ann").1 } else { only_invited("ann") }
+    using_link = Server.reset.set_password(mailed_code("ann", since), "a-password")
+    admin.send(Server.people.set_disabled(id, true))
+    banned = admin.send(Server.people.list())
+
+    for attempt in attempts {
+      _ = match attempt {
+        :enable => mabel.post_call(Server.people.set_disabled(id, false))
+        :delete => mabel.post_call(Server.people.withdraw(id))
+        :invite_again => mabel.post_call(Server.people.invite("Ann", email, :builder))
+        :give_role => mabel.post_call(Server.people.set_role(id, :builder))
+        :ask_for_link => anonymous().post_call(Server.reset.send_link(email))
+        :use_old_link => anonymous().post_call(using_link)
+        :join_again => {
+          _ = anonymous().post_call(Server.account.join("Ann", email, "a-password", none))
+          wait(20s)
+          code = mailed_code("ann", since)
+          anonymous().post_call(Server.account.join("Ann", email, "a-password", code))
+        }
+      }
+
+      expect admin.send(Server.people.list()) == banned
+    }
+
+    expect not can_sign_in("ann")
+  })
+}
