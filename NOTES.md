@@ -10,6 +10,7 @@ None.
 - A **mason** can also found a tower, and invite or disable builders.
 - Only **a tower's own mason** changes its plan, saves its design, sets its allowances, removes a stone from it or raises its bell, and only while they're still a mason.
 - An **admin** is a mason who also gives out roles, and can take over a tower, as when its mason has left. They may erase a note on any tower, finished or not, which gives them no other power over it.
+- Only an admin enables an account, whoever disabled it, or deletes the invitation of someone who's disabled. Masons see on People who is disabled.
 - Only masons and admins see anyone's email address.
 - Only a tower's own mason ever carries its "Master mason" mark, which no name can imitate. It goes by the account that the tower has as its mason now, so a takeover moves it, on old lines too.
 

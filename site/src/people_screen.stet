@@ -47,9 +47,11 @@ view PersonRow(person: Person, is_admin: Bool) {
       <small>
         {person.role.name}
         if person.is_invited { ", invited" }
+        if person.is_disabled { ", disabled" }
       </small>
     </div>
-    if person.may_change {
+    // All that's left to do to someone who is disabled is for admins.
+    if person.may_change and (is_admin or not person.is_disabled) {
       for role in Role.all.filter(it => is_admin and it != person.role) key role {
         <button
           aria-label="Make {person.email} {role.name}"
