@@ -1,0 +1,78 @@
+// Anyone may join under any name, so an admin can change it.
+import calls { Edit, Seen }
+import test_tabs { BrowserTab, css }
+import server/scenarios { TestClient, kill, start, wait }
+import ../../share/moves { plain_plan }
+import ../account { joined, signed_in }
+import ../building { build, founded, seen_by }
+import ../crew { Grant }
+import ../main { play }
+import ../oversight
+import ../people { invited }
+
+with scenarios, test_tabs
+
+// `office` is an admin's tab, at People.
+fn rename(office: BrowserTab, who: Str, name: Str) {
+  wait(3s)
+  office.click("Rename {who}@example.com")
+  office.type("Their new name", name)
+  office.click("Save")
+}
+
+fn give_five(mason: TestClient, id: Str, builder_id: Str) {
+  five = Edit.of(Grant { stones: none }, Grant { stones: 5 })
+  _ = mason.send(Server.crew.set_allowance(id, builder_id, five))
+}
+
+fn builder_of(tab: BrowserTab, number: Int) -> Text {
+  tab.click("Stone {number}, in course {number}")
+  Text(tab.texts(css(".inspected .byline p"))[0].cut(',').0)
+}
+
+test "a new name shows on a finished tower, open or not, and a namesake keeps theirs" {
+  set_time_limit(2m)
+  play(() => {
+    ((mabel, id), admin) = (founded(plain_plan(height: 2)), signed_in("admin"))
+    rudes = [invited("first", known_as: "Rude"), invited("second", known_as: "Rude")]
+    for i, (rude, rude_id) in rudes {
+      build(rude, id, [(i + 1, 0, 4)])
+      give_five(mabel, id, rude_id)
+    }
+
+    mabel.send(Server.oversight.raise_bell(id, Seen.of(plain_plan(height: 2))))
+    (before, ann) = (seen_by(mabel, id), joined("ann"))
+    (tab, office) = (ann.open_tab("/towers/{id}"), admin.open_tab("/people"))
+    office.click("Disable first@example.com")
+    rename(office, "first", "Builder 7")
+    wait(3s)
+
+    for is_restarted in [false, true] {
+      if is_restarted {
+        kill()
+        start([])
+        tab.reload()
+      }
+
+      expect tab.texts(css(".diary p")) == [
+        "mabel raised the bell!",
+        "mabel gave Rude 5 stones a day.",
+        "Rude laid stone 2, 4 wide, in course 2.",
+        "mabel gave Builder 7 5 stones a day.",
+        "Builder 7 laid stone 1, 4 wide, in course 1.",
+        "mabel broke ground.",
+      ]
+      expect builder_of(tab, 1) == "Laid by Builder 7" and builder_of(tab, 2) == "Laid by Rude"
+      tab.click("Crew")
+      expect tab.texts(css("td .person > :last-child")) == ["Builder 7", "Rude"]
+      expect tab.texts(css("td:not(:first-child)")) == ["1", "1", "5", "1", "1", "5"]
+      expect seen_by(mabel, id) == building.Worksite {
+        ..before,
+        marks: [building.Mark { ..before.marks[0], builder: "Builder 7" }, before.marks[1]],
+      }
+
+      disabled = admin.send(Server.people.list()).filter(it => it.is_disabled)
+      expect disabled.map(it => it.name) == ["Builder 7"]
+    }
+  })
+}
