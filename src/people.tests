@@ -60,9 +60,9 @@ test "an admin can disable another, even the first, but not themselves" with sce
 }
 
 // Returns the id of someone whom the admin has invited, and who hasn't accepted.
-fn only_invited(name: Str) -> Text {
+pub fn only_invited(name: Str, known_as: Str? = none) -> Text {
   admin = signed_in("admin")
-  admin.send(Server.people.invite(name, "{name}@example.com", :builder))
+  admin.send(Server.people.invite(known_as else name, "{name}@example.com", :builder))
   id_of(admin, name)
 }
 

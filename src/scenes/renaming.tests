@@ -2,13 +2,16 @@
 import calls { Edit, Seen }
 import test_tabs { BrowserTab, css }
 import server/scenarios { TestClient, kill, start, wait }
+import ../../share/design { places }
 import ../../share/moves { plain_plan }
 import ../account { joined, signed_in }
 import ../building { build, founded, seen_by }
 import ../crew { Grant }
+import ../diary
 import ../main { play }
 import ../oversight
-import ../people { invited }
+import ../people { invited, only_invited }
+import ../towers
 
 with scenarios, test_tabs
 
@@ -74,5 +77,63 @@ test "a new name shows on a finished tower, open or not, and a namesake keeps th
       disabled = admin.send(Server.people.list()).filter(it => it.is_disabled)
       expect disabled.map(it => it.name) == ["Builder 7"]
     }
+  })
+}
+
+// Whether any screen that names people is sent this text, whether or not it shows it.
+fn is_sent(viewer: TestClient, id: Str, text: Str) -> Bool {
+  tab = viewer.open_tab("/", browser: "looking for {text}")
+  for screen in ["/people", "/towers/{id}/design", "/towers/{id}"] { tab.visit(screen) }
+  tab.click("Crew")
+  is_found = tab.received_text().contains(text)
+  tab.close()
+  is_found
+}
+
+test "an invitation's last name is the one that shows, even once the invitation is deleted" {
+  is_by_admin = each(false, true)
+  play(() => {
+    ((mabel, id), admin) = (founded(plain_plan()), signed_in("admin"))
+    eve_id = only_invited("eve", known_as: "Rude")
+    give_five(mabel, id, eve_id)
+    if is_by_admin {
+      rename(admin.open_tab("/people"), "eve", "Eve")
+    } else {
+      mabel.send(Server.people.invite("Eve", "eve@example.com", :builder))
+    }
+
+    tab = mabel.open_tab("/towers/{id}")
+    expect tab.is_visible("mabel gave Eve 5 stones a day.")
+    mabel.send(Server.people.withdraw(eve_id))
+    tab.reload()
+    expect tab.is_visible("mabel gave Eve 5 stones a day.") and not is_sent(mabel, id, "Rude")
+    expect mabel.send(Server.crew.list(id)).map(it => it.name) == ["Admin", "mabel"]
+  })
+}
+
+test "whatever someone has done, their old name is sent to nobody, though notes keep their words" {
+  play(() => {
+    ((_, id), admin) = (founded(plain_plan()), signed_in("admin"))
+    (eve, eve_id) = invited("eve", :admin, known_as: "Rude")
+    low = plain_plan(height: 2)
+    _ = eve.send(Server.towers.found(low))
+    eve.send(Server.oversight.take_over(id))
+    _ = eve.send(Server.oversight.change_plan(id, Edit.of(plain_plan(), low)))
+    give_five(eve, id, eve_id)
+    eve.send(Server.oversight.save_design(id, 0, places("1: 1-4, 2: 1-4")))
+    _ = eve.send(Server.building.lay_ready(id, places("1: 1-4, 2: 1-4")))
+    build(eve, id, [(1, 9, 1)])
+    eve.send(Server.oversight.remove_stone(id, 3))
+    eve.send(Server.diary.write(id, "Hello"))
+    if each(false, true) { eve.send(Server.oversight.raise_bell(id, Seen.of(low))) }
+
+    rename(admin.open_tab("/people"), "eve", "Builder 7")
+    for viewer in [copy eve, copy admin, joined("ann")] { expect not is_sent(viewer, id, "Rude") }
+    expect is_sent(admin, id, "Builder 7")
+
+    eve.send(Server.diary.write(id, "I am Builder 7"))
+    rename(admin.open_tab("/people"), "eve", "Builder 8")
+    expect admin.open_tab("/towers/{id}").texts(css(".diary p"))[..2]
+      == ["Builder 8 wrote:", "I am Builder 7"]
   })
 }
