@@ -53,7 +53,7 @@ export mutation set_allowance(
   change: Edit<Grant>,
 ) -> Grant {
   var changed = access.tower_for(db, user, id, :oversee)
-  name = db.names.get(builder_id) else fail calls.not_found("There's no such builder.")
+  if not db.names.has(builder_id) { fail calls.not_found("There's no such builder.") }
 
   grant = change.over(Grant { stones: changed.allowances.get(builder_id) })
   match grant.stones {
@@ -62,6 +62,6 @@ export mutation set_allowance(
   }
 
   db.towers.put(id, changed)
-  diary.record(edit db, edit tx, id, :granted(name, grant.stones))
+  diary.record(edit db, edit tx, id, :granted_to(builder_id, grant.stones))
   grant
 }

@@ -17,7 +17,14 @@ pub fn record(edit db: State, edit tx: Tx, tower_id: Str, happening: Happening) 
   db.diary.insert((tower_id, tx.new_id()), Entry { author_id: tx.user_id, at: tx.now, happening })
 }
 
-pub data Line { key id: Text, author: Text, is_by_mason: Bool, at: Moment, happening: Happening }
+pub data Line {
+  key id: Text,
+  author: Text,
+  is_by_mason: Bool,
+  at: Moment,
+  happening: Happening,
+  recipient: Text?,  // The name of whoever was given an allowance.
+}
 
 // `earlier` is what to pass as `before` for the following page, if there is one.
 pub data DiaryPage { lines: List<Line>, earlier: Text?, may_erase: Bool }
@@ -45,6 +52,7 @@ export query newest(
       is_by_mason: row.author_id == saved.mason_id,
       at: row.at,
       happening: row.happening,
+      recipient: recipient_of(db, row.happening),
     })
   })
 
@@ -52,6 +60,14 @@ export query newest(
     lines: found.items,
     earlier: found.next,
     may_erase: access.refusal(user, saved, :erase_note) is none,
+  }
+}
+
+fn recipient_of(db: State, happening: Happening) -> Text? {
+  match happening {
+    :granted_to(builder_id, _) => account.name_of(db, builder_id)
+    :granted(name, _) => name
+    else => none
   }
 }
 

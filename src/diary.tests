@@ -224,3 +224,7 @@ test "the diary can show only notes, a full page at a time" with test_tabs {
     expect tab.texts(css(".diary p"))[0] == "mabel laid stone 17, 1 wide, in course 1."
   })
 }
+
+test "an allowance that an earlier release recorded keeps the name that it was saved with" {
+  expect recipient_of(State {}, :granted("Ann", 5)) == "Ann"
+}

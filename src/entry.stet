@@ -7,6 +7,7 @@ import ./tower { day_of }
 pub type Note = Text
   where not it.is_blank() and it.char_count() <= 300, "Write a note of up to 300 characters."
 
+// People are saved by their ids, since a name can change. Only earlier releases saved `granted`.
 pub type Happening =
   | founded
   | laid(number: Int, place: Place)
@@ -19,6 +20,7 @@ pub type Happening =
   | erased
   | chalked(stones: Int)
   | spoiled(number: Int, place: Place)
+  | granted_to(builder_id: Text, stones: Allowance?)
 
 pub data Entry { author_id: Text, at: Moment, happening: Happening }
 

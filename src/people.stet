@@ -76,6 +76,7 @@ export mutation withdraw(staff: Staff, edit db: State, edit tx: Tx, id: Text) {
 
   if tx.members.get(id)?.disabled == true { roles.check_at_least(staff.role, :admin) }
   members.withdraw_invitation(edit tx, id, members.as_staff(staff), database)
+  if db.names.get(id) is some(name) { db.withdrawn_names.put(id, name) }
   db.names.remove(id)
 }
 

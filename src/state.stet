@@ -23,6 +23,9 @@ pub type State {
 
   // By the tower, and then an id that sorts by time.
   pub diary: store.Table<(Text, Text), Entry, store.InMemory, EntryIndexes> = store.Table(),
+
+  // Of those whose invitations were deleted, by user id, since a diary may still mention them.
+  pub withdrawn_names: store.Table<Text, UserName> = store.Table(),
 }
 
 pub State is store.Tables
@@ -60,13 +63,22 @@ pub State is saved_state.Stored {
   // nothing is saved. state.tests breaks each one on purpose.
   fn rules(before: State, after: State, edit tx: saved_state.Tx) {
     // A new table won't compile until it's listed here. Give it a rule, or write `name: _`.
-    State { names, towers, tallies: _, diary } = after
+    State { names, towers, tallies: _, diary, withdrawn_names } = after
 
     only_own_name = names.all_changes(before.names, (member_id, _, _) => member_id == tx.user_id)
     tx.guard_rule(
       "only a mason can set someone else's name",
       only_own_name or tx.role >= Role.mason.rank(),
     )
+
+    kept_last_names = tx.keeps_rule(
+      "a deleted invitation keeps the name that it had",
+      withdrawn_names.all_changes(
+        before.withdrawn_names,
+        (id, _, now) => now is not none and now == before.names.get(id),
+      ),
+    )
+    proved require kept_last_names
 
     kept_founding = tx.keeps_rule(
       "only a mason founds a tower, which starts empty and is never deleted",

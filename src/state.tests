@@ -48,6 +48,17 @@ test "only a mason can set someone else's name" {
   expect broken_by("bo", db => db.names.put("ann", "Ann")).contains("someone else's name")
 }
 
+test "a deleted invitation keeps the name that it had" {
+  var sample = sample_state()
+  sample.names.put("di", "Di")
+  sample.withdrawn_names.put("cy", "Cy")
+  expect broken_by("mabel", before: sample, db => db.withdrawn_names.put("di", "Di")) == ""
+  expect broken_by("mabel", before: sample, db => db.withdrawn_names.put(each("di", "cy"), "Rude"))
+    .contains("deleted invitation")
+  expect broken_by("mabel", before: sample, db => db.withdrawn_names.remove("cy"))
+    .contains("deleted invitation")
+}
+
 test "only a mason founds a tower, and it starts empty" {
   (anns, maxs) =
     (Tower { plan: plain_plan(), mason_id: "ann" }, Tower { plan: plain_plan(), mason_id: "max" })

@@ -58,7 +58,11 @@ view DiaryLine(id: Text, line: Line, may_erase: Bool) {
     <Avatar name={line.author}/>
     <div>
       <div class="byline">
-        <p><b>{line.author}</b> " {told(line.happening)}"</p>
+        <p>
+          <b>{line.author}</b>
+          if line.recipient is some(name) { " gave {name}" }
+          " {told(line.happening)}"
+        </p>
         if line.is_by_mason { <MasonsMark/> }
       </div>
       if line.happening is :wrote(note) { <p class="note">{note}</p> }
@@ -82,7 +86,7 @@ fn erase(id: Text, line: Line) {
   }
 }
 
-// The rest of a sentence that begins with who did it.
+// The rest of a sentence that begins with who did it, and whom they gave any allowance.
 fn told(happening: Happening) -> Text {
   match happening {
     :founded => "broke ground."
@@ -93,8 +97,8 @@ fn told(happening: Happening) -> Text {
     :replanned(plan) => "changed the plan: {plan.height} courses, a bell of {plan.bell_weight} cwt and {a_day(plan.allowance)}."
     :chalked(0) => "saved the design with no stones in it."
     :chalked(stones) => "saved a design of {stones.with_noun("stone", "stones")}."
-    :granted(name, some(stones)) => "gave {name} {a_day(stones)}."
-    :granted(name, none) => "gave {name} the plan's allowance."
+    :granted_to(_, some(stones)) | :granted(_, some(stones)) => "{a_day(stones)}."
+    :granted_to(_, none) | :granted(_, none) => "the plan's allowance."
     :took_over => "took over as master mason."
     :raised => "raised the bell!"
     :wrote(_) => "wrote:"
