@@ -11,6 +11,7 @@ None.
 - Only **a tower's own mason** changes its plan, saves its design, sets its allowances, removes a stone from it or raises its bell, and only while they're still a mason.
 - An **admin** is a mason who also gives out roles, and can take over a tower, as when its mason has left. They may erase a note on any tower, finished or not, which gives them no other power over it.
 - Only an admin enables an account, whoever disabled it, or deletes the invitation of someone who's disabled. Masons see on People who is disabled.
+- Only an admin renames someone who has joined. Renaming changes no stone, allowance, role or mason's mark, and doesn't count as rewriting a diary or changing a tower.
 - Only masons and admins see anyone's email address.
 - Only a tower's own mason ever carries its "Master mason" mark, which no name can imitate. It goes by the account that the tower has as its mason now, so a takeover moves it, on old lines too.
 
@@ -55,7 +56,10 @@ None.
 - A tower that an earlier release saved with no firm ground still opens. Any change to its plan has to give it some.
 - The bell hangs where the mason says, and needs stone under all four of its spans. Until the height is reached, it's tried on the highest course so far.
 - Lowering an allowance takes back no stones that are already laid.
-- Two people may have the same name, and nobody can change theirs. Everyone sees the mason's mark on diary lines, in the crew and where a stone says who laid it, on finished towers too. A mason who is demoted or disabled keeps it until the tower is taken over.
+- An admin may rename anyone on People, themselves included, within the limits for joining. The new name shows wherever the old one did, on finished towers too. That goes by account, so namesakes keep theirs, and notes keep their words. README.md has the one exception.
+- Whoever invites someone sets their name, and sets it afresh by inviting them again before they've joined. If the invitation is deleted, a diary line that gave them stones keeps their last name.
+- A finished tower keeps its name. Nobody can change it, not even an admin.
+- Two people may have the same name. Everyone sees the mason's mark on diary lines, in the crew and where a stone says who laid it, on finished towers too. A mason who is demoted or disabled keeps it until the tower is taken over.
 - A person may write 50 notes a day, across all towers. A finished tower's diary stays open. An erased note's line keeps its author and time, and doesn't say who erased it.
 - A half-written note or plan stays on its author's device, even through a sign-out, until they save it, cancel it or discard it.
 - A tower's crew lists those who have a stone in it, laid one today or have their own allowance. While it's being built, its mason sees the whole town there, with their email addresses.

@@ -67,6 +67,7 @@ fn set_up_users(name: Str) -> Customer {
     (invited("mason-{name}", :mason), invited("left-{name}", :mason))
   _ = leaver.send(Server.towers.found(plain_plan()))
   use_each_route(mason, user, leaver_id)
+  _ = admin.send(Server.people.rename(leaver_id, Edit.of("left-{name}", "Left")))
   Customer {
     people: [user],
     staff: [copy admin, copy mason],  // They may see every user's data.

@@ -1,9 +1,10 @@
 // What masons and admins do to other people's accounts. Each can change those of a lower rank, and
-// admins can also demote or disable each other. Nobody can change their own, so an admin is always
-// left.
+// admins can also demote or disable each other. Nobody can demote or disable themselves, so an
+// admin is always left. An admin can rename anyone.
 //
 // Nothing here sets a password or an address, since whoever can do that can sign in as anyone, and
 // read what's private to them. People choose their own passwords, by a link that's mailed to them.
+import calls { Edit }
 import server/backend { After, Staff, Tx }
 import server/members
 import server/password_reset
@@ -28,7 +29,7 @@ pub fn add_first_admin() {
 
 pub data Person {
   key id: Text,
-  name: Text,
+  name: UserName,
   email: Text,
   role: Role,
   is_invited: Bool,
@@ -83,6 +84,22 @@ export mutation withdraw(staff: Staff, edit db: State, edit tx: Tx, id: Text) {
 export mutation set_role(staff: Staff, edit _db: State, edit tx: Tx, id: Text, role: Role) {
   roles.check_at_least(staff.role, :admin)
   members.set_role(edit tx, id, role.rank(), members.as_staff(staff), database)
+}
+
+export mutation rename(staff: Staff, edit db: State, id: Text, change: Edit<UserName>) -> UserName {
+  claim if succeeds {
+    staff.role >= Role.admin.rank() and db.names.row(id) == result
+  }
+
+  // No namesake, tower, tally or diary line changes.
+  claim db.names.differs_only_at((old db).names, id)
+  claim identical(db, State { ..old db, names: db.names })
+
+  roles.check_at_least(staff.role, :admin)
+  saved = db.names.get(id) else fail calls.not_found("There's no such person.")
+  name = change.over(saved)
+  db.names.put(id, name)
+  name
 }
 
 // For someone who has left or is banned. They're signed out and can't sign in, and their rows stay.

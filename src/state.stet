@@ -71,6 +71,15 @@ pub State is saved_state.Stored {
       only_own_name or tx.role >= Role.mason.rank(),
     )
 
+    none_renamed = names.all_changes(
+      before.names,
+      (member_id, was, _) => was is none or tx.members.get(member_id)?.invited != false,
+    )
+    tx.guard_rule(
+      "only an admin renames someone who has joined",
+      none_renamed or tx.role >= Role.admin.rank(),
+    )
+
     kept_last_names = tx.keeps_rule(
       "a deleted invitation keeps the name that it had",
       withdrawn_names.all_changes(

@@ -1,5 +1,6 @@
 // These tests break each rule in `State.rules` on purpose. The mutations never do, so nothing else
 // would notice if a rule were weakened or removed.
+import system { FakeDisk }
 import ../share/design { Design, places }
 import ../share/moves { plain_plan }
 import ../share/plan { Plan }
@@ -29,15 +30,24 @@ fn force_stone(edit db: State, builder_id: Str, place: Place, laid_at: Moment = 
 
 const free_place = Place { course: 1, left: 9, width: 2 }
 
-// Returns the name of the first rule that this edit breaks, or "". Mabel and Max are masons.
+// Returns the name of the first rule that this edit breaks, or "".
 fn broken_by(user_id: Str, before: State = sample_state(), make_edit: fn(edit State)) -> Text {
+  broken_in(tx_by(user_id), before, make_edit)
+}
+
+// Mabel and Max are masons.
+fn tx_by(user_id: Str) -> saved_state.Tx {
   role: Role = match user_id {
     "admin" => :admin
     "mabel" | "max" => :mason
     else => :builder
   }
 
-  var after = copy before, tx = saved_state.fake_tx(user_id, today, role.rank())
+  saved_state.fake_tx(user_id, today, role.rank())
+}
+
+fn broken_in(take tx: saved_state.Tx, before: State, make_edit: fn(edit State)) -> Text {
+  var after = copy before
   make_edit(edit after)
   saved_state.run_rules(before, after, edit tx)
   if tx.broken_rule is some(rule) { "{rule.text()}" } else { "" }
@@ -46,6 +56,21 @@ fn broken_by(user_id: Str, before: State = sample_state(), make_edit: fn(edit St
 test "only a mason can set someone else's name" {
   expect broken_by(each("ann", "mabel"), db => db.names.put("ann", "Ann")) == ""
   expect broken_by("bo", db => db.names.put("ann", "Ann")).contains("someone else's name")
+}
+
+test "only an admin renames someone who has joined"
+    with Fs, Disk, FileInfo, FileControl = FakeDisk.new() {
+  (renamer, has_joined) = (each("admin", "mabel"), each(false, true))
+  var tx = tx_by(renamer), sample = sample_state()
+  var password = members.no_password()
+  with saved_state.Store = database.open_in("data") {
+    if has_joined { password = members.hash_password("a-password", database) }
+  }
+
+  ann = members.add_account(edit tx, "ann", password, database)
+  sample.names.put(ann.id, "Ann")
+  expect broken_in(tx, sample, db => db.names.put(ann.id, "Amy")).contains("only an admin renames")
+    == (has_joined and renamer != "admin")
 }
 
 test "a deleted invitation keeps the name that it had" {

@@ -1,4 +1,6 @@
 // The masons' list of accounts. For anyone else the query is refused, and they get the error page.
+import editing { Draft }
+import widgets/dialog
 import ../../src/account
 import ../../src/people { Person }
 import ../../src/roles { Role }
@@ -41,6 +43,8 @@ view PeopleScreen() at "/people" in Shell {
 }
 
 view PersonRow(person: Person, is_admin: Bool) {
+  var is_renaming = false
+
   <li tabindex="-1">
     <div>
       "{person.name} ({person.email})"
@@ -50,6 +54,10 @@ view PersonRow(person: Person, is_admin: Bool) {
         if person.is_disabled { ", disabled" }
       </small>
     </div>
+    if is_admin {
+      <button aria-label="Rename {person.email}" on.click={@is_renaming = true}>"Rename"</button>
+      if @is_renaming { <RenameDialog person={person} on.close={@is_renaming = false}/> }
+    }
     // All that's left to do to someone who is disabled is for admins.
     if person.may_change and (is_admin or not person.is_disabled) {
       for role in Role.all.filter(it => is_admin and it != person.role) key role {
@@ -77,4 +85,26 @@ view PersonRow(person: Person, is_admin: Bool) {
       }
     }
   </li>
+}
+
+view RenameDialog(person: Person, on.close) {
+  var draft = Draft.of(person.name)
+
+  <dialog.Dialog aria-label="Rename" on.close={on.close()}>
+    <form
+      edits={edit @draft}
+      key={person.id}
+      on.submit={
+        await Server.people.rename(person.id, form)
+        on.close()
+      }
+    >
+      <h2>"Rename {person.email}"</h2>
+      <Field label="Their new name" value={edit @draft} required autocomplete="off" autofocus/>
+      <footer>
+        <button type="button" on.click={on.close()}>"Cancel"</button>
+        <button class="primary">"Save"</button>
+      </footer>
+    </form>
+  </dialog.Dialog>
 }

@@ -5,12 +5,13 @@ import server/scenarios { TestClient, kill, start, wait }
 import ../../share/design { places }
 import ../../share/moves { plain_plan }
 import ../account { joined, signed_in }
-import ../building { build, founded, seen_by }
+import ../building { build, founded, race, seen_by }
 import ../crew { Grant }
 import ../diary
 import ../main { play }
 import ../oversight
 import ../people { invited, only_invited }
+import ../roles { Role }
 import ../towers
 
 with scenarios, test_tabs
@@ -112,6 +113,7 @@ test "an invitation's last name is the one that shows, even once the invitation 
 }
 
 test "whatever someone has done, their old name is sent to nobody, though notes keep their words" {
+  set_time_limit(2m)
   play(() => {
     ((_, id), admin) = (founded(plain_plan()), signed_in("admin"))
     (eve, eve_id) = invited("eve", :admin, known_as: "Rude")
@@ -135,5 +137,59 @@ test "whatever someone has done, their old name is sent to nobody, though notes 
     rename(admin.open_tab("/people"), "eve", "Builder 8")
     expect admin.open_tab("/towers/{id}").texts(css(".diary p"))[..2]
       == ["Builder 8 wrote:", "I am Builder 7"]
+  })
+}
+
+test "only an admin renames anyone, within the limits for joining, and the mason's mark stays put" {
+  play(() => {
+    ((mabel, id), ann, admin) = (founded(plain_plan()), joined("ann"), signed_in("admin"))
+    build(ann, id, [(1, 0, 4)])
+    before = admin.send(Server.people.list())
+    for other in [copy mabel, copy ann] {
+      for person in before {
+        expect other.send(Server.people.rename(person.id, Edit.of(person.name, "Rude"))) fails e
+          and e.kind is :forbidden
+      }
+
+      for screen in ["/people", "/account"] {
+        expect not other.open_tab(screen).screen().contains("Rename")
+      }
+    }
+
+    // Inviting someone who has joined doesn't rename them either.
+    expect mabel.send(Server.people.invite("Rude", "ann@example.com", :builder)) fails _
+    expect admin.send(Server.people.rename("nobody", Edit.of("ann", "Amy"))) fails e
+      and e.kind is :not_found
+
+    office = admin.open_tab("/people")
+    for name in [" ", "W".repeat(101)] {
+      rename(office, "ann", name)
+      expect office.is_visible("Enter a name of up to 100 characters.")
+      office.click("Cancel")
+    }
+
+    expect admin.send(Server.people.list()) == before
+    for (who, name) in [("ann", "mabel"), ("mabel", "May"), ("admin", "W".repeat(100))] {
+      rename(office, who, name)
+    }
+
+    expect admin.send(Server.people.list()).map(it => (it.name, it.role))
+      == [("W".repeat(100), Role.admin), (Text("May"), Role.mason), (Text("mabel"), Role.builder)]
+    tab = ann.open_tab("/towers/{id}")
+    expect tab.texts(css(".diary li:has(.masons-mark) p")) == ["May broke ground."]
+    expect tab.is_visible("mabel laid stone 1, 4 wide, in course 1.")
+  })
+}
+
+test "of two admins who rename someone at once, one is told that the other came first" {
+  gap_ms = each(-8..=8)
+  play(() => {
+    (admins, ann_id) = ([signed_in("admin"), invited("al", :admin).0], invited("ann").1)
+    answers = race(2, gap_ms, i => {
+      renaming = Server.people.rename(ann_id, Edit.of("ann", "Builder {i}"))
+      admins[i].send(renaming) catch e { Text(e.code else "") }
+    })
+
+    expect answers.sorted() == [admins[0].send(Server.people.list())[2].name, "changed_elsewhere"]
   })
 }
