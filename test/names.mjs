@@ -9,16 +9,14 @@ await startServer()
 const admin = await signedIn("admin"), mabel = await joined("mabel", "mabel")
 await admin.send("people/set_role", { id: mabel.id, role: "mason" })
 
-function found(name) {
-  const plan = { name, ground: Array(20).fill(true), height: 2, bell_left: 0, bell_weight: 20, allowance: 9 }
-  return mabel.send("towers/found", { plan })
-}
+const planFor = name => ({ name, ground: Array(20).fill(true), height: 2, bell_left: 0, bell_weight: 20, allowance: 9 })
+const found = (name, mason = mabel) => mason.send("towers/found", { plan: planFor(name) })
 
 const lay = (builder, id, course) => builder.send("building/lay", { id, place: { course, left: 0, width: 4 } })
 
-function give(id, builder, stones) {
+function give(id, builder, stones, mason = mabel) {
   const change = { was: { stones: null }, now: { stones } }
-  return mabel.send("crew/set_allowance", { id, builder_id: builder.id, change })
+  return mason.send("crew/set_allowance", { id, builder_id: builder.id, change })
 }
 
 async function check(what, steps) {
@@ -102,6 +100,69 @@ await check("ordinary names show with all their marks", async width => {
     await assertWhole(name)
   }
 })
+
+// From here on, every name and note is a letter that the page never uses. So each place that shows
+// one can be found, whatever draws it, and other texts can be tried there.
+const marker = "Ж", mason = await joined("mason", marker), builder = await joined("builder", marker)
+await admin.send("people/set_role", { id: mason.id, role: "admin" })
+const id = await found(marker, mason), { town, stone, crew, people } = screensOf(id)
+for (const course of [1, 2]) await lay(builder, id, course)
+await give(id, builder, 5, mason)
+await builder.send("diary/write", { id, note: marker })
+
+async function showPlanForm(width, typed) {
+  const id = await found("Old", mason)
+  await browser.show(mason, width, [`/towers/${id}/plan`, "form"])
+  await browser.type(".card input", typed)
+  return id
+}
+
+const places = {
+  "the town": width => browser.show(mason, width, town),
+  "a stone's card": width => browser.show(mason, width, stone),
+  "a builder's screen": width => browser.show(builder, width, [`/towers/${id}`, ".diary"]),
+  "the chalking screen": width => browser.show(mason, width, [`/towers/${id}/design`, "hgroup"]),
+  "erasing": width => browser.show(mason, width, [`/towers/${id}`, label("Erase"), "dialog[open]"]),
+  "the crew": width => browser.show(mason, width, [...crew.slice(0, 2), "td .person small"]),
+  "an allowance": width => browser.show(mason, width, [...crew.slice(0, 2), label(`Change ${marker}`), "dialog[open]"]),
+  "People": width => browser.show(mason, width, people),
+  "a plan that was overtaken": async width => {
+    const id = await showPlanForm(width, "Mine")
+    await mason.send("oversight/change_plan", { id, change: { was: planFor("Old"), now: planFor(marker) } })
+    await browser.follow("form .primary", "form [role=alert] button")
+  },
+  "a plan that can't be saved": async width => {
+    await admin.send("oversight/take_over", { id: await showPlanForm(width, marker) })
+    await browser.follow(".unsaved button")
+  },
+  "a renaming that was overtaken": async width => {
+    const rename = (was, now) => admin.send("people/rename", { id: builder.id, change: { was, now } })
+    await rename(marker, "Old")
+    await browser.show(mason, width, ["/people", label("Rename builder@"), "dialog[open]"])
+    await browser.type("dialog input", "Mine")
+    await rename("Old", marker)
+    await browser.follow("dialog .primary", "dialog [role=alert] button")
+  },
+}
+
+// Letters and digits that run either way, a bracket, each control of direction, and paragraph ends.
+const pieces = [..."\u05D0\u0627\u06611(\u200F\u202A\u202B\u202C\u202D\u202E\u2066\u2067\u2068\u2069\u2029\u0085\n"]
+const scramblers = pieces.flatMap(first => pieces.map(second => `${first}x${second}`)).concat("\u05D0")
+
+// These pile up, down and sideways.
+const heaps = [accented(16) + "\u0323\u0324\u0325".repeat(16), "\u0915" + "\u093E".repeat(99)]
+
+for (const [place, show] of Object.entries(places)) {
+  await check(`any text keeps to its own place on ${place}`, async width => {
+    await show(width)
+    assert.ok(await browser.call("markTyped", marker), "it shows none")
+    assert.equal(await browser.call("findScrambling", scramblers), undefined)
+    for (const heap of heaps) {
+      await browser.call("retype", heap)
+      assert.equal(await browser.call("countStrayInk", await browser.picture()), 0, `${heap[0]} strays`)
+    }
+  })
+}
 
 await browser.close()
 process.exit()

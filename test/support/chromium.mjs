@@ -49,7 +49,8 @@ export function startBrowser() {
     await send("Target.closeTarget", { targetId })
   }
 
-  // A screen is an address, the selectors to click there, and last, one that shows that it's drawn.
+  // A screen is an address, and the selectors to wait for there in turn. Each but the last is then
+  // clicked.
   async function show(person, width, [address, ...selectors]) {
     await closeTab()
     targetId = (await send("Target.createTarget", { url: "about:blank" })).targetId
@@ -63,11 +64,20 @@ export function startBrowser() {
     }
 
     await send("Page.navigate", { url: process.env.URL + address })
+    await follow(...selectors)
+  }
+
+  async function follow(...selectors) {
     for (const [i, selector] of selectors.entries()) {
       await eventually(selector, () => call("has", selector))
       if (i < selectors.length - 1) await call("click", selector)
     }
     await call("settle")
+  }
+
+  async function type(selector, text) {
+    await call("selectText", selector)
+    await send("Input.insertText", { text })
   }
 
   const picture = async () => (await send("Page.captureScreenshot", { optimizeForSpeed: true })).data
@@ -78,5 +88,5 @@ export function startBrowser() {
     await ended
   }
 
-  return { show, call, picture, close }
+  return { show, follow, type, call, picture, close }
 }

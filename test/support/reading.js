@@ -15,6 +15,7 @@ window.fetch = (...args) => {
 const all = selector => [...document.querySelectorAll(selector)]
 function has(selector) { return hasTakenOver && all(selector).length > 0 }
 function click(selector) { all(selector)[0].dispatchEvent(new MouseEvent("click", { bubbles: true })) }
+function selectText(selector) { all(selector)[0].focus(); all(selector)[0].select() }
 function settle() { for (const animation of document.getAnimations()) animation.cancel() }
 
 // A dialog covers the rest.
@@ -65,6 +66,21 @@ function markTyped(pattern) {
     }))
   }
   return all(".typed").length
+}
+
+function retype(text) { for (const span of all(".typed")) span.textContent = text }
+
+// Tries each text in every marked place, and says if one changes how the words around it read.
+function findScrambling(texts) {
+  const blockOf = it => (getComputedStyle(it).display.startsWith("inline") ? blockOf(it.parentElement) : it)
+  const blocks = [...new Set(all(".typed").map(span => blockOf(span.parentElement)))]
+  const reading = block => linesOf(block).flat().map(it => (it.isTyped ? "*" : it.letter)).join("").replace(/\*+/g, "*")
+  const expected = blocks.map(reading)
+  for (const text of texts) {
+    retype(text)
+    const wrong = blocks.map(reading).find((found, i) => found !== expected[i])
+    if (wrong) return `${escape(text)} gives ${wrong}`
+  }
 }
 
 // The pixels of a picture that have that color.
