@@ -15,6 +15,10 @@ None.
 - Only masons and admins see anyone's email address.
 - Only a tower's own mason ever carries its "Master mason" mark, which no name can imitate. It goes by the account that the tower has as its mason now, so a takeover moves it, on old lines too.
 
+### Names and notes
+- No person's name, tower's name or note changes how anything else on the page reads, or draws over it, whenever it was saved. Ordinary text in any script is accepted, and shows whole.
+- On People, the address stands apart from the name, so that no name can imitate it.
+
 ### The tower
 - No tower is founded, and no plan is changed, without at least one span of firm ground.
 - No stone is ever overloaded. A stone may bear less until its mortar is a day old.
@@ -58,6 +62,7 @@ None.
 - Lowering an allowance takes back no stones that are already laid.
 - An admin may rename anyone on People, themselves included, within the limits for joining. The new name shows wherever the old one did, on finished towers too. That goes by account, so namesakes keep theirs, and notes keep their words. README.md has the one exception.
 - Whoever invites someone sets their name, and sets it afresh by inviting them again before they've joined. If the invitation is deleted, a diary line that gave them stones keeps their last name.
+- A name or a note is saved as it was typed, and runs in its own direction. Marks that pile up beyond its own lines are cut off.
 - A finished tower keeps its name. Nobody can change it, not even an admin.
 - Two people may have the same name. Everyone sees the mason's mark on diary lines, in the crew and where a stone says who laid it, on finished towers too. A mason who is demoted or disabled keeps it until the tower is taken over.
 - A person may write 50 notes a day, across all towers. A finished tower's diary stays open. An erased note's line keeps its author and time, and doesn't say who erased it.

@@ -29,12 +29,17 @@
 
 /* A name or a note may be one long word. */
 h1, h2, p, .person { overflow-wrap: anywhere }
+hgroup { min-width: 0 }
+
+/* Stet draws initials and unsaved text, so those can't be a UserText. */
+.avatar, .draft dd, #notices span { overflow: clip }
+#notices span { display: inline-block; max-width: 100% }
 
 .brand { font-family: var(--font-heading) }
 .person { display: flex; align-items: center; gap: .5rem; color: inherit; text-decoration: none }
 .byline { display: flex; flex-wrap: wrap; align-items: center; gap: .15rem .5rem }
-.byline p { margin: 0 }
-.person .wide-only { max-width: 10rem; overflow: hidden; text-overflow: ellipsis; white-space: nowrap }
+.byline p { min-width: 0; margin: 0 }
+.person .wide-only { max-width: 10rem; padding-block: .3em; overflow: hidden; text-overflow: ellipsis; white-space: nowrap }
 
 /* A picture of the site, with its controls beside it, or under it on a narrow screen. */
 .worksite { display: grid; grid-template-columns: minmax(0, 1fr); gap: 1.25rem; align-items: start }

@@ -10,7 +10,7 @@ import ./crew { Grant }
 import ./diary
 import ./main { play }
 import ./oversight
-import ./people { invited }
+import ./people { invited, renaming }
 import ./towers
 
 // This fails if a user can see or change what's another's, or use what's only for masons. It finds
@@ -67,7 +67,7 @@ fn set_up_users(name: Str) -> Customer {
     (invited("mason-{name}", :mason), invited("left-{name}", :mason))
   _ = leaver.send(Server.towers.found(plain_plan()))
   use_each_route(mason, user, leaver_id)
-  _ = admin.send(Server.people.rename(leaver_id, Edit.of("left-{name}", "Left")))
+  _ = admin.send(renaming(leaver_id, "left-{name}", "Left"))
   Customer {
     people: [user],
     staff: [copy admin, copy mason],  // They may see every user's data.

@@ -29,7 +29,7 @@ pub fn add_first_admin() {
 
 pub data Person {
   key id: Text,
-  name: UserName,
+  name: Text,
   email: Text,
   role: Role,
   is_invited: Bool,
@@ -86,9 +86,11 @@ export mutation set_role(staff: Staff, edit _db: State, edit tx: Tx, id: Text, r
   members.set_role(edit tx, id, role.rank(), members.as_staff(staff), database)
 }
 
-export mutation rename(staff: Staff, edit db: State, id: Text, change: Edit<UserName>) -> UserName {
+pub data Naming { name: UserName }
+
+export mutation rename(staff: Staff, edit db: State, id: Text, change: Edit<Naming>) -> Naming {
   claim if succeeds {
-    staff.role >= Role.admin.rank() and db.names.row(id) == result
+    staff.role >= Role.admin.rank() and db.names.row(id) == result.name
   }
 
   // No namesake, tower, tally or diary line changes.
@@ -96,10 +98,10 @@ export mutation rename(staff: Staff, edit db: State, id: Text, change: Edit<User
   claim identical(db, State { ..old db, names: db.names })
 
   roles.check_at_least(staff.role, :admin)
-  saved = db.names.get(id) else fail calls.not_found("There's no such person.")
-  name = change.over(saved)
-  db.names.put(id, name)
-  name
+  name = db.names.get(id) else fail calls.not_found("There's no such person.")
+  naming = change.over(Naming { name })
+  db.names.put(id, naming.name)
+  naming
 }
 
 // For someone who has left or is banned. They're signed out and can't sign in, and their rows stay.

@@ -66,6 +66,10 @@ pub fn only_invited(name: Str, known_as: Str? = none) -> Text {
   id_of(admin, name)
 }
 
+pub fn renaming(id: Str, was: Str, now: Str) -> calls.ExportCall<Naming> {
+  Server.people.rename(id, Edit.of(Naming { name: was }, Naming { name: now }))
+}
+
 fn can_sign_in(name: Str) -> Bool {
   anonymous().post_call(Server.account.sign_in("{name}@example.com", "a-password")).status() < 300
 }

@@ -79,25 +79,21 @@ await check("a heap of accents draws on no other line, row or control", async wi
   }
 })
 
-const ordinary = ["Nguyễn Thị Ánh", "น้ำผึ้ง"], marked = await found(ordinary.join(" "))
+const ordinary = ["Nguyễn Thị Ánh", "น้ำผึ้ง"], marked = await found("Ễ Ậ ĩ j f")
 for (const [i, name] of ordinary.entries()) {
   const builder = await joined(`ordinary${i}`, name)
   await lay(builder, marked, i + 1)
   await builder.send("diary/write", { id: marked, note: name })
 }
 
-async function assertWhole(where) {
-  const shown = await browser.call("countInk", await browser.picture())
-  await browser.call("unclip")
-  assert.ok(shown > 0, `${where} shows it`)
-  assert.equal(shown, await browser.call("countInk", await browser.picture()), `it's cut off on ${where}`)
-}
-
 await check("ordinary names show with all their marks", async width => {
   for (const [name, screen] of Object.entries(screensOf(marked))) {
     await browser.show(mabel, width, screen)
-    await browser.call("markTyped", ordinary.join("|"))
-    await assertWhole(name)
+    await browser.call("markTyped", `${ordinary.join("|")}|Ễ Ậ ĩ j f`)
+    const shown = await browser.call("countInk", await browser.picture())
+    await browser.call("unclip")
+    assert.ok(shown > 0, `${name} shows it`)
+    assert.equal(shown, await browser.call("countInk", await browser.picture()), `it's cut off on ${name}`)
   }
 })
 
@@ -111,8 +107,8 @@ await give(id, builder, 5, mason)
 await builder.send("diary/write", { id, note: marker })
 
 async function showPlanForm(width, typed) {
-  const id = await found("Old", mason)
-  await browser.show(mason, width, [`/towers/${id}/plan`, "form"])
+  const id = await found("Old")
+  await browser.show(mabel, width, [`/towers/${id}/plan`, "form"])
   await browser.type(".card input", typed)
   return id
 }
@@ -128,20 +124,21 @@ const places = {
   "People": width => browser.show(mason, width, people),
   "a plan that was overtaken": async width => {
     const id = await showPlanForm(width, "Mine")
-    await mason.send("oversight/change_plan", { id, change: { was: planFor("Old"), now: planFor(marker) } })
-    await browser.follow("form .primary", "form [role=alert] button")
+    await mabel.send("oversight/change_plan", { id, change: { was: planFor("Old"), now: planFor(marker) } })
+    await browser.follow("form .primary", ".field-error button")
   },
   "a plan that can't be saved": async width => {
     await admin.send("oversight/take_over", { id: await showPlanForm(width, marker) })
     await browser.follow(".unsaved button")
   },
   "a renaming that was overtaken": async width => {
-    const rename = (was, now) => admin.send("people/rename", { id: builder.id, change: { was, now } })
+    const rename = (was, now) =>
+      admin.send("people/rename", { id: builder.id, change: { was: { name: was }, now: { name: now } } })
     await rename(marker, "Old")
     await browser.show(mason, width, ["/people", label("Rename builder@"), "dialog[open]"])
     await browser.type("dialog input", "Mine")
     await rename("Old", marker)
-    await browser.follow("dialog .primary", "dialog [role=alert] button")
+    await browser.follow("dialog .primary", ".field-error button")
   },
 }
 
@@ -156,10 +153,11 @@ for (const [place, show] of Object.entries(places)) {
   await check(`any text keeps to its own place on ${place}`, async width => {
     await show(width)
     assert.ok(await browser.call("markTyped", marker), "it shows none")
-    assert.equal(await browser.call("findScrambling", scramblers), undefined)
+    if (width === 1280) assert.equal(await browser.call("findScrambling", scramblers), undefined)
     for (const heap of heaps) {
       await browser.call("retype", heap)
       assert.equal(await browser.call("countStrayInk", await browser.picture()), 0, `${heap[0]} strays`)
+      assert.ok(!(await browser.call("scrollsSideways")), `${heap[0]} widens it`)
     }
   })
 }

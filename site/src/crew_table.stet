@@ -7,6 +7,7 @@ import ../../src/building { Worksite }
 import ../../src/crew { Grant, Worker }
 import ./layout { Field }
 import ./masons_mark { MasonsMark }
+import ./user_text { UserText }
 
 // `emails` is by id, and is empty for anyone but the tower's mason.
 pub view CrewTable(site: Worksite, workers: List<Worker>, emails: Map<Text, Text>) {
@@ -27,7 +28,7 @@ pub view CrewTable(site: Worksite, workers: List<Worker>, emails: Map<Text, Text
           <span class="person">
             <Avatar name={worker.name}/>
             <span>
-              {worker.name}
+              <UserText text={worker.name}/>
               if emails.get(worker.id) is some(email) { <small class="muted">{email}</small> }
             </span>
             if worker.is_mason { <MasonsMark/> }
@@ -72,7 +73,7 @@ view AllowanceDialog(site: Worksite, worker: Worker, email: Str?, on.close) {
         on.close()
       }
     >
-      <h2>"{worker.name}'s allowance"</h2>
+      <h2><UserText text={worker.name}/>"'s allowance"</h2>
       if email is some(address) { <p class="muted">{address}</p> }
       <Field label="Their stones a day" type="number" value={edit @draft.stones} autofocus/>
       <p class="muted">"Leave it blank to give them the plan's {site.plan.allowance}."</p>

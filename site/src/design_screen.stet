@@ -16,6 +16,7 @@ import ./design_report { DesignReport }
 import ./hand { Hand }
 import ./keys
 import ./layout { Shell }
+import ./user_text { UserText }
 
 // `begun_from` is the revision that was saved when the editing began.
 data Draft { chalk: List<Place>, begun_from: Int }
@@ -76,7 +77,7 @@ view DesignScreen(id: Text) at "/towers/{id}/design" in Shell {
     }}
   >
     <header>
-      <hgroup><h1>"Chalk a design"</h1><p>{@site.plan.name}</p></hgroup>
+      <hgroup><h1>"Chalk a design"</h1><p><UserText text={@site.plan.name}/></p></hgroup>
       <a class="button" href="/towers/{id}"><Icon name={icons.castle}/>"Back to the tower"</a>
     </header>
     if @site.raised_at is not none {

@@ -8,6 +8,7 @@ import widgets/relative_time { RelativeTime }
 import ../../src/diary { DiaryPage, Line }
 import ../../src/entry { Happening, Note }
 import ./masons_mark { MasonsMark }
+import ./user_text { UserText }
 
 pub view NoteForm(id: Text, on.post) {
   var draft = Draft<Note>.blank()
@@ -38,9 +39,11 @@ pub view NoteForm(id: Text, on.post) {
 }
 
 pub view DiaryList(id: Text, shown: DiaryPage, is_newest: Bool, on.turn: Text?) {
+  var erasing: Line? = none
+
   <ul class="list diary">
     for line in shown.lines {
-      <DiaryLine id={id} line={line} may_erase={shown.may_erase}/>
+      <DiaryLine line={line} may_erase={shown.may_erase} on.erase={@erasing = line}/>
     }
   </ul>
   <div class="row">
@@ -51,27 +54,30 @@ pub view DiaryList(id: Text, shown: DiaryPage, is_newest: Bool, on.turn: Text?) 
       <button class="link end" on.click={on.turn(shown.earlier)}>"Earlier"</button>
     }
   </div>
+  if @erasing is some(line) {
+    <EraseDialog id={id} line={line} on.close={@erasing = none}/>
+  }
 }
 
-view DiaryLine(id: Text, line: Line, may_erase: Bool) {
+view DiaryLine(line: Line, may_erase: Bool, on.erase) {
   <li>
     <Avatar name={line.author}/>
     <div>
       <div class="byline">
         <p>
-          <b>{line.author}</b>
-          if line.recipient is some(name) { " gave {name}" }
+          <b><UserText text={line.author}/></b>
+          if line.recipient is some(name) { " gave " <UserText text={name}/> }
           " {told(line.happening)}"
         </p>
         if line.is_by_mason { <MasonsMark/> }
       </div>
-      if line.happening is :wrote(note) { <p class="note">{note}</p> }
+      if line.happening is :wrote(note) { <p class="note"><UserText text={note}/></p> }
     </div>
     if may_erase and line.happening is :wrote(_) {
       <button
         class="ghost icon small"
         aria-label="Erase {line.author}'s note"
-        on.click={await erase(id, line)}
+        on.click={on.erase()}
       >
         <Icon name={icons.eraser}/>
       </button>
@@ -80,10 +86,23 @@ view DiaryLine(id: Text, line: Line, may_erase: Bool) {
   </li>
 }
 
-fn erase(id: Text, line: Line) {
-  if await dialog.confirm("Erase {line.author}'s note?", accept: "Erase", is_destructive: true) {
-    await Server.diary.erase_note(id, line.id)
-  }
+// `dialog.confirm` only takes plain text, which wouldn't keep the name to its own place.
+view EraseDialog(id: Text, line: Line, on.close) {
+  <dialog.AlertDialog class="confirm" aria-labelledby="erase-title" on.close={on.close()}>
+    <h2 id="erase-title">"Erase " <UserText text={line.author}/>"'s note?"</h2>
+    <div class="confirm-buttons">
+      <button autofocus on.click={on.close()}>"Cancel"</button>
+      <button
+        class="danger"
+        on.click={
+          on.close()
+          await Server.diary.erase_note(id, line.id)
+        }
+      >
+        "Erase"
+      </button>
+    </div>
+  </dialog.AlertDialog>
 }
 
 // The rest of a sentence that begins with who did it, and whom they gave any allowance.

@@ -1,21 +1,29 @@
 // The masons' list of accounts. For anyone else the query is refused, and they get the error page.
 import editing { Draft }
+import icons { Icon }
 import widgets/dialog
 import ../../src/account
-import ../../src/people { Person }
+import ../../src/people { Naming, Person }
 import ../../src/roles { Role }
 import ./layout { Field, Shell }
+import ./user_text { NameNotices, UserText }
 
 view PeopleScreen() at "/people" in Shell {
   live everyone = await Server.people.list()
   live is_admin = await Server.account.is_admin()
+  var renaming_id: Text? = none
 
   <title>"People"</title>
   <main class="flow narrow">
     <h1>"People"</h1>
     <ul class="list">
-      for person in @everyone { <PersonRow person={person} is_admin={@is_admin}/> }
+      for person in @everyone {
+        <PersonRow person={person} is_admin={@is_admin} on.rename={@renaming_id = person.id}/>
+      }
     </ul>
+    if @is_admin and @everyone.first_where(it => @renaming_id == it.id) is some(person) {
+      <RenameDialog key={person.id} person={person} on.close={@renaming_id = none}/>
+    }
     <h2>"Invite someone"</h2>
     <form
       class="card"
@@ -42,12 +50,11 @@ view PeopleScreen() at "/people" in Shell {
   </main>
 }
 
-view PersonRow(person: Person, is_admin: Bool) {
-  var is_renaming = false
-
+view PersonRow(person: Person, is_admin: Bool, on.rename) {
   <li tabindex="-1">
     <div>
-      "{person.name} ({person.email})"
+      <div><UserText text={person.name}/></div>
+      <div class="badge address"><Icon name={icons.mail}/>{person.email}</div>
       <small>
         {person.role.name}
         if person.is_invited { ", invited" }
@@ -55,8 +62,7 @@ view PersonRow(person: Person, is_admin: Bool) {
       </small>
     </div>
     if is_admin {
-      <button aria-label="Rename {person.email}" on.click={@is_renaming = true}>"Rename"</button>
-      if @is_renaming { <RenameDialog person={person} on.close={@is_renaming = false}/> }
+      <button aria-label="Rename {person.email}" on.click={on.rename()}>"Rename"</button>
     }
     // All that's left to do to someone who is disabled is for admins.
     if person.may_change and (is_admin or not person.is_disabled) {
@@ -88,7 +94,7 @@ view PersonRow(person: Person, is_admin: Bool) {
 }
 
 view RenameDialog(person: Person, on.close) {
-  var draft = Draft.of(person.name)
+  var draft = Draft.of(Naming { name: person.name })
 
   <dialog.Dialog aria-label="Rename" on.close={on.close()}>
     <form
@@ -100,7 +106,16 @@ view RenameDialog(person: Person, on.close) {
       }
     >
       <h2>"Rename {person.email}"</h2>
-      <Field label="Their new name" value={edit @draft} required autocomplete="off" autofocus/>
+      <div>
+        <Field
+          label="Their new name"
+          value={edit @draft.name}
+          required
+          autocomplete="off"
+          autofocus
+        />
+        <NameNotices/>
+      </div>
       <footer>
         <button type="button" on.click={on.close()}>"Cancel"</button>
         <button class="primary">"Save"</button>

@@ -10,6 +10,7 @@ import ../../src/towers
 import ./landscape { Landscape }
 import ./layout { Field, Shell }
 import ./masonry { Belfry, Block }
+import ./user_text { NameNotices }
 
 table Terrain | label: Str   | picture: Str {
   meadow      | "Meadow"     | "####################"
@@ -126,7 +127,10 @@ view PlanFields(edit draft: Draft<Plan>, built: [Stone], children: view()) {
       <GroundFields draft={edit @draft}/>
     </div>
     <div class="card stack">
-      <Field label="Name" value={edit @draft.name} required autocomplete="off"/>
+      <div>
+        <Field label="Name" value={edit @draft.name} required autocomplete="off"/>
+        <NameNotices/>
+      </div>
       <Field label="Height to reach, in courses" type="number" value={edit @draft.height} required/>
       <Field
         label="Stones a day for each builder"

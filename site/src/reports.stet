@@ -9,6 +9,7 @@ import ../../share/survey { Survey }
 import ../../src/building { Worksite }
 import ../../src/oversight
 import ./masonry { strain_at }
+import ./user_text { UserText }
 
 // The picture's loads count a stone that's being previewed, and these reports don't. The line is
 // always there, so that the page doesn't jump as the pointer crosses the picture.
@@ -127,6 +128,6 @@ view Raising(site: Worksite) {
       "Raise the bell"
     </button>
   } else {
-    <p>"The tower is ready for {site.mason} to raise it."</p>
+    <p>"The tower is ready for " <UserText text={site.mason}/> " to raise it."</p>
   }
 }

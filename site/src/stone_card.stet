@@ -9,6 +9,7 @@ import ../../share/survey { Reading }
 import ../../src/building { Worksite }
 import ../../src/oversight
 import ./masons_mark { MasonsMark }
+import ./user_text { UserText }
 
 pub view StoneCard(site: Worksite, reading: Reading, on.close) {
   live stone = reading.stone
@@ -24,7 +25,9 @@ pub view StoneCard(site: Worksite, reading: Reading, on.close) {
     mark = site.marks.first_where(it => it.number == @stone.number) else return
     <div class="byline">
       <p class="muted">
-        "Laid by {if mark.is_mine { "you" } else { mark.builder }}, "
+        "Laid by "
+        if mark.is_mine { "you" } else { <UserText text={mark.builder}/> }
+        ", "
         <RelativeTime at={mark.laid_at} is_past={true}/>
       </p>
       if mark.is_by_mason { <MasonsMark/> }

@@ -19,6 +19,7 @@ import ./ledger { Ledger }
 import ./ready_card { ReadyCard }
 import ./reports { BellReport, Figures, MostBurdened }
 import ./stone_card { StoneCard }
+import ./user_text { UserText }
 
 view TowerScreen(id: Text) at "/towers/{id}" in Shell {
   live site = await Server.building.worksite(id)
@@ -55,7 +56,10 @@ view TowerScreen(id: Text) at "/towers/{id}" in Shell {
     }
   >
     <header>
-      <hgroup><h1>{@site.plan.name}</h1><p>"Master mason: {@site.mason}"</p></hgroup>
+      <hgroup>
+        <h1><UserText text={@site.plan.name}/></h1>
+        <p>"Master mason: " <UserText text={@site.mason}/></p>
+      </hgroup>
       if @site.may_oversee {
         <a class="button" href="/towers/{id}/plan">
           <Icon name={icons.drafting_compass}/>"Change the plan"

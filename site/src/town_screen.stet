@@ -5,6 +5,7 @@ import ../../src/towers { ListedTower }
 import ./landscape { Landscape }
 import ./layout { Shell }
 import ./masonry { Belfry, Block }
+import ./user_text { UserText }
 
 view TownScreen() at "/" in Shell {
   live town = await Server.towers.list()
@@ -39,12 +40,12 @@ view TowerCard(tower: ListedTower) {
       </Landscape>
       if tower.is_raised { <span class="badge success">"The bell is raised"</span> }
       <div class="stack">
-        <h2>{tower.plan.name}</h2>
+        <h2><UserText text={tower.plan.name}/></h2>
         <progress aria-label="Height" max={tower.plan.height} value={@top}></progress>
         <p>
           "{@top} of {tower.plan.height} courses · {tower.stones.size.with_noun("stone", "stones")}"
         </p>
-        <small class="muted">"Master mason: {tower.mason}"</small>
+        <small class="muted">"Master mason: " <UserText text={tower.mason}/></small>
       </div>
     </a>
   </li>

@@ -1,12 +1,13 @@
 // Names and notes may be one long word, and everyone else's page has to show them.
 import test_tabs { BrowserTab, css }
-import server/scenarios
+import server/scenarios { wait }
 import ../../share/moves { plain_plan }
 import ../../share/plan { Plan }
+import ../account { signed_in }
 import ../building { build, founded }
 import ../diary
 import ../main { play }
-import ../people { invited }
+import ../people { invited, renaming }
 import ../towers
 
 with scenarios, test_tabs
@@ -33,7 +34,7 @@ test "each screen fits its window, with every name, address and note one long wo
   play(() => {
     name = "W".repeat(100)
     mason = invited("m".repeat(60), :mason, known_as: name).0
-    builder = invited("b".repeat(60), known_as: "M".repeat(100)).0
+    (builder, builder_id) = invited("b".repeat(60), known_as: "M".repeat(100))
     id = mason.send(Server.towers.found(Plan { ..plain_plan(height: 2), name: "W".repeat(60) }))
     build(builder, id, [(1, 0, 4), (2, 0, 4)])
     mason.send(Server.diary.write(id, "W".repeat(300)))
@@ -53,5 +54,15 @@ test "each screen fits its window, with every name, address and note one long wo
       tab.click(control)
       expect fits(tab)
     }
+
+    office = signed_in("admin").open_tab("/people")
+    office.resize(width, 800)
+    expect fits(office)
+    office.click("Rename {"b".repeat(60)}@example.com")
+    office.type("Their new name", "Bo")
+    _ = signed_in("admin").send(renaming(builder_id, "M".repeat(100), name))
+    wait(3s)
+    office.click("Save")
+    expect fits(office) and not office.overflows_horizontally(css(".field-error"))
   })
 }

@@ -10,7 +10,7 @@ import ../crew { Grant }
 import ../diary
 import ../main { play }
 import ../oversight
-import ../people { invited, only_invited }
+import ../people { invited, only_invited, renaming }
 import ../roles { Role }
 import ../towers
 
@@ -147,8 +147,7 @@ test "only an admin renames anyone, within the limits for joining, and the mason
     before = admin.send(Server.people.list())
     for other in [copy mabel, copy ann] {
       for person in before {
-        expect other.send(Server.people.rename(person.id, Edit.of(person.name, "Rude"))) fails e
-          and e.kind is :forbidden
+        expect other.send(renaming(person.id, person.name, "Rude")) fails e and e.kind is :forbidden
       }
 
       for screen in ["/people", "/account"] {
@@ -158,8 +157,7 @@ test "only an admin renames anyone, within the limits for joining, and the mason
 
     // Inviting someone who has joined doesn't rename them either.
     expect mabel.send(Server.people.invite("Rude", "ann@example.com", :builder)) fails _
-    expect admin.send(Server.people.rename("nobody", Edit.of("ann", "Amy"))) fails e
-      and e.kind is :not_found
+    expect admin.send(renaming("nobody", "ann", "Amy")) fails e and e.kind is :not_found
 
     office = admin.open_tab("/people")
     for name in [" ", "W".repeat(101)] {
@@ -186,10 +184,29 @@ test "of two admins who rename someone at once, one is told that the other came 
   play(() => {
     (admins, ann_id) = ([signed_in("admin"), invited("al", :admin).0], invited("ann").1)
     answers = race(2, gap_ms, i => {
-      renaming = Server.people.rename(ann_id, Edit.of("ann", "Builder {i}"))
-      admins[i].send(renaming) catch e { Text(e.code else "") }
+      (admins[i].send(renaming(ann_id, "ann", "Builder {i}")).name) catch e { Text(e.code else "") }
     })
 
     expect answers.sorted() == [admins[0].send(Server.people.list())[2].name, "changed_elsewhere"]
+  })
+}
+
+test "an admin who is overtaken is shown the other's name, and chooses between them" {
+  theirs = each("Bo", "“B” o”", "W".repeat(100))
+  keeps_own = each(false, true)
+  play(() => {
+    (admin, ann_id) = (signed_in("admin"), invited("ann").1)
+    office = admin.open_tab("/people")
+    office.click("Rename ann@example.com")
+    office.type("Their new name", "Amy")
+    _ = admin.send(renaming(ann_id, "ann", theirs))
+    wait(3s)
+    office.click("Save")
+    expect office.texts(css("dialog bdi")) == [theirs]
+
+    office.click(if keeps_own { "Keep mine" } else { "Use theirs" })
+    wait(3s)
+    office.click("Save")
+    expect admin.send(Server.people.list())[1].name == (if keeps_own { "Amy" } else { theirs })
   })
 }

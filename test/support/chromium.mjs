@@ -43,6 +43,9 @@ export function startBrowser() {
     return result.value
   }
 
+  const resize = (width, height) =>
+    send("Emulation.setDeviceMetricsOverride", { width, height, deviceScaleFactor: 1, mobile: false })
+
   async function closeTab() {
     if (!sessionId) return
     sessionId = undefined
@@ -58,7 +61,7 @@ export function startBrowser() {
     await send("Page.enable")
     await send("Page.addScriptToEvaluateOnNewDocument", { source: reading })
     await send("Emulation.setEmulatedMedia", { features: [{ name: "prefers-reduced-motion", value: "reduce" }] })
-    await send("Emulation.setDeviceMetricsOverride", { width, height: 2400, deviceScaleFactor: 1, mobile: false })
+    await resize(width, 800)
     for (const [name, value] of person.cookies.map(it => it.split("="))) {
       await send("Network.setCookie", { name, value, url: process.env.URL })
     }
@@ -80,7 +83,10 @@ export function startBrowser() {
     await send("Input.insertText", { text })
   }
 
-  const picture = async () => (await send("Page.captureScreenshot", { optimizeForSpeed: true })).data
+  async function picture() {
+    await resize(...(await call("wholeSize")))
+    return (await send("Page.captureScreenshot", { optimizeForSpeed: true })).data
+  }
 
   async function close() {
     await closeTab()

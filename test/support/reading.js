@@ -16,6 +16,7 @@ const all = selector => [...document.querySelectorAll(selector)]
 function has(selector) { return hasTakenOver && all(selector).length > 0 }
 function click(selector) { all(selector)[0].dispatchEvent(new MouseEvent("click", { bubbles: true })) }
 function selectText(selector) { all(selector)[0].focus(); all(selector)[0].select() }
+function wholeSize() { return [innerWidth, document.documentElement.scrollHeight] }
 function settle() { for (const animation of document.getAnimations()) animation.cancel() }
 
 // A dialog covers the rest.
@@ -85,7 +86,8 @@ function findScrambling(texts) {
 
 // The pixels of a picture that have that color.
 async function inkIn(picture) {
-  const image = await createImageBitmap(new Blob([Uint8Array.from(atob(picture), it => it.charCodeAt(0))]))
+  const decoded = atob(picture), bytes = new Uint8Array(decoded.length).map((_, i) => decoded.charCodeAt(i))
+  const image = await createImageBitmap(new Blob([bytes]))
   const canvas = new OffscreenCanvas(image.width, image.height).getContext("2d", { willReadFrequently: true })
   canvas.drawImage(image, 0, 0)
   const { data } = canvas.getImageData(0, 0, image.width, image.height), ink = []
@@ -99,16 +101,20 @@ async function inkIn(picture) {
 
 async function countInk(picture) { return (await inkIn(picture)).length }
 
-// How many of them are off their own line, or on another letter or a control.
+// How many of them are off their own line or circle, or on another letter or a control.
 async function countStrayInk(picture) {
   const isIn = ({ x, y }, box, slack) =>
     box.left - slack < x && x < box.right + slack && box.top - slack < y && y < box.bottom + slack
-  const own = all(".typed").flatMap(span => [...span.getClientRects()])
+  const own = all(".typed").flatMap(span => [...(span.closest(".avatar") ?? span).getClientRects()])
   const controls = [...front().querySelectorAll("button, input, progress")].filter(it => !it.querySelector(".typed"))
   const others = lettersIn(front()).filter(it => !it.isTyped).map(it => it.box)
     .concat(controls.map(it => it.getBoundingClientRect()))
   const isStray = dot => !own.some(box => isIn(dot, box, box.height / 2)) || others.some(box => isIn(dot, box, -2))
   return (await inkIn(picture)).filter(isStray).length
+}
+
+function scrollsSideways() {
+  return all("html, dialog, .card, :has(> table)").some(it => it.scrollWidth > it.clientWidth)
 }
 
 // Stops anything from cutting off what was typed, to see what that had hidden.
