@@ -4,7 +4,7 @@ A cooperative building game. Townspeople each lay a few stones a day on a tower 
 
     ADMIN_EMAIL=you@example.com ADMIN_PASSWORD=… stet run --watch
 
-Open http://127.0.0.1:8081, sign in as that admin, and found a tower, or make someone a mason under People. Anyone can join as a builder with a mailed code, which `stet run` prints. Admins can demote or disable each other. This needs Node 22.15 or later.
+Open http://127.0.0.1:8081, sign in as that admin, and found a tower, or make someone a mason under People. Anyone can join as a builder with a mailed code, which `stet run` prints. Admins can demote or disable each other, and only they can rename someone who has joined or enable an account. This needs Node 22.15 or later.
 
 To check it, run `stet prove --thorough` and `stet test --thorough --scripts`.
 
@@ -23,6 +23,11 @@ A design is up to 60 stones in chalk, and its verdict counts every standing ston
 No verdict is saved. The page works it out from what's standing, and so does the server for each stone that's laid. That's in share/design.stet, each chalked stone's state is in share/progress.stet, and share/finishing.stet proves that following them works. With 60 stones chalked on a tower of 160, a verdict took 2 ms on the server, and all the states took 90 ms in Chromium.
 
 A press of the button for Ready stones sends the places that it counted, and src/press.stet judges each in its turn, all in one change. On that same tower, judging a press of 20 stones took 70 ms.
+
+## How names are shown
+Only an account's id is saved with a stone or a diary line, and its name is looked up when that's shown, so a new name shows everywhere. That has **one limit: a "gave NAME 5 stones a day" line that was saved before admins could rename anyone keeps the old name,** since it doesn't say whose account that was.
+
+A name or a note is saved as it was typed. site/src/user_text.stet draws each in a box that has its own direction, and cuts off marks that pile up outside it. A notice that quotes your own unsaved typing back to you is boxed as a whole, so that text can still disturb the notice's own words.
 
 ## What's proved
 Of any stones on any ground, with or without the bell:
@@ -46,6 +51,7 @@ Of every change that anyone can ask for, and also checked as it's saved:
 - Nobody lays more than their allowance on a tower in a UTC day. No stone or bell is backdated, and no stone is moved or put in another's name.
 - A tower's stones have distinct numbers, and a number is never used again.
 - Only a mason founds a tower. Only its own mason, while still a mason, removes a stone, changes its plan, design or allowances, or raises its bell, and only an admin takes it over.
+- No tower is founded, and no plan changed, without a firm span. One is enough for a mason to found a tower.
 - A saved design has at most 60 stones, and none overlap.
 - No tower is deleted, and a finished one never changes. No diary entry is put in another's name or rewritten, except that the tower's mason or an admin may erase a note.
 
@@ -65,6 +71,10 @@ Of saving a design:
 Of erasing, on any tower:
 - A note is erased just when its tower's mason, while still a mason, or an admin asks. Its line keeps its author and time, and nothing outside the diary changes.
 
+Of accounts:
+- Only an admin enables an account, or deletes the invitation of someone who's disabled. That inviting or joining again doesn't get round a ban is only tested.
+- Rename only works for an admin. It changes that one account's name, and no other name, tower, allowance or diary entry. That an admin isn't refused, that roles and bans stay as they were, and that the new name shows everywhere are only tested.
+
 Of what the server sends:
 - A diary line, a row of the crew or a stone is flagged as the mason's just when its account is that tower's mason now. That the page draws the mark from that flag is only tested.
 
@@ -76,7 +86,7 @@ Of what the server sends:
 - They cover this release's changes. Towers that another release saved have their numbers checked at the start, but not their loads until they're changed. If a release divides loads differently or lowers a limit, such a tower may refuse every change, even a removal.
 
 ## What's only checked at run time
-- That only a mason sets someone else's name.
+- That only a mason sets someone else's name, and that no call but an admin's renames someone who has joined.
 
 ## What's only tested
 - How a load is divided among its supports, which is checked against sums done by hand, and that each share presses within its own span. The claims would allow any division that keeps the total and its center, and favors neither side. Random towers are also checked to be centered over what holds them at every course.
@@ -87,15 +97,17 @@ Of what the server sends:
 - That chalk never stops a change of plan or the bell.
 - Who can see what, email addresses included, and accounts, lost replies and restarts.
 - Simultaneous moves. Four races are each run over 200 times, with different timings. Every two of nine changes to a tower are also raced, about a dozen times a pair, and have to end as if one had come first. Presses are raced against each other, three at a time.
+- That names and notes keep to their own place. test/names.mjs asks Chromium where letters and pixels are drawn, on each screen and dialog that shows one, at widths of 360 and 1280. It uses whatever fonts the machine has, and is skipped without Chromium. No other browser is tested.
 - Everything that the page shows, that it asks about the right stones, and that it keeps an unsaved note, plan or design.
 
 ## Stet's parts
-The page uses the starter's look, data_table, dialog, drafts, toasts, tabs, shortcuts, relative_time, avatar and icons. It leaves out:
+The page uses the starter's look, data_table, dialog, drafts, notices, toasts, tabs, shortcuts, relative_time, avatar and icons. It leaves out:
 - zoomable, since the whole site always fits, and its arrow keys and double click would clash with placing a stone.
 - tooltips, since hovering already previews a stone, and a stone's details have to work by touch.
 - drafts, for a design, though notes and plans use it. Its form follows the saved value and merges it in, where a design's save has to be refused if that has changed. The draft is kept in a storage slot instead.
 - data_table, for the chalked stones, which are a list of buttons in a narrow card, and have no columns.
 - undo, since a stone that's rubbed out stays in hand, and one press chalks it again.
+- dialog's ready-made question, for erasing a note, since it takes only plain text and this one has a name in it.
 - toasts, for what a press did, since its list of reasons has to stay until it's been read.
 - panes, since the picture has a fixed shape and the cards beside it gain nothing from more room.
 
