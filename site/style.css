@@ -32,7 +32,8 @@ h1, h2, p, .person { overflow-wrap: anywhere }
 hgroup { min-width: 0 }
 
 /* Stet draws initials and unsaved text, so those can't be a UserText. */
-.avatar, .draft dd, #notices span { overflow: clip }
+.avatar, .draft dd, #notices p, #notices span { overflow: clip }
+.draft dd, #notices span { padding: .15em .07em .05em }
 #notices span { display: inline-block; max-width: 100% }
 
 .brand { font-family: var(--font-heading) }

@@ -43,6 +43,7 @@ const screensOf = id => ({
 const sarah = await joined("sarah", "\u05E9\u05E8\u05D4"), eve = await joined("eve", "Eve\u202E")
 const stAnnes = await found("St. Anne's")
 await lay(sarah, stAnnes, 1)
+browser.setClock(Date.now() + 5 * 60_000)
 await give(stAnnes, sarah, 5)
 await give(stAnnes, eve, 20)
 
@@ -79,7 +80,8 @@ await check("a heap of accents draws on no other line, row or control", async wi
   }
 })
 
-const ordinary = ["Nguyễn Thị Ánh", "น้ำผึ้ง"], marked = await found("Ễ Ậ ĩ j f")
+// The tower's name has the letters that reach furthest up, down and sideways.
+const ordinary = ["Nguyễn Thị Ánh", "น้ำผึ้ง"], reaching = "j Ễ Ậ ĩ f", marked = await found(reaching)
 for (const [i, name] of ordinary.entries()) {
   const builder = await joined(`ordinary${i}`, name)
   await lay(builder, marked, i + 1)
@@ -89,7 +91,7 @@ for (const [i, name] of ordinary.entries()) {
 await check("ordinary names show with all their marks", async width => {
   for (const [name, screen] of Object.entries(screensOf(marked))) {
     await browser.show(mabel, width, screen)
-    await browser.call("markTyped", `${ordinary.join("|")}|Ễ Ậ ĩ j f`)
+    await browser.call("markTyped", [...ordinary, reaching].join("|"))
     const shown = await browser.call("countInk", await browser.picture())
     await browser.call("unclip")
     assert.ok(shown > 0, `${name} shows it`)

@@ -54,7 +54,9 @@ pub view DiaryList(id: Text, shown: DiaryPage, is_newest: Bool, on.turn: Text?) 
       <button class="link end" on.click={on.turn(shown.earlier)}>"Earlier"</button>
     }
   </div>
-  if @erasing is some(line) {
+  if @erasing is some(picked) {
+    // Its author may have been renamed since, or newer lines may have pushed it off this page.
+    line = shown.lines.first_where(it => it.id == picked.id) else picked
     <EraseDialog id={id} line={line} on.close={@erasing = none}/>
   }
 }

@@ -134,9 +134,13 @@ test "whatever someone has done, their old name is sent to nobody, though notes 
     expect is_sent(admin, id, "Builder 7")
 
     eve.send(Server.diary.write(id, "I am Builder 7"))
-    rename(admin.open_tab("/people"), "eve", "Builder 8")
-    expect admin.open_tab("/towers/{id}").texts(css(".diary p"))[..2]
-      == ["Builder 8 wrote:", "I am Builder 7"]
+    tab = admin.open_tab("/towers/{id}")
+    tab.click(css(".diary li:first-child button"))
+    _ = admin.send(renaming(eve_id, "Builder 7", "Builder 8"))
+    wait(3s)
+    expect tab.is_visible("Erase Builder 8's note?")
+    tab.click("Cancel")
+    expect tab.texts(css(".diary p"))[..2] == ["Builder 8 wrote:", "I am Builder 7"]
   })
 }
 

@@ -21,7 +21,7 @@ export function startBrowser() {
   process.on("exit", () => browser.kill())
 
   const waiting = new Map()
-  let unread = "", lastId = 0, targetId, sessionId
+  let unread = "", lastId = 0, opensAt = Date.now(), targetId, sessionId
   browser.stdio[4].setEncoding("utf8").on("data", text => {
     const messages = (unread + text).split("\0")
     unread = messages.pop()
@@ -59,7 +59,7 @@ export function startBrowser() {
     targetId = (await send("Target.createTarget", { url: "about:blank" })).targetId
     sessionId = (await send("Target.attachToTarget", { targetId, flatten: true })).sessionId
     await send("Page.enable")
-    await send("Page.addScriptToEvaluateOnNewDocument", { source: reading })
+    await send("Page.addScriptToEvaluateOnNewDocument", { source: `const opensAt = ${opensAt}\n${reading}` })
     await send("Emulation.setEmulatedMedia", { features: [{ name: "prefers-reduced-motion", value: "reduce" }] })
     await resize(width, 800)
     for (const [name, value] of person.cookies.map(it => it.split("="))) {
@@ -94,5 +94,5 @@ export function startBrowser() {
     await ended
   }
 
-  return { show, follow, type, call, picture, close }
+  return { setClock: time => (opensAt = time), show, follow, type, call, picture, close }
 }

@@ -1,8 +1,7 @@
 // This runs in the page, and says where its letters are really drawn, which a scene can't see.
 
-// The page is looked at five minutes after whatever the script has just done.
-const realNow = Date.now
-Date.now = () => realNow() + 5 * 60_000
+// Each screen opens at the time that the script has set, however slow the machine is.
+Date.now = () => opensAt + Math.floor(performance.now())
 
 // The server draws the first screen, and the page's script has taken over once it makes a call.
 let hasTakenOver = false
