@@ -97,7 +97,7 @@ Of what the server sends:
 - That chalk never stops a change of plan or the bell.
 - Who can see what, email addresses included, and accounts, lost replies and restarts.
 - Simultaneous moves. Four races are each run over 200 times, with different timings. Every two of nine changes to a tower are also raced, about a dozen times a pair, and have to end as if one had come first. Presses are raced against each other, three at a time.
-- That names and notes keep to their own place. test/names.mjs asks Chromium where letters and pixels are drawn, on each screen and dialog that shows one, at widths of 360 and 1280. It uses whatever fonts the machine has, and is skipped without Chromium. No other browser is tested.
+- That names and notes keep to their own place. test/names.mjs and test/any_text.mjs ask Chromium where letters and pixels are drawn, on each screen and dialog that shows one, at widths of 360 and 1280. They use whatever fonts the machine has, and are skipped without Chromium. No other browser is tested.
 - Everything that the page shows, that it asks about the right stones, and that it keeps an unsaved note, plan or design.
 
 ## Stet's parts
