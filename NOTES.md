@@ -1,8 +1,5 @@
 # Notes
 
-## Open questions
-- If an invitation is deleted after its owner was given stones, should that diary line still name them? For now it keeps their last name, as it always has. But they're no longer on People, so an admin can't change it.
-
 ## Rules that must always hold
 ### Who may see and do what
 - A visitor who hasn't signed in sees no tower, and changes none.
@@ -62,6 +59,7 @@
 - Lowering an allowance takes back no stones that are already laid.
 - An admin may rename anyone on People, themselves included, within the limits for joining. The new name shows wherever the old one did, on finished towers too. That goes by account, so namesakes keep theirs, and notes keep their words. README.md has the one exception.
 - Whoever invites someone sets their name, and sets it afresh by inviting them again before they've joined.
+- A deleted invitation's diary lines keep its last name, which nobody can change.
 - A name or a note is saved as it was typed, and runs in its own direction. Marks that pile up beyond its own lines are cut off.
 - A finished tower keeps its name. Nobody can change it, not even an admin.
 - Two people may have the same name. Everyone sees the mason's mark on diary lines, in the crew and where a stone says who laid it, on finished towers too. A mason who is demoted or disabled keeps it until the tower is taken over.
