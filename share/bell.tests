@@ -1,5 +1,4 @@
-import ./moves { plain_plan }
-import ./survey { drawn }
+import ./samples { drawn, plain_plan }
 
 fn trial(rows: [Str]) -> Trial { try_on(plain_plan(), drawn(rows)) }
 

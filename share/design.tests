@@ -1,41 +1,7 @@
-import ./moves { plain_plan }
+import ./models { Near, Site, modeled, site_from }
 import ./plan { BellWeight }
-import ./stones { Width, ground_like }
-import ./survey { Near, dropped }
-
-// Reads places as the ticket writes them, as in "1: 5-9, 2: 12". Spans are counted from 1.
-pub fn places(written: Str) -> List<Place> {
-  written.split(',').list().filter(part => not part.is_blank()).map(place_at)
-}
-
-pub fn place_at(written: Str) -> Place {
-  numbers = written.replace(":", "-").split('-').list().filter_map(it => it.trim().to_int())
-  (first, last) = (numbers[1], numbers[numbers.size - 1])
-  Place { course: numbers[0], left: first - 1, width: last - first + 1 }
-}
-
-// Firm ground, with the bell on spans 9 to 12.
-pub fn meadow(height: Int, bell_weight: Int) -> Plan {
-  Plan { ..plain_plan(height: height), bell_left: 8, bell_weight }
-}
-
-pub fn millstream() -> Plan {
-  Plan { ..meadow(10, 120), ground: ground_like("########~~~~") }
-}
-
-pub fn arch() -> List<Place> {
-  places("1: 5-9, 1: 12-16, 2: 5-8, 2: 9-12, 2: 13-16")
-    + List.filled_by(8, i => Place { course: i + 3, left: 8, width: 4 })
-}
-
-// Stones of one span, which fill each course in turn.
-pub fn pebbles(count: Size) -> List<Place> {
-  List.filled_by(count, i => Place { course: i / 20 + 1, left: i % 20, width: 1 })
-}
-
-pub fn arch_without(written: Str) -> List<Place> {
-  arch().filter(it => not places(written).has(it))
-}
+import ./samples { arch, arch_without, meadow, millstream, place_at, places }
+import ./stones { Width }
 
 test "the arch is sound, however much of it is built and however it's listed" {
   built = arch()[..each(0..=13)]
@@ -82,77 +48,6 @@ test "the rehearsal passes over a stone that has to wait for its counterweight" 
   expect objection_once_cured(meadow(3, 20), places("1: 9-11, 2: 7-11"), place_at("3: 6-8"))
     is some(:unsound(_))
   expect verdict_on(meadow(3, 20), [], places("1: 9-11, 2: 7-11, 3: 6-8, 3: 9-12")) == :sound
-}
-
-// ## A slow model, from the ticket's words
-
-fn as_stones(cured_places: [Place], fresh_places: [Place] = []) -> List<Stone> {
-  cured_places.map(place => Stone { number: 1, place, is_fresh: false })
-    + fresh_places.map(place => Stone { number: 2, place, is_fresh: true })
-}
-
-fn stands_once_cured(plan: Plan, standing: [Place], place: Place) -> Bool {
-  moves.objection_to(plan, as_stones(standing, [place])) is none
-}
-
-// The verdict's name, and the chalk that's blocked or left over.
-pub fn modeled(plan: Plan, standing: [Place], chalk: [Place]) -> (Str, List<Place>) {
-  lowest_first = chalk.sorted_by(it => 100 * it.course + it.left)
-  blocked = lowest_first.filter(it => {
-    it.course > plan.height or standing.any(other => other != it and other.overlaps(it))
-  })
-
-  if not blocked.is_empty() { return ("blocked", blocked) }
-
-  whole = as_stones(chalk + standing.filter(it => not chalk.has(it)))
-  if bell.top_course(whole) < plan.height or bell.try_on(plan, whole) is :no_seat(_) {
-    return ("no seat", [])
-  }
-
-  if not bell.can_be_raised(plan, whole) { return ("gives way", []) }
-
-  var built: List<Place> = standing
-  loop {
-    rest = lowest_first.filter(it => not built.has(it))
-    if rest.is_empty() { return ("sound", []) }
-    next = rest.first_where(it => stands_once_cured(plan, built, it)) else return ("no order", rest)
-    built.push(next)
-  }
-}
-
-pub data Site { plan: Plan, standing: List<Place>, chalk: List<Place> }
-
-// Most heaps have no seat for a bell. So this keeps just the drops that the heap could bear with
-// its seat and bell on top, once it can bear those at all. Some stones are then laid, if they can
-// be.
-pub fn site_from(drops: [(Near, Width, Bool)], bell_left: Near, bell_weight: BellWeight) -> Site {
-  var heap = List<Place>(), plan = plain_plan(), chalk = List<Place>()
-  for (left, width, _) in drops {
-    place = dropped(as_stones(heap), left, width) else continue
-    if place.course > 6 { continue }
-    heap.push(place)
-    topped = Plan { ..plan, height: bell.top_course(as_stones(heap)) + 1, bell_left, bell_weight }
-    whole = heap + [bell.seat(topped)]
-    if chalk.is_empty() or bell.can_be_raised(topped, as_stones(whole)) {
-      (plan, chalk) = (topped, whole)
-    } else if survey.Survey(plan.ground, as_stones(heap)).fault() is not none {
-      _ = heap.pop()
-    }
-  }
-
-  var standing = List<Place>()
-  for i, (left, width, is_laid) in drops[..6] {
-    if not is_laid { continue }
-    place = if i == 0 {
-      Place { course: 1, left: left + 6, width }
-    } else {
-      chalk.get(i) else continue
-    }
-
-    if stands_once_cured(plan, standing, place) { standing.push(place) }
-  }
-
-  Site { plan, standing, chalk }
 }
 
 test "a verdict agrees with the slow model" (

@@ -1,8 +1,10 @@
 import ./bell
-import ./moves { objection_to, plain_plan }
+import ./models { Near, dropped }
+import ./moves { objection_to }
 import ./plan { BellWeight, Plan }
+import ./samples { plain_plan }
 import ./stones { Place, Stone, Width, ground_like }
-import ./survey { Near, Survey, Trouble, dropped }
+import ./survey { Survey, Trouble }
 
 fn flipped(load: Load) -> Load { Load { ..load, moment: 40 * load.weight - load.moment } }
 fn flipped_row(row: [Load]) -> List<Load> { row.reversed().map(flipped) }

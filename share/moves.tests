@@ -1,10 +1,4 @@
-import ./survey { drawn }
-
-// A plan on firm ground, with a bell of 80 cwt over the first four spans.
-pub fn plain_plan(height: Int = 6, allowance: Int = 20) -> Plan {
-  ground = stones.ground_like("")
-  Plan { name: "St. Anne's", ground, height, bell_left: 0, bell_weight: 80, allowance }
-}
+import ./samples { drawn, plain_plan }
 
 fn verdict(rows: [Str], course: Int, left: Int, width: Int) -> Text {
   new_stone = Stone { number: 99, place: Place { course, left, width }, is_fresh: true }

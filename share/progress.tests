@@ -1,8 +1,8 @@
 import ./bell
-import ./design { Site, arch, meadow, millstream, modeled, place_at, places, site_from }
+import ./models { Near, Site, modeled, site_from }
 import ./plan { BellWeight }
+import ./samples { arch, meadow, millstream, place_at, places }
 import ./stones { Width }
-import ./survey { Near }
 
 // The stones are numbered from 1, and the first `cured` of them have cured.
 fn laid(standing: [Place], cured: Int = 0) -> List<Stone> {
@@ -57,7 +57,7 @@ test "a press counts the lowest and then leftmost ready stones, up to the builde
     == places("1: 5, 1: 9, 2: 1")[..min(3, stones_left)]
 }
 
-// This follows the ticket's words, and judges designs by the slow model.
+// A slow model of a chalked stone's state, which judges designs by the slow model of those.
 fn modeled_title(plan: Plan, stones: [Stone], chalk: [Place], place: Place) -> Str {
   (standing, new_stone) = (stones.map(it => it.place), Stone { number: 99, place, is_fresh: true })
   if standing.has(place) { return "Built" }

@@ -1,19 +1,6 @@
+import ./models { Near, dropped }
+import ./samples { drawn }
 import ./stones { ground_like, Width }
-
-// Reads a picture of a tower, with the top course first. A run of one letter is a stone, which is
-// fresh if that's in lower case. A is stone 1, B is stone 2, and so on.
-pub fn drawn(rows: [Str]) -> List<Stone> {
-  var found = List<Stone>()
-  for i, row in rows {
-    for left, letter in row.bytes {
-      if letter == ' ' or row.bytes.find(letter) != some(left) { continue }
-      place = Place { course: rows.size - i, left, width: row.bytes.count(it => it == letter) }
-      found.push(Stone { number: Int(letter) % 32, place, is_fresh: letter >= 'a' })
-    }
-  }
-
-  found.sorted_by(stone => stone.number)
-}
 
 fn surveyed(rows: [Str], ground: Str = "") -> Survey { Survey(ground_like(ground), drawn(rows)) }
 
@@ -71,15 +58,6 @@ test "a site that's full of the narrowest stones is weighed exactly" {
 }
 
 // ## Towers that are built at random
-
-pub type Near = Int where 0 <= it <= 7
-
-// Where a stone lands if it's dropped from above, unless that's too high.
-pub fn dropped(built: [Stone], left: Near, width: Width) -> Place? {
-  below = built.filter(it => it.place.left < left + width and left < it.place.right())
-  course = (below.map(it => Int(it.place.course)).max() else 0) + 1
-  if course > 20 { none } else { Place { course, left, width } }
-}
 
 // Drops each stone from above, and keeps it if the tower is still sound.
 fn grown(ground: Ground, drops: [(Near, Width)]) -> List<Stone> {

@@ -2,8 +2,7 @@ import calls { Edit, Seen }
 import server/access_test { Customer }
 import server/scenarios { TestClient, anonymous }
 import server/two_worlds
-import ../share/design { places }
-import ../share/moves { plain_plan }
+import ../share/samples { places, plain_plan }
 import ./account { joined, signed_in }
 import ./building { build }
 import ./crew { Grant }

@@ -2,7 +2,7 @@
 import tasks
 import time
 import server/scenarios { TestClient, anonymous, kill, move_clock, start, wait }
-import ../share/moves { plain_plan }
+import ../share/samples { plain_plan }
 import ./account { joined }
 import ./main { play }
 import ./people { invited }

@@ -1,6 +1,6 @@
 import test_tabs { css, in_row }
 import server/scenarios { becomes_true, wait }
-import ../share/moves { plain_plan }
+import ../share/samples { plain_plan }
 import ./account { joined }
 import ./building { build, founded, laying, seen_by }
 import ./main { play }

@@ -1,6 +1,6 @@
 import test_tabs { css }
 import server/scenarios { becomes_true, wait }
-import ../share/moves { plain_plan }
+import ../share/samples { plain_plan }
 import ./account { joined, signed_in }
 import ./building { build, founded, laying, race, seen_by }
 import ./crew { Grant }

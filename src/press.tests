@@ -1,11 +1,12 @@
 // These scenes call the server directly, as anyone could.
 import calls { Seen }
 import server/scenarios { TestClient, anonymous, kill, start }
-import ../share/design { Design, Site, arch, meadow, millstream, pebbles, places, site_from }
+import ../share/design { Design }
+import ../share/models { Near, Site, site_from }
 import ../share/plan { BellWeight, Plan }
 import ../share/progress
+import ../share/samples { arch, meadow, millstream, pebbles, places }
 import ../share/stones { Stone, Width, places_of }
-import ../share/survey { Near }
 import ./account { joined }
 import ./building { race, seen_by }
 import ./diary

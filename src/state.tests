@@ -1,9 +1,9 @@
 // These tests break each rule in `State.rules` on purpose. The mutations never do, so nothing else
 // would notice if a rule were weakened or removed.
 import system { FakeDisk }
-import ../share/design { Design, places }
-import ../share/moves { plain_plan }
+import ../share/design { Design }
 import ../share/plan { Plan }
+import ../share/samples { pebbles, places, plain_plan }
 import ../share/stones { Place, Span, ground_like, site_width }
 
 const today = Moment.epoch() + 240h
@@ -234,8 +234,8 @@ test "only a tower's mason changes its design" {
 }
 
 test "a design has at most 60 stones, none of which overlap, and each change is a new revision" {
-  expect broken_by("mabel", db => force_design(edit db, design.pebbles(60))) == ""
-  for chalk in [design.pebbles(61), places("1: 7-11, 1: 11-12")] {
+  expect broken_by("mabel", db => force_design(edit db, pebbles(60))) == ""
+  for chalk in [pebbles(61), places("1: 7-11, 1: 11-12")] {
     expect broken_by("mabel", db => force_design(edit db, chalk)).contains("at most 60")
   }
 

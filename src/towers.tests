@@ -1,7 +1,7 @@
 import calls { Edit }
 import test_tabs { css }
 import server/scenarios { anonymous }
-import ../share/moves { plain_plan }
+import ../share/samples { plain_plan }
 import ./account { joined }
 import ./main { play }
 import ./oversight

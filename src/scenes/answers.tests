@@ -2,7 +2,7 @@
 import calls { Edit, Seen }
 import test_tabs { BrowserTab }
 import server/scenarios { TestClient, becomes_true, wait }
-import ../../share/design { meadow, places }
+import ../../share/samples { meadow, places }
 import ../account { joined, signed_in }
 import ../crew { Grant }
 import ../main { play }

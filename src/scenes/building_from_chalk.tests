@@ -1,8 +1,8 @@
 import calls { Edit }
 import test_tabs { BrowserTab, css }
 import server/scenarios { TestClient, becomes_true, kill, start, wait }
-import ../../share/design { arch, meadow, millstream, pebbles, place_at, places }
 import ../../share/plan { Plan }
+import ../../share/samples { arch, meadow, millstream, pebbles, place_at, places }
 import ../../share/stones { places_of }
 import ../account { joined }
 import ../building { founded, seen_by }

@@ -1,7 +1,7 @@
 import calls { Seen }
 import test_tabs { BrowserTab, css }
 import server/scenarios { becomes_true, wait }
-import ../../share/design { arch, arch_without, meadow, millstream, pebbles, places }
+import ../../share/samples { arch, arch_without, meadow, millstream, pebbles, places }
 import ../account { joined }
 import ../building { founded, seen_by }
 import ../main { play }

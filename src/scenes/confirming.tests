@@ -1,6 +1,6 @@
 import test_tabs { BrowserTab, css }
 import server/scenarios { becomes_true, wait }
-import ../../share/design { arch, meadow, millstream, places }
+import ../../share/samples { arch, meadow, millstream, places }
 import ../account { joined }
 import ../building { founded, seen_by }
 import ../main { play }

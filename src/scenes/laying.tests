@@ -1,6 +1,6 @@
 import test_tabs { BrowserTab, css }
 import server/scenarios { becomes_true, wait }
-import ../../share/moves { plain_plan }
+import ../../share/samples { plain_plan }
 import ../../share/stones { Place }
 import ../account { joined }
 import ../building { build, founded, seen_by }

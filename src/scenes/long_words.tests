@@ -1,8 +1,8 @@
 // Names and notes may be one long word, and everyone else's page has to show them.
 import test_tabs { BrowserTab, css }
 import server/scenarios { wait }
-import ../../share/moves { plain_plan }
 import ../../share/plan { Plan }
+import ../../share/samples { plain_plan }
 import ../account { signed_in }
 import ../building { build, founded }
 import ../diary

@@ -2,7 +2,7 @@
 import calls { Seen }
 import test_tabs { BrowserTab, css }
 import server/scenarios { TestClient, becomes_true }
-import ../../share/moves { plain_plan }
+import ../../share/samples { plain_plan }
 import ../account { joined, signed_in }
 import ../building { build, founded }
 import ../diary

@@ -1,7 +1,7 @@
 // A design and its mirror image get the same answers, from the server and in the preview.
 import test_tabs { css }
 import server/scenarios
-import ../../share/moves { plain_plan }
+import ../../share/samples { plain_plan }
 import ../building { build, founded, laying }
 import ../main { play }
 import ../towers

@@ -1,8 +1,8 @@
 import calls { Seen }
 import test_tabs { BrowserTab, css }
 import server/scenarios { TestClient, becomes_true, wait }
-import ../../share/design { arch, meadow, millstream, pebbles, places }
 import ../../share/plan { Plan }
+import ../../share/samples { arch, meadow, millstream, pebbles, places }
 import ../../share/stones { places_of }
 import ../account { joined }
 import ../building { founded, seen_by }

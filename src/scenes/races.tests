@@ -1,11 +1,11 @@
 // Races each kind of change to a tower against each other kind, and against itself.
 import calls { Edit, Seen }
 import server/scenarios { TestClient }
-import ../../share/design { Design, places }
-import ../../share/moves { plain_plan }
+import ../../share/design { Design }
 import ../../share/plan { Plan }
+import ../../share/samples { places, plain_plan }
 import ../../share/stones { Stone, ground_like }
-import ../account { joined, signed_in }
+import ../account { signed_in }
 import ../building { build, laying, race, seen_by }
 import ../crew { Grant }
 import ../main { play }

@@ -1,8 +1,8 @@
 import calls { Seen }
 import test_tabs { css }
 import server/scenarios { becomes_true, kill, start, wait }
-import ../../share/moves { plain_plan }
 import ../../share/plan { Plan }
+import ../../share/samples { millstream, plain_plan }
 import ../../share/stones { ground_like }
 import ../account { joined }
 import ../building { build, founded, laying }

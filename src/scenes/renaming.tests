@@ -2,8 +2,7 @@
 import calls { Edit, Seen }
 import test_tabs { BrowserTab, css }
 import server/scenarios { TestClient, kill, start, wait }
-import ../../share/design { places }
-import ../../share/moves { plain_plan }
+import ../../share/samples { places, plain_plan }
 import ../account { joined, signed_in }
 import ../building { build, founded, race, seen_by }
 import ../crew { Grant }

@@ -1,8 +1,8 @@
 // Each figure here was worked out by hand.
 import test_tabs { css }
 import server/scenarios { becomes_true, wait }
-import ../../share/moves { plain_plan }
 import ../../share/plan { Plan }
+import ../../share/samples { plain_plan }
 import ../../share/stones { ground_like }
 import ../account { joined }
 import ../building { build, founded }

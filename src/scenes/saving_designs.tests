@@ -2,8 +2,9 @@
 import calls { Edit, Seen }
 import test_tabs { css }
 import server/scenarios { TestClient, kill, start }
-import ../../share/design { Design, arch, arch_without, meadow, millstream, pebbles, places }
+import ../../share/design { Design }
 import ../../share/plan { Plan }
+import ../../share/samples { arch, arch_without, meadow, millstream, pebbles, places }
 import ../../share/stones { Place }
 import ../account { joined, signed_in }
 import ../building { founded, race, seen_by }

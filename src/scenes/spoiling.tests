@@ -1,7 +1,8 @@
 // These scenes call the server directly, as anyone could.
 import test_tabs { css }
 import server/scenarios { TestClient }
-import ../../share/design { Verdict, arch, meadow, millstream, place_at, places }
+import ../../share/design { Verdict }
+import ../../share/samples { arch, meadow, millstream, place_at, places }
 import ../../share/stones { places_of }
 import ../account { joined }
 import ../building { race, seen_by }

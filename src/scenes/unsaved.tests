@@ -1,8 +1,8 @@
 // What someone has entered and not yet saved is still there when they come back to it.
 import test_tabs { BrowserTab, css }
 import server/scenarios { TestClient, wait }
-import ../../share/moves { plain_plan }
 import ../../share/plan { Plan }
+import ../../share/samples { plain_plan }
 import ../../share/stones { ground_like }
 import ../building { build, founded, seen_by }
 import ../diary
