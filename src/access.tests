@@ -3,14 +3,16 @@ import server/access_test { Customer }
 import server/scenarios { TestClient, anonymous }
 import server/two_worlds
 import ../share/samples { places, plain_plan }
-import ./account { joined, signed_in }
-import ./building { build }
 import ./crew { Grant }
 import ./diary
+import ./helpers/townspeople { invited, joined, renaming, signed_in }
+import ./helpers/worksites { build }
 import ./main { play }
 import ./oversight
-import ./people { invited, renaming }
 import ./towers
+import ./people
+import ./account
+import ./building
 
 // This fails if a user can see or change what's another's, or use what's only for masons. It finds
 // each export by itself, so what the whole town shares has to be listed here.

@@ -1,43 +1,13 @@
 // These scenes call the server directly, as anyone could.
-import tasks
 import time
-import server/scenarios { TestClient, anonymous, kill, move_clock, start, wait }
+import server/scenarios { anonymous, kill, move_clock, start, wait }
 import ../share/samples { plain_plan }
-import ./account { joined }
+import ./helpers/townspeople { joined }
+import ./helpers/worksites { build, founded, laying, race, seen_by }
 import ./main { play }
-import ./people { invited }
 import ./towers
 
 with scenarios
-
-// Returns Mabel the mason, and the id of a tower that she has founded.
-pub fn founded(plan: Plan) -> (TestClient, Text) {
-  mabel = invited("mabel", :mason).0
-  id = mabel.send(Server.towers.found(plan))
-  (mabel, id)
-}
-
-pub fn laying(id: Str, course: Int, left: Int, width: Int) -> calls.ExportCall<Int> {
-  Server.building.lay(id, Place { course, left, width })
-}
-
-// Lays stones that are given by their course, left span and width.
-pub fn build(builder: TestClient, id: Str, places: [(Int, Int, Int)]) {
-  for (course, left, width) in places { _ = builder.send(laying(id, course, left, width)) }
-}
-
-pub fn seen_by(person: TestClient, id: Str) -> Worksite {
-  person.send(Server.building.worksite(id))
-}
-
-// Makes `count` calls that overlap, each `gap_ms` after the one before, or ahead of it if that's
-// negative. A call takes about 8 ms, so gaps from -8 to 8 have one arrive at each stage of another.
-pub fn race<T: Owned>(count: Size, gap_ms: Int, call: concurrent fn(Int) -> T) -> List<T> {
-  tasks.map_index(count, i => {
-    wait(1ms * gap_ms.abs() * (if gap_ms < 0 { count - 1 - i } else { i }))
-    call(i)
-  })
-}
 
 test "a refused stone is explained, changes nothing and isn't spent" {
   play(() => {

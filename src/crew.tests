@@ -1,11 +1,10 @@
 import test_tabs { css, in_row }
 import server/scenarios { becomes_true, wait }
 import ../share/samples { plain_plan }
-import ./account { joined }
-import ./building { build, founded, laying, seen_by }
+import ./helpers/townspeople { invited, joined }
+import ./helpers/worksites { build, founded, laying, seen_by }
 import ./main { play }
 import ./oversight
-import ./people { invited }
 
 with scenarios
 

@@ -2,13 +2,13 @@ import calls { Edit, Seen }
 import test_tabs { css }
 import server/scenarios { becomes_true, wait }
 import ../share/samples { plain_plan }
-import ./account { joined, signed_in }
-import ./building { build, founded, laying, race, seen_by }
 import ./crew { Grant }
+import ./helpers/townspeople { invited, joined, signed_in }
+import ./helpers/worksites { build, founded, laying, race, seen_by }
 import ./main { play }
 import ./oversight
-import ./people { invited }
 import ./towers
+import ./people
 
 with scenarios
 

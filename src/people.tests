@@ -1,23 +1,10 @@
 import test_tabs { css }
-import server/scenarios { TestClient, anonymous, checkpoint, wait }
-import ./account { mailed_code, signed_in }
+import server/scenarios { anonymous, checkpoint, wait }
+import ./account
+import ./helpers/townspeople { id_of, invited, mailed_code, only_invited, signed_in }
 import ./main { play }
 import ./people
 import ./reset
-import ./roles { Role }
-
-// Returns someone whom the admin has invited, and their account's id.
-pub fn invited(name: Str, role: Role = :builder, known_as: Str? = none) -> (TestClient, Text) {
-  (admin, since) = (signed_in("admin"), checkpoint())
-  admin.send(Server.people.invite(known_as else name, "{name}@example.com", role))
-  anonymous().send(Server.reset.set_password(mailed_code(name, since), "a-password"))
-  (signed_in(name), id_of(admin, name))
-}
-
-fn id_of(staff: TestClient, name: Str) -> Text {
-  everyone = staff.send(Server.people.list())
-  copy (everyone.first_where(it => it.email == "{name}@example.com") else panic("not listed")).id
-}
 
 test "an admin invites someone as a mason, demotes them, and disables them"
     with scenarios, test_tabs {
@@ -57,17 +44,6 @@ test "an admin can disable another, even the first, but not themselves" with sce
     expect first.send(Server.people.list()) fails e and e.kind is :signed_out
     expect ann.send(Server.people.set_disabled(ann_id, true)) fails e and e.kind is :forbidden
   })
-}
-
-// Returns the id of someone whom the admin has invited, and who hasn't accepted.
-pub fn only_invited(name: Str, known_as: Str? = none) -> Text {
-  admin = signed_in("admin")
-  admin.send(Server.people.invite(known_as else name, "{name}@example.com", :builder))
-  id_of(admin, name)
-}
-
-pub fn renaming(id: Str, was: Str, now: Str) -> calls.ExportCall<Naming> {
-  Server.people.rename(id, Edit.of(Naming { name: was }, Naming { name: now }))
 }
 
 fn can_sign_in(name: Str) -> Bool {

@@ -1,19 +1,17 @@
 // These scenes call the server directly, as anyone could.
 import calls { Seen }
-import server/scenarios { TestClient, anonymous, kill, start }
+import server/scenarios { anonymous, kill, start }
 import ../share/design { Design }
 import ../share/models { Near, Site, site_from }
 import ../share/plan { BellWeight, Plan }
 import ../share/progress
 import ../share/samples { arch, meadow, millstream, pebbles, places }
 import ../share/stones { Stone, Width, places_of }
-import ./account { joined }
-import ./building { race, seen_by }
-import ./diary
-import ./entry { Happening }
+import ./helpers/townspeople { joined }
+import ./helpers/worksites { chalked, lay_all, race, seen_by, stones_in_diary }
 import ./main { play }
 import ./oversight
-import ./scenes/saving_designs { chalked, lay_all }
+import ./building
 
 with scenarios
 
@@ -22,18 +20,6 @@ fn pressing(id: Str, written: Str) -> calls.ExportCall<Report> {
 }
 
 fn Report.reasons(self) -> List<Text> { @passed_over.map(it => "{it.place.named()} {it.reason}") }
-
-// The diary's lines about stones, oldest first, each with its author.
-pub fn stones_in_diary(reader: TestClient, id: Str) -> List<(Text, Happening)> {
-  var lines = List<(Text, Happening)>(), before: Text? = none
-  loop {
-    page = reader.send(Server.diary.newest(id, before))
-    lines += page.lines.map(it => (it.author, it.happening))
-    before = page.earlier else break
-  }
-
-  lines.reversed().filter(it => it.1 is :laid(_, _) | :spoiled(_, _))
-}
 
 test "each stone of a press has its own number, fresh mortar and diary line, and costs one" {
   play(() => {

@@ -2,10 +2,10 @@ import calls { Edit }
 import test_tabs { css }
 import server/scenarios { anonymous }
 import ../share/samples { plain_plan }
-import ./account { joined }
+import ./diary
+import ./helpers/townspeople { invited, joined }
 import ./main { play }
 import ./oversight
-import ./people { invited }
 
 with scenarios
 

@@ -3,14 +3,12 @@ import calls { Edit, Seen }
 import test_tabs { BrowserTab }
 import server/scenarios { TestClient, becomes_true, wait }
 import ../../share/samples { meadow, places }
-import ../account { joined, signed_in }
 import ../crew { Grant }
+import ../helpers/screens { chalk_at, report_in }
+import ../helpers/townspeople { invited, joined, signed_in }
+import ../helpers/worksites { lay_all, nearly_built }
 import ../main { play }
 import ../oversight
-import ../people { invited }
-import ./building_from_chalk { chalk_at }
-import ./pressing { nearly_built, report_in }
-import ./saving_designs { lay_all }
 
 with scenarios, test_tabs
 

@@ -1,34 +1,16 @@
 import calls { Edit }
-import test_tabs { BrowserTab, css }
+import test_tabs { css }
 import server/scenarios { TestClient, becomes_true, kill, start, wait }
 import ../../share/plan { Plan }
-import ../../share/samples { arch, meadow, millstream, pebbles, place_at, places }
+import ../../share/samples { arch, meadow, millstream, pebbles, places }
 import ../../share/stones { places_of }
-import ../account { joined }
-import ../building { founded, seen_by }
+import ../helpers/screens { chalk_at, concerned_in, note_in, state_in, verdict_in }
+import ../helpers/townspeople { joined }
+import ../helpers/worksites { chalked, founded, lay_all, seen_by }
 import ../main { play }
 import ../oversight
-import ./saving_designs { chalked, lay_all }
 
 with scenarios, test_tabs
-
-// The verdict's title, and then its reason.
-pub fn verdict_in(tab: BrowserTab) -> List<Text> { tab.texts(css(".judgment p")) }
-
-pub fn chalk_at(written: Str) -> Text {
-  css(".chalk[aria-label^='Chalk in {place_at(written).named()}:']")
-}
-
-pub fn state_in(tab: BrowserTab, written: Str) -> Text {
-  tab.name_of(chalk_at(written)).cut_last(' ').1 else ""
-}
-
-pub fn note_in(tab: BrowserTab) -> List<Text> { tab.texts(css(".about-the-design small")) }
-
-// The x, y and width of the one place that the picture marks for the verdict.
-pub fn concerned_in(tab: BrowserTab) -> List<Text> {
-  ["x", "y", "width"].map(name => tab.attribute(css(".concerned rect"), name) else "")
-}
 
 test "everyone sees the arch in chalk, with just its first course ready" {
   play(() => {

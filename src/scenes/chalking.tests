@@ -2,14 +2,12 @@ import calls { Seen }
 import test_tabs { BrowserTab, css }
 import server/scenarios { becomes_true, wait }
 import ../../share/samples { arch, arch_without, meadow, millstream, pebbles, places }
-import ../account { joined }
-import ../building { founded, seen_by }
+import ../helpers/screens { chalk_at, choose, concerned_in, verdict_in }
+import ../helpers/townspeople { joined }
+import ../helpers/worksites { chalked, founded, lay_all, seen_by }
 import ../main { play }
 import ../oversight
 import ../towers
-import ./building_from_chalk { chalk_at, concerned_in, verdict_in }
-import ./laying { choose }
-import ./saving_designs { chalked, lay_all }
 
 with scenarios, test_tabs
 

@@ -1,13 +1,11 @@
 import test_tabs { BrowserTab, css }
 import server/scenarios { becomes_true, wait }
 import ../../share/samples { arch, meadow, millstream, places }
-import ../account { joined }
-import ../building { founded, seen_by }
+import ../helpers/screens { chalk_at, choose, note_in, state_in, verdict_in }
+import ../helpers/townspeople { joined }
+import ../helpers/worksites { chalked, founded, lay_all, seen_by }
 import ../main { play }
 import ../oversight
-import ./building_from_chalk { chalk_at, note_in, state_in, verdict_in }
-import ./laying { choose }
-import ./saving_designs { chalked, lay_all }
 
 with scenarios, test_tabs
 

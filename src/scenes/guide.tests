@@ -1,6 +1,7 @@
 import test_tabs { css, open_tab }
 import server/scenarios
-import ../account { join_by_form, joined }
+import ../helpers/screens { join_by_form }
+import ../helpers/townspeople { joined }
 import ../main { play }
 
 test "a newcomer joins, and the guide's pictures fail just where its words say"

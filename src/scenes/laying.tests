@@ -2,15 +2,12 @@ import test_tabs { BrowserTab, css }
 import server/scenarios { becomes_true, wait }
 import ../../share/samples { plain_plan }
 import ../../share/stones { Place }
-import ../account { joined }
-import ../building { build, founded, seen_by }
+import ../helpers/screens { choose }
+import ../helpers/townspeople { joined }
+import ../helpers/worksites { build, founded, seen_by }
 import ../main { play }
 
 with scenarios, test_tabs
-
-pub fn choose(tab: BrowserTab, course: Int, span: Int) {
-  tab.click(css(".cell[x='{36 * span}'][y='{-28 * course}']"))
-}
 
 test "a builder lays their stones, and a neighbor sees each one arrive" {
   play(() => {

@@ -3,11 +3,10 @@ import test_tabs { BrowserTab, css }
 import server/scenarios { wait }
 import ../../share/plan { Plan }
 import ../../share/samples { plain_plan }
-import ../account { signed_in }
-import ../building { build, founded }
 import ../diary
+import ../helpers/townspeople { invited, renaming, signed_in }
+import ../helpers/worksites { build, founded }
 import ../main { play }
-import ../people { invited, renaming }
 import ../towers
 
 with scenarios, test_tabs

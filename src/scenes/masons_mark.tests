@@ -3,12 +3,12 @@ import calls { Seen }
 import test_tabs { BrowserTab, css }
 import server/scenarios { TestClient, becomes_true }
 import ../../share/samples { plain_plan }
-import ../account { joined, signed_in }
-import ../building { build, founded }
 import ../diary
+import ../helpers/townspeople { invited, joined, signed_in }
+import ../helpers/worksites { build, founded }
 import ../main { play }
 import ../oversight
-import ../people { invited }
+import ../people
 import ../roles { Role }
 import ../towers
 

@@ -2,10 +2,10 @@
 import test_tabs { css }
 import server/scenarios
 import ../../share/samples { plain_plan }
-import ../building { build, founded, laying }
+import ../helpers/screens { choose }
+import ../helpers/worksites { build, founded, laying }
 import ../main { play }
 import ../towers
-import ./laying as pointing
 
 with scenarios, test_tabs
 
@@ -23,7 +23,7 @@ fn ground_loads(mabel: scenarios.TestClient, stones: [(Int, Int, Int)]) -> List<
   (course, left, width) = places(stones)[stones.size - 1]
   tab = mabel.open_tab("/towers/{id}")
   tab.click("{width} wide")
-  pointing.choose(tab, course, left + (width - 1) / 2)
+  choose(tab, course, left + (width - 1) / 2)
   expect tab.texts(css(".verdict .danger")) == []
   previewed = tab.texts(css(".ground-load"))
 

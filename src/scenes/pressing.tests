@@ -1,21 +1,17 @@
 import calls { Seen }
 import test_tabs { BrowserTab, css }
-import server/scenarios { TestClient, becomes_true, wait }
+import server/scenarios { becomes_true, wait }
 import ../../share/plan { Plan }
 import ../../share/samples { arch, meadow, millstream, pebbles, places }
 import ../../share/stones { places_of }
-import ../account { joined }
-import ../building { founded, seen_by }
 import ../entry { Happening }
+import ../helpers/screens { chalk_at, report_in, state_in, verdict_in }
+import ../helpers/townspeople { joined }
+import ../helpers/worksites { chalked, founded, lay_all, nearly_built, seen_by, stones_in_diary }
 import ../main { play }
 import ../oversight
-import ../press { stones_in_diary }
-import ./building_from_chalk { chalk_at, state_in, verdict_in }
-import ./saving_designs { chalked, lay_all }
 
 with scenarios, test_tabs
-
-pub fn report_in(tab: BrowserTab) -> List<Text> { tab.texts(css(".press-report p")) }
 
 // What the page says is keeping the button disabled.
 fn hindrances_in(tab: BrowserTab) -> List<Text> {
@@ -170,13 +166,6 @@ test "a press is reported even if the whole design is rubbed out before it arriv
         "The stone in course 1, spans 12–16 is no longer in the design.",
       ]
   })
-}
-
-// Returns Mabel, and the id of a tower that needs one more stone, which is Ready.
-pub fn nearly_built() -> (TestClient, Text) {
-  (mabel, id) = chalked(meadow(2, 20), places("1: 9-12, 2: 9-12"))
-  lay_all(mabel, id, places("1: 9-12"))
-  (mabel, id)
 }
 
 test "the press that lays the last stone is still reported once the bell is raised" {

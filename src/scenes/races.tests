@@ -5,12 +5,11 @@ import ../../share/design { Design }
 import ../../share/plan { Plan }
 import ../../share/samples { places, plain_plan }
 import ../../share/stones { Stone, ground_like }
-import ../account { signed_in }
-import ../building { build, laying, race, seen_by }
 import ../crew { Grant }
+import ../helpers/townspeople { invited, signed_in }
+import ../helpers/worksites { build, laying, race, seen_by }
 import ../main { play }
 import ../oversight
-import ../people { invited }
 import ../towers
 
 data Town { mabel: TestClient, ann: TestClient, ann_id: Text, admin: TestClient }

@@ -4,8 +4,8 @@ import server/scenarios { becomes_true, kill, start, wait }
 import ../../share/plan { Plan }
 import ../../share/samples { millstream, plain_plan }
 import ../../share/stones { ground_like }
-import ../account { joined }
-import ../building { build, founded, laying }
+import ../helpers/townspeople { joined }
+import ../helpers/worksites { build, founded, laying }
 import ../main { play }
 import ../oversight
 import ../towers

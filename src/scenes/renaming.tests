@@ -3,13 +3,14 @@ import calls { Edit, Seen }
 import test_tabs { BrowserTab, css }
 import server/scenarios { TestClient, kill, start, wait }
 import ../../share/samples { places, plain_plan }
-import ../account { joined, signed_in }
-import ../building { build, founded, race, seen_by }
+import ../building
 import ../crew { Grant }
 import ../diary
+import ../helpers/townspeople { invited, joined, only_invited, renaming, signed_in }
+import ../helpers/worksites { build, founded, race, seen_by }
 import ../main { play }
 import ../oversight
-import ../people { invited, only_invited, renaming }
+import ../people
 import ../roles { Role }
 import ../towers
 

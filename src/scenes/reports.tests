@@ -4,8 +4,8 @@ import server/scenarios { becomes_true, wait }
 import ../../share/plan { Plan }
 import ../../share/samples { plain_plan }
 import ../../share/stones { ground_like }
-import ../account { joined }
-import ../building { build, founded }
+import ../helpers/townspeople { joined }
+import ../helpers/worksites { build, founded }
 import ../main { play }
 
 with scenarios, test_tabs

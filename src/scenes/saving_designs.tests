@@ -1,30 +1,18 @@
 // These scenes call the server directly, as anyone could.
 import calls { Edit, Seen }
 import test_tabs { css }
-import server/scenarios { TestClient, kill, start }
+import server/scenarios { kill, start }
 import ../../share/design { Design }
-import ../../share/plan { Plan }
 import ../../share/samples { arch, arch_without, meadow, millstream, pebbles, places }
-import ../../share/stones { Place }
-import ../account { joined, signed_in }
-import ../building { founded, race, seen_by }
+import ../building
+import ../helpers/townspeople { invited, joined, signed_in }
+import ../helpers/worksites { chalked, founded, lay_all, race, seen_by }
 import ../main { play }
 import ../oversight
-import ../people { invited }
+import ../people
 import ../towers
 
 with scenarios
-
-// Returns Mabel, and the id of a tower on which she has saved this design.
-pub fn chalked(plan: Plan, chalk: [Place]) -> (TestClient, Text) {
-  (mabel, id) = founded(plan)
-  mabel.send(Server.oversight.save_design(id, 0, chalk))
-  (mabel, id)
-}
-
-pub fn lay_all(builder: TestClient, id: Str, stones: [Place]) {
-  for place in stones { _ = builder.send(Server.building.lay(id, place)) }
-}
 
 test "a saved design outlasts a restart, weighs nothing, holds nothing up and costs no stones" {
   play(() => {

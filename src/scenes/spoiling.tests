@@ -4,12 +4,12 @@ import server/scenarios { TestClient }
 import ../../share/design { Verdict }
 import ../../share/samples { arch, meadow, millstream, place_at, places }
 import ../../share/stones { places_of }
-import ../account { joined }
-import ../building { race, seen_by }
+import ../building
 import ../diary
+import ../helpers/townspeople { joined }
+import ../helpers/worksites { chalked, lay_all, race, seen_by }
 import ../main { play }
 import ../oversight
-import ./saving_designs { chalked, lay_all }
 
 with scenarios
 

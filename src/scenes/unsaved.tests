@@ -4,8 +4,8 @@ import server/scenarios { TestClient, wait }
 import ../../share/plan { Plan }
 import ../../share/samples { plain_plan }
 import ../../share/stones { ground_like }
-import ../building { build, founded, seen_by }
 import ../diary
+import ../helpers/worksites { build, founded, seen_by }
 import ../main { play }
 import ../towers
 

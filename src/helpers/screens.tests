@@ -1,0 +1,58 @@
+// Using the page in a scene, and reading what it shows.
+import test_tabs { BrowserTab, css }
+import server/scenarios { checkpoint }
+import ../../share/joining { anyone_may_join }
+import ../../share/samples { place_at }
+import ./townspeople { invited, mailed_code }
+
+// ## Forms
+
+pub fn join_by_form(tab: BrowserTab, name: Str) {
+  if not anyone_may_join {
+    _ = invited(name)
+    return sign_in_by_form(tab, name, "a-password")
+  }
+
+  tab.click("Create an account")
+  tab.type("Email", "{name}@example.com")
+  tab.type("Name", name)
+  tab.type("Password", "a-password")
+  since = checkpoint()
+  tab.click("Join")
+  tab.type("Code", mailed_code(name, since))
+  tab.click("Join")
+}
+
+pub fn sign_in_by_form(tab: BrowserTab, name: Str, password: Str) {
+  tab.type("Email", "{name}@example.com")
+  tab.type("Password", password)
+  tab.click("Sign in")
+}
+
+// ## The picture
+
+pub fn choose(tab: BrowserTab, course: Int, span: Int) {
+  tab.click(css(".cell[x='{36 * span}'][y='{-28 * course}']"))
+}
+
+pub fn chalk_at(written: Str) -> Text {
+  css(".chalk[aria-label^='Chalk in {place_at(written).named()}:']")
+}
+
+pub fn state_in(tab: BrowserTab, written: Str) -> Text {
+  tab.name_of(chalk_at(written)).cut_last(' ').1 else ""
+}
+
+// The x, y and width of the one place that the picture marks for the verdict.
+pub fn concerned_in(tab: BrowserTab) -> List<Text> {
+  ["x", "y", "width"].map(name => tab.attribute(css(".concerned rect"), name) else "")
+}
+
+// ## The cards beside it
+
+// The verdict's title, and then its reason.
+pub fn verdict_in(tab: BrowserTab) -> List<Text> { tab.texts(css(".judgment p")) }
+
+pub fn note_in(tab: BrowserTab) -> List<Text> { tab.texts(css(".about-the-design small")) }
+
+pub fn report_in(tab: BrowserTab) -> List<Text> { tab.texts(css(".press-report p")) }
