@@ -1,31 +1,31 @@
-import ./samples { drawn, plain_plan }
+import ./samples { drawn, place_at, plain_plan }
 
-fn verdict(rows: [Str], course: Int, left: Int, width: Int) -> Text {
-  new_stone = Stone { number: 99, place: Place { course, left, width }, is_fresh: true }
+fn verdict(rows: [Str], written: Str) -> Text {
+  new_stone = Stone { number: 99, place: place_at(written), is_fresh: true }
   objection_to(plain_plan(height: 5), drawn(rows) + [new_stone])?.explained(new_number: 99)
     else "Fine."
 }
 
 test "a stone may touch its neighbors, but not overlap them" {
-  expect verdict(["AA  BB"], 1, 2, 2) == "Fine."
-  expect verdict(["AA  BB"], 1, 1, 2) == "Stone 1 is in the way."
-  expect verdict(["AA  BB"], 1, 2, 3) == "Stone 2 is in the way."
-  expect verdict(["  A"], 1, 0, 5) == "Stone 1 is in the way."
+  expect verdict(["AA  BB"], "1: 3-4") == "Fine."
+  expect verdict(["AA  BB"], "1: 2-3") == "Stone 1 is in the way."
+  expect verdict(["AA  BB"], "1: 3-5") == "Stone 2 is in the way."
+  expect verdict(["  A"], "1: 1-5") == "Stone 1 is in the way."
 }
 
 test "a stone may reach the height, but not pass it" {
-  expect verdict(["D", "C", "B", "A"], 5, 0, 1) == "Fine."
-  expect verdict(["E", "D", "C", "B", "A"], 6, 0, 1)
+  expect verdict(["D", "C", "B", "A"], "5: 1") == "Fine."
+  expect verdict(["E", "D", "C", "B", "A"], "6: 1")
     == "Your stone would be above the height to reach."
 }
 
 test "an objection names the stone that would give way, and says why" {
-  expect verdict([], 2, 0, 1) == "Your stone would have nothing firm under it."
-  expect verdict(["BBBB", "AA"], 3, 3, 1)
+  expect verdict([], "2: 1") == "Your stone would have nothing firm under it."
+  expect verdict(["BBBB", "AA"], "3: 4")
     == "Stone 2 would tip to the right, with its load centered outside its supports."
-  expect verdict(["  AA"], 2, 0, 3)
+  expect verdict(["  AA"], "2: 1-3")
     == "Your stone would tip to the left, with its load centered outside its supports."
-  expect verdict(["  a"], 2, 0, 5)
+  expect verdict(["  a"], "2: 1-5")
     == "Stone 1 would bear 60 cwt, and its fresh mortar takes only 40."
-  expect verdict(["  A"], 2, 0, 5) == "Fine."
+  expect verdict(["  A"], "2: 1-5") == "Fine."
 }

@@ -33,7 +33,7 @@ pub fn drawn(rows: [Str]) -> List<Stone> {
 
 // ## Plans
 
-// A plan on firm ground, with a bell of 80 cwt over the first four spans.
+// A plan on firm ground, with a bell of 80 cwt on spans 1 to 4.
 pub fn plain_plan(height: Int = 6, allowance: Int = 20) -> Plan {
   ground = ground_like("")
   Plan { name: "St. Anne's", ground, height, bell_left: 0, bell_weight: 80, allowance }
@@ -54,7 +54,7 @@ pub fn millstream() -> Plan {
 // A Sound design for the millstream.
 pub fn arch() -> List<Place> {
   places("1: 5-9, 1: 12-16, 2: 5-8, 2: 9-12, 2: 13-16")
-    + List.filled_by(8, i => Place { course: i + 3, left: 8, width: 4 })
+    + List.filled_by(8, i => place_at("{i + 3}: 9-12"))
 }
 
 pub fn arch_without(written: Str) -> List<Place> {

@@ -6,7 +6,7 @@ import ../share/samples { places, plain_plan }
 import ./crew { Grant }
 import ./diary
 import ./helpers/townspeople { invited, joined, renaming, signed_in }
-import ./helpers/worksites { build }
+import ./helpers/worksites { lay_all }
 import ./main { play }
 import ./oversight
 import ./towers
@@ -39,7 +39,7 @@ test "only masons can tell what a builder's email address is" with scenarios {
     (admin, (bo, bo_id)) = (signed_in("admin"), invited("bo"))
     _ = bo.post_call(Server.towers.found(plain_plan()))
     id = admin.send(Server.towers.found(plain_plan()))
-    build(bo, id, [(1, 0, 4)])
+    lay_all(bo, id, places("1: 1-4"))
     _ = bo.post_call(Server.oversight.change_plan(id, Edit.of(plain_plan(), plain_plan(height: 7))))
     _ = bo.post_call(Server.crew.set_allowance(id, bo_id, one_stone()))
     _ = worlds.secretly_either(
@@ -85,7 +85,7 @@ fn set_up_users(name: Str) -> Customer {
 // The test needs an example of each call that works.
 fn use_each_route(mason: TestClient, user: TestClient, builder_id: Str) {
   id = mason.send(Server.towers.found(plain_plan()))
-  build(user, id, [(1, 0, 4), (1, 9, 1)])
+  lay_all(user, id, places("1: 1-4, 1: 10"))
   mason.send(Server.oversight.remove_stone(id, 2))
   _ = mason.send(Server.oversight.change_plan(id, Edit.of(plain_plan(), plain_plan(height: 7))))
   _ = mason.send(Server.crew.set_allowance(id, builder_id, one_stone()))
@@ -95,7 +95,7 @@ fn use_each_route(mason: TestClient, user: TestClient, builder_id: Str) {
   mason.send(Server.diary.erase_note(id, user.send(Server.diary.newest(id, none)).lines[0].id))
 
   low = mason.send(Server.towers.found(plain_plan(height: 2)))
-  build(user, low, [(1, 0, 4), (2, 0, 4)])
+  lay_all(user, low, places("1: 1-4, 2: 1-4"))
   mason.send(Server.oversight.raise_bell(low, Seen.of(plain_plan(height: 2))))
 }
 

@@ -1,8 +1,8 @@
 import test_tabs { css, in_row }
 import server/scenarios { becomes_true, wait }
-import ../share/samples { plain_plan }
+import ../share/samples { places, plain_plan }
 import ./helpers/townspeople { invited, joined }
-import ./helpers/worksites { build, founded, laying, seen_by }
+import ./helpers/worksites { founded, lay_all, laying, seen_by }
 import ./main { play }
 import ./oversight
 
@@ -11,11 +11,11 @@ with scenarios
 test "the crew's table counts standing stones and today's apart" with test_tabs {
   play(() => {
     ((mabel, id), ann, bo) = (founded(plain_plan(allowance: 4)), joined("ann"), joined("bo"))
-    build(bo, id, [(1, 0, 1), (1, 1, 1)])
-    build(joined("cy"), id, [(1, 8, 1), (1, 9, 1)])
+    lay_all(bo, id, places("1: 1, 1: 2"))
+    lay_all(joined("cy"), id, places("1: 9, 1: 10"))
     wait(24h)
-    build(bo, id, [(1, 2, 1)])
-    build(ann, id, [(1, 3, 1), (1, 4, 1)])
+    lay_all(bo, id, places("1: 3"))
+    lay_all(ann, id, places("1: 4, 1: 5"))
     mabel.send(Server.oversight.remove_stone(id, 7))
 
     tab = ann.open_tab("/towers/{id}")
@@ -30,7 +30,7 @@ test "the mason gives one builder their own allowance, and takes it back" with t
     ((mabel, id), ann) = (founded(plain_plan(allowance: 0)), joined("ann"))
     (tab, anns) = (mabel.open_tab("/towers/{id}"), ann.open_tab("/towers/{id}"))
     no_stones = "The mason hasn't given you any stones for this tower."
-    expect ann.send(laying(id, 1, 0, 1)) fails e and e.message == no_stones
+    expect ann.send(laying(id, "1: 1")) fails e and e.message == no_stones
 
     tab.click("Crew")
     tab.click("Change ann's allowance")
@@ -41,8 +41,8 @@ test "the mason gives one builder their own allowance, and takes it back" with t
     tab.click("Save")
     expect becomes_true(3s, () => anns.is_visible("1 of 1 left today"))
       and tab.is_visible(no_stones)
-    build(ann, id, [(1, 0, 1)])
-    expect ann.send(laying(id, 1, 1, 1)) fails e and e.message.contains("all your stones")
+    lay_all(ann, id, places("1: 1"))
+    expect ann.send(laying(id, "1: 2")) fails e and e.message.contains("all your stones")
 
     wait(3s)
     tab.click("Change ann's allowance")
@@ -60,7 +60,7 @@ test "only the mason sets an allowance, which can stop a builder altogether" {
     expect mabel.send(Server.crew.set_allowance(id, "nobody", change)) fails e
       and e.kind is :not_found
     _ = mabel.send(Server.crew.set_allowance(id, ann_id, change))
-    expect ann.send(laying(id, 1, 0, 1)) fails e and e.kind is :forbidden
+    expect ann.send(laying(id, "1: 1")) fails e and e.kind is :forbidden
   })
 }
 
@@ -69,7 +69,7 @@ test "whoever laid a stone today or has their own allowance is in the crew" with
     ((mabel, id), ann, (_, bo_id)) =
       (founded(plain_plan(allowance: 4)), joined("ann"), invited("bo"))
     (plans, seven) = (Grant { stones: none }, Grant { stones: 7 })
-    build(ann, id, [(1, 0, 1)])
+    lay_all(ann, id, places("1: 1"))
     mabel.send(Server.oversight.remove_stone(id, 1))
     _ = mabel.send(Server.crew.set_allowance(id, bo_id, Edit.of(plans, seven)))
     expect ann.send(Server.crew.list(id)).map(it => it.name).sorted() == ["ann", "bo"]

@@ -1,10 +1,10 @@
 import calls { Edit, Seen }
 import test_tabs { css }
 import server/scenarios { becomes_true, wait }
-import ../share/samples { plain_plan }
+import ../share/samples { places, plain_plan }
 import ./crew { Grant }
 import ./helpers/townspeople { invited, joined, signed_in }
-import ./helpers/worksites { build, founded, laying, race, seen_by }
+import ./helpers/worksites { founded, lay_all, laying, race, seen_by }
 import ./main { play }
 import ./oversight
 import ./towers
@@ -17,8 +17,8 @@ test "the diary tells what was done to this tower, but not what was refused" wit
     ((mabel, id), (ann, ann_id), admin) =
       (founded(plain_plan()), invited("ann"), signed_in("admin"))
     _ = mabel.send(Server.towers.found(plain_plan()))
-    build(ann, id, [(1, 0, 5), (1, 9, 1), (2, 0, 4)])
-    expect ann.send(laying(id, 5, 0, 1)) fails _
+    lay_all(ann, id, places("1: 1-5, 1: 10, 2: 1-4"))
+    expect ann.send(laying(id, "5: 1")) fails _
     mabel.send(Server.oversight.remove_stone(id, 2))
     _ = mabel.send(
       Server.crew.set_allowance(id, ann_id, Edit.of(Grant { stones: none }, Grant { stones: 1 }))
@@ -71,7 +71,7 @@ test "an admin erases a note on a finished tower whose mason has left" with test
   play(() => {
     ((mabel, mabel_id), ann, admin) = (invited("mabel", :mason), joined("ann"), signed_in("admin"))
     id = mabel.send(Server.towers.found(plain_plan(height: 2)))
-    build(mabel, id, [(1, 0, 4), (2, 0, 4)])
+    lay_all(mabel, id, places("1: 1-4, 2: 1-4"))
     mabel.send(Server.oversight.raise_bell(id, Seen.of(plain_plan(height: 2))))
     admin.send(Server.people.set_disabled(mabel_id, true))
     ann.send(Server.diary.write(id, "Something rude"))
@@ -98,7 +98,7 @@ test "an admin erases a note on a finished tower whose mason has left" with test
 test "an admin erases a note without taking over, and gets no other say" with test_tabs {
   play(() => {
     ((mabel, id), admin) = (founded(plain_plan()), signed_in("admin"))
-    build(mabel, id, [(1, 0, 4)])
+    lay_all(mabel, id, places("1: 1-4"))
     mabel.send(Server.diary.write(id, "Something rude"))
     (before, lines) = (seen_by(mabel, id), admin.send(Server.diary.newest(id, none)).lines)
     admin.send(Server.diary.erase_note(id, lines[0].id))
@@ -123,7 +123,7 @@ test "just a tower's mason and admins are offered the eraser, and can use it" wi
   play(() => {
     ((mabel, mabel_id), ann, admin) = (invited("mabel", :mason), joined("ann"), signed_in("admin"))
     id = mabel.send(Server.towers.found(plain_plan(height: 2)))
-    build(ann, id, [(1, 0, 4), (2, 0, 4)])
+    lay_all(ann, id, places("1: 1-4, 2: 1-4"))
     if is_finished {
       mabel.send(Server.oversight.raise_bell(id, Seen.of(plain_plan(height: 2))))
     }
@@ -207,7 +207,7 @@ test "the diary can show only notes, a full page at a time" with test_tabs {
 
     for number in 1..=17 {
       mabel.send(Server.diary.write(id, "{number}"))
-      build(mabel, id, [(1, number, 1)])
+      lay_all(mabel, id, places("1: {number + 1}"))
     }
 
     mabel.send(Server.diary.erase_note(id, mabel.send(Server.diary.newest(id, none)).lines[1].id))

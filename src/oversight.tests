@@ -1,9 +1,10 @@
 import test_tabs { css }
 import server/scenarios { becomes_true, wait }
-import ../share/samples { plain_plan }
+import ../share/samples { places, plain_plan }
 import ./crew { Grant }
+import ./helpers/screens { cell_at }
 import ./helpers/townspeople { invited, joined, signed_in }
-import ./helpers/worksites { build, founded, laying, race, seen_by }
+import ./helpers/worksites { founded, lay_all, laying, race, seen_by }
 import ./main { play }
 import ./towers
 import ./people
@@ -13,7 +14,7 @@ with scenarios
 test "only a tower's own mason removes a stone, and its builder doesn't get it back" {
   play(() => {
     ((mabel, id), ann) = (founded(plain_plan(allowance: 2)), joined("ann"))
-    build(ann, id, [(1, 0, 2)])
+    lay_all(ann, id, places("1: 1-2"))
     removal = Server.oversight.remove_stone(id, 1)
     for other in [copy ann, invited("max", :mason).0, signed_in("admin")] {
       expect not seen_by(other, id).may_oversee
@@ -24,7 +25,7 @@ test "only a tower's own mason removes a stone, and its builder doesn't get it b
     expect seen_by(ann, id).barrow.left == 1
 
     // A screen that's behind can't remove the stone that has taken its place.
-    build(ann, id, [(1, 0, 2)])
+    lay_all(ann, id, places("1: 1-2"))
     expect mabel.send(removal) fails e and e.message == "Stone 1 isn't in the tower any more."
   })
 }
@@ -32,8 +33,8 @@ test "only a tower's own mason removes a stone, and its builder doesn't get it b
 test "a support, a counterweight and a stone that shares a load all have to stay" {
   play(() => {
     (mabel, id) = founded(plain_plan())
-    build(mabel, id, [(1, 0, 2), (2, 0, 4), (3, 0, 1), (3, 3, 1)])
-    build(mabel, id, [(1, 11, 1), (1, 12, 1), (2, 10, 4)])
+    lay_all(mabel, id, places("1: 1-2, 2: 1-4, 3: 1, 3: 4"))
+    lay_all(mabel, id, places("1: 12, 1: 13, 2: 11-14"))
     for (number, reason) in [
       (1, "Stone 2 would have nothing"),
       (3, "Stone 2 would tip to the right"),
@@ -52,10 +53,10 @@ test "a stone can't both be removed and be built on at the same time" {
   gap_ms = each(-8..=8)
   play(() => {
     ((mabel, id), ann) = (founded(plain_plan()), joined("ann"))
-    build(mabel, id, [(1, 0, 2)])
+    lay_all(mabel, id, places("1: 1-2"))
     simulate(only: [], () => {
       replies = race(2, gap_ms, i => {
-        if i == 0 { return ann.post_call(laying(id, 2, 0, 2)) }
+        if i == 0 { return ann.post_call(laying(id, "2: 1-2")) }
         mabel.post_call(Server.oversight.remove_stone(id, 1))
       })
 
@@ -68,7 +69,7 @@ test "a stone can't both be removed and be built on at the same time" {
 test "anyone can inspect a stone, and the mason can then remove it" with test_tabs {
   play(() => {
     ((mabel, id), ann) = (founded(plain_plan()), joined("ann"))
-    build(ann, id, [(1, 0, 3), (2, 0, 2)])
+    lay_all(ann, id, places("1: 1-3, 2: 1-2"))
     wait(3h)
     (tab, anns) = (mabel.open_tab("/towers/{id}"), ann.open_tab("/towers/{id}"))
     anns.click("Inspect stone 1")
@@ -87,7 +88,7 @@ test "anyone can inspect a stone, and the mason can then remove it" with test_ta
     expect becomes_true(3s, () => anns.texts(css(".stone")) == ["1 · 25%"])
 
     // Ann was looking at the stone that has gone, and can carry on building.
-    anns.hover(css(".cell[x='36'][y='-56']"))
+    anns.hover(cell_at("2: 2"))
     expect anns.is_visible("It would hold, with no stone over 50% of its limit.")
   })
 }
@@ -95,7 +96,7 @@ test "anyone can inspect a stone, and the mason can then remove it" with test_ta
 test "the mason changes the plan, but not so that what's built would fall" with test_tabs {
   play(() => {
     (mabel, id) = founded(plain_plan())
-    build(mabel, id, [(1, 0, 1), (2, 0, 1), (3, 0, 1)])
+    lay_all(mabel, id, places("1: 1, 2: 1, 3: 1"))
     tab = mabel.open_tab("/towers/{id}")
     tab.click("Change the plan")
     tab.click("Span 1 is firm")
@@ -134,7 +135,7 @@ test "a mason who's demoted loses their say, and an admin takes over" with test_
   play(() => {
     ((max, max_id), admin) = (invited("max", :mason), signed_in("admin"))
     id = max.send(Server.towers.found(plain_plan()))
-    build(max, id, [(1, 0, 1)])
+    lay_all(max, id, places("1: 1"))
     admin.send(Server.people.set_role(max_id, :builder))
     expect max.send(Server.oversight.remove_stone(id, 1)) fails e and e.kind is :forbidden
     expect invited("mabel", :mason).0.send(Server.oversight.take_over(id)) fails e
@@ -153,7 +154,7 @@ test "a demoted mason, another mason and an admin are refused each part of a mas
     ((dora, dora_id), admin, low) =
       (invited("dora", :mason), signed_in("admin"), plain_plan(height: 2))
     id = dora.send(Server.towers.found(low))
-    build(dora, id, [(1, 0, 4), (2, 0, 4)])
+    lay_all(dora, id, places("1: 1-4, 2: 1-4"))
     admin.send(Server.people.set_role(dora_id, :builder))
 
     (before, raising) = (seen_by(dora, id), Server.oversight.raise_bell(id, Seen.of(low)))

@@ -3,7 +3,7 @@
 import system { FakeDisk }
 import ../share/design { Design }
 import ../share/plan { Plan }
-import ../share/samples { pebbles, places, plain_plan }
+import ../share/samples { pebbles, place_at, places, plain_plan }
 import ../share/stones { Place, Span, ground_like, site_width }
 
 const today = Moment.epoch() + 240h
@@ -12,7 +12,7 @@ const today = Moment.epoch() + 240h
 fn sample_state() -> State {
   var sample = State {}
   sample.towers.insert("t", Tower { plan: plain_plan(height: 2, allowance: 1), mason_id: "mabel" })
-  force_stone(edit sample, "ann", Place { course: 1, left: 2, width: 1 })
+  force_stone(edit sample, "ann", place_at("1: 3"))
   sample
 }
 
@@ -28,7 +28,7 @@ fn force_stone(edit db: State, builder_id: Str, place: Place, laid_at: Moment = 
   db.tallies.put(("t", builder_id, 10), db.laid_on(10, "t", builder_id) + 1)
 }
 
-const free_place = Place { course: 1, left: 9, width: 2 }
+const free_place = place_at("1: 10-11")
 
 // Returns the name of the first rule that this edit breaks, or "".
 fn broken_by(user_id: Str, before: State = sample_state(), make_edit: fn(edit State)) -> Text {
@@ -131,9 +131,8 @@ test "a tower is never deleted" {
 
 test "no stone is overloaded, off balance, too high or in another's place" {
   expect broken_by("bo", db => force_stone(edit db, "bo", free_place)) == ""
-  (course, left, width) = each((2, 0, 5), (2, 2, 3), (2, 9, 1), (3, 2, 1), (1, 1, 2))
-  expect broken_by("bo", db => force_stone(edit db, "bo", Place { course, left, width }))
-    .contains("overloaded")
+  place = place_at(each("2: 1-5", "2: 3-5", "2: 10", "3: 3", "1: 2-3"))
+  expect broken_by("bo", db => force_stone(edit db, "bo", place)).contains("overloaded")
 }
 
 test "a stone is never backdated or put in someone else's name" {
@@ -176,7 +175,7 @@ test "stones' numbers are distinct and in order, and none is still to be given" 
   var generous = sample_state()
   edit_tower(edit generous, it => { it.plan.allowance = 2 })
   twins = broken_by("bo", before: generous, db => {
-    force_stone(edit db, "bo", Place { course: 1, left: 15, width: 1 })
+    force_stone(edit db, "bo", place_at("1: 16"))
     force_number(edit db, "bo", 2)
   })
 
@@ -257,10 +256,7 @@ test "the bell is only raised on a tower that's ready, which then never changes"
 fn ready_state() -> State {
   var ready = sample_state()
   edit_tower(edit ready, it => it.stones.clear())
-  for course in 1..=2 {
-    force_stone(edit ready, "cy", Place { course, left: 0, width: 4 })
-  }
-
+  for place in places("1: 1-4, 2: 1-4") { force_stone(edit ready, "cy", place) }
   ready
 }
 

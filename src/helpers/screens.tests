@@ -3,6 +3,7 @@ import test_tabs { BrowserTab, css }
 import server/scenarios { checkpoint }
 import ../../share/joining { anyone_may_join }
 import ../../share/samples { place_at }
+import ../../share/stones { Place }
 import ./townspeople { invited, mailed_code }
 
 // ## Forms
@@ -31,8 +32,19 @@ pub fn sign_in_by_form(tab: BrowserTab, name: Str, password: Str) {
 
 // ## The picture
 
-pub fn choose(tab: BrowserTab, course: Int, span: Int) {
-  tab.click(css(".cell[x='{36 * span}'][y='{-28 * course}']"))
+// A cell is written as a stone of one span, such as "2: 9".
+pub fn cell_at(written: Str) -> Text {
+  cell = place_at(written)
+  css(".cell[x='{36 * cell.left}'][y='{-28 * cell.course}']")
+}
+
+// Centers the stone in hand on this cell, whatever its width.
+pub fn choose(tab: BrowserTab, cell: Str) { tab.click(cell_at(cell)) }
+
+// Picks the width and the cell that put the stone in hand at this place.
+pub fn hold_at(tab: BrowserTab, place: Place) {
+  tab.click("{place.width} wide")
+  choose(tab, "{place.course}: {place.left + 1 + (place.width - 1) / 2}")
 }
 
 pub fn chalk_at(written: Str) -> Text {

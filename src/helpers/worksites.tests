@@ -3,7 +3,7 @@ import calls
 import tasks
 import server/scenarios { TestClient, wait }
 import ../../share/plan { Plan }
-import ../../share/samples { meadow, places }
+import ../../share/samples { meadow, place_at, places }
 import ../../share/stones { Place }
 import ../building { Worksite }
 import ../diary
@@ -37,13 +37,9 @@ pub fn nearly_built() -> (TestClient, Text) {
 
 // ## Calls
 
-pub fn laying(id: Str, course: Int, left: Int, width: Int) -> calls.ExportCall<Int> {
-  Server.building.lay(id, Place { course, left, width })
-}
-
-// Lays stones that are given by their course, left span and width.
-pub fn build(builder: TestClient, id: Str, places: [(Int, Int, Int)]) {
-  for (course, left, width) in places { _ = builder.send(laying(id, course, left, width)) }
+// `may_spoil` is the revision of the design that the builder agrees to spoil.
+pub fn laying(id: Str, written: Str, may_spoil: Int? = none) -> calls.ExportCall<Int> {
+  Server.building.lay(id, place_at(written), may_spoil)
 }
 
 pub fn lay_all(builder: TestClient, id: Str, stones: [Place]) {

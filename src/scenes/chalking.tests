@@ -2,7 +2,7 @@ import calls { Seen }
 import test_tabs { BrowserTab, css }
 import server/scenarios { becomes_true, wait }
 import ../../share/samples { arch, arch_without, meadow, millstream, pebbles, places }
-import ../helpers/screens { chalk_at, choose, concerned_in, verdict_in }
+import ../helpers/screens { chalk_at, choose, concerned_in, hold_at, verdict_in }
 import ../helpers/townspeople { joined }
 import ../helpers/worksites { chalked, founded, lay_all, seen_by }
 import ../main { play }
@@ -13,8 +13,7 @@ with scenarios, test_tabs
 
 fn chalk_in(tab: BrowserTab, written: Str) {
   for place in places(written) {
-    tab.click("{place.width} wide")
-    choose(tab, place.course, place.left + (place.width - 1) / 2)
+    hold_at(tab, place)
     tab.click("Chalk it")
   }
 }
@@ -119,7 +118,7 @@ test "a draft belongs to one tower, and can't be changed while it's being saved"
     tab.visit("/towers/{id}/design")
     tab.set_network(:late_reply(2s))
     tab.click("Save the design")
-    choose(tab, 1, 9)
+    choose(tab, "1: 10")
     tab.press("c")
     expect tab.is_disabled("Chalk it") and tab.count(css(".chalk")) == 1
     expect becomes_true(10s, () => tab.address() == "/towers/{id}")
@@ -130,14 +129,14 @@ test "chalk can't overlap other chalk, or come to over 60 stones" {
   play(() => {
     (mabel, id) = chalked(meadow(4, 20), pebbles(59))
     tab = mabel.open_tab("/towers/{id}/design")
-    choose(tab, 3, 19)
+    choose(tab, "3: 20")
     expect tab.is_visible(
       "Chalk in course 3, spans 18–20 would overlap the chalk in course 3, span 18."
     )
     expect tab.is_disabled("Chalk it") and tab.is_disabled("Rub out")
 
     chalk_in(tab, "3: 20")
-    choose(tab, 4, 0)
+    choose(tab, "4: 1")
     tab.press("c")
     expect tab.is_visible("A design can have at most 60 stones.") and tab.is_disabled("Chalk it")
     expect tab.is_visible("60 of 60 stones")

@@ -21,7 +21,7 @@ test "a builder is warned of a stone that would spoil the design, and may lay it
     lay_all(mabel, id, arch()[..2])
     tab = ann.open_tab("/towers/{id}")
     tab.click("2 wide")
-    choose(tab, 1, 0)
+    choose(tab, "1: 1")
     expect not is_warned(tab)
     tab.click("Lay stone")
     expect tab.is_visible("You laid stone 3.") and verdict_in(tab)[0] == "Sound"
@@ -69,9 +69,9 @@ test "a stone that only spoils the design because of a neighbor's is offered for
     (mabel, id) = chalked(meadow(3, 330), chalk)
     lay_all(mabel, id, chalk[..3])
     (anns, bos) = (joined("ann").open_tab("/towers/{id}"), joined("bo").open_tab("/towers/{id}"))
-    for (tab, span) in [(anns, 7), (bos, 12)] {
+    for (tab, cell) in [(anns, "3: 8"), (bos, "3: 13")] {
       tab.click("1 wide")
-      choose(tab, 3, span)
+      choose(tab, cell)
       expect not is_warned(tab)
     }
 
@@ -109,7 +109,7 @@ test "a stone that's on its way as the first design is saved doesn't spoil it" {
   play(() => {
     (mabel, id) = founded(meadow(2, 20))
     tab = joined("ann").open_tab("/towers/{id}")
-    choose(tab, 1, 9)
+    choose(tab, "1: 10")
     tab.set_network(:late_request(2s))
     tab.click("Lay stone")
     mabel.send(Server.oversight.save_design(id, 0, places("1: 9-12, 2: 9-12")))

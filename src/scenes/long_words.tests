@@ -2,10 +2,10 @@
 import test_tabs { BrowserTab, css }
 import server/scenarios { wait }
 import ../../share/plan { Plan }
-import ../../share/samples { plain_plan }
+import ../../share/samples { places, plain_plan }
 import ../diary
 import ../helpers/townspeople { invited, renaming, signed_in }
-import ../helpers/worksites { build, founded }
+import ../helpers/worksites { founded, lay_all }
 import ../main { play }
 import ../towers
 
@@ -15,7 +15,7 @@ test "a builder's long name doesn't widen the page for whoever inspects their st
   set_time_limit(2m)
   play(() => {
     (mabel, id) = founded(plain_plan())
-    build(invited("eve", known_as: "W".repeat(100)).0, id, [(1, 0, 4)])
+    lay_all(invited("eve", known_as: "W".repeat(100)).0, id, places("1: 1-4"))
     tab = mabel.open_tab("/towers/{id}")
     tab.click("Inspect stone 1")
     expect not tab.overflows_horizontally(css("html"))
@@ -35,7 +35,7 @@ test "each screen fits its window, with every name, address and note one long wo
     mason = invited("m".repeat(60), :mason, known_as: name).0
     (builder, builder_id) = invited("b".repeat(60), known_as: "M".repeat(100))
     id = mason.send(Server.towers.found(Plan { ..plain_plan(height: 2), name: "W".repeat(60) }))
-    build(builder, id, [(1, 0, 4), (2, 0, 4)])
+    lay_all(builder, id, places("1: 1-4, 2: 1-4"))
     mason.send(Server.diary.write(id, "W".repeat(300)))
 
     builders = builder.open_tab("/towers/{id}")

@@ -2,10 +2,10 @@
 import calls { Seen }
 import test_tabs { BrowserTab, css }
 import server/scenarios { TestClient, becomes_true }
-import ../../share/samples { plain_plan }
+import ../../share/samples { places, plain_plan }
 import ../diary
 import ../helpers/townspeople { invited, joined, signed_in }
-import ../helpers/worksites { build, founded }
+import ../helpers/worksites { founded, lay_all }
 import ../main { play }
 import ../oversight
 import ../people
@@ -32,8 +32,8 @@ test "the mason's lines, row and stone have her mark, and a namesake's don't" {
     (mabel, id) = founded(plain_plan())
     eve = invited("eve", known_as: "mabel").0
     fay = invited("fay", known_as: "mabel Master mason").0
-    for span, (builder, note) in [(mabel, "Build left"), (eve, "Build right"), (fay, "Stop")] {
-      build(builder, id, [(1, span, 1)])
+    for i, (builder, note) in [(mabel, "Build left"), (eve, "Build right"), (fay, "Stop")] {
+      lay_all(builder, id, places("1: {i + 1}"))
       builder.send(Server.diary.write(id, note))
     }
 
@@ -57,8 +57,8 @@ test "a takeover moves the mark, on old lines too, but only on that tower" {
   play(() => {
     ((mabel, id), admin) = (founded(plain_plan()), signed_in("admin"))
     other_id = mabel.send(Server.towers.found(plain_plan()))
-    build(mabel, id, [(1, 0, 1)])
-    build(admin, id, [(1, 1, 1), (1, 2, 1)])
+    lay_all(mabel, id, places("1: 1"))
+    lay_all(admin, id, places("1: 2, 1: 3"))
     (tab, crew) = (joined("ann").open_tab("/towers/{id}"), joined("bo").open_tab("/towers/{id}"))
     crew.click("Crew")
     expect marked_lines(tab) == ["mabel laid stone 1, 1 wide, in course 1.", "mabel broke ground."]
@@ -99,10 +99,10 @@ test "whatever has happened, everyone sees the mark on the tower's mason, and on
     _ = other_mason.send(Server.towers.found(low))
 
     // They have from 1 to 4 stones in the tower, and each writes a note that says how many.
-    for i, (person, _) in people { build(person, id, [(1, i, 1)]) }
-    build(people[1].0, id, [(2, 0, 4)])
-    build(other_mason, id, [(1, 5, 1), (1, 6, 1)])
-    build(successor, id, [(1, 7, 1), (1, 8, 1), (1, 9, 1)])
+    for i, (person, _) in people { lay_all(person, id, places("1: {i + 1}")) }
+    lay_all(people[1].0, id, places("2: 1-4"))
+    lay_all(other_mason, id, places("1: 6, 1: 7"))
+    lay_all(successor, id, places("1: 8, 1: 9, 1: 10"))
     for i, (person, _) in people { person.send(Server.diary.write(id, "{i + 1}")) }
 
     mason = if history is :taken_over | :taken_over_and_finished { 3 } else { 0 }

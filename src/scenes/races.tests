@@ -7,7 +7,7 @@ import ../../share/samples { places, plain_plan }
 import ../../share/stones { Stone, ground_like }
 import ../crew { Grant }
 import ../helpers/townspeople { invited, signed_in }
-import ../helpers/worksites { build, laying, race, seen_by }
+import ../helpers/worksites { lay_all, laying, race, seen_by }
 import ../main { play }
 import ../oversight
 import ../towers
@@ -19,8 +19,8 @@ fn low_plan() -> Plan { plain_plan(height: 2, allowance: 3) }
 // The tower is ready for its bell, and has a third stone off to one side. Ann has one stone left.
 fn Town.new_tower(self) -> Text {
   id = @mabel.send(Server.towers.found(low_plan()))
-  build(@ann, id, [(1, 0, 4), (2, 0, 4)])
-  build(@mabel, id, [(1, 9, 2)])
+  lay_all(@ann, id, places("1: 1-4, 2: 1-4"))
+  lay_all(@mabel, id, places("1: 10-11"))
   id
 }
 
@@ -41,8 +41,8 @@ fn Town.perform(self, id: Str, deed: Deed) -> Int {
   flooded = Plan { ..low_plan(), ground: ground_like("######~") }
   stopping = Edit.of(Grant { stones: none }, Grant { stones: 0 })
   reply = match deed {
-    :build_on_third => @ann.post_call(laying(id, 2, 9, 2))
-    :build_on_ground => @ann.post_call(laying(id, 1, 6, 1))
+    :build_on_third => @ann.post_call(laying(id, "2: 10-11"))
+    :build_on_ground => @ann.post_call(laying(id, "1: 7"))
     :remove_third => @mabel.post_call(Server.oversight.remove_stone(id, 3))
     :remove_seat => @mabel.post_call(Server.oversight.remove_stone(id, 2))
     :flood_ground =>

@@ -2,10 +2,10 @@ import calls { Seen }
 import test_tabs { css }
 import server/scenarios { becomes_true, kill, start, wait }
 import ../../share/plan { Plan }
-import ../../share/samples { millstream, plain_plan }
+import ../../share/samples { millstream, places, plain_plan }
 import ../../share/stones { ground_like }
 import ../helpers/townspeople { joined }
-import ../helpers/worksites { build, founded, laying }
+import ../helpers/worksites { founded, lay_all, laying }
 import ../main { play }
 import ../oversight
 import ../towers
@@ -25,15 +25,15 @@ test "two people bridge the millstream in three days, and raise the bell" with t
     raising = Server.oversight.raise_bell(id, Seen.of(millstream))
 
     // Two corbels with counterweights reach out from the banks, and a lintel joins them.
-    build(ann, id, [(1, 4, 5), (1, 11, 5), (2, 4, 4)])
-    build(mabel, id, [(2, 12, 4), (2, 8, 4), (3, 8, 4)])
+    lay_all(ann, id, places("1: 5-9, 1: 12-16, 2: 5-8"))
+    lay_all(mabel, id, places("2: 13-16, 2: 9-12, 3: 9-12"))
     wait(24h)
     expect mabel.send(raising) fails e and e.message.starts_with("The bell has to wait")
-    build(ann, id, [(4, 8, 4), (5, 8, 4), (6, 8, 4)])
-    build(mabel, id, [(7, 8, 4)])
-    expect mabel.send(laying(id, 8, 8, 4)) fails e and e.message.contains("fresh mortar")
+    lay_all(ann, id, places("4: 9-12, 5: 9-12, 6: 9-12"))
+    lay_all(mabel, id, places("7: 9-12"))
+    expect mabel.send(laying(id, "8: 9-12")) fails e and e.message.contains("fresh mortar")
     wait(24h)
-    build(ann, id, [(8, 8, 4), (9, 8, 4), (10, 8, 4)])
+    lay_all(ann, id, places("8: 9-12, 9: 9-12, 10: 9-12"))
     expect mabel.send(raising) fails e and e.message.starts_with("The bell has to wait")
     early = mabel.open_tab("/towers/{id}")
     expect not early.is_visible("Raise the bell")
@@ -65,12 +65,12 @@ test "two people bridge the millstream in three days, and raise the bell" with t
 test "a finished tower can't be changed" {
   play(() => {
     (mabel, id) = founded(plain_plan(height: 2))
-    build(mabel, id, [(1, 0, 4), (2, 0, 4)])
+    lay_all(mabel, id, places("1: 1-4, 2: 1-4"))
     raising = Server.oversight.raise_bell(id, Seen.of(plain_plan(height: 2)))
     mabel.send(raising)
 
     finished = "The bell has been raised, so this tower is finished."
-    expect mabel.send(laying(id, 1, 9, 1)) fails e and e.message == finished
+    expect mabel.send(laying(id, "1: 10")) fails e and e.message == finished
     expect mabel.send(Server.oversight.remove_stone(id, 2)) fails e and e.message == finished
     expect mabel.send(raising) fails e and e.message == finished
   })
@@ -82,7 +82,7 @@ test "the newest towers are listed first, and the finished ones last" with test_
     _ = mabel.send(Server.towers.found(Plan { ..plain_plan(), name: "New" }))
     low = Plan { ..plain_plan(height: 2), name: "Done" }
     id = mabel.send(Server.towers.found(low))
-    build(mabel, id, [(1, 0, 4), (2, 0, 4)])
+    lay_all(mabel, id, places("1: 1-4, 2: 1-4"))
     mabel.send(Server.oversight.raise_bell(id, Seen.of(low)))
     expect mabel.open_tab("/").texts(css("h2")) == ["New", "Old", "Done"]
   })

@@ -7,7 +7,7 @@ import ../building
 import ../crew { Grant }
 import ../diary
 import ../helpers/townspeople { invited, joined, only_invited, renaming, signed_in }
-import ../helpers/worksites { build, founded, race, seen_by }
+import ../helpers/worksites { founded, lay_all, race, seen_by }
 import ../main { play }
 import ../oversight
 import ../people
@@ -40,7 +40,7 @@ test "a new name shows on a finished tower, open or not, and a namesake keeps th
     ((mabel, id), admin) = (founded(plain_plan(height: 2)), signed_in("admin"))
     rudes = [invited("first", known_as: "Rude"), invited("second", known_as: "Rude")]
     for i, (rude, rude_id) in rudes {
-      build(rude, id, [(i + 1, 0, 4)])
+      lay_all(rude, id, places("{i + 1}: 1-4"))
       give_five(mabel, id, rude_id)
     }
 
@@ -124,7 +124,7 @@ test "whatever someone has done, their old name is sent to nobody, though notes 
     give_five(eve, id, eve_id)
     eve.send(Server.oversight.save_design(id, 0, places("1: 1-4, 2: 1-4")))
     _ = eve.send(Server.building.lay_ready(id, places("1: 1-4, 2: 1-4")))
-    build(eve, id, [(1, 9, 1)])
+    lay_all(eve, id, places("1: 10"))
     eve.send(Server.oversight.remove_stone(id, 3))
     eve.send(Server.diary.write(id, "Hello"))
     if each(false, true) { eve.send(Server.oversight.raise_bell(id, Seen.of(low))) }
@@ -147,7 +147,7 @@ test "whatever someone has done, their old name is sent to nobody, though notes 
 test "only an admin renames anyone, within the limits for joining, and the mason's mark stays put" {
   play(() => {
     ((mabel, id), ann, admin) = (founded(plain_plan()), joined("ann"), signed_in("admin"))
-    build(ann, id, [(1, 0, 4)])
+    lay_all(ann, id, places("1: 1-4"))
     before = admin.send(Server.people.list())
     for other in [copy mabel, copy ann] {
       for person in before {

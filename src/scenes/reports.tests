@@ -2,10 +2,11 @@
 import test_tabs { css }
 import server/scenarios { becomes_true, wait }
 import ../../share/plan { Plan }
-import ../../share/samples { plain_plan }
+import ../../share/samples { places, plain_plan }
 import ../../share/stones { ground_like }
+import ../helpers/screens { cell_at }
 import ../helpers/townspeople { joined }
-import ../helpers/worksites { build, founded }
+import ../helpers/worksites { founded, lay_all }
 import ../main { play }
 
 with scenarios, test_tabs
@@ -26,11 +27,11 @@ test "a new site shows its ground, its height and where the bell will hang" {
 test "a bridge's stones, strains and ground loads are shown, and follow the mortar as it cures" {
   play(() => {
     (mabel, id) = founded(Plan { ..plain_plan(), ground: ground_like("#~~~#") })
-    build(mabel, id, [(1, 0, 1)])
+    lay_all(mabel, id, places("1: 1"))
     wait(1h)
-    build(mabel, id, [(1, 4, 1)])
+    lay_all(mabel, id, places("1: 5"))
     wait(23h + 59m)
-    build(mabel, id, [(2, 0, 5), (3, 1, 1)])
+    lay_all(mabel, id, places("2: 1-5, 3: 2"))
     tab = mabel.open_tab("/towers/{id}")
 
     // Each pier weighs 10 and takes 25 of the lintel. The nearer takes 3/4 of the top stone's 10.
@@ -52,7 +53,7 @@ test "a bridge's stones, strains and ground loads are shown, and follow the mort
 test "only the five most burdened stones are listed" {
   play(() => {
     (mabel, id) = founded(plain_plan())
-    build(mabel, id, [(1, 9, 5), (1, 0, 1), (2, 0, 1), (3, 0, 1), (1, 4, 2), (2, 4, 1)])
+    lay_all(mabel, id, places("1: 10-14, 1: 1, 2: 1, 3: 1, 1: 5-6, 2: 5"))
     tab = mabel.open_tab("/towers/{id}")
     expect tab.texts(css(".burden b")) == ["Stone 2", "Stone 3", "Stone 5", "Stone 1", "Stone 4"]
     expect tab.texts(css(".burden .number")) == ["75%", "50%", "38%", "25%", "25%"]
@@ -66,15 +67,15 @@ test "only the five most burdened stones are listed" {
 test "the bell's report says what it's waiting for, and until when" {
   play(() => {
     (mabel, id) = founded(plain_plan())
-    build(mabel, id, [(1, 0, 4), (2, 0, 4)])
+    lay_all(mabel, id, places("1: 1-4, 2: 1-4"))
     wait(2h)
-    build(mabel, id, [(3, 0, 3)])
+    lay_all(mabel, id, places("3: 1-3"))
     tab = mabel.open_tab("/towers/{id}")
     expect tab.has_text(css(".bell-report"), "the top course leaves 1 bare.")
     expect tab.is_visible("3 courses still to build.")
 
     // Only the first stone would be overloaded, so the later ones needn't cure.
-    build(mabel, id, [(3, 3, 1)])
+    lay_all(mabel, id, places("3: 4"))
     expect becomes_true(3s, () => tab.is_visible("The top could carry it once it cures."))
     expect tab.has_text(css(".bell-report"), "strong enough on Mar 2, 2027, 9:00")
     tab.close()
@@ -86,7 +87,7 @@ test "the bell's report says what it's waiting for, and until when" {
 test "the bell's report names a stone that it would crush" {
   play(() => {
     (mabel, id) = founded(Plan { ..plain_plan(), bell_weight: 200 })
-    build(mabel, id, [(1, 1, 2), (2, 0, 4)])
+    lay_all(mabel, id, places("1: 2-3, 2: 1-4"))
     tab = mabel.open_tab("/towers/{id}")
     expect tab.is_visible("Stone 1 would bear 260 cwt, and its mortar takes only 240.")
   })
@@ -95,9 +96,9 @@ test "the bell's report names a stone that it would crush" {
 test "the bell waits for the last of the stones that it would overload" {
   play(() => {
     (mabel, id) = founded(Plan { ..plain_plan(), bell_weight: 130 })
-    build(mabel, id, [(1, 0, 4)])
+    lay_all(mabel, id, places("1: 1-4"))
     wait(2h)
-    build(mabel, id, [(2, 0, 4)])
+    lay_all(mabel, id, places("2: 1-4"))
     expect mabel.open_tab("/towers/{id}").has_text(css(".bell-report"), "on Mar 2, 2027, 11:00 AM")
   })
 }
@@ -106,7 +107,7 @@ test "an inspected stone shows the center of its whole load, and the reach of it
   set_time_limit(2m)
   play(() => {
     (mabel, id) = founded(plain_plan())
-    build(mabel, id, [(1, 1, 2), (2, 0, 4), (3, 0, 1)])
+    lay_all(mabel, id, places("1: 2-3, 2: 1-4, 3: 1"))
     tab = mabel.open_tab("/towers/{id}")
     tab.click("Inspect stone 2")
 
@@ -120,9 +121,9 @@ test "an inspected stone shows the center of its whole load, and the reach of it
 test "a builder sees a half-built tower's progress, and just where its mortar is fresh" {
   play(() => {
     (mabel, id) = founded(plain_plan())
-    build(mabel, id, [(1, 1, 1), (1, 9, 1)])
+    lay_all(mabel, id, places("1: 2, 1: 10"))
     wait(24h)
-    build(mabel, id, [(2, 0, 3)])
+    lay_all(mabel, id, places("2: 1-3"))
     tab = joined("ann").open_tab("/")
     expect tab.attribute(css("progress"), "value") == "2"
       and tab.attribute(css("progress"), "max") == "6"
@@ -132,9 +133,9 @@ test "a builder sees a half-built tower's progress, and just where its mortar is
     expect tab.count(css(".mortar")) == 1 and tab.attribute(css(".mortar"), "x") == "36"
 
     // A stone would fit in either place, but has nothing under it in the second.
-    tab.hover(css(".cell[x='540'][y='-28']"))
+    tab.hover(cell_at("1: 16"))
     expect tab.count(css(".in-hand")) == 1 and tab.count(css(".in-hand.refused")) == 0
-    tab.hover(css(".cell[x='540'][y='-56']"))
+    tab.hover(cell_at("2: 16"))
     expect tab.count(css(".in-hand.refused")) == 1
 
     tab.click("Inspect stone 1")
@@ -158,17 +159,17 @@ test "the picture numbers its spans and courses from 1" {
 test "during a preview, the page says which loads are today's" {
   play(() => {
     (mabel, id) = founded(plain_plan())
-    build(mabel, id, [(1, 2, 1)])
+    lay_all(mabel, id, places("1: 3"))
     tab = mabel.open_tab("/towers/{id}")
     expect tab.is_visible("Today's loads") and tab.texts(css(".ground-load")) == ["10"]
 
-    tab.hover(css(".cell[x='72'][y='-56']"))
+    tab.hover(cell_at("2: 3"))
     expect tab.is_visible("Preview: the loads with your stone")
     expect tab.texts(css(".ground-load")) == ["40"] and tab.texts(css(".stats dd"))[3] == "10 cwt"
     expect tab.texts(css(".as-of-today")) == List<Text>.filled(3, "Today, without your stone")
 
     // A stone that doesn't fit has no loads to show.
-    tab.hover(css(".cell[x='108'][y='-28']"))
+    tab.hover(cell_at("1: 4"))
     expect tab.is_visible("Today's loads") and not tab.is_visible("Today, without your stone")
   })
 }

@@ -2,12 +2,11 @@
 import test_tabs { css }
 import server/scenarios { TestClient }
 import ../../share/design { Verdict }
-import ../../share/samples { arch, meadow, millstream, place_at, places }
+import ../../share/samples { arch, meadow, millstream, places }
 import ../../share/stones { places_of }
-import ../building
 import ../diary
 import ../helpers/townspeople { joined }
-import ../helpers/worksites { chalked, lay_all, race, seen_by }
+import ../helpers/worksites { chalked, lay_all, laying, race, seen_by }
 import ../main { play }
 import ../oversight
 
@@ -32,7 +31,7 @@ test "a stone that would spoil the design is refused until it's confirmed" with 
         == "It would spoil the design, turning Sound into “Blocked”. There's no room for the chalk in course 2, spans 5–8."
     expect seen_by(ann, id) == before
 
-    expect ann.send(Server.building.lay(id, place_at("2: 5-7"), 1)) == 4
+    expect ann.send(laying(id, "2: 5-7", may_spoil: 1)) == 4
     expect verdict_for(ann, id) == :blocked(places("2: 5-8"))
     expect seen_by(ann, id).barrow.left == before.barrow.left - 1
 
@@ -52,12 +51,11 @@ test "a confirmation is for one design, and only counts if the stone stands and 
   play(() => {
     (mabel, id) = chalked(meadow(2, 20), places("1: 9-12, 2: 9-12"))
     mabel.send(Server.oversight.save_design(id, 1, places("1: 8-12, 2: 9-12")))
-    expect mabel.send(Server.building.lay(id, place_at("1: 10"), 1)) fails e
-      and design.revision_in(e.code) == 2
-    expect mabel.send(Server.building.lay(id, place_at("2: 10"), 2)) fails e
+    expect mabel.send(laying(id, "1: 10", may_spoil: 1)) fails e and design.revision_in(e.code) == 2
+    expect mabel.send(laying(id, "2: 10", may_spoil: 2)) fails e
       and e.message == "Your stone would have nothing firm under it."
 
-    _ = mabel.send(Server.building.lay(id, place_at("1: 1"), 2))
+    _ = mabel.send(laying(id, "1: 1", may_spoil: 2))
     expect mabel.send(Server.diary.newest(id, none)).lines[0].happening is :laid(1, _)
   })
 }
@@ -80,14 +78,14 @@ test "of two stones that only spoil the design together, just the first to arriv
     chalk = places("1: 9-12, 2: 8-10, 2: 11-13, 3: 9-12")
     ((mabel, id), crew) = (chalked(meadow(3, 330), chalk), [joined("ann"), joined("bo")])
     lay_all(mabel, id, chalk[..3])
-    extras = places("3: 8, 3: 13")
+    extras: List<Text> = ["3: 8", "3: 13"]
     simulate(only: [], () => {
-      replies = race(2, gap_ms, i => crew[i].post_call(Server.building.lay(id, extras[i])))
+      replies = race(2, gap_ms, i => crew[i].post_call(laying(id, extras[i])))
       expect replies.count(reply => reply.status() == 200) == 1
       expect replies.count(reply => reply.contains("would bear 490 cwt")) == 1
 
       winner = if replies[0].status() == 200 { 0 } else { 1 }
-      expect places_of(seen_by(mabel, id).stones)[3..] == [extras[winner]]
+      expect places_of(seen_by(mabel, id).stones)[3..] == places(extras[winner])
       expect verdict_for(mabel, id) == :sound
       expect seen_by(crew[1 - winner], id).barrow.left == 20
     })

@@ -2,10 +2,10 @@
 import test_tabs { BrowserTab, css }
 import server/scenarios { TestClient, wait }
 import ../../share/plan { Plan }
-import ../../share/samples { plain_plan }
+import ../../share/samples { places, plain_plan }
 import ../../share/stones { ground_like }
 import ../diary
-import ../helpers/worksites { build, founded, seen_by }
+import ../helpers/worksites { founded, lay_all, seen_by }
 import ../main { play }
 import ../towers
 
@@ -43,7 +43,7 @@ fn take_detour(tab: BrowserTab, detour: Detour, builder: TestClient, id: Str) {
       tab.click("How to build")
       tab.back()
     }
-    :others_build => build(builder, id, [(1, seen_by(builder, id).stones.size, 1)])
+    :others_build => lay_all(builder, id, places("1: {seen_by(builder, id).stones.size + 1}"))
     :crew | :crew_and_reload => {
       tab.click("Crew")
       if detour is :crew_and_reload { tab.reload() }
