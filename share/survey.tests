@@ -1,5 +1,5 @@
 import ./models { Near, dropped }
-import ./samples { drawn }
+import ./samples { drawn, pebbles }
 import ./stones { ground_like, Width }
 
 fn surveyed(rows: [Str], ground: Str = "") -> Survey { Survey(ground_like(ground), drawn(rows)) }
@@ -48,12 +48,8 @@ test "fresh mortar bears four courses, and cured mortar twelve" {
 }
 
 test "a site that's full of the narrowest stones is weighed exactly" {
-  full = List.filled_by(400, i => Stone {
-    number: i,
-    place: Place { course: i / 20 + 1, left: i % 20, width: 1 },
-    is_fresh: false,
-  })
-
+  site = pebbles(400)
+  full = List.filled_by(400, i => Stone { number: i, place: site[i], is_fresh: false })
   expect Survey(ground_like(""), full).on_ground.all(load => load.weight == 200)
 }
 

@@ -3,10 +3,9 @@ import server/access_test { Customer }
 import server/scenarios { TestClient, anonymous }
 import server/two_worlds
 import ../share/samples { places, plain_plan }
-import ./crew { Grant }
 import ./diary
 import ./helpers/townspeople { invited, joined, renaming, signed_in }
-import ./helpers/worksites { lay_all }
+import ./helpers/worksites { granting, lay_all }
 import ./main { play }
 import ./oversight
 import ./towers
@@ -41,7 +40,7 @@ test "only masons can tell what a builder's email address is" with scenarios {
     id = admin.send(Server.towers.found(plain_plan()))
     lay_all(bo, id, places("1: 1-4"))
     _ = bo.post_call(Server.oversight.change_plan(id, Edit.of(plain_plan(), plain_plan(height: 7))))
-    _ = bo.post_call(Server.crew.set_allowance(id, bo_id, one_stone()))
+    _ = bo.post_call(granting(id, bo_id, 1))
     _ = worlds.secretly_either(
       owner: admin,
       outsiders: [bo, anonymous()],
@@ -88,7 +87,7 @@ fn use_each_route(mason: TestClient, user: TestClient, builder_id: Str) {
   lay_all(user, id, places("1: 1-4, 1: 10"))
   mason.send(Server.oversight.remove_stone(id, 2))
   _ = mason.send(Server.oversight.change_plan(id, Edit.of(plain_plan(), plain_plan(height: 7))))
-  _ = mason.send(Server.crew.set_allowance(id, builder_id, one_stone()))
+  _ = mason.send(granting(id, builder_id, 1))
   mason.send(Server.oversight.save_design(id, 0, places("2: 1-4")))
   _ = user.send(Server.building.lay_ready(id, places("2: 1-4")))
   user.send(Server.diary.write(id, "Hello"))
@@ -98,5 +97,3 @@ fn use_each_route(mason: TestClient, user: TestClient, builder_id: Str) {
   lay_all(user, low, places("1: 1-4, 2: 1-4"))
   mason.send(Server.oversight.raise_bell(low, Seen.of(plain_plan(height: 2))))
 }
-
-fn one_stone() -> Edit<Grant> { Edit.of(Grant { stones: none }, Grant { stones: 1 }) }

@@ -2,7 +2,7 @@ import test_tabs { css, in_row }
 import server/scenarios { becomes_true, wait }
 import ../share/samples { places, plain_plan }
 import ./helpers/townspeople { invited, joined }
-import ./helpers/worksites { founded, lay_all, laying, seen_by }
+import ./helpers/worksites { founded, granting, lay_all, laying, seen_by }
 import ./main { play }
 import ./oversight
 
@@ -55,11 +55,9 @@ test "the mason gives one builder their own allowance, and takes it back" with t
 test "only the mason sets an allowance, which can stop a builder altogether" {
   play(() => {
     ((mabel, id), (ann, ann_id)) = (founded(plain_plan()), invited("ann"))
-    change = Edit.of(Grant { stones: none }, Grant { stones: 0 })
-    expect ann.send(Server.crew.set_allowance(id, ann_id, change)) fails e and e.kind is :forbidden
-    expect mabel.send(Server.crew.set_allowance(id, "nobody", change)) fails e
-      and e.kind is :not_found
-    _ = mabel.send(Server.crew.set_allowance(id, ann_id, change))
+    expect ann.send(granting(id, ann_id, 0)) fails e and e.kind is :forbidden
+    expect mabel.send(granting(id, "nobody", 0)) fails e and e.kind is :not_found
+    _ = mabel.send(granting(id, ann_id, 0))
     expect ann.send(laying(id, "1: 1")) fails e and e.kind is :forbidden
   })
 }
@@ -68,10 +66,9 @@ test "whoever laid a stone today or has their own allowance is in the crew" with
   play(() => {
     ((mabel, id), ann, (_, bo_id)) =
       (founded(plain_plan(allowance: 4)), joined("ann"), invited("bo"))
-    (plans, seven) = (Grant { stones: none }, Grant { stones: 7 })
     lay_all(ann, id, places("1: 1"))
     mabel.send(Server.oversight.remove_stone(id, 1))
-    _ = mabel.send(Server.crew.set_allowance(id, bo_id, Edit.of(plans, seven)))
+    _ = mabel.send(granting(id, bo_id, 7))
     expect ann.send(Server.crew.list(id)).map(it => it.name).sorted() == ["ann", "bo"]
 
     tab = mabel.open_tab("/towers/{id}")
@@ -82,7 +79,7 @@ test "whoever laid a stone today or has their own allowance is in the crew" with
     expect tab.is_visible("Leave it blank to give them the plan's 4.")
     tab.close()
 
-    _ = mabel.send(Server.crew.set_allowance(id, bo_id, Edit.of(seven, plans)))
+    _ = mabel.send(granting(id, bo_id, none, was: 7))
     wait(24h)
     expect ann.send(Server.crew.list(id)).is_empty()
     expect ann.open_tab("/towers/{id}").is_visible("mabel gave bo the plan's allowance.")

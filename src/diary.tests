@@ -2,9 +2,8 @@ import calls { Edit, Seen }
 import test_tabs { css }
 import server/scenarios { becomes_true, wait }
 import ../share/samples { places, plain_plan }
-import ./crew { Grant }
 import ./helpers/townspeople { invited, joined, signed_in }
-import ./helpers/worksites { founded, lay_all, laying, race, seen_by }
+import ./helpers/worksites { founded, granting, lay_all, laying, race, seen_by }
 import ./main { play }
 import ./oversight
 import ./towers
@@ -20,9 +19,7 @@ test "the diary tells what was done to this tower, but not what was refused" wit
     lay_all(ann, id, places("1: 1-5, 1: 10, 2: 1-4"))
     expect ann.send(laying(id, "5: 1")) fails _
     mabel.send(Server.oversight.remove_stone(id, 2))
-    _ = mabel.send(
-      Server.crew.set_allowance(id, ann_id, Edit.of(Grant { stones: none }, Grant { stones: 1 }))
-    )
+    _ = mabel.send(granting(id, ann_id, 1))
     lower = plain_plan(height: 2, allowance: 3)
     _ = mabel.send(Server.oversight.change_plan(id, Edit.of(plain_plan(), lower)))
     _ = mabel.send(Server.oversight.change_plan(id, Edit.of(lower, lower)))

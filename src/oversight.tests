@@ -1,10 +1,9 @@
 import test_tabs { css }
 import server/scenarios { becomes_true, wait }
 import ../share/samples { places, plain_plan }
-import ./crew { Grant }
 import ./helpers/screens { cell_at }
 import ./helpers/townspeople { invited, joined, signed_in }
-import ./helpers/worksites { founded, lay_all, laying, race, seen_by }
+import ./helpers/worksites { founded, granting, lay_all, laying, race, seen_by }
 import ./main { play }
 import ./towers
 import ./people
@@ -158,13 +157,12 @@ test "a demoted mason, another mason and an admin are refused each part of a mas
     admin.send(Server.people.set_role(dora_id, :builder))
 
     (before, raising) = (seen_by(dora, id), Server.oversight.raise_bell(id, Seen.of(low)))
-    more = Edit.of(Grant { stones: none }, Grant { stones: 9 })
     for other in [copy dora, invited("max", :mason).0, copy admin] {
       for reply in [
         other.post_call(raising),
         other.post_call(Server.oversight.remove_stone(id, 2)),
         other.post_call(Server.oversight.change_plan(id, Edit.of(low, plain_plan()))),
-        other.post_call(Server.crew.set_allowance(id, dora_id, more)),
+        other.post_call(granting(id, dora_id, 9)),
       ] {
         expect reply.status() == 403 and reply.contains("Only this tower's mason can do that.")
       }

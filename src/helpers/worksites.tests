@@ -1,11 +1,12 @@
 // Setting up a tower in a scene, and working on it by calling the server.
-import calls
+import calls { Edit }
 import tasks
 import server/scenarios { TestClient, wait }
-import ../../share/plan { Plan }
-import ../../share/samples { meadow, place_at, places }
+import ../../share/plan { Allowance, Plan }
+import ../../share/samples { meadow, pebbles, place_at, places }
 import ../../share/stones { Place }
 import ../building { Worksite }
+import ../crew { Grant }
 import ../diary
 import ../entry { Happening }
 import ../oversight
@@ -35,6 +36,18 @@ pub fn nearly_built() -> (TestClient, Text) {
   (mabel, id)
 }
 
+// Returns Mabel, and the id of a tower of 160 cured stones with 60 more in chalk. A span of ground
+// bears at most twelve courses, so few Sound designs could have more stones.
+pub fn crowded() -> (TestClient, Text) {
+  (mabel, id) = chalked(meadow(11, 20), pebbles(220)[160..])
+  for course in pebbles(160).chunks(20) {
+    lay_all(mabel, id, course)
+    wait(24h)
+  }
+
+  (mabel, id)
+}
+
 // ## Calls
 
 // `may_spoil` is the revision of the design that the builder agrees to spoil.
@@ -44,6 +57,16 @@ pub fn laying(id: Str, written: Str, may_spoil: Int? = none) -> calls.ExportCall
 
 pub fn lay_all(builder: TestClient, id: Str, stones: [Place]) {
   for place in stones { _ = builder.send(Server.building.lay(id, place)) }
+}
+
+// Gives a builder their own allowance, or with none, the plan's.
+pub fn granting(
+  id: Str,
+  builder_id: Str,
+  stones: Allowance?,
+  was: Allowance? = none,
+) -> calls.ExportCall<Grant> {
+  Server.crew.set_allowance(id, builder_id, Edit.of(Grant { stones: was }, Grant { stones }))
 }
 
 pub fn seen_by(person: TestClient, id: Str) -> Worksite {

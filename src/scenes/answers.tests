@@ -3,10 +3,9 @@ import calls { Edit, Seen }
 import test_tabs { BrowserTab }
 import server/scenarios { TestClient, becomes_true, wait }
 import ../../share/samples { meadow, places }
-import ../crew { Grant }
 import ../helpers/screens { chalk_at, report_in }
 import ../helpers/townspeople { invited, joined, signed_in }
-import ../helpers/worksites { lay_all, nearly_built }
+import ../helpers/worksites { granting, lay_all, nearly_built }
 import ../main { play }
 import ../oversight
 
@@ -20,10 +19,7 @@ fn make(change: Change, mabel: TestClient, id: Str, builder_id: Str) {
     :replanned =>
       _ = mabel.send(Server.oversight.change_plan(id, Edit.of(meadow(2, 20), meadow(3, 20))))
     :rubbed_out => mabel.send(Server.oversight.save_design(id, 1, []))
-    :allowance_cut => {
-      cut = Edit.of(Grant { stones: none }, Grant { stones: 0 })
-      _ = mabel.send(Server.crew.set_allowance(id, builder_id, cut))
-    }
+    :allowance_cut => _ = mabel.send(granting(id, builder_id, 0))
     :taken_over => signed_in("admin").send(Server.oversight.take_over(id))
     :finished => mabel.send(Server.oversight.raise_bell(id, Seen.of(meadow(2, 20))))
   }

@@ -2,11 +2,11 @@ import calls { Edit }
 import test_tabs { css }
 import server/scenarios { TestClient, becomes_true, kill, start, wait }
 import ../../share/plan { Plan }
-import ../../share/samples { arch, meadow, millstream, pebbles, places }
+import ../../share/samples { arch, meadow, millstream, places }
 import ../../share/stones { places_of }
 import ../helpers/screens { chalk_at, concerned_in, note_in, state_in, verdict_in }
 import ../helpers/townspeople { joined }
-import ../helpers/worksites { chalked, founded, lay_all, seen_by }
+import ../helpers/worksites { chalked, crowded, founded, lay_all, seen_by }
 import ../main { play }
 import ../oversight
 
@@ -179,16 +179,10 @@ test "a stone that would stand is for later if it would spoil the design, and sa
   })
 }
 
-// A span of ground bears at most twelve courses, so few sound designs could have more stones.
 test "a design of 60 stones is judged and built from, on a tower of 160" {
   set_time_limit(5m)
   play(() => {
-    (mabel, id) = chalked(meadow(11, 20), pebbles(220)[160..])
-    for course in pebbles(160).chunks(20) {
-      lay_all(mabel, id, course)
-      wait(24h)
-    }
-
+    (mabel, id) = crowded()
     tab = mabel.open_tab("/towers/{id}")
     expect verdict_in(tab)[0] == "Sound" and tab.count(css(".chalk.is-ready")) == 20
     tab.click(chalk_at("9: 20"))

@@ -7,7 +7,9 @@ import ../../share/stones { places_of }
 import ../entry { Happening }
 import ../helpers/screens { chalk_at, report_in, state_in, verdict_in }
 import ../helpers/townspeople { joined }
-import ../helpers/worksites { chalked, founded, lay_all, nearly_built, seen_by, stones_in_diary }
+import ../helpers/worksites {
+  chalked, crowded, founded, lay_all, nearly_built, seen_by, stones_in_diary,
+}
 import ../main { play }
 import ../oversight
 
@@ -213,12 +215,7 @@ test "a press only puts away a stone in hand that it has laid, and works while o
 test "the largest press lays 20 stones of a design of 60, on a tower of 160" {
   set_time_limit(5m)
   play(() => {
-    (mabel, id) = chalked(meadow(11, 20), pebbles(220)[160..])
-    for course in pebbles(160).chunks(20) {
-      lay_all(mabel, id, course)
-      wait(24h)
-    }
-
+    (mabel, id) = crowded()
     tab = mabel.open_tab("/towers/{id}")
     tab.click("Lay 20 Ready stones")
     expect report_in(tab) == ["Your last press laid 20 stones."]

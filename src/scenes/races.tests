@@ -5,9 +5,8 @@ import ../../share/design { Design }
 import ../../share/plan { Plan }
 import ../../share/samples { places, plain_plan }
 import ../../share/stones { Stone, ground_like }
-import ../crew { Grant }
 import ../helpers/townspeople { invited, signed_in }
-import ../helpers/worksites { lay_all, laying, race, seen_by }
+import ../helpers/worksites { granting, lay_all, laying, race, seen_by }
 import ../main { play }
 import ../oversight
 import ../towers
@@ -39,7 +38,6 @@ type Deed =
 // Returns the reply's status.
 fn Town.perform(self, id: Str, deed: Deed) -> Int {
   flooded = Plan { ..low_plan(), ground: ground_like("######~") }
-  stopping = Edit.of(Grant { stones: none }, Grant { stones: 0 })
   reply = match deed {
     :build_on_third => @ann.post_call(laying(id, "2: 10-11"))
     :build_on_ground => @ann.post_call(laying(id, "1: 7"))
@@ -48,7 +46,7 @@ fn Town.perform(self, id: Str, deed: Deed) -> Int {
     :flood_ground =>
       @mabel.post_call(Server.oversight.change_plan(id, Edit.of(low_plan(), flooded)))
     :chalk_design => @mabel.post_call(Server.oversight.save_design(id, 0, places("1: 6-8")))
-    :stop_ann => @mabel.post_call(Server.crew.set_allowance(id, @ann_id, stopping))
+    :stop_ann => @mabel.post_call(granting(id, @ann_id, 0))
     :raise_bell => @mabel.post_call(Server.oversight.raise_bell(id, Seen.of(low_plan())))
     :take_over => @admin.post_call(Server.oversight.take_over(id))
   }

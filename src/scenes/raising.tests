@@ -3,7 +3,6 @@ import test_tabs { css }
 import server/scenarios { becomes_true, kill, start, wait }
 import ../../share/plan { Plan }
 import ../../share/samples { millstream, places, plain_plan }
-import ../../share/stones { ground_like }
 import ../helpers/townspeople { joined }
 import ../helpers/worksites { founded, lay_all, laying }
 import ../main { play }
@@ -14,15 +13,9 @@ with scenarios
 
 test "two people bridge the millstream in three days, and raise the bell" with test_tabs {
   play(() => {
-    millstream = Plan {
-      ..plain_plan(height: 10, allowance: 3),
-      ground: ground_like("########~~~~"),
-      bell_left: 8,
-      bell_weight: 120,
-    }
-
-    ((mabel, id), ann) = (founded(millstream), joined("ann"))
-    raising = Server.oversight.raise_bell(id, Seen.of(millstream))
+    plan = Plan { ..millstream(), allowance: 3 }
+    ((mabel, id), ann) = (founded(plan), joined("ann"))
+    raising = Server.oversight.raise_bell(id, Seen.of(plan))
 
     // Two corbels with counterweights reach out from the banks, and a lintel joins them.
     lay_all(ann, id, places("1: 5-9, 1: 12-16, 2: 5-8"))
@@ -45,7 +38,7 @@ test "two people bridge the millstream in three days, and raise the bell" with t
     (tab, anns) = (mabel.open_tab("/towers/{id}"), ann.open_tab("/towers/{id}"))
     expect anns.is_visible("The tower is ready for mabel to raise it.")
     expect ann.send(raising) fails e and e.kind is :forbidden
-    stale = Seen.of(Plan { ..millstream, bell_weight: 100 })
+    stale = Seen.of(Plan { ..plan, bell_weight: 100 })
     expect mabel.send(Server.oversight.raise_bell(id, stale)) fails e
       and e.code == "changed_elsewhere"
     tab.click("Raise the bell")

@@ -4,10 +4,10 @@ import test_tabs { BrowserTab, css }
 import server/scenarios { TestClient, kill, start, wait }
 import ../../share/samples { places, plain_plan }
 import ../building
-import ../crew { Grant }
+import ../crew
 import ../diary
 import ../helpers/townspeople { invited, joined, only_invited, renaming, signed_in }
-import ../helpers/worksites { founded, lay_all, race, seen_by }
+import ../helpers/worksites { founded, granting, lay_all, race, seen_by }
 import ../main { play }
 import ../oversight
 import ../people
@@ -24,11 +24,6 @@ fn rename(office: BrowserTab, who: Str, name: Str) {
   office.click("Save")
 }
 
-fn give_five(mason: TestClient, id: Str, builder_id: Str) {
-  five = Edit.of(Grant { stones: none }, Grant { stones: 5 })
-  _ = mason.send(Server.crew.set_allowance(id, builder_id, five))
-}
-
 fn builder_of(tab: BrowserTab, number: Int) -> Text {
   tab.click("Stone {number}, in course {number}")
   Text(tab.texts(css(".inspected .byline p"))[0].cut(',').0)
@@ -41,7 +36,7 @@ test "a new name shows on a finished tower, open or not, and a namesake keeps th
     rudes = [invited("first", known_as: "Rude"), invited("second", known_as: "Rude")]
     for i, (rude, rude_id) in rudes {
       lay_all(rude, id, places("{i + 1}: 1-4"))
-      give_five(mabel, id, rude_id)
+      _ = mabel.send(granting(id, rude_id, 5))
     }
 
     mabel.send(Server.oversight.raise_bell(id, Seen.of(plain_plan(height: 2))))
@@ -96,7 +91,7 @@ test "an invitation's last name is the one that shows, even once the invitation 
   play(() => {
     ((mabel, id), admin) = (founded(plain_plan()), signed_in("admin"))
     eve_id = only_invited("eve", known_as: "Rude")
-    give_five(mabel, id, eve_id)
+    _ = mabel.send(granting(id, eve_id, 5))
     if is_by_admin {
       rename(admin.open_tab("/people"), "eve", "Eve")
     } else {
@@ -121,7 +116,7 @@ test "whatever someone has done, their old name is sent to nobody, though notes 
     _ = eve.send(Server.towers.found(low))
     eve.send(Server.oversight.take_over(id))
     _ = eve.send(Server.oversight.change_plan(id, Edit.of(plain_plan(), low)))
-    give_five(eve, id, eve_id)
+    _ = eve.send(granting(id, eve_id, 5))
     eve.send(Server.oversight.save_design(id, 0, places("1: 1-4, 2: 1-4")))
     _ = eve.send(Server.building.lay_ready(id, places("1: 1-4, 2: 1-4")))
     lay_all(eve, id, places("1: 10"))
