@@ -1,6 +1,6 @@
 import test_tabs { css, in_row }
 import server/scenarios { becomes_true, wait }
-import ../share/samples { places, plain_plan }
+import ../share/samples { meadow, places, plain_plan }
 import ./helpers/townspeople { invited, joined }
 import ./helpers/worksites { founded, granting, lay_all, laying, seen_by }
 import ./main { play }
@@ -83,6 +83,24 @@ test "whoever laid a stone today or has their own allowance is in the crew" with
     wait(24h)
     expect ann.send(Server.crew.list(id)).is_empty()
     expect ann.open_tab("/towers/{id}").is_visible("mabel gave bo the plan's allowance.")
+  })
+}
+
+test "the mason's crew is the whole town, which she can search once it's over ten" with test_tabs {
+  play(() => {
+    // With the admin and Mabel, these make ten.
+    ((mabel, id), ann) = (founded(meadow(2, 20)), joined("ann"))
+    for name in ["bo", "cy", "di", "ed", "fay", "gus", "hal"] { _ = joined(name) }
+    (tab, anns) = (mabel.open_tab("/towers/{id}"), ann.open_tab("/towers/{id}"))
+    for page in [tab, anns] { page.click("Crew") }
+    expect tab.count(css("tbody tr")) == 10 and not tab.is_visible("Find a builder")
+
+    _ = joined("zoe")
+    expect becomes_true(3s, () => tab.is_visible("Find a builder"))
+    tab.type("Find a builder", "zoe")
+    wait(1s)
+    expect tab.count(css("tbody tr")) == 1 and tab.texts(css("tbody bdi")) == ["zoe"]
+    expect anns.is_visible("Nobody has laid a stone yet.")
   })
 }
 

@@ -1,9 +1,10 @@
 import calls { Edit, Seen }
 import test_tabs { css }
 import server/scenarios { becomes_true, wait }
-import ../share/samples { places, plain_plan }
+import ../share/plan { Plan }
+import ../share/samples { meadow, places, plain_plan }
 import ./helpers/townspeople { invited, joined, signed_in }
-import ./helpers/worksites { founded, granting, lay_all, laying, race, seen_by }
+import ./helpers/worksites { chalked, founded, granting, lay_all, laying, race, seen_by }
 import ./main { play }
 import ./oversight
 import ./towers
@@ -40,6 +41,25 @@ test "the diary tells what was done to this tower, but not what was refused" wit
       "ann laid stone 1, 5 wide, in course 1.",
       "mabel broke ground.",
     ]
+  })
+}
+
+test "the diary counts one stone and none, and a builder who is given none is told" with test_tabs {
+  play(() => {
+    ((mabel, id), (ann, ann_id)) = (chalked(meadow(3, 20), places("1: 1")), invited("ann"))
+    _ = mabel.send(granting(id, ann_id, 0))
+    lower = Plan { ..meadow(2, 20), allowance: 1 }
+    _ = mabel.send(Server.oversight.change_plan(id, Edit.of(meadow(3, 20), lower)))
+
+    tab = ann.open_tab("/towers/{id}")
+    expect tab.texts(css(".diary p")) == [
+      "mabel changed the plan: 2 courses, a bell of 20 cwt and 1 stone a day.",
+      "mabel gave ann 0 stones a day.",
+      "mabel saved a design of 1 stone.",
+      "mabel broke ground.",
+    ]
+    expect tab.is_visible("You have no stones left today.")
+    expect tab.is_visible("The mason hasn't given you any stones for this tower.")
   })
 }
 

@@ -1,6 +1,6 @@
 import test_tabs { css }
 import server/scenarios { becomes_true, wait }
-import ../share/samples { places, plain_plan }
+import ../share/samples { meadow, places, plain_plan }
 import ./helpers/screens { cell_at }
 import ./helpers/townspeople { invited, joined, signed_in }
 import ./helpers/worksites { founded, granting, lay_all, laying, race, seen_by }
@@ -145,6 +145,25 @@ test "a mason who's demoted loses their say, and an admin takes over" with test_
     tab.click("Take it over")
     expect tab.is_visible("Master mason: Admin") and not tab.is_visible("Take over")
     admin.send(Server.oversight.remove_stone(id, 1))
+  })
+}
+
+test "an admin can't take over a tower that's already theirs, or a finished one" with test_tabs {
+  play(() => {
+    ((mabel, id), admin) = (founded(meadow(2, 20)), signed_in("admin"))
+    admin.send(Server.oversight.take_over(id))
+    expect admin.send(Server.oversight.take_over(id)) fails e
+      and e.message == "This tower is already yours."
+    expect admin.open_tab("/towers/{id}").texts(css(".diary p"))
+      == ["Admin took over as master mason.", "mabel broke ground."]
+
+    finished_id = mabel.send(Server.towers.found(meadow(2, 20)))
+    lay_all(mabel, finished_id, places("1: 9-12, 2: 9-12"))
+    mabel.send(Server.oversight.raise_bell(finished_id, Seen.of(meadow(2, 20))))
+    tab = admin.open_tab("/towers/{finished_id}")
+    expect tab.is_visible("Master mason: mabel") and not tab.is_visible("Take over")
+    expect admin.send(Server.oversight.take_over(finished_id)) fails e
+      and e.message == "The bell has been raised, so this tower is finished."
   })
 }
 

@@ -161,6 +161,35 @@ test "a design that only balances under its bell has a stone left over" {
   })
 }
 
+test "a verdict names the first three stones that are blocked, and counts a single bare span" {
+  play(() => {
+    (mabel, id) = chalked(meadow(2, 20), places("3: 1, 3: 2, 3: 3, 3: 4, 3: 5"))
+    tab = mabel.open_tab("/towers/{id}")
+    expect verdict_in(tab) == [
+      "Blocked",
+      "There's no room for the chalk in course 3, span 1; course 3, span 2; course 3, span 3; and 2 more.",
+    ]
+
+    mabel.send(Server.oversight.save_design(id, 1, places("1: 9-12, 2: 9-11")))
+    wait(3s)
+    expect verdict_in(tab) == [
+      "No seat",
+      "With all the chalk built, 1 span under the bell would be bare at the full height.",
+    ]
+  })
+}
+
+test "of several stones that a rehearsal leaves over, the verdict explains the first" {
+  play(() => {
+    (mabel, id) = chalked(meadow(3, 120), places("1: 7-11, 2: 6-9, 2: 10-14, 3: 9-12"))
+    expect verdict_in(mabel.open_tab("/towers/{id}")) == [
+      "No order found",
+      "A rehearsal gets stuck, and leaves over course 2, spans 10–14; course 3, spans 9–12. If the first were laid then, the stone in course 2, spans 10–14 would tip to the right, with its load centered outside its supports.",
+      "Another order might work.",
+    ]
+  })
+}
+
 test "a stone that would stand is for later if it would spoil the design, and says why" {
   play(() => {
     (mabel, id) = chalked(meadow(3, 20), places("1: 8-11, 1: 12, 2: 9-12, 3: 9-13"))

@@ -82,6 +82,22 @@ test "a builder tries changes that nobody else sees, and can't save them" {
   })
 }
 
+test "the chalking card says what's at the place that's picked, and offers just what can be done" {
+  play(() => {
+    (_, id) = chalked(meadow(2, 20), places("1: 9-12"))
+    tab = joined("ann").open_tab("/towers/{id}/design")
+    expect tab.is_visible("Pick a width and a place, or pick a chalked stone to rub it out.")
+    tab.click(chalk_at("1: 9-12"))
+    expect tab.is_visible("There's a stone chalked in course 1, spans 9–12.")
+
+    tab.click("Rub out")
+    expect tab.is_visible("There's no chalk in course 1, spans 9–12.")
+    expect verdict_in(tab) == ["Nothing is chalked."]
+    expect tab.is_disabled("Rub out") and tab.is_disabled("Rub out all")
+    expect not tab.is_disabled("Chalk it")
+  })
+}
+
 test "of two screens that began from one design, the second to save is refused and keeps its draft" {
   is_begun_early = each(true, false)
   play(() => {

@@ -1,4 +1,4 @@
-import calls { Seen }
+import calls { Edit, Seen }
 import test_tabs { BrowserTab, css }
 import server/scenarios { becomes_true, wait }
 import ../../share/plan { Plan }
@@ -167,6 +167,23 @@ test "a press is reported even if the whole design is rubbed out before it arriv
         "The stone in course 1, spans 5–9 is no longer in the design.",
         "The stone in course 1, spans 12–16 is no longer in the design.",
       ]
+  })
+}
+
+test "a press passes over a stone that's too high by the time that it arrives, and costs nothing" {
+  play(() => {
+    (mabel, id) = chalked(meadow(3, 20), places("1: 1, 2: 1, 3: 1, 3: 9"))
+    lay_all(mabel, id, places("1: 1, 2: 1"))
+    tab = joined("ann").open_tab("/towers/{id}")
+    tab.set_network(:late_request(1s))
+    tab.click("Lay 1 Ready stone")
+    _ = mabel.send(Server.oversight.change_plan(id, Edit.of(meadow(3, 20), meadow(2, 20))))
+    wait(10s)
+    expect report_in(tab) == [
+      "Your last press laid 0 stones.",
+      "The stone in course 3, span 1 wasn't laid, as the stone in course 3, span 1 would be above the height to reach.",
+    ]
+    expect tab.is_visible("20 of 20 left today")
   })
 }
 

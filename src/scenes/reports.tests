@@ -2,8 +2,8 @@
 import test_tabs { css }
 import server/scenarios { becomes_true, wait }
 import ../../share/plan { Plan }
-import ../../share/samples { places, plain_plan }
-import ../../share/stones { ground_like }
+import ../../share/samples { meadow, place_at, places, plain_plan }
+import ../../share/stones { Place, ground_like }
 import ../helpers/screens { cell_at }
 import ../helpers/townspeople { joined }
 import ../helpers/worksites { founded, lay_all }
@@ -81,6 +81,29 @@ test "the bell's report says what it's waiting for, and until when" {
     tab.close()
     wait(22h)
     expect mabel.open_tab("/towers/{id}").is_visible("The top could carry it now.")
+  })
+}
+
+fn full_course(course: Int) -> List<Place> {
+  ["1-5", "6-10", "11-15", "16-20"].map(spans => place_at("{course}: {spans}"))
+}
+
+test "the last course is counted, and then a weight of over a thousand, with the bell's" {
+  play(() => {
+    (mabel, id) = founded(meadow(5, 20))
+    for course in 1..=4 { lay_all(mabel, id, full_course(course)) }
+    wait(24h)
+    tab = mabel.open_tab("/towers/{id}")
+    expect tab.texts(css(".bell-report p"))
+      == ["Today", "The top could carry it now.", "1 course still to build."]
+
+    lay_all(mabel, id, full_course(5))
+    wait(3s)
+    expect tab.texts(css(".stats dt"))[2..] == ["Weight above", "Load on the ground"]
+    expect tab.texts(css(".stats dd"))[2..] == ["1,000 cwt", "1,000 cwt"]
+    tab.click("Raise the bell")
+    tab.click("Raise it")
+    expect tab.texts(css(".stats dd"))[2..] == ["1,020 cwt", "1,020 cwt"]
   })
 }
 
