@@ -1,4 +1,4 @@
-import test_tabs { css }
+import test_tabs { BrowserTab, css }
 import server/scenarios { anonymous, checkpoint, wait }
 import ./account
 import ./helpers/townspeople { id_of, invited, mailed_code, only_invited, signed_in }
@@ -122,5 +122,41 @@ test "a ban outlasts whatever a mason and the banned person try" (
     }
 
     expect not can_sign_in("ann")
+  })
+}
+
+// The buttons in someone's row on People.
+fn offers_in(tab: BrowserTab, name: Str) -> Text {
+  tab.texts(css("main li button[aria-label*=' {name}@']")).join(", ")
+}
+
+test "People offers a mason and an admin just what each may do to each account"
+    with scenarios, test_tabs {
+  play(() => {
+    (admin, mabel) = (signed_in("admin"), invited("mabel", :mason).0)
+    _ = (invited("al", :admin), invited("max", :mason), invited("ann"), only_invited("cy"))
+    for id in [invited("bo").1, only_invited("di"), invited("mo", :mason).1] {
+      admin.send(Server.people.set_disabled(id, true))
+    }
+
+    (mabels, office) = (mabel.open_tab("/people"), admin.open_tab("/people"))
+    for (name, to_mason, to_admin) in [
+      ("admin", "", "Rename"),
+      ("al", "", "Rename, Make builder, Make mason, Disable"),
+      ("mabel", "", "Rename, Make builder, Make admin, Disable"),
+      ("max", "", "Rename, Make builder, Make admin, Disable"),
+      ("mo", "", "Rename, Make builder, Make admin, Enable"),
+      ("ann", "Disable", "Rename, Make mason, Make admin, Disable"),
+      ("bo", "", "Rename, Make mason, Make admin, Enable"),
+      ("cy", "Disable, Delete", "Rename, Make mason, Make admin, Disable, Delete"),
+      ("di", "", "Rename, Make mason, Make admin, Enable, Delete"),
+    ] {
+      expect offers_in(mabels, name) == to_mason and offers_in(office, name) == to_admin
+    }
+
+    expect mabels.texts(css("select option")) == ["builder"]
+    expect office.texts(css("select option")) == ["builder", "mason", "admin"]
+    warning = "An admin can demote or disable any other admin, including you."
+    expect office.is_visible(warning) and not mabels.is_visible(warning)
   })
 }
