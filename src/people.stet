@@ -1,6 +1,5 @@
-// What masons and admins do to other people's accounts. Each can change those of a lower rank, and
-// admins can also demote or disable each other. Nobody can demote or disable themselves, so an
-// admin is always left. An admin can rename anyone.
+// What masons and admins do to people's accounts. A mason invites and disables builders. Only an
+// admin gives a role, renames someone or enables an account. access.stet has the exact rules.
 //
 // Nothing here sets a password or an address, since whoever can do that can sign in as anyone, and
 // read what's private to them. People choose their own passwords, by a link that's mailed to them.
@@ -8,10 +7,9 @@ import calls { Edit }
 import server/backend { After, Staff, Tx }
 import server/members
 import server/password_reset
-import ./account
+import ./access { Offers }
 import ./account { UserName }
 import ./account_mail
-import ./roles
 import ./roles { Role }
 import ./state { database, State }
 
@@ -34,7 +32,7 @@ pub data Person {
   role: Role,
   is_invited: Bool,
   is_disabled: Bool,
-  may_change: Bool,
+  offers: Offers,
 }
 
 export query list(staff: Staff) -> List<Person> {
@@ -45,10 +43,11 @@ export query list(staff: Staff) -> List<Person> {
     role: roles.with_rank(member.role),
     is_invited: member.invited,
     is_disabled: member.disabled,
-    may_change: member.role < staff.role
-      or (member.role == staff.role and staff.role >= Role.admin.rank() and member.id != staff.id),
+    offers: access.offers_for(staff, member),
   })
 }
+
+export query roles_to_invite(staff: Staff) -> List<Role> { access.roles_to_invite(staff) }
 
 // Adds a member, and mails them a link. Until they've used it, inviting them again sends a new one.
 // Checking the mail settings needs a port, which a transaction can't use. So this returns `After`,
@@ -62,7 +61,7 @@ data Invitation { name: UserName, email: Text, role: Role }
 
 Invitation is backend.Change {
   fn save(self, staff: Staff, edit db: State, edit tx: Tx) {
-    if @role is not :builder { roles.check_at_least(staff.role, :admin) }
+    access.check_may(staff, :invite(@role))
     member = password_reset.invite(edit tx, @email, members.as_staff(staff), database)
     members.set_role(edit tx, member.id, @role.rank(), members.as_staff(staff), database)
     db.names.put(member.id, @name)
@@ -75,14 +74,14 @@ export mutation withdraw(staff: Staff, edit db: State, edit tx: Tx, id: Text) {
     staff.role >= Role.admin.rank()
   }
 
-  if tx.members.get(id)?.disabled == true { roles.check_at_least(staff.role, :admin) }
+  access.check_may(staff, :withdraw(is_disabled: tx.members.get(id)?.disabled == true))
   members.withdraw_invitation(edit tx, id, members.as_staff(staff), database)
   if db.names.get(id) is some(name) { db.withdrawn_names.put(id, name) }
   db.names.remove(id)
 }
 
 export mutation set_role(staff: Staff, edit _db: State, edit tx: Tx, id: Text, role: Role) {
-  roles.check_at_least(staff.role, :admin)
+  access.check_may(staff, :set_role)
   members.set_role(edit tx, id, role.rank(), members.as_staff(staff), database)
 }
 
@@ -97,7 +96,7 @@ export mutation rename(staff: Staff, edit db: State, id: Text, change: Edit<Nami
   claim db.names.differs_only_at((old db).names, id)
   claim identical(db, State { ..old db, names: db.names })
 
-  roles.check_at_least(staff.role, :admin)
+  access.check_may(staff, :rename)
   name = db.names.get(id) else fail calls.not_found("There's no such person.")
   naming = change.over(Naming { name })
   db.names.put(id, naming.name)
@@ -115,9 +114,10 @@ export mutation set_disabled(
   claim if staff.role < Role.admin.rank() { members.enable never called }
 
   if is_disabled {
+    access.check_may(staff, :disable)
     members.disable(edit tx, id, members.as_staff(staff), database)
   } else {
-    roles.check_at_least(staff.role, :admin)
+    access.check_may(staff, :enable)
     members.enable(edit tx, id, members.as_staff(staff), database)
   }
 }

@@ -2,15 +2,13 @@
 import editing { Draft }
 import icons { Icon }
 import widgets/dialog
-import ../../src/account
 import ../../src/people { Naming, Person }
-import ../../src/roles { Role }
 import ./layout { Field, Shell }
 import ./user_text { NameNotices, UserText }
 
 view PeopleScreen() at "/people" in Shell {
   live everyone = await Server.people.list()
-  live is_admin = await Server.account.is_admin()
+  live roles_to_invite = await Server.people.roles_to_invite()
   var renaming_id: Text? = none
 
   <title>"People"</title>
@@ -18,10 +16,10 @@ view PeopleScreen() at "/people" in Shell {
     <h1>"People"</h1>
     <ul class="list">
       for person in @everyone {
-        <PersonRow person={person} is_admin={@is_admin} on.rename={@renaming_id = person.id}/>
+        <PersonRow person={person} on.rename={@renaming_id = person.id}/>
       }
     </ul>
-    if @is_admin and @everyone.first_where(it => @renaming_id == it.id) is some(person) {
+    if @everyone.first_where(it => @renaming_id == it.id and it.offers.may_rename) is some(person) {
       <RenameDialog key={person.id} person={person} on.close={@renaming_id = none}/>
     }
     <h2>"Invite someone"</h2>
@@ -37,12 +35,12 @@ view PeopleScreen() at "/people" in Shell {
       <label>
         "Their role"
         <select name="role">
-          for role in Role.all.filter(it => @is_admin or it is :builder) key role {
+          for role in @roles_to_invite key role {
             <option value={role}>{role.name}</option>
           }
         </select>
       </label>
-      if @is_admin {
+      if @roles_to_invite.has(:admin) {
         <p class="muted">"An admin can demote or disable any other admin, including you."</p>
       }
       <button class="primary">"Invite"</button>
@@ -50,7 +48,7 @@ view PeopleScreen() at "/people" in Shell {
   </main>
 }
 
-view PersonRow(person: Person, is_admin: Bool, on.rename) {
+view PersonRow(person: Person, on.rename) {
   <li tabindex="-1">
     <div>
       <div><UserText text={person.name}/></div>
@@ -61,19 +59,18 @@ view PersonRow(person: Person, is_admin: Bool, on.rename) {
         if person.is_disabled { ", disabled" }
       </small>
     </div>
-    if is_admin {
+    if person.offers.may_rename {
       <button aria-label="Rename {person.email}" on.click={on.rename()}>"Rename"</button>
     }
-    // All that's left to do to someone who is disabled is for admins.
-    if person.may_change and (is_admin or not person.is_disabled) {
-      for role in Role.all.filter(it => is_admin and it != person.role) key role {
-        <button
-          aria-label="Make {person.email} {role.name}"
-          on.click={await Server.people.set_role(person.id, role)}
-        >
-          "Make {role.name}"
-        </button>
-      }
+    for role in person.offers.roles_to_give key role {
+      <button
+        aria-label="Make {person.email} {role.name}"
+        on.click={await Server.people.set_role(person.id, role)}
+      >
+        "Make {role.name}"
+      </button>
+    }
+    if person.offers.may_set_disabled {
       verb = if person.is_disabled { "Enable" } else { "Disable" }
       <button
         aria-label="{verb} {person.email}"
@@ -81,14 +78,11 @@ view PersonRow(person: Person, is_admin: Bool, on.rename) {
       >
         {verb}
       </button>
-      if person.is_invited {
-        <button
-          aria-label="Delete {person.email}"
-          on.click={await Server.people.withdraw(person.id)}
-        >
-          "Delete"
-        </button>
-      }
+    }
+    if person.offers.may_withdraw {
+      <button aria-label="Delete {person.email}" on.click={await Server.people.withdraw(person.id)}>
+        "Delete"
+      </button>
     }
   </li>
 }
