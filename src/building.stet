@@ -74,12 +74,22 @@ fn mark_of(db: State, saved: Tower, stone: LaidStone, user_id: Str) -> Mark {
 }
 
 fn barrow_of(db: State, id: Str, saved: Tower, user_id: Str, now: Moment) -> Barrow {
-  allowance = saved.allowance_of(user_id)
   Barrow {
-    left: max(0, allowance - db.laid_on(day_of(now), id, user_id)),
-    allowance,
+    left: stones_left(db, id, saved, user_id, now),
+    allowance: saved.allowance_of(user_id),
     refilled_at: start_of(day_of(now) + 1),
   }
+}
+
+// The mason may have cut an allowance to less than its builder has laid today.
+fn stones_left(db: State, id: Str, saved: Tower, builder_id: Str, now: Moment) -> Int {
+  max(0, saved.allowance_of(builder_id) - db.laid_on(day_of(now), id, builder_id))
+}
+
+// Adds to the caller's tally for today.
+fn spend(edit db: State, tx: Tx, id: Str, count: Size) {
+  today = day_of(tx.now)
+  db.tallies.put((id, tx.user_id, today), db.laid_on(today, id, tx.user_id) + count)
 }
 
 // The page sends only the place. It's judged against the tower as it's saved, whatever the
@@ -116,7 +126,13 @@ export mutation lay(
   claim if succeeds { db.laid_on(today, id, old tx.user_id) == laid + 1 }
 
   saved = access.tower_for(db, user, id, :build)
-  spend_a_stone(edit db, tx, id, saved.allowance_of(user.id))
+  if saved.allowance_of(user.id) == 0 {
+    fail calls.forbidden("The mason hasn't given you any stones for this tower.")
+  }
+
+  if stones_left(db, id, saved, user.id, tx.now) == 0 {
+    fail calls.invalid("You've laid all your stones for today.")
+  }
 
   changed = saved.with_stone(place, user.id, tx.now)
   number = changed.last_number
@@ -131,6 +147,7 @@ export mutation lay(
   }
 
   db.towers.put(id, changed)
+  spend(edit db, tx, id, 1)
   happening: Happening = if spoiled is none {
     :laid(number, place)
   } else {
@@ -139,17 +156,6 @@ export mutation lay(
 
   diary.record(edit db, edit tx, id, happening)
   number
-}
-
-fn spend_a_stone(edit db: State, tx: Tx, id: Str, allowance: Int) {
-  if allowance == 0 {
-    fail calls.forbidden("The mason hasn't given you any stones for this tower.")
-  }
-
-  today = day_of(tx.now)
-  laid = db.laid_on(today, id, tx.user_id)
-  if laid >= allowance { fail calls.invalid("You've laid all your stones for today.") }
-  db.tallies.put((id, tx.user_id, today), laid + 1)
 }
 
 // Lays those of the counted stones that are Ready when their turn comes. The page sends the places,
@@ -174,7 +180,7 @@ export mutation lay_ready(
 
   // No stone is passed over without cause.
   claim if succeeds and (old db).towers.row(id) is some(was) {
-    left = was.allowance_of(user.id) - (old db).laid_on(day, id, user.id)
+    left = max(0, was.allowance_of(user.id) - (old db).laid_on(day, id, user.id))
     db.towers.row(id) is some(now)
       and identical(now, press.after_press(was, counted, left, user.id, old tx.now))
   }
@@ -186,14 +192,12 @@ export mutation lay_ready(
   }
 
   var built = access.tower_for(db, user, id, :build)
-  (today, last_number) = (day_of(tx.now), built.last_number)
-  spent = db.laid_on(today, id, user.id)
-  report =
-    press.lay_in_turn(edit built, counted, built.allowance_of(user.id) - spent, user.id, tx.now)
+  (left, last_number) = (stones_left(db, id, built, user.id, tx.now), built.last_number)
+  report = press.lay_in_turn(edit built, counted, left, user.id, tx.now)
   if report.laid.is_empty() { return report }
 
   db.towers.put(id, built)
-  db.tallies.put((id, user.id, today), spent + report.laid.size)
+  spend(edit db, tx, id, report.laid.size)
   for i, place in report.laid {
     diary.record(edit db, edit tx, id, :laid(last_number + 1 + i, place))
   }

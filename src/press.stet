@@ -94,6 +94,7 @@ pub fn lay_in_turn(
   report
 }
 
+// Returns none if the stone may be laid.
 fn reason_not_to_lay(
   built: Tower,
   place: Place,
@@ -115,5 +116,9 @@ fn reason_not_to_lay(
 
   if not built.design.chalk.has(place) { return "is no longer in the design." }
   if stones_left <= 0 { return "wasn't laid, as you had no stones left today." }
-  "wasn't laid. {verdict_words.warning(try built.spoiled_by(place), stones)}"
+  if built.spoiled_by(place) is some(verdict) {
+    return "wasn't laid. {verdict_words.warning(verdict, stones)}"
+  }
+
+  none
 }
