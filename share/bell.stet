@@ -2,7 +2,7 @@
 import ./loads { Load }
 import ./plan { Plan, bell_width }
 import ./statics
-import ./stones { Place, Stone }
+import ./stones { Place, Span, Stone }
 import ./survey { Burden, Reading, Survey }
 
 // - `no_seat` counts the spans under the bell that have no stone in the top course.
@@ -45,6 +45,15 @@ pub spec fn bare_spans(plan: Plan, stones: [Stone], course: Int) -> Int {
       stone.place.course == course and statics.has_span(stone.place, span)
     }
   })
+}
+
+// The spans under the bell that have no stone in this course.
+pub fn bare_in_seat(plan: Plan, stones: [Stone], course: Int) -> List<Span> {
+  claim result.size == bare_spans(plan, stones, course)
+
+  left = plan.bell_left
+  prove range_list(left, left + 4) == [left, left + 1, left + 2, left + 3]
+  seat(plan).spans().filter(span => not stones.any(it => it.place.covers(course, span)))
 }
 
 pub fn survey_with_bell(plan: Plan, stones: [Stone]) -> Survey {
@@ -91,9 +100,8 @@ pub fn try_on(plan: Plan, stones: [Stone]) -> Trial {
           .map(it => it.stone.number)
   }
 
-  top = top_course(stones)
-  bare = seat(plan).spans().count(span => not stones.any(it => it.place.covers(top, span)))
-  if bare > 0 { return :no_seat(bare) }
+  bare = bare_in_seat(plan, stones, top_course(stones))
+  if not bare.is_empty() { return :no_seat(bare.size) }
 
   today = survey_with_bell(plan, stones)
   if today.fault() is none { return :carries }

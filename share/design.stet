@@ -4,7 +4,7 @@ import ./bell
 import ./moves { Objection }
 import ./plan { Plan }
 import ./statics
-import ./stones { Place, Span, Stone }
+import ./stones { Place, Span, Stone, first_overlap, unlaid }
 import ./survey { Reading }
 
 pub const max_chalked = 60
@@ -26,10 +26,8 @@ pub fn flaw_in(chalk: [Place]) -> Flaw? {
   claim (result is none) == (chalk.size <= 60 and are_apart(chalk))
 
   if chalk.size > max_chalked { return :too_many }
-  for later in 0..chalk.size {
-    for earlier in 0..later {
-      if chalk[earlier].overlaps(chalk[later]) { return :overlapping(chalk[earlier], chalk[later]) }
-    }
+  if first_overlap(chalk) is some((earlier, later)) {
+    return :overlapping(chalk[earlier], chalk[later])
   }
 
   none
@@ -84,19 +82,11 @@ pub fn verdict_on(plan: Plan, standing: [Place], chalk: [Place]) -> Verdict? {
   if not blocked.is_empty() { return :blocked(blocked) }
 
   whole = completed(standing, chalk)
-  bare = bare_in_seat(plan, whole)
+  bare = bell.bare_in_seat(plan, whole, plan.height)
   if not bare.is_empty() { return :no_seat(bare) }
 
   if bell.survey_with_bell(plan, whole).fault() is some(weak) { return :gives_way(weak) }
   rehearse(plan, standing, to_lay)
-}
-
-fn bare_in_seat(plan: Plan, whole: [Stone]) -> List<Span> {
-  claim result.size == bell.bare_spans(plan, whole, plan.height)
-
-  left = plan.bell_left
-  prove range_list(left, left + 4) == [left, left + 1, left + 2, left + 3]
-  bell.seat(plan).spans().filter(span => not whole.any(it => it.place.covers(plan.height, span)))
 }
 
 // If a stone at `place` would turn Sound into another verdict, this is that verdict.
@@ -181,10 +171,10 @@ pub fn next_to_lay(plan: Plan, standing: [Place], to_lay: [Place]) -> Int? {
 
 // What would keep a stone from being laid at `place`, once all other mortar had cured.
 pub fn objection_once_cured(plan: Plan, standing: [Place], place: Place) -> Objection? {
-  moves.objection_to(plan, cured(standing) + [Stone { number: 0, place, is_fresh: true }])
+  moves.objection_to(plan, cured(standing) + [Stone.tried_at(place)])
 }
 
-// A verdict knows its stones by their places, so these have no numbers.
+// A verdict only tries its stones, and knows them by their places, so it needs no numbers.
 pub fn cured(places: [Place]) -> List<Stone> {
-  places.map(place => Stone { number: 0, place, is_fresh: false })
+  places.map(place => Stone { number: unlaid, place, is_fresh: false })
 }

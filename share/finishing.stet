@@ -17,7 +17,7 @@ pub proof fn a_ready_stone_stands(plan: Plan, stones: [Stone], chalk: [Place], n
   require progress_of(plan, stones, chalk, new_stone.place) is :ready
   claim objection_to(plan, stones + [new_stone]) is none
 
-  unnumbered = Stone { number: 0, place: new_stone.place, is_fresh: true }
+  unnumbered = Stone.tried_at(new_stone.place)
   (tried, laid, rehearsed) =
     (stones + [unnumbered], stones + [new_stone], cured(places_of(stones)) + [unnumbered])
   prove objection_to(plan, rehearsed) returns _ and objection_to(plan, rehearsed) is none
@@ -88,7 +88,7 @@ pub proof fn a_stone_is_ready_once_the_mortar_cures(plan: Plan, stones: [Stone],
   prove design.spoiled_by(plan, standing, chalk, place) returns _
   the_first_stone_keeps_it_sound(plan, standing, chalk, at)
 
-  new_stone = Stone { number: 0, place, is_fresh: true }
+  new_stone = Stone.tried_at(place)
   (rehearsed, tried) = (cured(standing) + [new_stone], stones + [new_stone])
   curing.stays_sound(
     Survey(plan.ground, rehearsed),

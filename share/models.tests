@@ -26,8 +26,8 @@ pub fn modeled(plan: Plan, standing: [Place], chalk: [Place]) -> (Str, List<Plac
   if not blocked.is_empty() { return ("blocked", blocked) }
 
   whole = as_stones(chalk + standing.filter(it => not chalk.has(it)))
-  if bell.top_course(whole) < plan.height or bell.try_on(plan, whole) is :no_seat(_) {
-    return ("no seat", [])
+  for span in plan.bell_left..plan.bell_left + 4 {
+    if not whole.any(it => it.place.covers(plan.height, span)) { return ("no seat", []) }
   }
 
   if not bell.can_be_raised(plan, whole) { return ("gives way", []) }

@@ -2,7 +2,7 @@
 // page asks it too, to show the answer before a stone is spent.
 import ./plan { Plan }
 import ./statics
-import ./stones { Place, Stone, are_apart }
+import ./stones { Place, Stone, are_apart, first_overlap, places_of }
 import ./survey { Reading, Survey }
 
 pub type Objection = too_high(Stone) | in_the_way(Stone) | unsound(Reading)
@@ -25,19 +25,8 @@ pub fn objection_to(plan: Plan, stones: [Stone]) -> Objection? {
     return :too_high(stone)
   }
 
-  if first_overlapped(stones) is some(stone) { return :in_the_way(stone) }
-  :unsound(try Survey(plan.ground, stones).fault())
-}
-
-fn first_overlapped(stones: [Stone]) -> Stone? {
-  claim (result is none) == are_apart(stones)
-
-  for later in 0..stones.size {
-    for earlier in 0..later {
-      if stones[earlier].place.overlaps(stones[later].place) { return stones[earlier] }
-    }
-  }
-
+  if first_overlap(places_of(stones)) is some((earlier, _)) { return :in_the_way(stones[earlier]) }
+  if Survey(plan.ground, stones).fault() is some(weak) { return :unsound(weak) }
   none
 }
 

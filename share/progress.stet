@@ -3,7 +3,7 @@ import ./design { Verdict }
 import ./moves { Objection }
 import ./plan { Plan }
 import ./statics
-import ./stones { Place, Stone, places_of }
+import ./stones { Place, Stone, places_of, unlaid }
 import ./survey { Reading, Survey }
 
 // Why waiting for the mortar wouldn't be enough.
@@ -32,7 +32,7 @@ pub fn progress_of(plan: Plan, stones: [Stone], chalk: [Place], place: Place) ->
 
   claim if result is :waiting(_) | :ready {
     (result is :ready) == statics.is_sound(
-      Survey(plan.ground, stones + [Stone { number: 0, place, is_fresh: true }])
+      Survey(plan.ground, stones + [Stone { number: unlaid, place, is_fresh: true }])
     )
   }
 
@@ -47,7 +47,7 @@ pub fn progress_of(plan: Plan, stones: [Stone], chalk: [Place], place: Place) ->
     return :later(:spoils(verdict))
   }
 
-  today = Survey(plan.ground, stones + [Stone { number: 0, place, is_fresh: true }])
+  today = Survey(plan.ground, stones + [Stone.tried_at(place)])
   overloaded = today.readings.filter(reading => reading.trouble() is not none)
   if overloaded.is_empty() { :ready } else { :waiting(overloaded) }
 }

@@ -60,8 +60,31 @@ pub fn Place.named(self) -> Text {
   "course {@course}, spans {@left + 1}–{@right()}"
 }
 
-// A stone as it is at one moment. Stones are numbered in the order that they were laid.
+// The positions of the first two places that overlap, the earlier one first.
+pub fn first_overlap(places: [Place]) -> (Int, Int)? {
+  claim (result is none) == every later in 0..places.size {
+    every earlier in 0..later { not places[earlier].overlaps(places[later]) }
+  }
+
+  claim if result is some((earlier, later)) { 0 <= earlier < later < places.size }
+
+  for later in 0..places.size {
+    for earlier in 0..later {
+      if places[earlier].overlaps(places[later]) { return (earlier, later) }
+    }
+  }
+
+  none
+}
+
+// A stone as it is at one moment. Stones are numbered from 1, in the order that they were laid.
 pub data Stone { key number: Int, place: Place, is_fresh: Bool }
+
+// The number of any stone that's only being tried, whether in hand, in chalk or in a rehearsal.
+pub const unlaid = 0
+
+// A stone that's being tried here, as if it had just been laid.
+pub fn Stone.tried_at(place: Place) -> Stone { Stone { number: unlaid, place, is_fresh: true } }
 
 pub fn places_of(stones: [Stone]) -> List<Place> { stones.map(stone => stone.place) }
 

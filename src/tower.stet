@@ -45,8 +45,8 @@ pub data Tower {
   design: Design = Design {},
 }
 
-// Whether the stones' numbers rise from 1 at least to `last_number` at most. The page keeps 0 for
-// the stone in hand.
+// Whether the stones' numbers rise from 1 at least to `last_number` at most. So none of them is
+// `stones.unlaid`, which is for a stone that's only being tried.
 pub fn Tower.is_numbered_in_order(self) -> Bool {
   claim result == @has_rising_numbers()
 

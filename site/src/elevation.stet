@@ -2,12 +2,12 @@
 import ../../share/design { Verdict }
 import ../../share/plan { Height }
 import ../../share/progress { ChalkedStone }
-import ../../share/stones { Place, site_width }
+import ../../share/stones { Place, site_width, unlaid }
 import ../../share/survey { Reading, Survey }
 import ../../src/building { Worksite }
 import ./chalk_marks { ChalkButton, ChalkOverStone, KeyToSigns }
 import ./geometry { course_size, span_size, top_of, x_of }
-import ./hand { Cell, Hand, Preview, unlaid }
+import ./hand { Cell, Hand, Preview }
 import ./landscape { Landscape }
 import ./masonry { Balance, Belfry, GroundLoads, LoadedStone, Outline }
 

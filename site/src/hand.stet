@@ -51,16 +51,13 @@ pub fn Hand.choose(edit self, cell: Cell) { self = Hand { width: @width, chosen:
 pub fn Hand.inspect(edit self, number: Int) { self = Hand { width: @width, inspected: number } }
 pub fn Hand.put_away(edit self) { self = Hand { width: @width } }
 
-// The stone in hand has no number of its own until the server lays it.
-pub const unlaid = 0
-
 // `surveyed` is none if the stone doesn't fit, since there are then no loads to show.
 // `spoiled` is what a sound design would become, if the stone would stand but spoil it.
 pub data Preview { place: Place, objection: Objection?, surveyed: Survey?, spoiled: Verdict? }
 
 pub fn Hand.preview(self, plan: Plan, stones: [Stone], chalk: [Place]) -> Preview? {
   place = try @place()
-  with_it = stones + [Stone { number: unlaid, place, is_fresh: true }]
+  with_it = stones + [Stone.tried_at(place)]
   objection = moves.objection_to(plan, with_it)
   fits = objection is none | some(:unsound(_))
   Preview {

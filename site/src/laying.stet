@@ -6,11 +6,11 @@ import widgets/toasts
 import ../../share/design
 import ../../share/plan { Plan }
 import ../../share/progress { ChalkedStone }
-import ../../share/stones { Place, max_width, weight_per_span }
+import ../../share/stones { Place, max_width, unlaid, weight_per_span }
 import ../../share/verdict_words
 import ../../src/building { Barrow, Worksite }
 import ./design_report { ChalkNote }
-import ./hand { Hand, Preview, unlaid }
+import ./hand { Hand, Preview }
 
 pub view LayingCard(site: Worksite, chalked: [ChalkedStone], preview: Preview?, edit hand: Hand) {
   var is_asking = false
