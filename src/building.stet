@@ -86,10 +86,9 @@ fn stones_left(db: State, id: Str, saved: Tower, builder_id: Str, now: Moment) -
   max(0, saved.allowance_of(builder_id) - db.laid_on(day_of(now), id, builder_id))
 }
 
-// Adds to the caller's tally for today.
-fn spend(edit db: State, tx: Tx, id: Str, count: Size) {
-  today = day_of(tx.now)
-  db.tallies.put((id, tx.user_id, today), db.laid_on(today, id, tx.user_id) + count)
+fn add_to_tally(edit db: State, id: Str, builder_id: Str, now: Moment, count: Size) {
+  today = day_of(now)
+  db.tallies.put((id, builder_id, today), db.laid_on(today, id, builder_id) + count)
 }
 
 // The page sends only the place. It's judged against the tower as it's saved, whatever the
@@ -104,7 +103,7 @@ export mutation lay(
   may_spoil: Int? = none,
 ) -> Int {
   spec today = day_of(old tx.now)
-  spec laid = (old db).laid_on(today, id, old tx.user_id)
+  spec laid = (old db).laid_on(today, id, user.id)
 
   // A sound stone within the allowance is always accepted, unless it would spoil the design without
   // its builder's word. It goes where it was put, and costs one.
@@ -123,16 +122,10 @@ export mutation lay(
     may_spoil == was.design.revision or was.verdict() != :sound or now.verdict() == :sound
   }
 
-  claim if succeeds { db.laid_on(today, id, old tx.user_id) == laid + 1 }
+  claim if succeeds { db.laid_on(today, id, user.id) == laid + 1 }
 
   saved = access.tower_for(db, user, id, :build)
-  if saved.allowance_of(user.id) == 0 {
-    fail calls.forbidden("The mason hasn't given you any stones for this tower.")
-  }
-
-  if stones_left(db, id, saved, user.id, tx.now) == 0 {
-    fail calls.invalid("You've laid all your stones for today.")
-  }
+  spend_a_stone(edit db, id, saved, user.id, tx.now)
 
   changed = saved.with_stone(place, user.id, tx.now)
   number = changed.last_number
@@ -147,7 +140,6 @@ export mutation lay(
   }
 
   db.towers.put(id, changed)
-  spend(edit db, tx, id, 1)
   happening: Happening = if spoiled is none {
     :laid(number, place)
   } else {
@@ -156,6 +148,18 @@ export mutation lay(
 
   diary.record(edit db, edit tx, id, happening)
   number
+}
+
+fn spend_a_stone(edit db: State, id: Str, saved: Tower, builder_id: Str, now: Moment) {
+  if saved.allowance_of(builder_id) == 0 {
+    fail calls.forbidden("The mason hasn't given you any stones for this tower.")
+  }
+
+  if stones_left(db, id, saved, builder_id, now) == 0 {
+    fail calls.invalid("You've laid all your stones for today.")
+  }
+
+  add_to_tally(edit db, id, builder_id, now, 1)
 }
 
 // Lays those of the counted stones that are Ready when their turn comes. The page sends the places,
@@ -197,7 +201,7 @@ export mutation lay_ready(
   if report.laid.is_empty() { return report }
 
   db.towers.put(id, built)
-  spend(edit db, tx, id, report.laid.size)
+  add_to_tally(edit db, id, user.id, tx.now, report.laid.size)
   for i, place in report.laid {
     diary.record(edit db, edit tx, id, :laid(last_number + 1 + i, place))
   }
