@@ -17,13 +17,15 @@ pub fn record(edit db: State, edit tx: Tx, tower_id: Str, happening: Happening) 
   db.diary.insert((tower_id, tx.new_id()), Entry { author_id: tx.user_id, at: tx.now, happening })
 }
 
+// A happening as the page gets it. An allowance has its builder's name, however it was saved.
+pub type NamedHappening = Happening where it is not :granted_to(_, _)
+
 pub data Line {
   key id: Text,
   author: Text,
   is_by_mason: Bool,
   at: Moment,
-  happening: Happening,
-  recipient: Text?,  // The name of whoever was given an allowance.
+  happening: NamedHappening,
 }
 
 // `earlier` is what to pass as `before` for the following page, if there is one.
@@ -51,8 +53,7 @@ export query newest(
       author: account.name_of(db, row.author_id),
       is_by_mason: row.author_id == saved.mason_id,
       at: row.at,
-      happening: row.happening,
-      recipient: recipient_of(db, row.happening),
+      happening: named(db, row.happening),
     })
   })
 
@@ -63,12 +64,9 @@ export query newest(
   }
 }
 
-fn recipient_of(db: State, happening: Happening) -> Text? {
-  match happening {
-    :granted_to(builder_id, _) => account.name_of(db, builder_id)
-    :granted(name, _) => name
-    else => none
-  }
+fn named(db: State, happening: Happening) -> NamedHappening {
+  :granted_to(builder_id, stones) = happening else return happening
+  :granted(account.name_of(db, builder_id), stones)
 }
 
 export mutation write(user: User, edit db: State, edit tx: Tx, id: Text, note: Note) {

@@ -242,6 +242,10 @@ test "the diary can show only notes, a full page at a time" with test_tabs {
   })
 }
 
-test "an allowance that an earlier release recorded keeps the name that it was saved with" {
-  expect recipient_of(State {}, :granted("Ann", 5)) == "Ann"
+test "an allowance is sent with today's name, unless an earlier release saved it with one" {
+  stones: Int? = each(5, none)
+  var db = State {}
+  db.names.put("ann-id", "Amy")
+  expect named(db, :granted("Ann", stones)) == :granted("Ann", stones)
+  expect named(db, :granted_to("ann-id", stones)) == :granted("Amy", stones)
 }

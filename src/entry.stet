@@ -7,7 +7,8 @@ import ./tower { day_of }
 pub type Note = Text
   where not it.is_blank() and it.char_count() <= 300, "Write a note of up to 300 characters."
 
-// People are saved by their ids, since a name can change. Only earlier releases saved `granted`.
+// A name can change, so an allowance is saved by its builder's id, as `granted_to`. The page gets
+// it by name, as `granted`, which is also how earlier releases saved it.
 pub type Happening =
   | founded
   | laid(number: Int, place: Place)

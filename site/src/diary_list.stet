@@ -5,8 +5,8 @@ import editing { Draft }
 import icons { Icon }
 import widgets/dialog
 import widgets/relative_time { RelativeTime }
-import ../../src/diary { DiaryPage, Line }
-import ../../src/entry { Happening, Note }
+import ../../src/diary { DiaryPage, Line, NamedHappening }
+import ../../src/entry { Note }
 import ./masons_mark { MasonsMark }
 import ./user_text { UserText }
 
@@ -66,11 +66,7 @@ view DiaryLine(line: Line, may_erase: Bool, on.erase) {
     <Avatar name={line.author}/>
     <div>
       <div class="byline">
-        <p>
-          <b><UserText text={line.author}/></b>
-          if line.recipient is some(name) { " gave " <UserText text={name}/> }
-          " {told(line.happening)}"
-        </p>
+        <p><b><UserText text={line.author}/></b> " " <Told happening={line.happening}/></p>
         if line.is_by_mason { <MasonsMark/> }
       </div>
       if line.happening is :wrote(note) { <p class="note"><UserText text={note}/></p> }
@@ -107,23 +103,28 @@ view EraseDialog(id: Text, line: Line, on.close) {
   </dialog.AlertDialog>
 }
 
-// The rest of a sentence that begins with who did it, and whom they gave any allowance.
-fn told(happening: Happening) -> Text {
+// The rest of a sentence that begins with who did it.
+view Told(happening: NamedHappening) {
   match happening {
     :founded => "broke ground."
     :laid(number, place) => "laid stone {number}, {place.width} wide, in course {place.course}."
-    :spoiled(number, place) =>
+    :spoiled(number, place) => {
       "laid stone {number}, {place.width} wide, in course {place.course}, which spoiled the design."
+    }
     :removed(number) => "removed stone {number}."
-    :replanned(plan) => "changed the plan: {plan.height} courses, a bell of {plan.bell_weight} cwt and {a_day(plan.allowance)}."
+    :replanned(plan) => {
+      "changed the plan: {plan.height} courses, a bell of {plan.bell_weight} cwt and {a_day(plan.allowance)}."
+    }
     :chalked(0) => "saved the design with no stones in it."
     :chalked(stones) => "saved a design of {stones.with_noun("stone", "stones")}."
-    :granted_to(_, some(stones)) | :granted(_, some(stones)) => "{a_day(stones)}."
-    :granted_to(_, none) | :granted(_, none) => "the plan's allowance."
+    :granted(name, stones) => {
+      "gave " <UserText text={name}/> " {stones.map(it => a_day(it)) else "the plan's allowance"}."
+    }
     :took_over => "took over as master mason."
     :raised => "raised the bell!"
     :wrote(_) => "wrote:"
     :erased => "wrote a note that has been erased."
+    :granted_to(_, _) => {}  // NamedHappening rules this out, but a match has to list it.
   }
 }
 
