@@ -7,10 +7,9 @@ import ../../share/stones { Place }
 import ../../share/survey { Survey }
 import ../../src/building { Worksite }
 import ./chalk_marks { ChalkButton, ChalkOverStone, KeyToSigns }
-import ./elevation { Grid }
 import ./hand { Hand }
+import ./hand_controls { Arrows, Grid, WidthPicker }
 import ./landscape { Landscape }
-import ./laying { Arrows, WidthPicker }
 import ./masonry { Belfry, LoadedStone, Outline }
 
 // Chalk goes over the standing stones here, so that any of it can be picked and rubbed out.

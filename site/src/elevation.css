@@ -1,6 +1,5 @@
 .elevation { max-height: max(26rem, 100dvh - 14rem) }
 
-.cell { fill: transparent; stroke: var(--foreground); stroke-opacity: .06; cursor: crosshair }
 .picked { --outline: var(--primary); pointer-events: none }
 .in-hand { --outline: #1f8a4c; --tint: #c9f0d2d9; pointer-events: none }
 .in-hand.hovering { --dashes: 6 4 }

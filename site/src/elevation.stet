@@ -1,13 +1,12 @@
 // The side view of a tower that's being built.
 import ../../share/design { Verdict }
-import ../../share/plan { Height }
 import ../../share/progress { ChalkedStone }
-import ../../share/stones { Place, site_width, unlaid }
+import ../../share/stones { Place, unlaid }
 import ../../share/survey { Reading, Survey }
 import ../../src/building { Worksite }
 import ./chalk_marks { ChalkButton, ChalkOverStone, KeyToSigns }
-import ./geometry { course_size, span_size, top_of, x_of }
-import ./hand { Cell, Hand, Preview }
+import ./hand { Hand, Preview }
+import ./hand_controls { Grid }
 import ./landscape { Landscape }
 import ./masonry { Balance, Belfry, GroundLoads, LoadedStone, Outline }
 
@@ -66,26 +65,6 @@ pub view Elevation(
     </Landscape>
     <Legend has_chalk={not chalked.is_empty()}/>
   </figure>
-}
-
-// This is for the pointer. The keyboard reaches the same places by the buttons beside the picture.
-pub view Grid(height: Height, edit hand: Hand) {
-  <g on.pointerleave={@hand.hovered = none}>
-    for course in 1..=height {
-      for span in 0..site_width {
-        <rect
-          class="cell"
-          role="presentation"
-          x={x_of(span)}
-          y={top_of(course)}
-          width={span_size}
-          height={course_size}
-          on.pointerenter={if not event.touch { @hand.hovered = Cell { course, span } }}
-          on.click={@hand.choose(Cell { course, span })}
-        />
-      }
-    }
-  </g>
 }
 
 // The plumb bob hangs from the stone that would give way, or else from the one in hand.

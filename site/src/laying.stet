@@ -1,16 +1,16 @@
-// The controls for choosing a stone and laying it.
+// The card for laying a stone by hand.
 import icons { Icon }
 import locale
 import widgets/dialog
 import widgets/toasts
 import ../../share/design
-import ../../share/plan { Plan }
 import ../../share/progress { ChalkedStone }
-import ../../share/stones { Place, max_width, unlaid, weight_per_span }
+import ../../share/stones { Place, unlaid, weight_per_span }
 import ../../share/verdict_words
 import ../../src/building { Barrow, Worksite }
 import ./design_report { ChalkNote }
 import ./hand { Hand, Preview }
+import ./hand_controls { Arrows, WidthPicker }
 
 pub view LayingCard(site: Worksite, chalked: [ChalkedStone], preview: Preview?, edit hand: Hand) {
   var is_asking = false
@@ -46,11 +46,11 @@ pub view LayingCard(site: Worksite, chalked: [ChalkedStone], preview: Preview?, 
     <h2><Icon name={icons.brick_wall}/>"Your stones"</h2>
     <StonesLeft barrow={site.barrow}/>
     <WidthPicker hand={edit @hand}/>
-    <div class="verdict" role="status">
+    <div class="forecast" role="status">
       if lay.running and not @is_asking {
         <p class="muted">"Spreading the mortar…"</p>
       } else if preview is some(shown) {
-        <Verdict preview={shown}/>
+        <Forecast preview={shown}/>
       } else {
         <p class="muted">
           "Pick a width, and click a place in the picture. You'll see if it would hold before you lay it."
@@ -97,42 +97,8 @@ view StonesLeft(barrow: Barrow) {
   }
 }
 
-// The children are the buttons that act on the stone in hand.
-pub view Arrows(plan: Plan, edit hand: Hand, children: view()) {
-  <div class="row arrows">
-    <button class="icon" aria-label="Move left" on.click={@hand.nudge(plan, right: -1)}>
-      <Icon name={icons.arrow_left}/>
-    </button>
-    <button class="icon" aria-label="Move down" on.click={@hand.nudge(plan, up: -1)}>
-      <Icon name={icons.arrow_down}/>
-    </button>
-    <button class="icon" aria-label="Move up" on.click={@hand.nudge(plan, up: 1)}>
-      <Icon name={icons.arrow_up}/>
-    </button>
-    <button class="icon" aria-label="Move right" on.click={@hand.nudge(plan, right: 1)}>
-      <Icon name={icons.arrow_right}/>
-    </button>
-    children()
-  </div>
-}
-
-pub view WidthPicker(edit hand: Hand) {
-  <div class="widths" role="group" aria-label="Width">
-    for width in 1..=max_width {
-      <button
-        class="plain"
-        style.flex-grow={width}
-        aria-label="{width} wide"
-        aria-pressed={@hand.width == width}
-        on.click={@hand.width = width}
-      >
-        "{width}"
-      </button>
-    }
-  </div>
-}
-
-view Verdict(preview: Preview) {
+// What would happen if the stone in hand were laid.
+view Forecast(preview: Preview) {
   live place = preview.place
 
   if preview.objection is some(objection) {

@@ -161,7 +161,7 @@ table NextMove | controls: [Str]       | hand: Str {
 fn hand_in(tab: BrowserTab) -> Text {
   (
     tab.texts(css(".widths [aria-pressed=true]")).map(it => Text("{it} wide"))
-      + tab.texts(css(".verdict small, .inspected h2"))
+      + tab.texts(css(".forecast small, .inspected h2"))
   ).join(", ")
 }
 

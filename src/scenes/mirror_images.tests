@@ -18,7 +18,7 @@ fn ground_loads(mabel: scenarios.TestClient, written: Str) -> List<Text> {
 
   tab = mabel.open_tab("/towers/{id}")
   hold_at(tab, stones[stones.size - 1])
-  expect tab.texts(css(".verdict .danger")) == []
+  expect tab.texts(css(".forecast .danger")) == []
   previewed = tab.texts(css(".ground-load"))
 
   tab.click("Lay stone")
