@@ -63,10 +63,20 @@ pub fn counted(chalked: [ChalkedStone], stones_left: Int) -> List<Place> {
   ready[..min(ready.size, stones_left)].map(it => it.place)
 }
 
-pub table Progress.title(self) -> Str {
-  :built      => "Built"
-  :blocked    => "Blocked"
-  :later(_)   => "Later"
-  :waiting(_) => "Waiting"
-  :ready      => "Ready"
+// A stone's progress without its reasons, as the page names it. Each state has a sign of its own,
+// so that none is told by color alone.
+pub table ChalkState | title: Str | sign: Str {
+  built              | "Built"    | "✓"
+  blocked            | "Blocked"  | "✕"
+  later              | "Later"    | "…"
+  waiting            | "Waiting"  | "◷"
+  ready              | "Ready"    | "+"
+}
+
+pub table Progress.state(self) -> ChalkState {
+  :built      => :built
+  :blocked    => :blocked
+  :later(_)   => :later
+  :waiting(_) => :waiting
+  :ready      => :ready
 }

@@ -14,7 +14,7 @@ fn laid(standing: [Place], cured: Int = 0) -> List<Stone> {
 }
 
 fn titles(plan: Plan, stones: [Stone], chalk: [Place]) -> List<Text> {
-  of_all(plan, stones, chalk).map(it => Text(it.progress.title()))
+  of_all(plan, stones, chalk).map(it => Text(it.progress.state().title))
 }
 
 test "on an empty site, just the arch's first course is ready" {
@@ -83,7 +83,7 @@ test "a crew that lays ready stones in any order, and waits if there's none, end
   loop {
     chalked = of_all(plan, stones, chalk)
     for it in chalked {
-      expect it.progress.title() == modeled_title(plan, stones, chalk, it.place)
+      expect it.progress.state().title == modeled_title(plan, stones, chalk, it.place)
     }
 
     ready = chalked.filter(it => it.progress is :ready)

@@ -4,6 +4,7 @@
 .chalk-line { fill: var(--slate); fill-opacity: .6; stroke: var(--chalk); stroke-width: 1.5 }
 .chalk:hover .chalk-line { fill-opacity: .9 }
 
+/* Each state has its own kind of line, as well as its own color. */
 .is-ready .chalk-line { stroke-width: 3 }
 .is-waiting .chalk-line { stroke-width: 2; stroke-dasharray: 9 4 }
 .is-later .chalk-line { stroke-dasharray: 2 4 }

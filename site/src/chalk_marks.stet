@@ -1,30 +1,16 @@
 // A design, as it's drawn on a tower's picture.
 import ../../share/design { Verdict }
 import ../../share/plan { Plan }
-import ../../share/progress { ChalkedStone, Progress }
+import ../../share/progress { ChalkState, ChalkedStone }
 import ../../share/stones { Place }
 import ./geometry { course_size, top_of, x_of }
 import ./masonry { Outline }
 
-// Each state has its own sign and its own kind of line, so that none is told by color alone.
-pub table sign_for(state: Progress) -> Str {
-  :built      => "✓"
-  :blocked    => "✕"
-  :later(_)   => "…"
-  :waiting(_) => "◷"
-  :ready      => "+"
-}
+// This takes the place of a Ready stone's sign, if the next press lays it.
+pub const star = "★"
 
 pub view KeyToSigns() {
-  for sign in ["+ Ready", "◷ Waiting", "… Later", "✕ Blocked", "✓ Built"] { <span>{sign}</span> }
-}
-
-pub table class_for(state: Progress) -> Literal {
-  :built      => "is-built"
-  :blocked    => "is-blocked"
-  :later(_)   => "is-later"
-  :waiting(_) => "is-waiting"
-  :ready      => "is-ready"
+  for state in ChalkState.all.reversed() key state { <span>"{state.sign} {state.title}"</span> }
 }
 
 // Chalk may be above the height to reach, and the picture still has to show it.
@@ -35,13 +21,14 @@ pub fn courses_to_show(plan: Plan, chalked: [ChalkedStone]) -> Int {
 // A stone that the next press lays is filled in, and has a star for its sign.
 pub view ChalkButton(stone: ChalkedStone, is_counted: Bool = false, on.pick) {
   live place = stone.place
+  live state = stone.progress.state()
 
   <g
-    class="chalk {class_for(stone.progress)}"
+    class="chalk is-{@state.name}"
     class.counted={is_counted}
     role="button"
     tabindex="0"
-    aria-label="Chalk in {@place.named()}: {stone.progress.title()}"
+    aria-label="Chalk in {@place.named()}: {@state.title}"
     aria-description={if is_counted { "Your next press lays this." }}
     on.click={on.pick()}
     on.keydown.enter={on.pick()}
@@ -50,9 +37,9 @@ pub view ChalkButton(stone: ChalkedStone, is_counted: Bool = false, on.pick) {
     <ChalkLine place={@place}/>
     if stone.progress is :built | :blocked { return }
     <text x={x_of(@place.left) + x_of(@place.width) / 2} y={top_of(@place.course) + 18}>
-      {if is_counted { "★" } else { sign_for(stone.progress) }}
+      {if is_counted { star } else { @state.sign }}
       if @place.width > 1 {
-        <tspan class="state-word">" {stone.progress.title()}"</tspan>
+        <tspan class="state-word">" {@state.title}"</tspan>
       }
     </text>
   </g>
@@ -78,14 +65,15 @@ pub view ChalkOverStone(plan: Plan, chalked: [ChalkedStone], verdict: Verdict?) 
       </g>
     }
     for stone in chalked if stone.progress is :built | :blocked {
-      <g class="{class_for(stone.progress)}">
+      state = stone.progress.state()
+      <g class="is-{state.name}">
         if stone.progress is :blocked { <ChalkLine place={stone.place}/> }
         <g
           class="seal"
           transform="translate({x_of(stone.place.right()) - 8} {top_of(stone.place.course) + 8})"
         >
           <circle r="7"/>
-          <text y="4">{sign_for(stone.progress)}</text>
+          <text y="4">{state.sign}</text>
         </g>
       </g>
     }

@@ -5,7 +5,6 @@ import ../../share/progress { ChalkedStone }
 import ../../share/stones { Place }
 import ../../share/verdict_words { objected }
 import ../../src/building { Worksite }
-import ./chalk_marks { class_for, sign_for }
 
 pub view DesignReport(site: Worksite, chalked: [ChalkedStone], verdict: Verdict?, on.pick: Place) {
   <div class="stack judgment" role="status">
@@ -35,9 +34,11 @@ pub view DesignReport(site: Worksite, chalked: [ChalkedStone], verdict: Verdict?
 }
 
 pub view ChalkNote(site: Worksite, stone: ChalkedStone) {
-  <span class="chalk-note {class_for(stone.progress)}">
+  live state = stone.progress.state()
+
+  <span class="chalk-note is-{@state.name}">
     <span>
-      <b><span aria-hidden="true">"{sign_for(stone.progress)} "</span>{stone.progress.title()}</b>
+      <b><span aria-hidden="true">"{@state.sign} "</span>{@state.title}</b>
       " · {stone.place.named()}"
     </span>
     if reason_for(site, stone) is some(reason) { <small class="muted">{reason}</small> }

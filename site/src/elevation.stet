@@ -4,7 +4,7 @@ import ../../share/progress { ChalkedStone }
 import ../../share/stones { Place, unlaid }
 import ../../share/survey { Reading, Survey }
 import ../../src/building { Worksite }
-import ./chalk_marks { ChalkButton, ChalkOverStone, KeyToSigns }
+import ./chalk_marks { ChalkButton, ChalkOverStone, KeyToSigns, star }
 import ./hand { Hand, Preview }
 import ./hand_controls { Grid }
 import ./landscape { Landscape }
@@ -92,7 +92,7 @@ view Legend(has_chalk: Bool) {
     <span>"▾ Ground load, in cwt"</span>
     if has_chalk {
       <KeyToSigns/>
-      <span>"★ Ready, for your next press"</span>
+      <span>"{star} Ready, for your next press"</span>
     }
   </figcaption>
 }

@@ -1,7 +1,9 @@
 // The rules of the game, for a new builder.
 import widgets/shortcuts
 import ../../share/design { max_chalked }
+import ../../share/progress { ChalkState }
 import ../../share/stones { cured_limit_per_span, fresh_limit_per_span, weight_per_span }
+import ./chalk_marks { star }
 import ./layout { Shell }
 import ./sketches { CloseUp }
 
@@ -108,24 +110,27 @@ view ChalkGuide() {
     <section>
       <h2>"Building from it"</h2>
       <p>
-        "One button on the tower's screen, such as “Lay 3 Ready stones”, lays as many as you have stones for today, lowest and then leftmost first. The picture marks them with a ★. If one can't be laid when its turn comes, you keep that stone and are told why."
+        "One button on the tower's screen, such as “Lay 3 Ready stones”, lays as many as you have stones for today, lowest and then leftmost first. The picture marks them with a {star}. If one can't be laid when its turn comes, you keep that stone and are told why."
       </p>
       <p>
         "To lay one by hand, click or tap a chalked stone, or tab to it and press Enter, to take up its width and place. Each shows its state."
       </p>
       <ul>
-        <li><b>"✓ Built:"</b> " a stone stands in exactly its place."</li>
-        <li><b>"✕ Blocked:"</b> " there's no room for it."</li>
-        <li>
-          <b>"… Later:"</b>
-          " it wouldn't stand even on cured mortar, or would spoil the design. Pick it to see why."
-        </li>
-        <li><b>"◷ Waiting:"</b> " mortar has to cure first. Pick it to see until when."</li>
-        <li><b>"+ Ready:"</b> " it can be laid now."</li>
+        for state in ChalkState.all key state {
+          <li><b>"{state.sign} {state.title}:"</b> " {meaning_of(state)}"</li>
+        }
       </ul>
       <p>
         "Any stone that would turn Sound into another verdict spoils the design. You're warned, and it's only laid if you confirm it, which the diary then says. Chalk never stops a removal, a change of plan or the bell."
       </p>
     </section>
   </div>
+}
+
+table meaning_of(state: ChalkState) -> Str {
+  :built   => "a stone stands in exactly its place."
+  :blocked => "there's no room for it."
+  :later   => "it wouldn't stand even on cured mortar, or would spoil the design. Pick it to see why."
+  :waiting => "mortar has to cure first. Pick it to see until when."
+  :ready   => "it can be laid now."
 }

@@ -23,6 +23,8 @@ test "everyone sees the arch in chalk, with just its first course ready" {
     expect becomes_true(3s, () => tab.is_visible("Sound")) and tab.is_visible("0 of 13 built")
     expect tab.texts(css(".chalk"))
       == List<Text>.filled(2, ready) + List<Text>.filled(11, "… Later")
+    expect tab.texts(css("figcaption span"))[6..]
+      == ["+ Ready", "◷ Waiting", "… Later", "✕ Blocked", "✓ Built", "★ Ready, for your next press"]
     expect tab.texts(css(".stats dd")) == ["0 of 10", "0 of 0", "0 cwt", "0 cwt"]
     expect tab.count(css(".pips .spent, .ground-load, .concerned rect")) == 0
 

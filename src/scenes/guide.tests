@@ -23,6 +23,7 @@ test "the guide teaches each verdict, and each state of a chalked stone" with sc
       == ["Blocked:", "No seat:", "Gives way:", "No order found:", "Sound:"]
     expect tab.texts(css("main ul b"))
       == ["✓ Built:", "✕ Blocked:", "… Later:", "◷ Waiting:", "+ Ready:"]
+    expect tab.is_visible("◷ Waiting: mortar has to cure first. Pick it to see until when.")
     expect tab.has_text(css("main"), "spoils the design")
     expect tab.has_text(css("main"), "“Lay 3 Ready stones”")
   })
