@@ -49,7 +49,10 @@ pub view Shell(children: view()) in Layout {
       </nav>
       <div class="row">
         <a class="person" href="/account" aria-label="Your account">
-          <Avatar name={@name}/><span class="wide-only">{@name}</span>
+          <Avatar name={@name}/>
+          // A long name ends in "…" here, where a UserText would just be cut off. style.css makes
+          // this span a clipped box too, so the name still keeps to its own place.
+          <span class="wide-only">{@name}</span>
         </a>
         <button
           class="ghost icon"

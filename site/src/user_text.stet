@@ -22,6 +22,9 @@ pub view NameNotices() {
   </Notices>
 }
 
+// Stet leaves `notice.quote` empty for a value as short as a name, and puts it in the message,
+// as in "This changed to “NAME” while you were editing." So it has to be cut out, to be drawn by
+// `UserText`. A name may have quotation marks of its own, so this goes by the outermost.
 fn around_quotes(message: Str) -> (Str, Str, Str)? {
   (before, some(rest)) = message.cut_text("“") else return none
   (quoted, some(after)) = rest.cut_last_text("”") else return none
