@@ -1,19 +1,13 @@
 // Using the page in a scene, and reading what it shows.
 import test_tabs { BrowserTab, css }
 import server/scenarios { checkpoint }
-import ../../share/joining { anyone_may_join }
 import ../../share/samples { place_at }
 import ../../share/stones { Place }
-import ./townspeople { invited, mailed_code }
+import ./townspeople { mailed_code }
 
 // ## Forms
 
 pub fn join_by_form(tab: BrowserTab, name: Str) {
-  if not anyone_may_join {
-    _ = invited(name)
-    return sign_in_by_form(tab, name, "a-password")
-  }
-
   tab.click("Create an account")
   tab.type("Email", "{name}@example.com")
   tab.type("Name", name)
