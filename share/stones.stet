@@ -106,7 +106,3 @@ pub fn Stone.limit(self) -> Int {
 
   @place.width * (if @is_fresh { fresh_limit_per_span } else { cured_limit_per_span })
 }
-
-pub proof fn fresh_mortar_bears_less(stone: Stone) {
-  claim Stone { ..stone, is_fresh: true }.limit() < Stone { ..stone, is_fresh: false }.limit()
-}

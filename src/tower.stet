@@ -30,11 +30,6 @@ pub fn LaidStone.as_of(self, now: Moment) -> Stone {
   Stone { number: @number, place: @place, is_fresh: now < @cures_at() }
 }
 
-// A tower is only judged when it's changed, so the wait until the next change mustn't weaken it.
-pub proof fn time_never_weakens_a_stone(stone: LaidStone, earlier: Moment, later: Moment) {
-  claim if earlier <= later { stone.as_of(earlier).limit() <= stone.as_of(later).limit() }
-}
-
 pub data Tower {
   plan: Plan,
   mason_id: Text,
@@ -133,6 +128,7 @@ pub spec fn Tower.can_be_judged_at(self, now: Moment) -> Bool {
     and bell.can_be_raised(@plan, @stones_at(now)) returns _
 }
 
+// A tower is only judged when it's changed, so the wait until the next change mustn't weaken it.
 pub proof fn time_never_weakens_a_tower(saved: Tower, earlier: Moment, later: Moment) {
   require saved.can_be_judged_at(earlier) and saved.can_be_judged_at(later)
   require earlier <= later and saved.stands_at(earlier)
