@@ -16,8 +16,7 @@ export query is_mason(user: User) -> Bool { access.is_mason(user) }
 
 // The page calls this twice: the first call mails a code, and the second brings it. Without that, a
 // stranger could take someone's address, and be given their records by a mason who goes by it. The
-// function that's passed last runs in the transaction that adds the user. It can refuse them or
-// save rows.
+// function that's passed last saves their name, in the transaction that adds them.
 export mutation join(
   edit session: Session,
   name: UserName,

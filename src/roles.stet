@@ -3,7 +3,7 @@
 
 pub type Role = builder | mason | admin
 
-// The gap is for roles that you add later, since a saved rank can't change its meaning.
+// These numbers are in the saved accounts, so they can't change.
 pub table Role.rank(self) -> Int {
   :builder => 0
   :mason   => 1
