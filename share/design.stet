@@ -26,7 +26,7 @@ pub fn flaw_in(chalk: [Place]) -> Flaw? {
   claim (result is none) == (chalk.size <= 60 and are_apart(chalk))
 
   if chalk.size > max_chalked { return :too_many }
-  if first_overlap(chalk) is some((earlier, later)) {
+  if first_overlap(chalk, it => it) is some((earlier, later)) {
     return :overlapping(chalk[earlier], chalk[later])
   }
 

@@ -2,7 +2,7 @@
 // page asks it too, to show the answer before a stone is spent.
 import ./plan { Plan }
 import ./statics
-import ./stones { Place, Stone, are_apart, first_overlap, places_of }
+import ./stones { Place, Stone, are_apart, first_overlap }
 import ./survey { Reading, Survey }
 
 pub type Objection = too_high(Stone) | in_the_way(Stone) | unsound(Reading)
@@ -25,7 +25,10 @@ pub fn objection_to(plan: Plan, stones: [Stone]) -> Objection? {
     return :too_high(stone)
   }
 
-  if first_overlap(places_of(stones)) is some((earlier, _)) { return :in_the_way(stones[earlier]) }
+  if first_overlap(stones, it => it.place) is some((earlier, _)) {
+    return :in_the_way(stones[earlier])
+  }
+
   if Survey(plan.ground, stones).fault() is some(weak) { return :unsound(weak) }
   none
 }

@@ -60,17 +60,21 @@ pub fn Place.named(self) -> Text {
   "course {@course}, spans {@left + 1}–{@right()}"
 }
 
-// The positions of the first two places that overlap, the earlier one first.
-pub fn first_overlap(places: [Place]) -> (Int, Int)? {
-  claim (result is none) == every later in 0..places.size {
-    every earlier in 0..later { not places[earlier].overlaps(places[later]) }
+// The positions of the first two items whose places overlap, the earlier one first. A rehearsal
+// asks this thousands of times, so it takes stones as they are, and not a copy of their places.
+pub fn first_overlap<T>(items: [T], place_of: fn(T) -> Place) -> (Int, Int)? {
+  claim (result is none) == every later in 0..items.size {
+    every earlier in 0..later {
+      not place_of(items[earlier]).overlaps(place_of(items[later]))
+    }
   }
 
-  claim if result is some((earlier, later)) { 0 <= earlier < later < places.size }
+  claim if result is some((earlier, later)) { 0 <= earlier < later < items.size }
 
-  for later in 0..places.size {
+  for later in 0..items.size {
+    place = place_of(items[later])
     for earlier in 0..later {
-      if places[earlier].overlaps(places[later]) { return (earlier, later) }
+      if place_of(items[earlier]).overlaps(place) { return (earlier, later) }
     }
   }
 
