@@ -1,122 +1,91 @@
 # Raise the Bell Tower
 
-A cooperative building game. Townspeople each lay a few stones a day on a tower that has to stay balanced while its mortar cures, until it can carry the bell. A master mason sets the ground, the height and the allowances, and can chalk a design for the crew to follow, whose Ready stones a builder lays with one press. The app's "How to build" screen teaches the game, and NOTES.md has the rules.
+This is a web game in which a town builds a tower together. Each person lays only a few stones a day, and the game refuses any stone that would crush or tip the tower. The town wins when the tower has reached its height and can carry its bell.
 
-    ADMIN_EMAIL=you@example.com ADMIN_PASSWORD=… stet run --watch
+The app's "How to build" screen teaches the game, NOTES.md has its finer rules, and AGENTS.md shows a programmer around the code.
 
-Open http://127.0.0.1:8081, sign in as that admin, and found a tower, or make someone a mason under People. Anyone can join as a builder with a mailed code, which `stet run` prints. Admins can demote or disable each other, and only they can rename someone who has joined or enable an account. This needs Node 22.15 or later.
+## The game's words
+You see a tower from the side. Its site is 20 **spans** wide, and each span is firm ground or water. Each layer of stones is a **course**. Weights are in hundredweight, or **cwt**.
 
-To check it, run `stet prove --thorough` and `stet test --thorough --scripts`.
+A stone is 1 to 5 spans wide, and weighs 10 cwt a span. Its **load** is its own weight and all that rests on it. It hands that down to its **supports**, which are its spans that have stone or firm ground directly under them. A stone may bear 40 cwt a span until its mortar **cures**, which takes 24 hours, and 120 after that. A tower **stands** if every stone is within the height and its limit, overlaps no other, and has its load centered within its supports.
 
-## How weight is passed down
-A stone is 1 to 5 spans wide. For each span it weighs 10 cwt and may bear 120, or 40 while its mortar is fresh, counting its own weight. From the top down, each stone spreads its load over the spans that hold it up, giving them all as large an even share as the law of the lever allows. The rest goes to the outermost one on the side that the load leans to. The shares are whole numbers, and each remembers where it presses, so rounding neither loses weight nor moves its center.
+Anyone who joins is a **builder**. A **mason** can also found a tower and set its **plan**, which gives the ground, the height, the bell and the **allowance** of stones that each builder may lay in a day. An **admin** is a mason who also gives out roles. Each tower's **diary** records what's done to it, along with its builders' notes.
 
-The even share is rounded to the nearest hundredweight, and the outermost support makes up the difference. If the load leans neither way, or so little that this would leave the outermost with less than the others, what doesn't divide is handed out in pairs from both ends, and an odd hundredweight goes to the middle support, or with no middle one, to the outermost on the side that the load leans to.
+A tower's mason can draw up to 60 stones in **chalk**, as a **design** for the builders to follow. The game gives each design a **verdict**. It's **Sound** if the finished tower would carry the bell, and a **rehearsal** finds an order to lay it in. A stone that would stand, but would stop the design from being Sound, **spoils** it. A chalked stone is **Ready** if it would stand today and spoil nothing. One button lays a builder's Ready stones for them, and each use of it is called a **press**.
 
-So a tower's mirror image gets the same verdict and the mirrored loads, with **one limit: if an odd load is centered exactly between two or four supports that mirror each other, the rightmost takes the odd hundredweight.** A bell of odd weight is always such a load.
+## Try it
+You need Stet, and Node 22.15 or later. Start the server from this folder:
 
-That's in share/, which the server decides with and the page previews with. Start at share/survey.stet, whose claims use the terms in share/statics.stet. The proof about mirror images is in share/mirroring.stet and share/mirrored_towers.stet. src/state.stet has the saved data and its rules, src/access.stet says who may do what, and site/ is the page.
+    ADMIN_EMAIL=admin@example.com ADMIN_PASSWORD=ring-the-bell-at-noon stet run
 
-## How a design is judged
-A design is up to 60 stones in chalk, and its verdict counts every standing stone too. If nothing is blocked, the bell has its seat and the finished tower would carry it, a rehearsal keeps laying the lowest, then leftmost, unbuilt chalked stone that would stand, and lets all mortar cure before each. That has **one limit: the rehearsal never goes back, so where it says No order found, another order might work.**
+Then build a tower of two stones.
 
-No verdict is saved. The page works it out from what's standing, and so does the server for each stone that's laid. That's in share/design.stet, each chalked stone's state is in share/progress.stet, and share/finishing.stet proves that following them works. With 60 stones chalked on a tower of 160, a verdict took 2 ms on the server, and all the states took 90 ms in Chromium.
+1. Open http://127.0.0.1:8080, and sign in with that address and password.
+2. Click **Found a tower**. Name it "First Tower", click **Meadow**, and set the height to 2 and the bell's weight to 20. Click **Break ground**. The bell will hang on spans 9 to 12.
+3. Lay the first stone by hand. Pick the width **4**, click the picture in course 1 at span 10, and click **Lay stone**.
+4. Chalk the second. Click **Chalk the design**, pick the width **4**, click course 2 at span 10, and click **Chalk it**. The verdict is Sound, so click **Save the design**.
+5. Click **Lay 1 Ready stone**. The bell's card now says "The top could carry it now."
+6. Click **Raise the bell**, and then **Raise it**. The weight above and the load on the ground both read 100 cwt.
 
-A press of the button for Ready stones sends the places that it counted, and src/press.stet judges each in its turn, all in one change. On that same tower, judging a press of 20 stones took 70 ms.
-
-## How names are shown
-Only an account's id is saved with a stone or a diary line, and its name is looked up when that's shown, so a new name shows everywhere. That has **one limit: a "gave NAME 5 stones a day" line that was saved before admins could rename anyone keeps the old name,** since it doesn't say whose account that was.
-
-A name or a note is saved as it was typed. site/src/user_text.stet draws each in a box that has its own direction, and cuts off marks that pile up outside it. A notice that quotes your own unsaved typing back to you is boxed as a whole, so that text can still disturb the notice's own words.
+To join as a second person, click **Create an account** in another browser. The server prints the code that it would have mailed. It saves everything in the folder data/, and Ctrl-C stops it.
 
 ## What's proved
-Of any stones on any ground, with or without the bell:
-- A stone's supports are just its spans that have a stone or firm ground directly under them.
-- A stone bears its own weight and all that comes down its spans, from the nearest stone above or else the bell. If it has supports, it hands all of that to them, and none elsewhere. For each span it weighs 10 cwt and may bear 120, or 40 for its first 24 hours.
-- The loads on the ground add up exactly to the weight above, none is negative, and together they're centered exactly under it. If the tower stands, and any bell has stone under all four spans, the water gets none of it.
-- A tower counts as standing just when no stone is too high, none overlap, and each is within its limit with its load centered within its supports.
-- The bell's trial rightly says whether the top has no seat for it, is too weak, has to cure first or could carry it now, and names the right stones or number of bare spans. The bell can be raised just when the top course is at the full height, has stone under all four of its spans, and no stone would give way.
-- A tower that stands goes on standing as its mortar cures, and one that carries its bell goes on carrying it.
-- If a tower stands, or can carry its bell, then so does its mirror image, and the loads on its stones and on the ground are mirrored. That leaves out a bell of odd weight, and a tower in which an odd load is centered exactly between two or four supports that mirror each other.
-- The most burdened stones are listed in order of their percentages, and none that's left out has a higher one. A percentage is over 100 just when the stone is overloaded.
+A proof covers every tower and every call, where a test only tries some. To check them all, run `stet prove --thorough` and then `stet test --thorough --scripts`.
 
-Of any design:
-- It's Blocked, has No seat, with the right number of bare spans, or Gives way, just when that's the first to apply. Otherwise it's Sound just when the rehearsal lays every stone. An empty one has no verdict.
-- A chalked stone is Built or Blocked just when it should be. Otherwise it's Later just when it wouldn't stand on cured mortar or would spoil the design, and of the rest, it's Ready just when today's mortar would bear it.
-- A Ready stone stands, and keeps a Sound design Sound. While a Sound design has stones to build, one is Ready by the time that all mortar has cured. When all are built, the tower can take its bell once cured. So a crew that lays only Ready stones always finishes a Sound design, if the mason changes nothing.
-- Two things are only tested: that verdicts and states let the mortar cure where they should, and that the rehearsal tries every stone, lowest and then leftmost. So the proofs back Sound and Ready, but would let a good design or stone be turned down.
+**Weight is never lost.** Each stone bears its own weight and all that comes down on it, and if it has supports, it hands all of that to them. The loads on the ground add up exactly to the weight above and are centered under it. If the tower stands, and any bell has stone under all four of its spans, the water gets none.
 
-Of every change that anyone can ask for, and also checked as it's saved:
-- Stones and plans only change if the tower then stands, and the bell is only raised if it passes its trial. These hold because the server runs those checks on every call, and refuses if they fail. It's proved that they're enough: a new tower stands, and neither time nor a change that passes them brings it down.
-- Nobody lays more than their allowance on a tower in a UTC day. No stone or bell is backdated, and no stone is moved or put in another's name.
-- A tower's stones have distinct numbers, and a number is never used again.
-- Only a mason founds a tower. Only its own mason, while still a mason, removes a stone, changes its plan, design or allowances, or raises its bell, and only an admin takes it over.
-- No tower is founded, and no plan changed, without a firm span. One is enough for a mason to found a tower.
-- A saved design has at most 60 stones, and none overlap.
-- No tower is deleted, and a finished one never changes. No diary entry is put in another's name or rewritten, except that the tower's mason or an admin may erase a note.
+**Towers are judged rightly.** A tower counts as standing just when it meets the description above. Its bell can be raised just when it has its full height, has stone under the whole bell, and would bear it. The report on the bell and the list of the most burdened stones are worked out correctly. A tower's mirror image stands or carries its bell if the tower does, apart from the case under Limits.
 
-Of laying by hand and removing, on an unfinished tower:
-- A stone is accepted just when its builder has one left, the tower would stand, and either it spoils no design or the call confirms spoiling the one that's saved now. Chalk has no other say. It goes where it was put, and costs one stone.
-- So a Sound design stays Sound unless the call confirms that. That the page only confirms once it has asked the builder is only tested.
-- The tower's mason can remove a stone just when the rest would stand, and only that stone goes.
+**A tower never falls.** The server checks on every change that a tower would still stand, with its bell if that's being raised, and refuses the change if it wouldn't. It's proved that this check is enough, so neither time nor a change that passes brings a tower down. No tower is founded, and no plan changed, without some firm ground.
 
-Of a press of the button for Ready stones:
-- It lays only stones that the page sent and that are still chalked, and costs exactly as many as it lays. They're its builder's, laid now, with the next numbers, and nothing else in the tower changes. That the page sends just the stones that its button counted and starred, lowest and then leftmost, is only tested.
-- On an unfinished tower, each stone that was sent is laid just when, in its turn, it's chalked, its builder has a stone left, and it would stand without spoiling the design. So a Sound design stays Sound, but a press may lay fewer than its button says. That these conditions match what the page calls Ready is only tested.
-- Its reply lists just the stones that it laid, and names all the rest as passed over. The reasons that it gives are only tested.
+**Fair moves are accepted, and nobody lays more than their allowance.** On an unfinished tower, a stone is accepted just when its builder has one left, the tower would stand, and any spoiling of the design is confirmed. It goes where it was put, and costs one stone. The mason can remove a stone just when the rest would stand.
 
-Of saving a design:
-- It's saved just when the mason of an unfinished tower sends up to 60 stones that don't overlap, begun from the revision that's saved now. Those become the design, nothing else in the tower changes, and no stone is spent. Each change makes a new revision.
+**A Sound design can be finished.** If the mason changes nothing, builders who lay only Ready stones, in any order, and wait when there's none, always end with a tower that can take its bell once cured. Verdicts, and states such as Ready, follow the rules in NOTES.md, apart from what's said below to be only tested. A design is saved just when the mason of an unfinished tower sends up to 60 stones that don't overlap, and it hasn't changed since they began. Saving it changes nothing else in the tower.
 
-Of erasing, on any tower:
-- A note is erased just when its tower's mason, while still a mason, or an admin asks. Its line keeps its author and time, and nothing outside the diary changes.
+**A press lays only what it should.** It lays just those of the stones sent that, in their turn, are chalked, are within the allowance, and would stand without spoiling the design. It costs exactly as many stones as it lays, and its reply says which it laid and which it passed over.
 
-Of accounts:
-- Only an admin enables an account, or deletes the invitation of someone who's disabled. That inviting or joining again doesn't get round a ban is only tested.
-- Rename only works for an admin. It changes that one account's name, and no other name, tower, allowance or diary entry. That an admin isn't refused, that roles and bans stay as they were, and that the new name shows everywhere are only tested.
+**People keep to their roles.** Only a mason founds a tower. Only its own mason removes a stone, raises its bell, or changes its plan, design or allowances. Only an admin takes over a tower, uses Rename, enables an account or deletes a disabled person's invitation. A note can be erased by just its tower's mason and the admins. The server flags a stone, a diary line or a builder as the mason's just when the account is the mason's.
 
-Of what the server sends:
-- A diary line, a row of the crew or a stone is flagged as the mason's just when its account is that tower's mason now. That the page draws the mark from that flag is only tested.
-
-### Where the proofs stop
-- They take it that no sum of loads overflows. That's only tested, on heaps of up to 401 stones.
-- They take it that time goes forward. If the server's clock is set back, cured mortar can count as fresh again, and a tower that relies on it is overloaded until the clock catches up.
-- They're about accounts, and not people or names. Someone with two email addresses gets two allowances. Two accounts can have the same name, and only the mason's is marked.
-- They trust Stet's store to make changes one at a time and to undo a refused one, and its sign-in to say who is calling.
-- They cover this release's changes. Towers that another release saved have their numbers checked at the start, but not their loads until they're changed. If a release divides loads differently or lowers a limit, such a tower may refuse every change, even a removal.
-
-## What's only checked at run time
-- That only a mason sets someone else's name, and that no call but an admin's renames someone who has joined.
+**History stays true.** No stone is moved, backdated or put in someone else's name, and no stone's number is used twice. No tower is deleted, and a finished one never changes. No diary entry is forged or rewritten, except to erase a note. Renaming someone changes no other name, and no tower or diary entry.
 
 ## What's only tested
-- How a load is divided among its supports, which is checked against sums done by hand, and that each share presses within its own span. The claims would allow any division that keeps the total and its center, and favors neither side. Random towers are also checked to be centered over what holds them at every course.
-- That a refused tower's mirror image shows the mirrored loads and faults.
-- That a sound plan, allowance, note or raising of the bell is accepted, that a refused move costs nothing, that the diary records each deed, and the limit on notes.
-- Which stones a verdict lists as blocked or left over, and when a Waiting stone can be laid. Verdicts and states are also compared with a slow model, on random designs that are built in random orders.
-- That a press which is sent again lays nothing more and gets its first report, even after a crash. Stet's store does that, and remembers a press for a day. The page shows that report whatever has become of the tower, and NOTES.md says when it can't.
-- That chalk never stops a change of plan or the bell.
-- Who can see what, email addresses included, and accounts, lost replies and restarts.
-- Simultaneous moves. Four races are each run over 200 times, with different timings. Every two of nine changes to a tower are also raced, about a dozen times a pair, and have to end as if one had come first. Presses are raced against each other, three at a time.
-- That names and notes keep to their own place. test/names.mjs and test/any_text.mjs ask Chromium where letters and pixels are drawn, on each screen and dialog that shows one, at widths of 360 and 1280. They use whatever fonts the machine has, and are skipped without Chromium. No other browser is tested.
-- Everything that the page shows, that it asks about the right stones, and that it keeps an unsaved note, plan or design.
+- Everything on the page is only tested. That includes asking before a stone spoils a design, sending just the stones that the button counted, and keeping names and notes to their own place. Chromium is the only real browser that's tried, and the scripts in test/ are skipped without it.
+- How a load is divided among several supports is checked against sums done by hand. The proofs would allow any division that keeps the total and its center, and favors neither side.
+- Verdicts and states are compared with a slow model. Only tests show that they let the mortar cure where they should, and that the rehearsal tries every stone in order. So the proofs back Sound and Ready, but would let a good design or stone be turned down.
+- Tests check the reasons that are given for a verdict, a wait or a refusal, and that a press agrees with what the page calls Ready.
+- Tests show that a good plan, allowance, note, new name or raising of the bell is accepted, and that the diary records each deed.
+- Tests cover signing in, giving out roles and who can see what, and show that inviting or joining again doesn't get round a ban. The server checks on every change that only a mason sets someone else's name, and that only an admin renames someone who has joined.
+- Lost replies, crashes and simultaneous moves are simulated. A stone or a press that's sent again is laid once, and two changes at once end as if one had come first.
 
-## Stet's parts
-The page uses the starter's look, data_table, dialog, drafts, notices, toasts, tabs, shortcuts, relative_time, avatar and icons. It leaves out:
-- zoomable, since the whole site always fits, and its arrow keys and double click would clash with placing a stone.
-- tooltips, since hovering already previews a stone, and a stone's details have to work by touch.
-- drafts, for a design, though notes and plans use it. Its form follows the saved value and merges it in, where a design's save has to be refused if that has changed. The draft is kept in a storage slot instead.
-- data_table, for the chalked stones, which are a list of buttons in a narrow card, and have no columns.
-- undo, since a stone that's rubbed out stays in hand, and one press chalks it again.
-- dialog's ready-made question, for erasing a note, since it takes only plain text and this one has a name in it.
-- toasts, for what a press did, since its list of reasons has to stay until it's been read.
-- panes, since the picture has a fixed shape and the cards beside it gain nothing from more room.
+## Limits
+- **The rehearsal never goes back.** It keeps laying the lowest, then leftmost, chalked stone that would stand, and lets the mortar cure each time. Where it says No order found, another order might work.
+- **Rounding can favor the right.** If an odd load is centered exactly between two or four supports that mirror each other, the rightmost takes the odd hundredweight. A bell of odd weight is always such a load, so it can suit a tower and not its mirror image.
+- **A difficult design is slow.** With 60 stones chalked on a tower of 160, the server judged a press of 20 stones in 70 ms, and Chromium worked out all the states in 90 ms. But on a design whose lowest 19 stones kept the rehearsal retrying, a press took 0.6 s, and so did the states. All other changes wait for a press.
+- **The game knows accounts, and not people.** Someone with two email addresses gets two allowances, and two accounts can have the same name.
+- **The proofs take it that time goes forward.** If the server's clock is set back, cured mortar can count as fresh again. A tower that relies on it is then overloaded, and refuses any change that leaves it so, until the clock catches up.
+- **The proofs trust Stet's store and its sign-in.** They also take it that no sum of loads overflows, which is tested on heaps of up to 401 stones.
+- **Old towers aren't weighed again at a start.** If a release divides loads differently or lowers a limit, a tower that was saved before it may refuse every change.
+- **Some names in the diary can't be changed.** A line that gave an allowance before admins could rename anyone keeps the name that it was saved with. A deleted invitation's lines keep its last name.
+- **Your own unsaved typing can disturb a notice that quotes it,** since Stet draws that notice as one piece. Nobody else sees it.
 
 ## Putting it online
-Stet's pages are experimental, and `stet doc KNOWN.pages` lists their known bugs.
+Stet's pages are still experimental. For a hosting service, run `stet release --verify --target x86_64-linux-gnu`. Then run `stet deploy docker`, which adds a Dockerfile and out/backup. Ship everything in out/, and give it these settings.
 
-For a hosting service, run `stet release --verify --target x86_64-linux-gnu` and then `stet deploy docker`, which adds a Dockerfile and out/backup. Ship everything in out/, and give it these settings. `stet doc DEPLOY BACKUPS` has the rest.
-- HOST=0.0.0.0 serves other machines, and PORT is 8080 by default. HOSTS lists the names that people call it by, separated by commas, such as notes.example.com or a router's nas.lan or nas.fritz.box. The server refuses any other, apart from an address or a local name such as localhost.
-- STET_BEHIND_PROXY=https says that a proxy in front of it handles TLS. With no proxy, as on a local network, set it to `none`. Passwords and cookies then travel unencrypted.
+- HOST=0.0.0.0 serves other machines, and PORT is 8080 by default. HOSTS lists the names that people call the server by, separated by commas. It refuses any other, apart from an address or a local name such as localhost.
+- STET_BEHIND_PROXY=https says that a proxy in front of it handles TLS. With no proxy, set it to `none`, and passwords and cookies then travel unencrypted.
 - DATA is the folder that it saves in, which has to be on a disk that lasts. After the first start, set DATA_THERE=1, so that it won't start empty if that disk is missing. Back it up with `out/backup --from FOLDER --to NEW_FOLDER`, and never with cp.
 - ADMIN_EMAIL and ADMIN_PASSWORD add an admin. Use an address that's yours, since its mail can reset the password. If no admin can sign in, a new address adds another.
 - SMTP is the mail relay's HOST:PORT, and SMTP_LOGIN is user:password@HOST if it needs a login. MAIL_FROM is the sender's address, and SITE_URL is where a mail's links lead.
+
+## Stet's parts
+The page uses the starter's look, data_table, dialog, drafts, notices, toasts, tabs, shortcuts, relative_time, avatar and icons. It leaves out these, which might seem to fit.
+
+| Part | Why it's left out |
+|-|-|
+| zoomable, panes | The whole site always fits, in a fixed shape, and zoomable's keys and double click would clash with placing a stone. |
+| tooltips | Hovering already previews a stone, and its details have to work by touch. |
+| undo | A stone that's rubbed out stays in hand, ready to be chalked again. |
+| drafts, for a design | It merges in another's save, where a design's has to be refused. |
+| data_table, for the chalk | That's a list of buttons, with no columns. |
+| dialog's question, for erasing a note | It takes only plain text, and this question has a name in it. |
+| toasts, for a press's report | The report has to stay until it's been read. |
