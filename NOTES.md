@@ -42,11 +42,11 @@ README.md explains the game's words, and gives its limits.
 - The bell needs stone under all four of its spans. Until the height is reached, it's tried on the highest course so far.
 
 ### Plans and allowances
-- A mason can change the plan halfway, even the ground, as long as what's built still fits and stands. Nothing checks that a plan can be finished.
+- A mason can change the plan halfway, even the ground, as long as what's built still fits and stands. One firm span is enough, and nothing checks that a plan can be finished.
 - A tower that an earlier release saved with no firm ground opens, but any change to its plan has to give it some.
 - Each tower has its own allowances, and a mason can give any builder their own in place of the plan's. Lowering one takes back no stones, and a stone that's removed isn't given back.
 - A day begins at midnight UTC for everyone, and stones that weren't laid by then are lost. So a builder can lay two days' stones within a minute.
-- Mortar cures by the server's clock, so a stone that was laid while that was fast stays fresh for that much longer. Setting it back by a minute or less makes no cured mortar fresh.
+- Mortar cures by the server's clock, so a stone that was laid while that was fast stays fresh for that much longer.
 
 ### Designs
 - A verdict counts every standing stone, chalked or not. It's the first that applies of Blocked, No seat, Gives way, No order found and Sound, which "How to build" explains. Any of them may be saved. An empty design has no verdict, so nothing spoils it. A finished tower shows no chalk.

@@ -62,7 +62,7 @@ A proof covers every tower and every call, where a test only tries some. To chec
 - **Rounding can favor the right.** If an odd load is centered exactly between two or four supports that mirror each other, the rightmost takes the odd hundredweight. A bell of odd weight is always such a load, so it can suit a tower and not its mirror image.
 - **A difficult design is slow.** With 60 stones chalked on a tower of 160, the server judged a press of 20 stones in 70 ms, and Chromium worked out all the states in 90 ms. But on a design whose lowest 19 stones kept the rehearsal retrying, a press took 0.6 s, and so did the states. All other changes wait for a press.
 - **The game knows accounts, and not people.** Someone with two email addresses gets two allowances, and two accounts can have the same name.
-- **The proofs take it that time goes forward.** If the server's clock is set back, cured mortar can count as fresh again. A tower that relies on it is then overloaded, and refuses any change that leaves it so, until the clock catches up.
+- **The proofs take it that time goes forward.** If the server's clock is set back by over a minute, cured mortar can count as fresh again. A tower that relies on it is then overloaded, and refuses any change that leaves it so, until the clock catches up.
 - **The proofs trust Stet's store and its sign-in.** They also take it that no sum of loads overflows, which is tested on heaps of up to 401 stones.
 - **Old towers aren't weighed again at a start.** If a release divides loads differently or lowers a limit, a tower that was saved before it may refuse every change.
 - **Some names in the diary can't be changed.** A line that gave an allowance before admins could rename anyone keeps the name that it was saved with. A deleted invitation's lines keep its last name.
